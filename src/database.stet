@@ -1,0 +1,34 @@
+// The tables.
+import server/db
+import server/idempotency_sql
+
+pub type Migrations {}
+
+// At startup the server runs any of these that it hasn't run before. To change a table, add a step
+// at the end, and never edit one that has run.
+pub Migrations is db.Schema {
+  steps = [
+    // Another app has another id, so neither starts on the other's database.
+    db.app_id("85b835b46c85b25f"),
+    idempotency_sql.create_table,
+    db.step(
+      "create_account",
+      """
+        create table account (
+          id bigserial primary key,
+          role text not null check (role in ('learner', 'family', 'custodian', 'admin')),
+          token_hash bytea unique);
+        insert into account (role) values ('admin')
+        """,
+    ),
+    db.step(
+      "create_term",
+      """
+        create table term (
+          id bigserial primary key,
+          spelling text not null unique,
+          meaning text not null)
+        """,
+    ),
+  ]
+}

@@ -1,0 +1,79 @@
+// These tests run the real server beside an empty database, on a simulated network and clock.
+// Every person and every word in them is invented.
+import json
+import keys { FakeKeys }
+import server/db { Schema }
+import server/scenarios { Reply, TestClient, anonymous, as_user }
+import server/test_db
+
+with scenarios
+
+const admin_token: Str = "the admin's token for tests"
+
+// The test database accepts any client, so its password is empty.
+with Keys, KeyChecks =
+  FakeKeys.with_keys([("DATABASE_URL", "".bytes), ("ADMIN_TOKEN", admin_token.bytes)])
+
+fn with_server(scene: fn()) { test_db.run(main, database.Migrations.steps, scene) }
+
+// ## Accounts
+
+fn with_token(name: Str, token: Str) -> TestClient {
+  as_user(name).with_header("authorization", "Bearer {token}")
+}
+
+fn admin() -> TestClient { with_token("admin", admin_token) }
+
+fn new_id(reply: Reply) -> Int {
+  expect reply.status() == 201
+  reply.int_at("id")
+}
+
+fn new_account(role: Role) -> TestClient {
+  id = new_id(admin().post("/accounts", json.object().put("role", role).finish()))
+  with_token("{role}-{id}", admin().post("/accounts/{id}/token", "").text_at("token"))
+}
+
+test "only the admin hands out tokens, and a replaced or revoked one stops working" {
+  with_server(() => {
+    custodian = new_account(:custodian)
+    expect custodian.post("/accounts", `{"role":"custodian"}`).status() == 403
+    expect custodian.post("/accounts/2/token", "").status() == 403
+    expect custodian.delete("/accounts/2/token").status() == 403
+
+    renewed = with_token("renewed", admin().post("/accounts/2/token", "").text_at("token"))
+    expect post_term(custodian, "mela").status() == 401
+    expect post_term(renewed, "mela").status() == 201
+    expect admin().delete("/accounts/2/token").status() == 204
+    expect post_term(renewed, "dovo").status() == 401
+  })
+}
+
+test "there is one admin, whose only token is the setting" {
+  with_server(() => {
+    expect admin().post("/accounts", `{"role":"admin"}`).status() == 403
+    expect admin().post("/accounts/1/token", "").status() == 404
+  })
+}
+
+// ## Terms
+
+fn post_term(client: TestClient, spelling: Str, meaning: Str = "") -> Reply {
+  client.post("/terms", json.object().put("spelling", spelling).put("meaning", meaning).finish())
+}
+
+test "only a custodian adds a term, and only once" {
+  with_server(() => {
+    expect post_term(anonymous(), "mela").status() == 401
+    for other in [new_account(:learner), new_account(:family), admin()] {
+      expect post_term(other, "mela").status() == 403
+    }
+
+    custodian = new_account(:custodian)
+    expect post_term(custodian, "mela").status() == 201
+    expect post_term(custodian, "mela").status() == 409
+    for bad in ["", " - ", "a".repeat(101), "me\u{0}la"] {
+      expect post_term(custodian, bad).status() == 400
+    }
+  })
+}
