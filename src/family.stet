@@ -1,0 +1,130 @@
+// The graph of people and their links, and the paths through it. It holds no names.
+import json { Json }
+import sql { Row }
+
+pub type Sex = female | male
+pub Sex is Json, Row
+
+// All that a kinship rule can ask about someone.
+pub data Person is Row { id: Int, sex: Sex? = none, birth_year: Int? = none }
+
+pub table Relation | inverse: Relation {
+  parent           | :child
+  child            | :parent
+  sibling          | :sibling
+  spouse           | :spouse
+}
+
+pub Relation is Json, Row
+
+// Says that the relative is the person's parent, child, sibling or spouse.
+pub data Link is Json, Row { person_id: Int, relation: Relation, relative_id: Int }
+
+// A chain of links. Each hop's person is the parent, child, sibling or spouse of the one before.
+pub data Path { start: Person, hops: List<Hop> = [] }
+pub data Hop { relation: Relation, person: Person }
+
+// The start is at position 0, and the end at `hops.size`.
+pub fn Path.person(self, position: Size) -> Person {
+  require position <= @hops.size
+
+  if position == 0 { @start } else { @hops[position - 1].person }
+}
+
+fn Path.passes(self, id: Int) -> Bool { @start.id == id or @hops.any(hop => hop.person.id == id) }
+
+type Place = index of Family.members
+type Tie { relation: Relation, relative: Place }
+type Member { person: Person, ties: List<Tie> = [] }
+
+pub type Family { members: List<Member>, places: Map<Int, Place> }
+
+// Each link has to be between two of these people.
+pub fn Family.new(people: [Person], links: [Link]) -> Family {
+  var family = Family { members: people.map(person => Member { person }), places: Map() }
+  for place: Place, member in family.members { family.places[member.person.id] = place }
+
+  for link in links {
+    (person, relative) = (family.place_of(link.person_id), family.place_of(link.relative_id))
+    family.members[person].ties.push(Tie { relation: link.relation, relative })
+    family.members[relative].ties.push(Tie { relation: link.relation.inverse, relative: person })
+  }
+
+  family
+}
+
+fn Family.place_of(self, id: Int) -> Place {
+  @places.get(id) else panic("a link or a question names someone who wasn't loaded")
+}
+
+// The number of paths grows exponentially with their length, so a search has to be bounded.
+pub data Bounds {
+  max_links: Size,
+  max_paths: Size = 200_000,
+  max_tries: Size = 50_000_000,  // Links that are looked at, including those to dead ends.
+}
+
+pub data TooManyPaths {}
+
+type Search {
+  goal: Place,
+  bounds: Bounds,
+  distances: SideTable<Place, Int?>,  // From each person to the goal, if that's within max_links.
+  path: Path,
+  paths: Size = 0,
+  tries: Size = 0,
+}
+
+// Calls `visit` with every path from one person to another that has at most `max_links` links and
+// passes through nobody twice. Fails if the other bounds don't allow all of them to be visited.
+pub fn Family.each_path(self, from_id: Int, to_id: Int, bounds: Bounds, visit: fn(Path)) {
+  require from_id != to_id
+
+  (start, goal) = (@place_of(from_id), @place_of(to_id))
+  distances = @distances_to(goal, bounds.max_links)
+  var search = Search { goal, bounds, distances, path: Path { start: @members[start].person } }
+  @extend(edit search, start, visit)
+}
+
+fn Family.extend(self, edit search: Search, end: Place, visit: fn(Path)) {
+  if end == search.goal {
+    search.paths += 1
+    if search.paths > search.bounds.max_paths { fail TooManyPaths {} }
+    return visit(search.path)
+  }
+
+  for tie in @members[end].ties {
+    search.tries += 1
+    if search.tries > search.bounds.max_tries { fail TooManyPaths {} }
+
+    distance = search.distances[tie.relative] else continue
+    if search.path.hops.size + 1 + distance > search.bounds.max_links { continue }
+    person = @members[tie.relative].person
+    if search.path.passes(person.id) { continue }
+
+    search.path.hops.push(Hop { relation: tie.relation, person })
+    @extend(edit search, tie.relative, visit)
+    _ = search.path.hops.pop()
+  }
+}
+
+fn Family.distances_to(self, goal: Place, max_links: Size) -> SideTable<Place, Int?> {
+  var distances = SideTable<Place, Int?>.filled(@members, none)
+  distances[goal] = 0
+
+  var frontier: List<Place> = [goal]
+  for distance in 1..=max_links {
+    var reached = List<Place>()
+    for place in frontier {
+      for tie in @members[place].ties {
+        if distances[tie.relative] is not none { continue }
+        distances[tie.relative] = distance
+        reached.push(tie.relative)
+      }
+    }
+
+    frontier = reached
+  }
+
+  distances
+}
