@@ -1,0 +1,53 @@
+// Gathers the terms that all of the paths between two people give.
+import ./family { Bounds, Family, Path }
+import ./kinship { Rulebook, Step, TermId }
+
+// A term, with the shortest of the paths that give it, and the steps that reduce that path.
+pub data Finding { term: TermId, path: Path, steps: List<Step>, path_count: Size }
+
+pub data Survey {
+  findings: List<Finding> = [],  // One for each term, with the shortest path first.
+  shortest_path: Path? = none,   // Whether or not it gives a term.
+}
+
+pub fn take_survey(
+  family: Family,
+  rulebook: Rulebook,
+  speaker_id: Int,
+  relative_id: Int,
+  bounds: Bounds,
+) -> Survey {
+  require speaker_id != relative_id
+
+  var survey = Survey {}
+  family.each_path(speaker_id, relative_id, bounds, path => survey.add_path(rulebook, path))
+  survey.findings.sort_by(finding => (finding.path.hops.size, finding.term))
+  survey
+}
+
+fn Survey.add_path(edit self, rulebook: Rulebook, path: Path) {
+  if @shortest_path is not some(shortest) or path.hops.size < shortest.hops.size {
+    @shortest_path = path
+  }
+
+  chart = rulebook.reduce(path)
+  for conclusion in chart.conclusions() {
+    term = conclusion.term
+    edit known = @findings.first_where(finding => finding.term == term) else {
+      @findings.push(Finding {
+        term,
+        path: copy path,
+        steps: chart.explain(conclusion),
+        path_count: 1,
+      })
+
+      continue
+    }
+
+    known.path_count += 1
+    if path.hops.size < known.path.hops.size {
+      known.path = copy path
+      known.steps = chart.explain(conclusion)
+    }
+  }
+}
