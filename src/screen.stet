@@ -1,0 +1,49 @@
+// Keeps withheld names out of replies. Every text that people wrote goes through a Screen, which
+// shows it whole or not at all, so a spelling is never altered.
+import unicode
+
+// A text's letters and digits in one case and with no accents, and where its words start and end.
+type Words { letters: List<u8>, breaks: List<Size> }
+
+fn Words.of(text: Str) -> Words {
+  var letters = List<u8>(), breaks: List<Size> = [0]
+  for c in unicode.nfd(unicode.fold_full(text)).chars {
+    if unicode.is_default_ignorable(c) or unicode.category(c) is :nonspacing_mark { continue }
+    if is_part_of_word(c) {
+      letters.extend("{c}")
+    } else if breaks.last() != letters.size {
+      breaks.push(letters.size)
+    }
+  }
+
+  breaks.push(letters.size)
+  Words { letters, breaks }
+}
+
+// A modifier letter is usually a glottal stop, which people also type as an apostrophe.
+fn is_part_of_word(c: Char) -> Bool {
+  unicode.is_digit(c) or (unicode.is_letter(c) and unicode.category(c) is not :modifier_letter)
+}
+
+pub fn has_word(text: Str) -> Bool { not Words.of(text).letters.is_empty() }
+
+pub type Screen { withheld: Set<List<u8>> }
+
+pub fn Screen.new(withheld_names: [Text]) -> Screen {
+  Screen { withheld: Set.of(withheld_names.map(name => Words.of(name).letters)) }
+}
+
+// Returns none if one word of the text, or several in a row, spell a withheld name.
+pub fn Screen.show(self, text: Str) -> Text? {
+  if @catches(Words.of(text)) { none } else { text }
+}
+
+fn Screen.catches(self, words: Words) -> Bool {
+  for start in words.breaks {
+    for end in words.breaks {
+      if start < end and @withheld.has(words.letters[start..end]) { return true }
+    }
+  }
+
+  false
+}
