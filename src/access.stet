@@ -4,7 +4,7 @@
 import error
 import json { Json }
 import keys
-import sql { Row, Writable }
+import sql { Row, Rows, Writable }
 import server/auth
 import server/http { SignedIn, Staff }
 import server/tables
@@ -50,6 +50,23 @@ pub Custodian is verbs.Caller<Text> {
   }
 }
 
+// A family or a custodian.
+pub check Contributor { pub readonly account_id: Int, is_custodian: Bool }
+
+pub Contributor is verbs.Caller<Text> {
+  checks = ["family or custodian"]
+
+  fn admit(take by: SignedIn<Text>, _given: (), edit _tx: NoDatabase) -> Contributor {
+    is_custodian = by.role == Int(Role.custodian)
+    if not is_custodian and by.role != Int(Role.family) {
+      fail error.forbidden("only a family or a custodian may do that")
+    }
+
+    account_id = by.id.to_int() else panic("sign_in gives an account's number")
+    Contributor { account_id, is_custodian }
+  }
+}
+
 // ## Accounts
 
 pub type Accounts {}
@@ -70,3 +87,20 @@ pub type Terms {}
 Terms is tables.Shared { name = "term" }
 
 pub fn terms_for(_: Custodian) -> Writable<Terms, sql.Everyone> { Terms.rows() }
+
+// ## Families
+
+pub type People {}
+
+People is tables.Shared {
+  name = "person"
+  fixed = ["entered_by"]
+}
+
+pub fn people() -> Rows<People> { People.rows().read_only() }
+
+// A family changes the people whom it entered, and a custodian anyone.
+pub fn people_for(contributor: Contributor) -> Writable<People, sql.Everyone> {
+  if contributor.is_custodian { return People.rows() }
+  People.rows().restrict_to("entered_by = {contributor.account_id}")
+}

@@ -30,5 +30,17 @@ pub Migrations is db.Schema {
           meaning text not null)
         """,
     ),
+    db.step(
+      "create_person",
+      """
+        create table person (
+          id bigserial primary key,
+          entered_by bigint not null references account,
+          name text not null,
+          sex text check (sex in ('female', 'male')),
+          birth_year integer);
+        create index on person (entered_by)
+        """,
+    ),
   ]
 }

@@ -77,3 +77,53 @@ test "only a custodian adds a term, and only once" {
     }
   })
 }
+
+// ## People
+
+fn add_person(client: TestClient, name: Str, sex: Str, birth_year: Int) -> Int {
+  body = json.object().put("name", name).put("sex", sex).put("birth_year", birth_year)
+  new_id(client.post("/people", body.finish()))
+}
+
+test "a family enters, corrects and removes a person, whom a learner can only look up" {
+  with_server(() => {
+    (family, learner) = (new_account(:family), new_account(:learner))
+    id = add_person(family, "Nia", "female", 1970)
+    expect family.patch("/people/{id}", `{"name":"Nía","birth_year":null}`).status() == 204
+    expect learner.get("/people/{id}").json_at("name") == `"Nía"`
+    expect learner.get("/people").text_at("items.0.sex") == "female"
+    expect not learner.get("/people").contains("1970")
+
+    expect anonymous().get("/people").status() == 401
+    expect learner.post("/people", `{"name":"Ora"}`).status() == 403
+    expect admin().post("/people", `{"name":"Ora"}`).status() == 403
+    expect family.post("/people", `{"name":"Ora","birth_year":10000}`).status() == 400
+    expect family.patch("/people/{id}", `{"name":" "}`).status() == 400
+
+    expect family.delete("/people/{id}").status() == 204
+    expect learner.get("/people/{id}").status() == 404
+  })
+}
+
+test "a person is changed by their own family or a custodian, and not by another family" {
+  with_server(() => {
+    (family, other, custodian) =
+      (new_account(:family), new_account(:family), new_account(:custodian))
+    id = add_person(family, "Nia", "female", 1970)
+    expect other.patch("/people/{id}", `{"name":"Ora"}`).status() == 404
+    expect other.delete("/people/{id}").status() == 404
+    expect custodian.patch("/people/{id}", `{"birth_year":1971}`).status() == 204
+    expect family.get("/people/{id}").int_at("birth_year") == 1971
+    expect custodian.delete("/people/{id}").status() == 204
+  })
+}
+
+// This runs many times, and loses a different reply inside `simulate` each time.
+test "a retry doesn't enter a person twice, even if a reply is lost" {
+  with_server(() => {
+    family = new_account(:family).with_header("idempotency-key", "k")
+    _ = simulate(only: [:lost_reply], () => family.post("/people", `{"name":"Nia"}`))
+    expect family.post("/people", `{"name":"Nia"}`).status() == 201
+    expect family.get("/people").int_at("items.size") == 1
+  })
+}

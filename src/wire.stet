@@ -1,6 +1,7 @@
 // What several routes read and reply.
 import json { Json }
 import sql { Row }
+import server/owned
 import ./screen
 
 // A change replies with an id and no text. The library stores that reply for a retry, so it could
@@ -14,3 +15,6 @@ pub type Phrase = Text
     "must be up to 100 characters, with a letter or a digit"
 
 pub type Remark = Text where it.char_count() <= 500, "must be up to 500 characters"
+
+// Reads a list's `after` and `limit` from the query string.
+pub type Paging = owned.Wanted<100>
