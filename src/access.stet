@@ -104,3 +104,23 @@ pub fn people_for(contributor: Contributor) -> Writable<People, sql.Everyone> {
   if contributor.is_custodian { return People.rows() }
   People.rows().restrict_to("entered_by = {contributor.account_id}")
 }
+
+// ## Withheld names
+
+pub type WithheldNames {}
+WithheldNames is tables.Shared { name = "withheld_name" }
+
+pub fn withheld_names() -> Rows<WithheldNames> { WithheldNames.rows().read_only() }
+
+// Any family may withhold anyone's name, since it can't wait for whoever entered it. This returns a
+// statement and not the rows, so that a family can't release one.
+pub fn withhold(_: Contributor, person_id: Int, names: [Text]) -> sql.Statement {
+  """
+    insert into {WithheldNames.rows()} (person_id, name)
+    select {person_id}, unnest({names}::text[]) on conflict do nothing
+    """
+}
+
+pub fn withheld_names_for(_: Custodian) -> Writable<WithheldNames, sql.Everyone> {
+  WithheldNames.rows()
+}

@@ -1,5 +1,6 @@
 // The tables.
 import server/db
+import server/db_rules
 import server/idempotency_sql
 
 pub type Migrations {}
@@ -41,6 +42,22 @@ pub Migrations is db.Schema {
           birth_year integer);
         create index on person (entered_by)
         """,
+    ),
+    db.step(
+      "create_withheld_name",
+      """
+        create table withheld_name (
+          person_id bigint not null references person,
+          name text not null,
+          primary key (person_id, name))
+        """,
+    ),
+    // A corrected spelling would no longer match the withheld one, and so would be shown.
+    db_rules.on_update(
+      "withheld_name_is_fixed",
+      "person",
+      "new.name = old.name or not exists (select 1 from withheld_name where person_id = new.id)",
+      message: "a name can't be changed while it's withheld",
     ),
   ]
 }

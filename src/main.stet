@@ -13,11 +13,13 @@ import ./accounts
 import ./database
 import ./people
 import ./terms
+import ./withholding
 
 fn add_routes(edit router: http.Router<Text>) {
   accounts.add_routes(edit router)
   terms.add_routes(edit router)
   people.add_routes(edit router)
+  withholding.add_routes(edit router)
   router.health("/healthz", () => true)
 }
 

@@ -2,6 +2,7 @@
 // Every person and every word in them is invented.
 import json
 import keys { FakeKeys }
+import tasks
 import server/db { Schema }
 import server/scenarios { Reply, TestClient, anonymous, as_user }
 import server/test_db
@@ -125,5 +126,62 @@ test "a retry doesn't enter a person twice, even if a reply is lost" {
     _ = simulate(only: [:lost_reply], () => family.post("/people", `{"name":"Nia"}`))
     expect family.post("/people", `{"name":"Nia"}`).status() == 201
     expect family.get("/people").int_at("items.size") == 1
+  })
+}
+
+// ## Withheld names
+
+test "any family withholds a name, nobody then sees it, and only a custodian releases it" {
+  with_server(() => {
+    (family, other) = (new_account(:family), new_account(:family))
+    (learner, custodian) = (new_account(:learner), new_account(:custodian))
+    id = add_person(family, "Tavi Orel", "male", 1940)
+    for name in ["TAVI OREL", "Little Tavi", "Nia Orel"] {
+      _ = add_person(other, name, "male", 2000)
+    }
+
+    expect learner.put("/withheld/{id}", "\{}").status() == 403
+    expect other.put("/withheld/99", "\{}").status() == 404
+    expect other.put("/withheld/{id}", `{"also":["Tavi"]}`).status() == 204
+    expect other.put("/withheld/{id}", "\{}").status() == 204
+    for client in [family, other, learner, custodian, admin()] {
+      expect client.get("/people/{id}").json_at("name") == "null"
+      listed = client.get("/people")
+      expect not listed.body.lower_ascii().contains("tavi") and listed.contains("Nia Orel")
+    }
+
+    expect custodian.get("/withheld").json_at("items") == `[{"person_id":1}]`
+    for client in [family, other, admin()] {
+      expect client.delete("/withheld/{id}").status() == 403
+    }
+
+    expect custodian.delete("/withheld/{id}").status() == 204
+    expect learner.get("/people/{id}").text_at("name") == "Tavi Orel"
+  })
+}
+
+test "a name isn't released by changing or removing its person" {
+  with_server(() => {
+    family = new_account(:family)
+    id = add_person(family, "Tavvi", "male", 1940)
+    expect family.put("/withheld/{id}", "\{}").status() == 204
+    expect family.patch("/people/{id}", `{"name":"Tavi"}`).status() == 409
+    expect family.delete("/people/{id}").status() == 409
+    expect family.patch("/people/{id}", `{"birth_year":1941}`).status() == 204
+    expect family.get("/people/{id}").json_at("name") == "null"
+  })
+}
+
+test "a name that's changed and withheld at once ends up withheld" {
+  with_server(() => {
+    (family, other) = (new_account(:family), new_account(:family))
+    id = add_person(family, "Tavvi", "male", 1940)
+    statuses = simulate(only: [], () => tasks.map_index(2, i => {
+      if i == 0 { return other.put("/withheld/{id}", "\{}").status() }
+      family.patch("/people/{id}", `{"name":"Tavi"}`).status()
+    }))
+
+    expect statuses[0] == 204 and statuses[1] is 204 | 409
+    expect family.get("/people/{id}").json_at("name") == "null"
   })
 }

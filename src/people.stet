@@ -7,8 +7,10 @@ import server/http { Created, SignedIn }
 import server/row
 import server/verbs { Verbs }
 import ./access { Contributor }
-import ./family { Sex }
+import ./family { Person, Sex }
+import ./screen { Screen }
 import ./wire { Added, Paging, Phrase }
+import ./withholding
 
 pub fn add_routes(edit router: http.Router<Text>) {
   router.query("GET /people", list_people)
@@ -18,14 +20,25 @@ pub fn add_routes(edit router: http.Router<Text>) {
   router.change("DELETE /people/:id", remove_person)
 }
 
-data PersonView is Json, Row { id: Int, name: Text, sex: Sex?, birth_year: Int? }
+pub data PersonRow is Row { facts: Person, name: Text }
+
+// The name is null if it's withheld, whether it was marked for this person or for a namesake.
+pub data PersonView { id: Int, name: Text?, sex: Sex?, birth_year: Int? }
+pub PersonView is Json { writes_null = true }
+
+pub fn PersonRow.view(self, screen: Screen) -> PersonView {
+  Person { id, sex, birth_year } = @facts
+  PersonView { id, name: screen.show(@name), sex, birth_year }
+}
 
 fn list_people(_: SignedIn<Text>, edit tx: Tx, paging: Paging) -> Page<PersonView> {
-  tx.page<PersonView>(access.people(), "id", paging.page())
+  screen = withholding.load_screen(edit tx)
+  page = tx.page<PersonRow>(access.people(), "id", paging.page())
+  Page { items: page.items.map(person => person.view(screen)), next: page.next }
 }
 
 fn show_person(_: SignedIn<Text>, edit tx: Tx, id: Int) -> PersonView {
-  error.found(tx.find<PersonView>(access.people(), id))
+  error.found(tx.find<PersonRow>(access.people(), id)).view(withholding.load_screen(edit tx))
 }
 
 type Year = Int where 1 <= it <= 9999
@@ -46,6 +59,7 @@ fn change_person(contributor: Contributor, edit tx: Tx, id: Int, patch: http.Pat
   tx.save(people, before, Editable { id, details: patch.applied_to(before.details) })
 }
 
+// The database refuses this while their name is withheld, since that would release it.
 fn remove_person(contributor: Contributor, edit tx: Tx, id: Int) {
   tx.must_change("delete from {access.people_for(contributor)} where id = {id}")
 }
