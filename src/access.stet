@@ -86,6 +86,7 @@ pub fn accounts_for(_: Staff<Text>) -> Writable<Accounts, sql.Everyone> {
 pub type Terms {}
 Terms is tables.Shared { name = "term" }
 
+pub fn terms() -> Rows<Terms> { Terms.rows().read_only() }
 pub fn terms_for(_: Custodian) -> Writable<Terms, sql.Everyone> { Terms.rows() }
 
 // ## Families

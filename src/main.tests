@@ -79,6 +79,43 @@ test "only a custodian adds a term, and only once" {
   })
 }
 
+// These differ only in case, in spaces, or in how an accent is encoded.
+const awkward_spellings: List<Text> = [
+  "ŋaḻa",
+  "ŋal\u{331}a",
+  "Ŋaḻa",
+  " ŋaḻa ",
+  "ŋa'ḻa",
+  "ŋa’ḻa",
+  `ŋa"ḻa\`,
+]
+
+test "a spelling comes back byte for byte" {
+  with_server(() => {
+    custodian = new_account(:custodian)
+    for spelling in awkward_spellings { _ = new_id(post_term(custodian, spelling)) }
+
+    listed = new_account(:learner).get("/terms")
+    for i, spelling in awkward_spellings { expect listed.text_at("items.{i}.spelling") == spelling }
+  })
+}
+
+test "only a custodian corrects or removes a term" {
+  with_server(() => {
+    (custodian, family) = (new_account(:custodian), new_account(:family))
+    (id, _) = (new_id(post_term(custodian, "mella", "mother")), post_term(custodian, "dovo"))
+    expect family.patch("/terms/{id}", `{"spelling":"mela"}`).status() == 403
+    expect family.delete("/terms/{id}").status() == 403
+
+    expect custodian.patch("/terms/{id}", `{"spelling":"dovo"}`).status() == 409
+    expect custodian.patch("/terms/{id}", `{"spelling":"mela"}`).status() == 204
+    expect family.get("/terms").json_at("items.0")
+      == `{"id":1,"spelling":"mela","meaning":"mother"}`
+    expect custodian.delete("/terms/{id}").status() == 204
+    expect family.get("/terms").int_at("items.size") == 1
+  })
+}
+
 // ## People
 
 fn add_person(client: TestClient, name: Str, sex: Str, birth_year: Int) -> Int {
@@ -183,5 +220,18 @@ test "a name that's changed and withheld at once ends up withheld" {
 
     expect statuses[0] == 204 and statuses[1] is 204 | 409
     expect family.get("/people/{id}").json_at("name") == "null"
+  })
+}
+
+test "a term's spelling or meaning is left out whole if it has a withheld name in it" {
+  with_server(() => {
+    custodian = new_account(:custodian)
+    _ = (post_term(custodian, "tavi", "uncle"), post_term(custodian, "mela", "as Tavi said it"))
+    id = add_person(custodian, "Tavi", "male", 1940)
+    expect custodian.put("/withheld/{id}", "\{}").status() == 204
+
+    listed = custodian.get("/terms")
+    expect listed.json_at("items.0") == `{"id":1,"spelling":null,"meaning":"uncle"}`
+    expect listed.json_at("items.1") == `{"id":2,"spelling":"mela","meaning":null}`
   })
 }

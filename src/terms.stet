@@ -1,21 +1,56 @@
 // The routes for the community's kinship terms.
 import error
 import json { Json }
-import server/db { Tx }
-import server/http { Created }
+import sql { Row }
+import server/db { Page, Tx }
+import server/http { Created, SignedIn }
 import server/verbs { Verbs }
 import ./access { Custodian }
-import ./wire { Added, Phrase, Remark }
+import ./screen { Screen }
+import ./wire { Added, Paging, Phrase, Remark }
+import ./withholding
 
-pub fn add_routes(edit router: http.Router<Text>) { router.change("POST /terms", add_term) }
+pub fn add_routes(edit router: http.Router<Text>) {
+  router.query("GET /terms", list_terms)
+  router.change("POST /terms", add_term)
+  router.change("PATCH /terms/:id", change_term)
+  router.change("DELETE /terms/:id", remove_term)
+}
 
-data NewTerm is Json { spelling: Phrase, meaning: Remark = "" }
+pub data TermRow is Row { id: Int, spelling: Text, meaning: Text }
 
-fn add_term(custodian: Custodian, edit tx: Tx, new: NewTerm) -> Created<Added> {
+// A text is null if it has a withheld name in it.
+pub data TermView { id: Int, spelling: Text?, meaning: Text? }
+pub TermView is Json { writes_null = true }
+
+pub fn TermRow.view(self, screen: Screen) -> TermView {
+  TermView { id: @id, spelling: screen.show(@spelling), meaning: screen.show(@meaning) }
+}
+
+fn list_terms(_: SignedIn<Text>, edit tx: Tx, paging: Paging) -> Page<TermView> {
+  screen = withholding.load_screen(edit tx)
+  page = tx.page<TermRow>(access.terms(), "id", paging.page())
+  Page { items: page.items.map(term => term.view(screen)), next: page.next }
+}
+
+data Details is Json, Row { spelling: Phrase, meaning: Remark = "" }
+data Editable is Row { id: Int, details: Details }
+
+fn add_term(custodian: Custodian, edit tx: Tx, new: Details) -> Created<Added> {
   added = tx.execute_one<Added>("""
     insert into {access.terms_for(custodian)} (spelling, meaning)
     values ({new.spelling}, {new.meaning})
     on conflict (spelling) do nothing returning id
     """)
   Created(added else fail error.conflict("a term is already spelled that way", code: "duplicate"))
+}
+
+fn change_term(custodian: Custodian, edit tx: Tx, id: Int, patch: http.Patch<Details>) {
+  terms = access.terms_for(custodian)
+  before = error.found(tx.find<Editable>(terms, id))
+  tx.save(terms, before, Editable { id, details: patch.applied_to(before.details) })
+}
+
+fn remove_term(custodian: Custodian, edit tx: Tx, id: Int) {
+  tx.must_change("delete from {access.terms_for(custodian)} where id = {id}")
 }
