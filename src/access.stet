@@ -106,6 +106,19 @@ pub fn people_for(contributor: Contributor) -> Writable<People, sql.Everyone> {
   People.rows().restrict_to("entered_by = {contributor.account_id}")
 }
 
+pub type Links {}
+Links is tables.Shared { name = "link" }
+
+pub fn links() -> Rows<Links> { Links.rows().read_only() }
+
+// A link may join two families, and then either of them may add or remove it.
+pub fn links_for(contributor: Contributor) -> Writable<Links, sql.Everyone> {
+  Links.rows().restrict_to("""
+    exists (
+      select 1 from {people_for(contributor)} where person.id in (link.person_id, link.relative_id))
+    """)
+}
+
 // ## Withheld names
 
 pub type WithheldNames {}

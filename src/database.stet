@@ -59,5 +59,18 @@ pub Migrations is db.Schema {
       "new.name = old.name or not exists (select 1 from withheld_name where person_id = new.id)",
       message: "a name can't be changed while it's withheld",
     ),
+    db.step(
+      "create_link",
+      """
+        create table link (
+          id bigserial primary key,
+          person_id bigint not null references person on delete cascade,
+          relation text not null check (relation in ('parent', 'sibling', 'spouse')),
+          relative_id bigint not null references person on delete cascade,
+          unique (person_id, relation, relative_id),
+          check (person_id < relative_id or (relation = 'parent' and person_id > relative_id)));
+        create index on link (relative_id)
+        """,
+    ),
   ]
 }

@@ -11,6 +11,7 @@ import server/http
 import ./access { Role }
 import ./accounts
 import ./database
+import ./links
 import ./people
 import ./terms
 import ./withholding
@@ -19,6 +20,7 @@ fn add_routes(edit router: http.Router<Text>) {
   accounts.add_routes(edit router)
   terms.add_routes(edit router)
   people.add_routes(edit router)
+  links.add_routes(edit router)
   withholding.add_routes(edit router)
   router.health("/healthz", () => true)
 }

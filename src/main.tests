@@ -235,3 +235,60 @@ test "a term's spelling or meaning is left out whole if it has a withheld name i
     expect listed.json_at("items.1") == `{"id":2,"spelling":"mela","meaning":null}`
   })
 }
+
+// ## Links
+
+fn post_link(client: TestClient, person_id: Int, relation: Str, relative_id: Int) -> Reply {
+  body = json.object().put("person_id", person_id).put("relation", relation)
+  client.post("/links", body.put("relative_id", relative_id).finish())
+}
+
+fn add_three(client: TestClient) -> (Int, Int, Int) {
+  ids = ["Nia", "Ora", "Pel"].map(name => add_person(client, name, "female", 1970))
+  (ids[0], ids[1], ids[2])
+}
+
+test "a link is kept once, from whichever end it's stated, and goes with its person" {
+  with_server(() => {
+    family = new_account(:family)
+    (nia, ora, pel) = add_three(family)
+    expect post_link(family, nia, "child", ora).status() == 201
+    expect post_link(family, ora, "parent", nia).status() == 409
+    expect post_link(family, pel, "sibling", ora).status() == 201
+    expect post_link(family, ora, "sibling", pel).status() == 409
+    expect post_link(family, nia, "spouse", nia).status() == 400
+    expect post_link(family, nia, "spouse", 99).status() == 404
+
+    expect family.get("/links?person_id={nia}").json_at("items")
+      == `[{"id":1,"person_id":2,"relation":"parent","relative_id":1}]`
+    expect family.delete("/people/{ora}").status() == 204
+    expect family.get("/links").int_at("items.size") == 0
+  })
+}
+
+test "a family adds and removes only links that reach one of its own people" {
+  with_server(() => {
+    (family, other) = (new_account(:family), new_account(:family))
+    (nia, ora, _) = add_three(family)
+    rudo = add_person(other, "Rudo", "male", 1970)
+    expect post_link(other, nia, "sibling", ora).status() == 403
+    expect post_link(new_account(:learner), nia, "sibling", ora).status() == 403
+
+    inside = new_id(post_link(family, nia, "sibling", ora))
+    across = new_id(post_link(other, nia, "spouse", rudo))
+    expect other.delete("/links/{inside}").status() == 404
+    expect family.delete("/links/{across}").status() == 204
+    expect new_account(:custodian).delete("/links/{inside}").status() == 204
+  })
+}
+
+test "nobody becomes their own ancestor, even by links that are added at once" {
+  with_server(() => {
+    family = new_account(:family)
+    (nia, ora, pel) = add_three(family)
+    circle = [(nia, ora), (ora, pel), (pel, nia)]
+    statuses =
+      tasks.map_index(3, i => post_link(family, circle[i].0, "parent", circle[i].1).status())
+    expect statuses.sorted() == [201, 201, 409]
+  })
+}
