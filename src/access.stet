@@ -89,6 +89,12 @@ Terms is tables.Shared { name = "term" }
 pub fn terms() -> Rows<Terms> { Terms.rows().read_only() }
 pub fn terms_for(_: Custodian) -> Writable<Terms, sql.Everyone> { Terms.rows() }
 
+pub type Rules {}
+Rules is tables.Shared { name = "rule" }
+
+pub fn rules() -> Rows<Rules> { Rules.rows().read_only() }
+pub fn rules_for(_: Custodian) -> Writable<Rules, sql.Everyone> { Rules.rows() }
+
 // ## Families
 
 pub type People {}

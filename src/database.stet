@@ -72,5 +72,27 @@ pub Migrations is db.Schema {
         create index on link (relative_id)
         """,
     ),
+    db.step(
+      "create_rule",
+      """
+        create table rule (
+          id bigserial primary key,
+          kind text not null check (kind in ('link', 'combine', 'same_term')),
+          relation text check (relation in ('parent', 'child', 'sibling', 'spouse')),
+          first bigint references term,
+          second bigint references term,
+          gives bigint references term,
+          speaker_sex text check (speaker_sex in ('female', 'male')),
+          via_sex text check (via_sex in ('female', 'male')),
+          relative_sex text check (relative_sex in ('female', 'male')),
+          relative_age text check (relative_age in ('older', 'younger')),
+          constraint has_fields_of_kind check (
+            (relation is not null) = (kind = 'link')
+            and (first is not null) = (kind = 'combine')
+            and (second is not null) = (kind <> 'link')
+            and (gives is not null) = (kind <> 'same_term')
+            and (via_sex is null or kind <> 'link')))
+        """,
+    ),
   ]
 }

@@ -13,12 +13,14 @@ import ./accounts
 import ./database
 import ./links
 import ./people
+import ./rules
 import ./terms
 import ./withholding
 
 fn add_routes(edit router: http.Router<Text>) {
   accounts.add_routes(edit router)
   terms.add_routes(edit router)
+  rules.add_routes(edit router)
   people.add_routes(edit router)
   links.add_routes(edit router)
   withholding.add_routes(edit router)

@@ -51,6 +51,7 @@ fn change_term(custodian: Custodian, edit tx: Tx, id: Int, patch: http.Patch<Det
   tx.save(terms, before, Editable { id, details: patch.applied_to(before.details) })
 }
 
+// The database refuses this while the term is in use.
 fn remove_term(custodian: Custodian, edit tx: Tx, id: Int) {
   tx.must_change("delete from {access.terms_for(custodian)} where id = {id}")
 }
