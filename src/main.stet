@@ -10,6 +10,7 @@ import server/db { Db, Tx }
 import server/http
 import ./access { Role }
 import ./accounts
+import ./answers
 import ./database
 import ./links
 import ./people
@@ -24,6 +25,7 @@ fn add_routes(edit router: http.Router<Text>) {
   people.add_routes(edit router)
   links.add_routes(edit router)
   withholding.add_routes(edit router)
+  answers.add_routes(edit router)
   router.health("/healthz", () => true)
 }
 

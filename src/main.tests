@@ -244,24 +244,24 @@ fn post_link(client: TestClient, person_id: Int, relation: Str, relative_id: Int
 }
 
 fn add_three(client: TestClient) -> (Int, Int, Int) {
-  ids = ["Nia", "Ora", "Pel"].map(name => add_person(client, name, "female", 1970))
+  ids = ["Ilu", "Wen", "Zefa"].map(name => add_person(client, name, "female", 1970))
   (ids[0], ids[1], ids[2])
 }
 
 test "a link is kept once, from whichever end it's stated, and goes with its person" {
   with_server(() => {
     family = new_account(:family)
-    (nia, ora, pel) = add_three(family)
-    expect post_link(family, nia, "child", ora).status() == 201
-    expect post_link(family, ora, "parent", nia).status() == 409
-    expect post_link(family, pel, "sibling", ora).status() == 201
-    expect post_link(family, ora, "sibling", pel).status() == 409
-    expect post_link(family, nia, "spouse", nia).status() == 400
-    expect post_link(family, nia, "spouse", 99).status() == 404
+    (ilu, wen, zefa) = add_three(family)
+    expect post_link(family, ilu, "child", wen).status() == 201
+    expect post_link(family, wen, "parent", ilu).status() == 409
+    expect post_link(family, zefa, "sibling", wen).status() == 201
+    expect post_link(family, wen, "sibling", zefa).status() == 409
+    expect post_link(family, ilu, "spouse", ilu).status() == 400
+    expect post_link(family, ilu, "spouse", 99).status() == 404
 
-    expect family.get("/links?person_id={nia}").json_at("items")
+    expect family.get("/links?person_id={ilu}").json_at("items")
       == `[{"id":1,"person_id":2,"relation":"parent","relative_id":1}]`
-    expect family.delete("/people/{ora}").status() == 204
+    expect family.delete("/people/{wen}").status() == 204
     expect family.get("/links").int_at("items.size") == 0
   })
 }
@@ -269,13 +269,13 @@ test "a link is kept once, from whichever end it's stated, and goes with its per
 test "a family adds and removes only links that reach one of its own people" {
   with_server(() => {
     (family, other) = (new_account(:family), new_account(:family))
-    (nia, ora, _) = add_three(family)
+    (ilu, wen, _) = add_three(family)
     rudo = add_person(other, "Rudo", "male", 1970)
-    expect post_link(other, nia, "sibling", ora).status() == 403
-    expect post_link(new_account(:learner), nia, "sibling", ora).status() == 403
+    expect post_link(other, ilu, "sibling", wen).status() == 403
+    expect post_link(new_account(:learner), ilu, "sibling", wen).status() == 403
 
-    inside = new_id(post_link(family, nia, "sibling", ora))
-    across = new_id(post_link(other, nia, "spouse", rudo))
+    inside = new_id(post_link(family, ilu, "sibling", wen))
+    across = new_id(post_link(other, ilu, "spouse", rudo))
     expect other.delete("/links/{inside}").status() == 404
     expect family.delete("/links/{across}").status() == 204
     expect new_account(:custodian).delete("/links/{inside}").status() == 204
@@ -285,8 +285,8 @@ test "a family adds and removes only links that reach one of its own people" {
 test "nobody becomes their own ancestor, even by links that are added at once" {
   with_server(() => {
     family = new_account(:family)
-    (nia, ora, pel) = add_three(family)
-    circle = [(nia, ora), (ora, pel), (pel, nia)]
+    (ilu, wen, zefa) = add_three(family)
+    circle = [(ilu, wen), (wen, zefa), (zefa, ilu)]
     statuses =
       tasks.map_index(3, i => post_link(family, circle[i].0, "parent", circle[i].1).status())
     expect statuses.sorted() == [201, 201, 409]
@@ -326,5 +326,138 @@ test "a rule needs just the fields of its kind, and terms that exist" {
     ] {
       expect custodian.post("/rules", rule).status() == status
     }
+  })
+}
+
+// ## Answers
+
+data Sample { custodian: TestClient, family: TestClient, learner: TestClient }
+
+// The sample's terms and people are entered in this order, so these are their ids.
+const mela = 1  // mother
+const dovo = 2  // father
+const sefi = 3  // older sister
+const runi = 4  // a woman's child
+const kesh = 5  // father's wife
+
+const tavi = 1  // He is Nia's and Bemo's son.
+const nia = 2
+const ora = 3  // She is Nia's older sister.
+const bemo = 4
+const pel = 5  // She is linked to nobody.
+
+fn enter_sample() -> Sample {
+  (custodian, family) = (new_account(:custodian), new_account(:family))
+  for spelling in ["meḻa", "dovo", "sefi", "runi", "kesh"] {
+    _ = new_id(post_term(custodian, spelling))
+  }
+
+  for rule in [
+    `{"kind":"link","relation":"parent","gives":1,"when":{"relative_sex":"female"}}`,
+    `{"kind":"link","relation":"parent","gives":2,"when":{"relative_sex":"male"}}`,
+    `{"kind":"link","relation":"sibling","gives":3,"when":{"relative_sex":"female","relative_age":"older"}}`,
+    `{"kind":"link","relation":"child","gives":4,"when":{"speaker_sex":"female"}}`,
+    `{"kind":"same_term","second":3,"when":{"via_sex":"female"}}`,
+  ] {
+    _ = new_id(custodian.post("/rules", rule))
+  }
+
+  for (name, sex, birth_year) in [
+    ("Tavi", "male", 2010),
+    ("Nia", "female", 1985),
+    ("Ora", "female", 1980),
+    ("Bemo", "male", 1982),
+    ("Pel", "female", 1990),
+  ] {
+    _ = add_person(family, name, sex, birth_year)
+  }
+
+  for (person, relation, relative) in [
+    (nia, "child", tavi),
+    (tavi, "parent", bemo),
+    (ora, "sibling", nia),
+  ] {
+    _ = new_id(post_link(family, person, relation, relative))
+  }
+
+  Sample { custodian, family, learner: new_account(:learner) }
+}
+
+fn Sample.ask(self, speaker: Int, relative: Int, query: Str = "") -> Reply {
+  @learner.get("/people/{speaker}/calls/{relative}{query}")
+}
+
+fn verdict(reply: Reply) -> (Text, List<Int>) {
+  term_ids = List.filled_by(reply.int_at("terms.size"), i => reply.int_at("terms.{i}.term.id"))
+  (reply.text_at("outcome"), term_ids)
+}
+
+fn step_texts(reply: Reply) -> List<Text> {
+  List.filled_by(reply.int_at("terms.0.steps.size"), i => reply.text_at("terms.0.steps.{i}.text"))
+}
+
+test "a mother's sister takes the mother's term, step by step" {
+  with_server(() => {
+    reply = enter_sample().ask(tavi, ora)
+    expect verdict(reply) == ("one_term", [mela])
+    expect reply.text_at("terms.0.term.spelling") == "meḻa"
+    expect reply.text_at("terms.0.path.0.person.name") == "Nia"
+    expect reply.text_at("terms.0.path.1.relation") == "sibling"
+    expect reply.int_at("terms.0.steps.2.rule_id") == 5
+    expect step_texts(reply) == [
+      "Nia is the parent of Tavi, so Tavi calls Nia “meḻa”.",
+      "Ora is the sibling of Nia, so Nia calls Ora “sefi”.",
+      "Tavi calls Nia “meḻa” and Nia calls Ora “sefi”, so Tavi calls Ora “meḻa”.",
+    ]
+  })
+}
+
+test "no term is made up where the rules or the links run out" {
+  with_server(() => {
+    sample = enter_sample()
+    expect verdict(sample.ask(nia, tavi)) == ("one_term", [runi])
+    expect verdict(sample.ask(bemo, tavi)) == ("no_term", [])  // He isn't a woman.
+    expect verdict(sample.ask(nia, ora)) == ("one_term", [sefi])
+    expect verdict(sample.ask(ora, nia)) == ("no_term", [])  // She isn't older.
+    expect sample.ask(ora, tavi).text_at("unnamed_path.1.relation") == "child"
+    expect verdict(sample.ask(tavi, pel)) == ("no_path", [])
+    expect verdict(sample.ask(tavi, ora, "?max_links=1")) == ("no_path", [])
+
+    expect sample.ask(tavi, tavi).status() == 400 and sample.ask(tavi, 99).status() == 404
+    expect sample.ask(tavi, ora, "?max_links=13").status() == 400
+    expect anonymous().get("/people/{tavi}/calls/{ora}").status() == 401
+
+    expect sample.custodian.delete("/rules/5").status() == 204
+    expect verdict(sample.ask(tavi, ora)) == ("no_term", [])
+  })
+}
+
+// Ora marries Bemo, so Tavi now reaches her through his father too. Returns that link's id.
+fn Sample.add_marriage(self) -> Int {
+  _ = new_id(@custodian.post("/rules", `{"kind":"link","relation":"spouse","gives":5}`))
+  _ = new_id(@custodian.post("/rules", `{"kind":"combine","first":2,"second":5,"gives":5}`))
+  new_id(post_link(@family, bemo, "spouse", ora))
+}
+
+test "when paths give different terms, each is shown with its own path" {
+  with_server(() => {
+    sample = enter_sample()
+    _ = sample.add_marriage()
+    reply = sample.ask(tavi, ora)
+    expect verdict(reply) == ("several_terms", [mela, kesh])
+    expect reply.int_at("terms.0.path.0.person.id") == nia
+    expect reply.int_at("terms.1.path.0.person.id") == bemo
+  })
+}
+
+test "an explanation has a number in place of a withheld name, or of a term that sounds it" {
+  with_server(() => {
+    sample = enter_sample()
+    expect sample.family.put("/withheld/{nia}", `{"also":["Sefi"]}`).status() == 204
+    expect step_texts(sample.ask(tavi, ora)) == [
+      "[person 2] is the parent of Tavi, so Tavi calls [person 2] “meḻa”.",
+      "Ora is the sibling of [person 2], so [person 2] calls Ora [term 3].",
+      "Tavi calls [person 2] “meḻa” and [person 2] calls Ora [term 3], so Tavi calls Ora “meḻa”.",
+    ]
   })
 }

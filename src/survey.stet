@@ -51,3 +51,13 @@ fn Survey.add_path(edit self, rulebook: Rulebook, path: Path) {
     }
   }
 }
+
+pub type Outcome = one_term | several_terms | no_term | no_path
+
+pub fn Survey.outcome(self) -> Outcome {
+  match @findings.size {
+    0 => if @shortest_path is none { :no_path } else { :no_term }
+    1 => :one_term
+    else => :several_terms
+  }
+}

@@ -1,0 +1,57 @@
+// Everything that a question is answered from, as it was at one moment.
+import error
+import server/db { Tx }
+import ./access
+import ./explanation { Directory }
+import ./family { Bounds, Family, Link, TooManyPaths }
+import ./kinship { Rulebook }
+import ./people { PersonRow }
+import ./rules
+import ./screen { Screen }
+import ./survey { Survey }
+import ./terms { TermRow }
+import ./withholding
+
+pub type MaxLinks = Int where 1 <= it <= 12
+
+// This reaches a second cousin's grandchild by links to parents and children alone.
+pub const usual_max_links: MaxLinks = 8
+
+pub type Community {
+  people: List<PersonRow>,
+  links: List<Link>,
+  terms: List<TermRow>,
+  rulebook: Rulebook,
+  screen: Screen,
+}
+
+// Links are in a fixed order, so that a question always gets the same explanation.
+pub fn Community.load(edit tx: Tx) -> Community {
+  Community {
+    people: tx.all<PersonRow>("select id, sex, birth_year, name from {access.people()}"),
+    links: tx.all<Link>(
+      "select person_id, relation, relative_id from {access.links()} order by id"
+    ),
+    terms: tx.all<TermRow>("select * from {access.terms()}"),
+    rulebook: rules.load_rulebook(edit tx),
+    screen: withholding.load_screen(edit tx),
+  }
+}
+
+// This can take seconds, so call it in `request.compute`.
+pub fn Community.survey(self, speaker_id: Int, relative_id: Int, max_links: MaxLinks) -> Survey {
+  for id in [speaker_id, relative_id] {
+    if not @people.any(person => person.facts.id == id) { fail error.not_found() }
+  }
+
+  if speaker_id == relative_id { fail error.bad_request("that needs two different people") }
+
+  family = Family(@people.map(person => person.facts), @links)
+  survey.take_survey(family, @rulebook, speaker_id, relative_id, Bounds {
+    max_links,
+  }) catch TooManyPaths(_) {
+    fail error.new(422, "there are too many paths, so lower max_links", code: "too_many_paths")
+  }
+}
+
+pub fn Community.directory(self) -> Directory { Directory(@people, @terms, @screen) }
