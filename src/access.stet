@@ -95,6 +95,12 @@ Rules is tables.Shared { name = "rule" }
 pub fn rules() -> Rows<Rules> { Rules.rows().read_only() }
 pub fn rules_for(_: Custodian) -> Writable<Rules, sql.Everyone> { Rules.rows() }
 
+pub type Rulings {}
+Rulings is tables.Shared { name = "ruling" }
+
+pub fn rulings() -> Rows<Rulings> { Rulings.rows().read_only() }
+pub fn rulings_for(_: Custodian) -> Writable<Rulings, sql.Everyone> { Rulings.rows() }
+
 // ## Families
 
 pub type People {}

@@ -6,7 +6,8 @@ import server/verbs { Verbs }
 import ./community { Community, MaxLinks }
 import ./explanation { Explained, HopView }
 import ./people { PersonView }
-import ./survey { Outcome }
+import ./rulings { Ruling, RulingView }
+import ./survey { Outcome, Verdict }
 
 pub fn add_routes(edit router: http.Router<Text>) {
   router.read("GET /people/:speaker_id/calls/:relative_id", ask)
@@ -21,6 +22,8 @@ data Answer is Json {
   outcome: Outcome,
   terms: List<Explained>,
   unnamed_path: List<HopView>? = none,  // If no path gives a term, this is the shortest.
+  ruling: RulingView? = none,
+  has_lapsed_ruling: Bool,  // A custodian settled on a term that the rules no longer give.
 }
 
 fn ask(
@@ -30,23 +33,35 @@ fn ask(
   relative_id: Int,
   reach: Reach,
 ) -> Answer {
-  known = db.snapshot(tx => Community.load(edit tx))
-  request.compute(() => answer(known, speaker_id, relative_id, reach.max_links))
+  (known, ruling) = db.snapshot(tx => {
+    (Community.load(edit tx), rulings.find(edit tx, speaker_id, relative_id))
+  })
+
+  // Asking for shorter paths mustn't be a way around a ruling.
+  max_links = max(reach.max_links, ruling?.path_links else reach.max_links)
+  request.compute(() => answer(known, ruling, speaker_id, relative_id, max_links))
 }
 
-fn answer(known: Community, speaker_id: Int, relative_id: Int, max_links: MaxLinks) -> Answer {
+fn answer(
+  known: Community,
+  ruling: Ruling?,
+  speaker_id: Int,
+  relative_id: Int,
+  max_links: MaxLinks,
+) -> Answer {
   found = known.survey(speaker_id, relative_id, max_links)
-  (outcome, directory) = (found.outcome(), known.directory())
+  Verdict { outcome, findings } = found.verdict(ruling?.term_id)
+  unnamed_path = if outcome is :no_term { found.shortest_path } else { none }
+
+  directory = known.directory()
   Answer {
     speaker: directory.person(speaker_id),
     relative: directory.person(relative_id),
     max_links,
     outcome,
-    terms: found.findings.map(finding => directory.explain(finding)),
-    unnamed_path: if outcome is :no_term {
-      found.shortest_path.map(path => directory.path(path))
-    } else {
-      none
-    },
+    terms: findings.map(finding => directory.explain(finding)),
+    unnamed_path: unnamed_path.map(path => directory.path(path)),
+    ruling: if outcome is :settled { ruling.map(each => each.view(known.screen)) } else { none },
+    has_lapsed_ruling: ruling is not none and outcome is not :settled,
   }
 }

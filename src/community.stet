@@ -22,7 +22,7 @@ pub type Community {
   links: List<Link>,
   terms: List<TermRow>,
   rulebook: Rulebook,
-  screen: Screen,
+  pub readonly screen: Screen,
 }
 
 // Links are in a fixed order, so that a question always gets the same explanation.

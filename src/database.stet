@@ -94,5 +94,18 @@ pub Migrations is db.Schema {
             and (via_sex is null or kind <> 'link')))
         """,
     ),
+    db.step(
+      "create_ruling",
+      """
+        create table ruling (
+          speaker_id bigint not null references person on delete cascade,
+          relative_id bigint not null references person on delete cascade,
+          term_id bigint not null references term,
+          path_links integer not null check (path_links > 0),
+          note text not null,
+          primary key (speaker_id, relative_id));
+        create index on ruling (relative_id)
+        """,
+    ),
   ]
 }

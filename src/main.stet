@@ -15,6 +15,7 @@ import ./database
 import ./links
 import ./people
 import ./rules
+import ./rulings
 import ./terms
 import ./withholding
 
@@ -26,6 +27,7 @@ fn add_routes(edit router: http.Router<Text>) {
   links.add_routes(edit router)
   withholding.add_routes(edit router)
   answers.add_routes(edit router)
+  rulings.add_routes(edit router)
   router.health("/healthz", () => true)
 }
 

@@ -4,7 +4,7 @@ import json
 import keys { FakeKeys }
 import tasks
 import server/db { Schema }
-import server/scenarios { Reply, TestClient, anonymous, as_user }
+import server/scenarios { Reply, TestClient, anonymous, as_user, checkpoint, kill, start }
 import server/test_db
 
 with scenarios
@@ -460,4 +460,98 @@ test "an explanation has a number in place of a withheld name, or of a term that
       "Tavi calls [person 2] “meḻa” and [person 2] calls Ora [term 3], so Tavi calls Ora “meḻa”.",
     ]
   })
+}
+
+// ## Rulings
+
+fn settle(client: TestClient, term_id: Int, note: Str = "") -> Reply {
+  body = json.object().put("term_id", term_id).put("note", note).finish()
+  client.put("/rulings/{tavi}/{ora}", body)
+}
+
+test "only a custodian settles between terms, changes that, or reopens it" {
+  with_server(() => {
+    sample = enter_sample()
+    _ = sample.add_marriage()
+    for other in [sample.family, sample.learner, admin()] {
+      expect settle(other, kesh).status() == 403
+    }
+
+    expect settle(sample.custodian, dovo).status() == 409
+    expect verdict(sample.ask(tavi, ora)) == ("several_terms", [mela, kesh])
+
+    expect settle(sample.custodian, kesh).status() == 204
+    expect verdict(sample.ask(tavi, ora)) == ("settled", [kesh])
+    expect verdict(sample.ask(tavi, ora, "?max_links=1")) == ("settled", [kesh])
+    expect verdict(sample.ask(ora, tavi)) == ("no_term", [])
+
+    expect settle(sample.custodian, mela, "She raised him.").status() == 204
+    expect verdict(sample.ask(tavi, ora)) == ("settled", [mela])
+    expect sample.ask(tavi, ora).text_at("ruling.note") == "She raised him."
+
+    expect sample.family.delete("/rulings/{tavi}/{ora}").status() == 403
+    expect sample.custodian.delete("/rulings/{tavi}/{ora}").status() == 204
+    expect verdict(sample.ask(tavi, ora)) == ("several_terms", [mela, kesh])
+  })
+}
+
+test "a ruling lapses while the rules don't give its term" {
+  with_server(() => {
+    sample = enter_sample()
+    marriage = sample.add_marriage()
+    expect settle(sample.custodian, kesh).status() == 204
+    expect sample.family.delete("/links/{marriage}").status() == 204
+
+    reply = sample.ask(tavi, ora)
+    expect verdict(reply) == ("one_term", [mela]) and not reply.contains("kesh")
+    expect reply.json_at("has_lapsed_ruling") == "true"
+
+    _ = new_id(post_link(sample.family, ora, "spouse", bemo))
+    expect verdict(sample.ask(tavi, ora)) == ("settled", [kesh])
+  })
+}
+
+test "two custodians who settle at once leave one ruling, which outlasts a restart" {
+  with_server(() => {
+    sample = enter_sample()
+    _ = sample.add_marriage()
+    (custodians, choices) = ([sample.custodian, new_account(:custodian)], [mela, kesh])
+    expect tasks.map_index(2, i => settle(custodians[i], choices[i]).status()) == [204, 204]
+
+    kill()
+    start([])
+    listed = sample.learner.get("/rulings")
+    expect listed.int_at("items.size") == 1
+    expect verdict(sample.ask(tavi, ora)) == ("settled", [listed.int_at("items.0.term_id")])
+  })
+}
+
+// ## Every reply
+
+test "a withheld name is in no reply to anyone, nor in the log" {
+  with_server(() => {
+    since = checkpoint()
+    sample = enter_sample()
+    _ = (sample.add_marriage(), add_person(sample.family, "Young NIA", "female", 2020))
+    _ = sample.custodian.patch("/terms/{mela}", `{"meaning":"mother, as Nía taught it"}`)
+    _ = settle(sample.custodian, mela, "She is Nia's sister.")
+
+    var paths: List<Text> = ["/people", "/people/{nia}", "/terms", "/rulings"]
+    for (from, to) in [(tavi, ora), (tavi, nia), (nia, tavi), (ora, tavi), (nia, pel)] {
+      paths.push("/people/{from}/calls/{to}")
+    }
+
+    for path in paths { expect names_nia(sample.learner.get(path)) }
+    expect sample.family.put("/withheld/{nia}", "\{}").status() == 204
+    for client in [sample.learner, sample.family, sample.custodian] {
+      for path in paths + ["/links", "/rules"] { expect not names_nia(client.get(path)) }
+    }
+
+    expect since.places_reached("Nia") == [:peer("sql")]
+  })
+}
+
+fn names_nia(reply: Reply) -> Bool {
+  expect reply.status() == 200
+  ["Nia", "NIA", "Nía"].any(form => reply.contains(form))
 }

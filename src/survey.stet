@@ -52,12 +52,22 @@ fn Survey.add_path(edit self, rulebook: Rulebook, path: Path) {
   }
 }
 
-pub type Outcome = one_term | several_terms | no_term | no_path
+pub type Outcome = one_term | several_terms | settled | no_term | no_path
 
-pub fn Survey.outcome(self) -> Outcome {
-  match @findings.size {
+// What a learner is shown.
+pub data Verdict { outcome: Outcome, findings: List<Finding> }
+
+// `ruled` is the term that a custodian settled on, which counts only while the rules still give it.
+pub fn Survey.verdict(self, ruled: TermId?) -> Verdict {
+  if @findings.first_where(finding => finding.term == ruled) is some(chosen) {
+    return Verdict { outcome: :settled, findings: [chosen] }
+  }
+
+  outcome: Outcome = match @findings.size {
     0 => if @shortest_path is none { :no_path } else { :no_term }
     1 => :one_term
     else => :several_terms
   }
+
+  Verdict { outcome, findings: @findings }
 }

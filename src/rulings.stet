@@ -1,0 +1,87 @@
+// The routes by which a custodian settles what one person calls another.
+import error
+import json { Json }
+import sql { Row }
+import server/db { Page, Tx }
+import server/http { SignedIn }
+import server/verbs { Verbs }
+import ./access { Custodian }
+import ./community { Community, MaxLinks }
+import ./kinship { TermId }
+import ./screen { Screen }
+import ./wire { Paging, Remark }
+import ./withholding
+
+pub fn add_routes(edit router: http.Router<Text>) {
+  router.query("GET /rulings", list_rulings)
+  router.write("PUT /rulings/:speaker_id/:relative_id", settle)
+  router.change("DELETE /rulings/:speaker_id/:relative_id", reopen)
+}
+
+pub data Ruling is Row {
+  speaker_id: Int,
+  relative_id: Int,
+  term_id: TermId,
+  path_links: MaxLinks,  // The length of the shortest path that gave the term when it was settled.
+  note: Text,
+}
+
+// The note is null if it has a withheld name in it.
+pub data RulingView { speaker_id: Int, relative_id: Int, term_id: TermId, note: Text? }
+pub RulingView is Json { writes_null = true }
+
+pub fn Ruling.view(self, screen: Screen) -> RulingView {
+  RulingView {
+    speaker_id: @speaker_id,
+    relative_id: @relative_id,
+    term_id: @term_id,
+    note: screen.show(@note),
+  }
+}
+
+pub fn find(edit tx: Tx, speaker_id: Int, relative_id: Int) -> Ruling? {
+  tx.one<Ruling>("""
+    select * from {access.rulings()} where speaker_id = {speaker_id} and relative_id = {relative_id}
+    """)
+}
+
+fn list_rulings(_: SignedIn<Text>, edit tx: Tx, paging: Paging) -> Page<RulingView> {
+  screen = withholding.load_screen(edit tx)
+  page = tx.page<Ruling>(access.rulings(), "speaker_id, relative_id", paging.page())
+  Page { items: page.items.map(ruling => ruling.view(screen)), next: page.next }
+}
+
+data Choice is Json {
+  term_id: TermId,
+  note: Remark = "",
+  max_links: MaxLinks = community.usual_max_links,
+}
+
+// The search is too long to run in the transaction, so the rules may change before this is saved.
+// That's harmless, since each answer checks the ruling again.
+fn settle(
+  custodian: Custodian,
+  request: http.Request,
+  speaker_id: Int,
+  relative_id: Int,
+  choice: Choice,
+) {
+  known = db.snapshot(tx => Community.load(edit tx))
+  found = request.compute(() => known.survey(speaker_id, relative_id, choice.max_links))
+  chosen = found.findings.first_where(finding => finding.term == choice.term_id)
+    else fail error.conflict("the rules don't give that term for them", code: "unsupported_term")
+
+  db.transaction(tx => tx.execute("""
+    insert into {access.rulings_for(custodian)} (speaker_id, relative_id, term_id, path_links, note)
+    values ({speaker_id}, {relative_id}, {chosen.term}, {chosen.path.hops.size}, {choice.note})
+    on conflict (speaker_id, relative_id) do update
+    set term_id = excluded.term_id, path_links = excluded.path_links, note = excluded.note
+    """))
+}
+
+fn reopen(custodian: Custodian, edit tx: Tx, speaker_id: Int, relative_id: Int) {
+  tx.must_change("""
+    delete from {access.rulings_for(custodian)}
+    where speaker_id = {speaker_id} and relative_id = {relative_id}
+    """)
+}
