@@ -9,6 +9,7 @@ import server/auth
 import server/http { SignedIn, Staff }
 import server/tables
 import server/verbs { NoDatabase }
+import ./screen
 
 // ## Callers
 
@@ -141,9 +142,10 @@ pub fn withheld_names() -> Rows<WithheldNames> { WithheldNames.rows().read_only(
 // Any family may withhold anyone's name, since it can't wait for whoever entered it. This returns a
 // statement and not the rows, so that a family can't release one.
 pub fn withhold(_: Contributor, person_id: Int, names: [Text]) -> sql.Statement {
+  letters = names.map(name => screen.letters_of(name))
   """
-    insert into {WithheldNames.rows()} (person_id, name)
-    select {person_id}, unnest({names}::text[]) on conflict do nothing
+    insert into {WithheldNames.rows()} (person_id, name, letters)
+    select {person_id}, unnest({names}::text[]), unnest({letters}::bytea[]) on conflict do nothing
     """
 }
 

@@ -10,7 +10,10 @@ import ./rulings { Ruling, RulingView }
 import ./survey { Outcome, Verdict }
 
 pub fn add_routes(edit router: http.Router<Text>) {
-  router.read("GET /people/:speaker_id/calls/:relative_id", ask)
+  // A long search goes on at a lower priority, so that it doesn't hold up short ones.
+  router.with(http.Options { slow: :cut }, group => {
+    group.read("GET /people/:speaker_id/calls/:relative_id", ask)
+  })
 }
 
 data Reach is http.Query { max_links: MaxLinks = community.usual_max_links }

@@ -49,6 +49,7 @@ pub Migrations is db.Schema {
         create table withheld_name (
           person_id bigint not null references person,
           name text not null,
+          letters bytea not null,
           primary key (person_id, name))
         """,
     ),

@@ -7,6 +7,7 @@ import server/http { Created, SignedIn }
 import server/verbs { Verbs }
 import ./access { Contributor }
 import ./family { Link }
+import ./quota
 import ./wire { Added, Paging }
 
 pub fn add_routes(edit router: http.Router<Text>) {
@@ -46,6 +47,7 @@ fn add_link(contributor: Contributor, edit tx: Tx, new: Link) -> Created<Added> 
     values ({link.person_id}, {link.relation}, {link.relative_id})
     on conflict do nothing returning id
     """)
+  quota.enforce(edit tx, :links)
   Created(added else fail error.conflict("they're already linked that way", code: "duplicate"))
 }
 

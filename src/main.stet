@@ -41,7 +41,8 @@ fn main() {
     fail config.invalid("ADMIN_TOKEN", "it's under 16 bytes, so it could be guessed")
   }
 
-  http_config = http.Config { max_body: 65_536, staff_role: Int(Role.admin) }
+  // At the quotas, loading the community or screening a page of texts takes a quarter of a second.
+  http_config = http.Config { max_body: 65_536, cpu: 2s, staff_role: Int(Role.admin) }
 
   // Check the settings first, since a migration can't be undone.
   http_config.validate(host)

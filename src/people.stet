@@ -9,6 +9,7 @@ import server/verbs { Verbs }
 import ./access { Contributor }
 import ./family { Person, Sex }
 import ./screen { Screen }
+import ./quota
 import ./wire { Added, Paging, Phrase }
 import ./withholding
 
@@ -47,10 +48,12 @@ data Details is Json, Row { name: Phrase, sex: Sex? = none, birth_year: Year? = 
 data Editable is Row { id: Int, details: Details }
 
 fn add_person(contributor: Contributor, edit tx: Tx, new: Details) -> Created<Added> {
-  Created(row.required(tx.execute_one<Added>("""
+  added = tx.execute_one<Added>("""
     insert into {access.people_for(contributor)} (entered_by, name, sex, birth_year)
     values ({contributor.account_id}, {new.name}, {new.sex}, {new.birth_year}) returning id
-    """)))
+    """)
+  quota.enforce(edit tx, :people)
+  Created(row.required(added))
 }
 
 fn change_person(contributor: Contributor, edit tx: Tx, id: Int, patch: http.Patch<Details>) {

@@ -9,6 +9,7 @@ import server/verbs { Verbs }
 import ./access { Custodian }
 import ./family { Relation }
 import ./kinship { Conditions, Form, Rule, Rulebook, TermId }
+import ./quota
 import ./wire { Added, Paging }
 
 pub fn add_routes(edit router: http.Router<Text>) {
@@ -71,13 +72,15 @@ fn add_rule(custodian: Custodian, edit tx: Tx, new: Entry) -> Created<Added> {
   }
 
   when = new.when
-  Created(row.required(tx.execute_one<Added>("""
+  added = tx.execute_one<Added>("""
     insert into {access.rules_for(custodian)}
       (kind, relation, first, second, gives, speaker_sex, via_sex, relative_sex, relative_age)
     values ({new.kind}, {new.relation}, {new.first}, {new.second}, {new.gives},
       {when.speaker_sex}, {when.via_sex}, {when.relative_sex}, {when.relative_age})
     returning id
-    """)))
+    """)
+  quota.enforce(edit tx, :rules)
+  Created(row.required(added))
 }
 
 fn remove_rule(custodian: Custodian, edit tx: Tx, id: Int) {

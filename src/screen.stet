@@ -25,12 +25,16 @@ fn is_part_of_word(c: Char) -> Bool {
   unicode.is_digit(c) or (unicode.is_letter(c) and unicode.category(c) is not :modifier_letter)
 }
 
-pub fn has_word(text: Str) -> Bool { not Words.of(text).letters.is_empty() }
+// What a name is recognized by. It's stored with each withheld name, since working them all out
+// would slow every request. So a change to `Words.of` needs the stored ones worked out again.
+pub fn letters_of(name: Str) -> List<u8> { Words.of(name).letters }
+
+pub fn has_word(text: Str) -> Bool { not letters_of(text).is_empty() }
 
 pub type Screen { withheld: Set<List<u8>> }
 
-pub fn Screen.new(withheld_names: [Text]) -> Screen {
-  Screen { withheld: Set.of(withheld_names.map(name => Words.of(name).letters)) }
+pub fn Screen.new(withheld_letters: [List<u8>]) -> Screen {
+  Screen { withheld: Set.of(withheld_letters) }
 }
 
 // Returns none if one word of the text, or several in a row, spell a withheld name.

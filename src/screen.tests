@@ -1,4 +1,6 @@
-fn show(withheld: List<Text>, text: Str) -> Text? { Screen(withheld).show(text) }
+fn show(withheld: List<Text>, text: Str) -> Text? {
+  Screen(withheld.map(name => letters_of(name))).show(text)
+}
 
 test "a withheld name is caught however it's typed" {
   for text in [

@@ -19,6 +19,9 @@ pub fn take_survey(
 ) -> Survey {
   require speaker_id != relative_id
 
+  // Reducing a path costs far more than finding it, so first make sure that there aren't too many.
+  family.each_path(speaker_id, relative_id, bounds, _ => {})
+
   var survey = Survey {}
   family.each_path(speaker_id, relative_id, bounds, path => survey.add_path(rulebook, path))
   survey.findings.sort_by(finding => (finding.path.hops.size, finding.term))

@@ -7,6 +7,7 @@ import server/http { Created, SignedIn }
 import server/verbs { Verbs }
 import ./access { Custodian }
 import ./screen { Screen }
+import ./quota
 import ./wire { Added, Paging, Phrase, Remark }
 import ./withholding
 
@@ -42,6 +43,7 @@ fn add_term(custodian: Custodian, edit tx: Tx, new: Details) -> Created<Added> {
     values ({new.spelling}, {new.meaning})
     on conflict (spelling) do nothing returning id
     """)
+  quota.enforce(edit tx, :terms)
   Created(added else fail error.conflict("a term is already spelled that way", code: "duplicate"))
 }
 

@@ -7,6 +7,7 @@ import server/http
 import server/verbs { Verbs }
 import ./access { Contributor, Custodian }
 import ./screen { Screen }
+import ./quota
 import ./wire { Paging, Phrase }
 
 pub fn add_routes(edit router: http.Router<Text>) {
@@ -17,7 +18,7 @@ pub fn add_routes(edit router: http.Router<Text>) {
 
 // Call this in the same transaction that reads the texts to be shown.
 pub fn load_screen(edit tx: Tx) -> Screen {
-  Screen(tx.all<Text>("select name from {access.withheld_names()}"))
+  Screen(tx.all<List<u8>>("select letters from {access.withheld_names()}"))
 }
 
 data Marked is Json, Row { person_id: Int }
@@ -36,6 +37,9 @@ fn withhold(contributor: Contributor, edit tx: Tx, person_id: Int, others: Other
   var names: List<Text> = [name]
   for other in others.also { names.push(other) }
   tx.execute(access.withhold(contributor, person_id, names))
+
+  // A person's own name can always be withheld.
+  if not others.also.is_empty() { quota.enforce(edit tx, :withheld_names) }
 }
 
 fn release(custodian: Custodian, edit tx: Tx, person_id: Int) {

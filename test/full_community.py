@@ -1,0 +1,132 @@
+#!/usr/bin/env python3
+"""Runs the built server on a community that fills every quota, with texts of the greatest length."""
+import json
+import os
+import subprocess
+import time
+import urllib.error
+import urllib.request
+from concurrent.futures import ThreadPoolExecutor
+
+ADMIN = "the-admin-token-for-this-script"
+
+# In each of 10 generations of 2,000, couples marry at a stride and have four children, so families
+# are joined in many ways. People 1 to 12 are also all each other's siblings, which makes millions
+# of paths. Terms 1 to 8 combine as numbers do modulo 8, so every path gives a term.
+FILL = """
+insert into person (id, entered_by, name, sex, birth_year)
+  select n, 2, rpad('P' || n || ' ', 100, 'ḻ '), (array['female', 'male'])[1 + n % 2], 1800 + n / 100
+  from generate_series(1, 20000) n;
+select setval('person_id_seq', 20000);
+insert into link (person_id, relation, relative_id)
+  select a, 'sibling', b from generate_series(1, 12) a, generate_series(1, 12) b where a < b;
+create temporary view couple as
+  select g, c, 2000 * g + 1 + (2 * c * 333) % 2000 a, 2000 * g + 1 + ((2 * c + 1) * 333) % 2000 b
+  from generate_series(0, 9) g, generate_series(0, 999) c;
+insert into link (person_id, relation, relative_id)
+  select least(a, b), 'spouse', greatest(a, b) from couple;
+insert into link (person_id, relation, relative_id)
+  select 2000 * (g + 1) + 4 * c + k, 'parent', unnest(array[a, b])
+  from couple, generate_series(1, 4) k where g < 9 and c < 500;
+insert into link (person_id, relation, relative_id)
+  select a, 'sibling', b from generate_series(13, 20000) a, generate_series(a + 1, a + 3) b
+  where (a - 1) / 4 = (b - 1) / 4;
+insert into link (person_id, relation, relative_id)
+  select n, 'sibling', n + 4 from generate_series(13, 20000) n
+  limit 80000 - (select count(*) from link);
+insert into term (spelling, meaning)
+  select rpad('t' || n || ' ', 100, 'ŋ '), repeat('ŋ ', 250) from generate_series(1, 2000) n;
+insert into rule (kind, relation, gives)
+  values ('link', 'parent', 1), ('link', 'child', 7), ('link', 'sibling', 8), ('link', 'spouse', 4);
+insert into rule (kind, first, second, gives)
+  select 'combine', a, b, 1 + (a + b - 1) % 8 from generate_series(1, 8) a, generate_series(1, 8) b;
+insert into rule (kind, first, second, gives)
+  select 'combine', 9 + n % 1000, 9 + n / 1000, 9
+  from generate_series(1, 20000 - (select count(*) from rule)) n;
+insert into withheld_name (person_id, name, letters)
+  select 1, rpad('w' || n, 100, 'ŋ'), convert_to(rpad('w' || n, 100, 'ŋ'), 'UTF8')
+  from generate_series(1, 20000) n;
+insert into withheld_name (person_id, name, letters)
+  select id, name, convert_to(translate(name, 'Pḻ ', 'pl'), 'UTF8') from person where id < 20000;
+analyze person, link, term, rule, withheld_name;
+"""
+
+
+def call(token, method, path, body=None, status=200):
+    request = urllib.request.Request(
+        os.environ["URL"] + path,
+        method=method,
+        data=None if body is None else json.dumps(body).encode(),
+        headers={"authorization": "Bearer " + token, "content-type": "application/json"},
+    )
+    started = time.monotonic()
+    try:
+        response = urllib.request.urlopen(request, timeout=60)
+    except urllib.error.HTTPError as refusal:
+        response = refusal
+    text = response.read().decode()
+    print(f"{time.monotonic() - started:5.2f}s {response.status} {method} {path}")
+    assert response.status == status, text[:500]
+    return json.loads(text) if text else None
+
+
+def wait_for_server():
+    for _ in range(300):
+        try:
+            return urllib.request.urlopen(os.environ["URL"] + "/healthz")
+        except OSError:
+            time.sleep(0.1)
+    raise SystemExit("the server didn't start")
+
+
+def check():
+    account = call(ADMIN, "POST", "/accounts", {"role": "custodian"}, 201)["id"]
+    token = call(ADMIN, "POST", f"/accounts/{account}/token", status=201)["token"]
+    # Each of these counts the table for its quota, so they conflict, and have to take turns.
+    with ThreadPoolExecutor(16) as families:
+        add = lambda n: call(token, "POST", "/people", {"name": f"Early {n}"}, 201)["id"]
+        for person in list(families.map(add, range(48))):
+            call(token, "DELETE", f"/people/{person}", status=204)
+
+    psql = ["psql", "-q", "-v", "ON_ERROR_STOP=1", os.environ["DATABASE_URL"]]
+    subprocess.run(psql, input=FILL.encode(), check=True)
+
+    for method, path, body in [
+        ("POST", "/people", {"name": "Extra"}),
+        ("POST", "/links", {"person_id": 20000, "relation": "parent", "relative_id": 18001}),
+        ("POST", "/terms", {"spelling": "extra"}),
+        ("POST", "/rules", {"kind": "same_term", "second": 1}),
+        ("PUT", "/withheld/20000", {"also": ["Extra"]}),
+    ]:
+        assert call(token, method, path, body, 409)["code"] == "over_quota"
+
+    assert call(token, "GET", "/people/20000")["name"].startswith("P20000")
+    call(token, "PUT", "/withheld/20000", {}, 204)
+    assert call(token, "GET", "/people/20000")["name"] is None
+    for path in ["/people", "/links", "/terms", "/rules", "/withheld"]:
+        assert len(call(token, "GET", path)["items"]) == 100
+
+    question = "/people/10001/calls/10002"
+    with ThreadPoolExecutor(4) as learners:
+        answers = list(learners.map(lambda _: call(token, "GET", question), range(4)))
+    assert answers.count(answers[0]) == 4 and answers[0]["outcome"] == "several_terms"
+    assert "P1000" not in json.dumps(answers[0])
+
+    call(token, "PUT", "/rulings/10001/10002", {"term_id": 8, "note": "ŋ " * 250}, 204)
+    assert call(token, "GET", question)["outcome"] == "settled"
+    assert len(call(token, "GET", "/rulings")["items"]) == 1
+
+    assert call(token, "GET", "/people/1/calls/2?max_links=12", status=422)["code"] == "too_many_paths"
+
+    # With shorter paths there are few enough, and the direct link comes first.
+    crowded = call(token, "GET", "/people/1/calls/2?max_links=6")["terms"][0]
+    assert crowded["term"]["id"] == 8 and crowded["path_count"] > 30_000
+
+
+server = subprocess.Popen([os.environ["PROGRAM"]], env={**os.environ, "ADMIN_TOKEN": ADMIN})
+try:
+    wait_for_server()
+    check()
+finally:
+    server.terminate()
+    server.wait()
