@@ -103,6 +103,8 @@ fn Family.extend(self, edit search: Search, end: Place, visit: fn(Path)) {
     if search.path.passes(person.id) { continue }
 
     search.path.hops.push(Hop { relation: tie.relation, person })
+
+    // allow(may-not-terminate): each call adds a link, and a path has at most max_links.
     @extend(edit search, tie.relative, visit)
     _ = search.path.hops.pop()
   }

@@ -1,6 +1,8 @@
-// The custodians' rules, and how they reduce one path to terms. A term is only an id here.
+// The custodians' rules, and which terms they support for a path. A term is only an id here.
 //
 // Nothing about kinship is built in. Even that a mother's son is a brother has to be a rule.
+part reduction
+
 import json { Json }
 import sql { Row }
 import ./family { Path, Person, Relation, Sex }
@@ -33,6 +35,18 @@ pub data Conditions is Json, Row {
 pub data Rule { id: Int, form: Form, when: Conditions = Conditions {} }
 
 fn Conditions.hold(self, speaker: Person, via: Person?, relative: Person) -> Bool {
+  // Nobody's sex or age is guessed, and no condition is ignored.
+  claim result
+    == ((if @speaker_sex is some(sex) { speaker.sex == sex })
+      and (if @via_sex is some(sex) { via is some(middle) and middle.sex == sex })
+      and (if @relative_sex is some(sex) { relative.sex == sex })
+      and (if @relative_age is some(age) {
+        relative.birth_year is some(theirs) and speaker.birth_year is some(own) and match age {
+          :older => theirs < own
+          :younger => theirs > own
+        }
+      }))
+
   (@speaker_sex is none or @speaker_sex == speaker.sex)
     and (@via_sex is none or @via_sex == via?.sex)
     and (@relative_sex is none or @relative_sex == relative.sex)
@@ -45,6 +59,67 @@ fn age_of(relative: Person, speaker: Person) -> Age? {
   if theirs < own { :older } else if theirs > own { :younger } else { none }
 }
 
+// ## What the rules support
+// This is the definition that `Rulebook.reduce` is proved to follow.
+
+// Three positions on a path: a speaker, a relative in the middle, and the relative who's addressed.
+data Split { from: Size, via: Size, to: Size }
+
+// Whether the person at position `from` of the path calls the one at `to` by this term.
+pub spec fn supports(rules: [Rule], path: Path, from: Size, to: Size, term: TermId) -> Bool {
+  decreases to - from
+
+  if not from < to <= path.hops.size { return false }
+  if to == from + 1 {
+    return any rule in rules { names_link(rule, path, from, term) }
+  }
+
+  any via in from + 1..to {
+    any first: TermId, second: TermId {
+      supports(rules, path, from, via, first)
+        and supports(rules, path, via, to, second)
+        and combines(rules, path, Split { from, via, to }, first, second, term)
+    }
+  }
+}
+
+spec fn names_link(rule: Rule, path: Path, from: Size, term: TermId) -> Bool {
+  from < path.hops.size
+    and rule.form == :link(path.hops[from].relation, term)
+    and rule.when.hold(path.person(from), none, path.person(from + 1))
+}
+
+spec fn combines(
+  rules: [Rule],
+  path: Path,
+  at: Split,
+  first: TermId,
+  second: TermId,
+  term: TermId,
+) -> Bool {
+  any rule in rules {
+    joins(rules, rule, first, second) and produces(rule, path, at, first, term)
+  }
+}
+
+// Whether this is one of the rules that count for a pair of terms.
+spec fn joins(rules: [Rule], rule: Rule, first: TermId, second: TermId) -> Bool {
+  has_exception = any other in rules { is_for_pair(other, first, second) }
+  is_for_pair(rule, first, second) or (rule.form == :same_term(second) and not has_exception)
+}
+
+spec fn is_for_pair(rule: Rule, first: TermId, second: TermId) -> Bool {
+  rule.form is :combine(a, b, _) and a == first and b == second
+}
+
+spec fn produces(rule: Rule, path: Path, at: Split, first: TermId, term: TermId) -> Bool {
+  at.from < at.via < at.to <= path.hops.size
+    and rule.when.hold(path.person(at.from), path.person(at.via), path.person(at.to))
+    and if rule.form is :combine(_, _, gives) { term == gives } else { term == first }
+}
+
+// ## Looking rules up
+
 // What a rule looks for.
 type Pattern = link(Relation) | pair(first: TermId, second: TermId) | any_then(second: TermId)
 
@@ -56,93 +131,42 @@ fn Rule.pattern(self) -> Pattern {
   }
 }
 
-pub type Rulebook { by_pattern: Map<Pattern, List<Rule>> }
+pub type Rulebook { pub readonly rules: List<Rule>, by_pattern: Map<Pattern, List<Rule>> }
+  claim is_index_of(@by_pattern, @rules)
 
-pub fn Rulebook.new(rules: [Rule]) -> Rulebook {
-  var by_pattern = Map<Pattern, List<Rule>>()
-  for rule in rules { by_pattern.get_or_insert(rule.pattern(), []).push(rule) }
-  Rulebook { by_pattern }
+spec fn is_index_of(by_pattern: Map<Pattern, List<Rule>>, rules: [Rule]) -> Bool {
+  every pattern: Pattern, rule: Rule {
+    (by_pattern.get(pattern) is some(filed) and filed.has(rule))
+      == (rules.has(rule) and rule.pattern() == pattern)
+  }
 }
 
-fn Rulebook.for_link(self, relation: Relation) -> [Rule] {
-  @by_pattern.get(:link(relation)) else []
+pub fn Rulebook.new(rules: [Rule]) -> Rulebook {
+  claim result.rules == rules
+
+  var by_pattern = Map<Pattern, List<Rule>>()
+  for at, rule in rules {
+    invariant is_index_of(by_pattern, rules[..at])
+
+    by_pattern.get_or_insert(rule.pattern(), []).push(rule)
+  }
+
+  Rulebook { rules: copy rules, by_pattern }
+}
+
+fn Rulebook.matching(self, pattern: Pattern) -> [Rule] {
+  claim every rule: Rule {
+    result.has(rule) == (@rules.has(rule) and rule.pattern() == pattern)
+  }
+
+  @by_pattern.get(pattern) else []
 }
 
 fn Rulebook.for_pair(self, first: TermId, second: TermId) -> [Rule] {
-  @by_pattern.get(:pair(first, second)) else @by_pattern.get(:any_then(second)) else []
-}
-
-// ## Reducing a path
-
-// Says that the person at position `from` of a path calls the one at `to` by this term, and why.
-pub data Step { from: Size, to: Size, term: TermId, rule_id: Int, basis: Basis }
-pub type Basis = link(Relation) | terms(first: TermId, via: Size, second: TermId)
-
-// For each stretch of a path, one step for each term that it reduces to.
-pub type Chart { links: Size, steps: Map<(Size, Size), List<Step>> }
-
-// Tries every way of splitting the path, shortest stretches first. Working from the left wouldn't
-// do: in "mother's mother's daughter", it may be the last two links that make a "sister".
-pub fn Rulebook.reduce(self, path: Path) -> Chart {
-  require not path.hops.is_empty()
-
-  var chart = Chart { links: path.hops.size, steps: Map() }
-  for to in 1..=path.hops.size {
-    chart.steps[(to - 1, to)] = @name_link(path, to - 1)
-    for from in reverse 0..to - 1 {
-      chart.steps[(from, to)] = @name_stretch(path, chart, from, to)
-    }
+  claim every rule: Rule {
+    result.has(rule) == (@rules.has(rule) and joins(@rules, rule, first, second))
   }
 
-  chart
-}
-
-fn Rulebook.name_link(self, path: Path, from: Size) -> List<Step> {
-  (to, relation) = (from + 1, path.hops[from].relation)
-  var steps = List<Step>()
-  for rule in @for_link(relation) {
-    :link(_, term) = rule.form else continue
-    if not rule.when.hold(path.person(from), none, path.person(to)) { continue }
-    add_if_new(edit steps, Step { from, to, term, rule_id: rule.id, basis: :link(relation) })
-  }
-
-  steps
-}
-
-fn Rulebook.name_stretch(self, path: Path, chart: Chart, from: Size, to: Size) -> List<Step> {
-  var steps = List<Step>()
-  for via in reverse from + 1..to {
-    for first in chart.between(from, via) {
-      for second in chart.between(via, to) {
-        for rule in @for_pair(first.term, second.term) {
-          if not rule.when.hold(path.person(from), path.person(via), path.person(to)) { continue }
-          term = if rule.form is :combine(_, _, gives) { gives } else { first.term }
-          basis = Basis.terms(first.term, via, second.term)
-          add_if_new(edit steps, Step { from, to, term, rule_id: rule.id, basis })
-        }
-      }
-    }
-  }
-
-  steps
-}
-
-fn add_if_new(edit steps: List<Step>, step: Step) {
-  if not steps.any(known => known.term == step.term) { steps.push(step) }
-}
-
-fn Chart.between(self, from: Size, to: Size) -> [Step] { @steps.get((from, to)) else [] }
-
-// The last step for each term that the whole path reduces to.
-pub fn Chart.conclusions(self) -> [Step] { @between(0, @links) }
-
-// Returns the steps that lead to this one, each after those that it rests on, and then itself.
-pub fn Chart.explain(self, step: Step) -> List<Step> {
-  :terms(first, via, second) = step.basis else return [step]
-  @explain(@step_for(step.from, via, first)) + @explain(@step_for(via, step.to, second)) + [step]
-}
-
-fn Chart.step_for(self, from: Size, to: Size, term: TermId) -> Step {
-  @between(from, to).first_where(step => step.term == term)
-    else panic("a step rests on steps of the same chart")
+  paired = @matching(:pair(first, second))
+  if paired.is_empty() { @matching(:any_then(second)) } else { paired }
 }
