@@ -66,14 +66,8 @@ pub data Bounds {
 
 pub data TooManyPaths {}
 
-type Search {
-  goal: Place,
-  bounds: Bounds,
-  distances: SideTable<Place, Int?>,  // From each person to the goal, if that's within max_links.
-  path: Path,
-  paths: Size = 0,
-  tries: Size = 0,
-}
+// Someone on the path so far, and how many of their ties have been tried.
+type Stop { place: Place, tried: Size = 0 }
 
 // Calls `visit` with every path from one person to another that has at most `max_links` links and
 // passes through nobody twice. Fails if the other bounds don't allow all of them to be visited.
@@ -82,34 +76,38 @@ pub fn Family.each_path(self, from_id: Int, to_id: Int, bounds: Bounds, visit: f
 
   (start, goal) = (@place_of(from_id), @place_of(to_id))
   distances = @distances_to(goal, bounds.max_links)
-  var search = Search { goal, bounds, distances, path: Path { start: @members[start].person } }
-  @extend(edit search, start, visit)
-}
+  var path = Path { start: @members[start].person }
+  var stops: List<Stop> = [Stop { place: start }]
+  var paths = 0, tries = 0
+  while not stops.is_empty() {
+    edit stop = stops[stops.size - 1]
+    tie = @members[stop.place].ties.get(stop.tried) else {
+      _ = (stops.pop(), path.hops.pop())
+      continue
+    }
 
-fn Family.extend(self, edit search: Search, end: Place, visit: fn(Path)) {
-  if end == search.goal {
-    search.paths += 1
-    if search.paths > search.bounds.max_paths { fail TooManyPaths {} }
-    return visit(search.path)
-  }
+    stop.tried += 1
+    tries += 1
+    if tries > bounds.max_tries { fail TooManyPaths {} }
 
-  for tie in @members[end].ties {
-    search.tries += 1
-    if search.tries > search.bounds.max_tries { fail TooManyPaths {} }
-
-    distance = search.distances[tie.relative] else continue
-    if search.path.hops.size + 1 + distance > search.bounds.max_links { continue }
+    distance = distances[tie.relative] else continue
     person = @members[tie.relative].person
-    if search.path.passes(person.id) { continue }
+    if path.hops.size + 1 + distance > bounds.max_links or path.passes(person.id) { continue }
 
-    search.path.hops.push(Hop { relation: tie.relation, person })
+    path.hops.push(Hop { relation: tie.relation, person })
+    if tie.relative != goal {
+      stops.push(Stop { place: tie.relative })
+      continue
+    }
 
-    // allow(may-not-terminate): each call adds a link, and a path has at most max_links.
-    @extend(edit search, tie.relative, visit)
-    _ = search.path.hops.pop()
+    paths += 1
+    if paths > bounds.max_paths { fail TooManyPaths {} }
+    visit(path)
+    _ = path.hops.pop()
   }
 }
 
+// How many links each person is from the goal, or none if that's more than `max_links`.
 fn Family.distances_to(self, goal: Place, max_links: Size) -> SideTable<Place, Int?> {
   var distances = SideTable<Place, Int?>.filled(@members, none)
   distances[goal] = 0

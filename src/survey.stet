@@ -18,23 +18,56 @@ pub fn take_survey(
   bounds: Bounds,
 ) -> Survey {
   require speaker_id != relative_id
+  claim if succeeds { are_supported(result.findings, rulebook) }
 
   // Reducing a path costs far more than finding it, so first make sure that there aren't too many.
   family.each_path(speaker_id, relative_id, bounds, _ => {})
 
   var survey = Survey {}
-  family.each_path(speaker_id, relative_id, bounds, path => survey.add_path(rulebook, path))
+  family.each_path(speaker_id, relative_id, bounds, path => {
+    invariant are_supported(survey.findings, rulebook)
+
+    survey.add_path(rulebook, path)
+  })
+
   survey.findings.sort_by(finding => (finding.path.hops.size, finding.term))
   survey
 }
 
+spec fn lists(findings: [Finding], term: TermId) -> Bool {
+  any finding in findings { finding.term == term }
+}
+
+spec fn are_supported(findings: [Finding], rulebook: Rulebook) -> Bool {
+  every finding in findings {
+    kinship.supports(rulebook.rules, finding.path, 0, finding.path.hops.size, finding.term)
+  }
+}
+
 fn Survey.add_path(edit self, rulebook: Rulebook, path: Path) {
+  // Each of the path's terms is added, and no other. None that was found before is lost.
+  claim every term: TermId {
+    lists(@findings, term)
+      == (lists(old @findings, term)
+        or kinship.supports(rulebook.rules, path, 0, path.hops.size, term))
+  }
+
+  claim if are_supported(old @findings, rulebook) { are_supported(@findings, rulebook) }
+
   if @shortest_path is not some(shortest) or path.hops.size < shortest.hops.size {
     @shortest_path = path
   }
 
   chart = rulebook.reduce(path)
-  for conclusion in chart.conclusions() {
+  conclusions = chart.conclusions()
+  for i, conclusion in conclusions {
+    invariant every term: TermId {
+      lists(@findings, term)
+        == (lists(old @findings, term) or kinship.has_term(conclusions[..i], term))
+    }
+
+    invariant if are_supported(old @findings, rulebook) { are_supported(@findings, rulebook) }
+
     term = conclusion.term
     edit known = @findings.first_where(finding => finding.term == term) else {
       @findings.push(Finding {
@@ -62,6 +95,18 @@ pub data Verdict { outcome: Outcome, findings: List<Finding> }
 
 // `ruled` is the term that a custodian settled on, which counts only while the rules still give it.
 pub fn Survey.verdict(self, ruled: TermId?) -> Verdict {
+  claim (result.outcome is :settled) == (ruled is some(term) and lists(@findings, term))
+  claim if result.outcome is :settled {
+    result.findings.size == 1 and result.findings[0].term == ruled
+  } else {
+    result.findings == @findings
+  }
+
+  // Whatever a custodian has ruled, a learner isn't taught a term that wasn't found, or left with
+  // none.
+  claim every finding in result.findings { @findings.has(finding) }
+  claim result.findings.is_empty() == @findings.is_empty()
+
   if @findings.first_where(finding => finding.term == ruled) is some(chosen) {
     return Verdict { outcome: :settled, findings: [chosen] }
   }
