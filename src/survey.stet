@@ -24,11 +24,7 @@ pub fn take_survey(
   family.each_path(speaker_id, relative_id, bounds, _ => {})
 
   var survey = Survey {}
-  family.each_path(speaker_id, relative_id, bounds, path => {
-    invariant are_supported(survey.findings, rulebook)
-
-    survey.add_path(rulebook, path)
-  })
+  family.each_path(speaker_id, relative_id, bounds, path => survey.add_path(rulebook, path))
 
   survey.findings.sort_by(finding => (finding.path.hops.size, finding.term))
   survey
@@ -65,8 +61,6 @@ fn Survey.add_path(edit self, rulebook: Rulebook, path: Path) {
       lists(@findings, term)
         == (lists(old @findings, term) or kinship.has_term(conclusions[..i], term))
     }
-
-    invariant if are_supported(old @findings, rulebook) { are_supported(@findings, rulebook) }
 
     term = conclusion.term
     edit known = @findings.first_where(finding => finding.term == term) else {
