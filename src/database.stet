@@ -99,8 +99,8 @@ pub Migrations is db.Schema {
       "create_ruling",
       """
         create table ruling (
-          speaker_id bigint not null references person on delete cascade,
-          relative_id bigint not null references person on delete cascade,
+          speaker_id bigint not null references person,
+          relative_id bigint not null references person,
           term_id bigint not null references term,
           path_links integer not null check (path_links > 0),
           note text not null,

@@ -3,7 +3,9 @@
 import json
 import keys { FakeKeys }
 import tasks
+import server/access_test { Customer }
 import server/db { Schema }
+import server/request_search
 import server/scenarios { Reply, TestClient, anonymous, as_user, checkpoint, kill, start }
 import server/test_db
 
@@ -511,6 +513,14 @@ test "a ruling lapses while the rules don't give its term" {
   })
 }
 
+test "a ruling isn't ended by removing one of its people" {
+  with_server(() => {
+    sample = enter_sample()
+    expect settle(sample.custodian, mela).status() == 204
+    for id in [tavi, ora] { expect sample.family.delete("/people/{id}").status() == 409 }
+  })
+}
+
 test "two custodians who settle at once leave one ruling, which outlasts a restart" {
   with_server(() => {
     sample = enter_sample()
@@ -554,4 +564,58 @@ test "a withheld name is in no reply to anyone, nor in the log" {
 fn names_nia(reply: Reply) -> Bool {
   expect reply.status() == 200
   ["Nia", "NIA", "Nía"].any(form => reply.contains(form))
+}
+
+// ## Every route
+// These find the routes by themselves, so they cover any that are added later.
+
+// Sends each route one request that works, for the tests to copy.
+fn set_up_community(name: Str) -> Customer {
+  (custodian, family) = (new_account(:custodian), new_account(:family))
+  (neighbor, learner) = (new_account(:family), new_account(:learner))
+  term = new_id(post_term(custodian, "{name} term"))
+  for rule in [
+    `{"kind":"link","relation":"parent","gives":TERM}`,
+    `{"kind":"combine","first":TERM,"second":TERM,"gives":TERM}`,
+    `{"kind":"same_term","second":TERM,"when":{"via_sex":"female"}}`,
+  ] {
+    _ = new_id(custodian.post("/rules", rule.replace("TERM", "{term}")))
+  }
+
+  child = add_person(family, "{name} child", "male", 2010)
+  elder = add_person(family, "{name} elder", "female", 1950)
+  _ = new_id(post_link(family, child, "parent", elder))
+  choice = json.object().put("term_id", term).put("note", "Ask {name} elder.").finish()
+  expect custodian.put("/rulings/{child}/{elder}", choice).status() == 204
+  expect family.put("/withheld/{elder}", "\{}").status() == 204
+  expect learner.get("/people/{child}/calls/{elder}").status() == 200
+
+  others = [family, neighbor, learner]
+  Customer {
+    people: [custodian, family, neighbor, learner],
+    refused: [(learner, "POST PUT PATCH DELETE /*")],
+    never_changes: [
+      (others, "select * from term"),
+      (others, "select * from rule"),
+      (others, "select * from ruling"),
+      (others, "select * from withheld_name where person_id = {elder} and name like '% elder'"),
+      ([neighbor], "select * from person where id in ({child}, {elder})"),
+    ],
+    never_sees: [(others, "select name from withheld_name")],
+  }
+}
+
+test "no route lets a role change what isn't theirs, or see a withheld name" {
+  set_time_limit(5m)
+  access_test.run(
+    with_server,
+    set_up_community,
+    [:shared("/*"), :untested("/accounts/*")],
+    read_rows: test_db.rows,
+  )
+}
+
+test "no sequence of requests gets a 500" (seed: request_search.Seed) {
+  set_time_limit(5m)
+  request_search.run(with_server, seed, set_up_community, requests: 250)
 }

@@ -62,7 +62,8 @@ fn change_person(contributor: Contributor, edit tx: Tx, id: Int, patch: http.Pat
   tx.save(people, before, Editable { id, details: patch.applied_to(before.details) })
 }
 
-// The database refuses this while their name is withheld, since that would release it.
+// The database refuses this while their name is withheld or a ruling is about them, since only a
+// custodian may end either.
 fn remove_person(contributor: Contributor, edit tx: Tx, id: Int) {
   tx.must_change("delete from {access.people_for(contributor)} where id = {id}")
 }
