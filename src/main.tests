@@ -576,8 +576,8 @@ fn set_up_community(name: Str) -> Customer {
   term = new_id(post_term(custodian, "{name} term"))
   for rule in [
     `{"kind":"link","relation":"parent","gives":TERM}`,
-    `{"kind":"combine","first":TERM,"second":TERM,"gives":TERM}`,
-    `{"kind":"same_term","second":TERM,"when":{"via_sex":"female"}}`,
+    `{"kind":"combine","first":TERM,"second":TERM,"gives":TERM,"when":{"speaker_sex":"male","relative_age":"older"}}`,
+    `{"kind":"same_term","second":TERM,"when":{"via_sex":"female","relative_sex":"female"}}`,
   ] {
     _ = new_id(custodian.post("/rules", rule.replace("TERM", "{term}")))
   }
