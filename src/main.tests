@@ -615,7 +615,13 @@ test "no route lets a role change what isn't theirs, or see a withheld name" {
   )
 }
 
-test "no sequence of requests gets a 500" (seed: request_search.Seed) {
+// Each search takes up to 20 seconds.
+type Seed = u8 where it < 12
+
+test "no sequence of requests gets a 500" (seed: Seed) {
   set_time_limit(5m)
-  request_search.run(with_server, seed, set_up_community, requests: 250)
+
+  // Nobody in the set-up is the admin, so the search would keep trying these in vain.
+  admin_only = ["POST /accounts", "POST /accounts/:id/token", "DELETE /accounts/:id/token"]
+  request_search.run(with_server, seed, set_up_community, admin_only, requests: 250)
 }
