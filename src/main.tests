@@ -341,6 +341,7 @@ const dovo = 2  // father
 const sefi = 3  // older sister
 const runi = 4  // a woman's child
 const kesh = 5  // father's wife
+const sample_spellings: List<Text> = ["meḻa", "dovo", "sefi", "runi", "kesh"]
 
 const tavi = 1  // He is Nia's and Bemo's son.
 const nia = 2
@@ -350,9 +351,7 @@ const pel = 5  // She is linked to nobody.
 
 fn enter_sample() -> Sample {
   (custodian, family) = (new_account(:custodian), new_account(:family))
-  for spelling in ["meḻa", "dovo", "sefi", "runi", "kesh"] {
-    _ = new_id(post_term(custodian, spelling))
-  }
+  for spelling in sample_spellings { _ = new_id(post_term(custodian, spelling)) }
 
   for rule in [
     `{"kind":"link","relation":"parent","gives":1,"when":{"relative_sex":"female"}}`,
@@ -533,6 +532,68 @@ test "two custodians who settle at once leave one ruling, which outlasts a resta
     listed = sample.learner.get("/rulings")
     expect listed.int_at("items.size") == 1
     expect verdict(sample.ask(tavi, ora)) == ("settled", [listed.int_at("items.0.term_id")])
+  })
+}
+
+// ## Big families
+
+// It has the sample's terms, but rules of its own, and no people yet.
+fn enter_household_rules() -> Sample {
+  (custodian, family) = (new_account(:custodian), new_account(:family))
+  for spelling in sample_spellings { _ = new_id(post_term(custodian, spelling)) }
+
+  sample = Sample { custodian, family, learner: new_account(:learner) }
+  sample.add_rules([
+    `{"kind":"link","relation":"parent","gives":1,"when":{"relative_sex":"female"}}`,
+    `{"kind":"link","relation":"sibling","gives":3}`,
+    `{"kind":"combine","first":3,"second":1,"gives":1}`,
+  ])
+
+  sample
+}
+
+fn Sample.add_rules(self, rules: [Str]) {
+  for rule in rules { _ = new_id(@custodian.post("/rules", rule)) }
+}
+
+fn Sample.link(self, person_id: Int, relation: Str, relative_id: Int) {
+  _ = new_id(post_link(@family, person_id, relation, relative_id))
+}
+
+// Enters a couple and their children, each linked to both parents and to every other child. Returns
+// the first child and the mother.
+fn Sample.add_household(self, child_count: Int) -> (Int, Int) {
+  mother = add_person(@family, "Zefa", "female", 1970)
+  father = add_person(@family, "Rudo", "male", 1970)
+  @link(mother, "spouse", father)
+
+  var children = List<Int>()
+  for n in 0..child_count {
+    child = add_person(@family, "Child {n}", "male", 2000 + n)
+    for parent in [mother, father] { @link(child, "parent", parent) }
+    for sibling in children { @link(child, "sibling", sibling) }
+    children.push(child)
+  }
+
+  (children[0], mother)
+}
+
+// The answer's `max_links` and `is_cut_short`.
+fn searched(reply: Reply) -> (Int, Bool) {
+  (reply.int_at("max_links"), json.decode<Bool>(reply.json_at("is_cut_short")))
+}
+
+test "a child in a big family is told what to call their mother" {
+  (child_count, path_count, extent) =
+    each((9, 28_961, (7, true)), (8, 13_700, (8, false)), (12, 64_472, (6, true)))
+  with_server(() => {
+    sample = enter_household_rules()
+    (child, mother) = sample.add_household(child_count)
+    reply = sample.ask(child, mother)
+    expect reply.status() == 200
+    expect verdict(reply) == ("one_term", [mela]) and reply.int_at("terms.0.path.size") == 1
+    expect reply.int_at("terms.0.path_count") == path_count
+    expect searched(reply) == extent
   })
 }
 
