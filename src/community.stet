@@ -47,7 +47,7 @@ pub fn Community.survey(self, speaker_id: Int, relative_id: Int, max_links: MaxL
   if speaker_id == relative_id { fail error.bad_request("that needs two different people") }
 
   family = Family(@people.map(person => person.facts), @links)
-  survey.take_survey(family, @rulebook, speaker_id, relative_id, Bounds {
+  survey.take_survey(family, @rulebook, speaker_id, relative_id, max_links, Bounds {
     max_links,
   }) catch TooManyPaths(_) {
     fail error.new(422, "there are too many paths, so lower max_links", code: "too_many_paths")

@@ -6,24 +6,30 @@ import ./kinship { Rulebook, Step, TermId }
 pub data Finding { term: TermId, path: Path, steps: List<Step>, path_count: Size }
 
 pub data Survey {
+  max_links: Size,               // Every path of up to this many links was taken in.
+  is_cut_short: Bool = false,    // Longer paths were wanted, but there were too many.
   findings: List<Finding> = [],  // One for each term, with the shortest path first.
   shortest_path: Path? = none,   // Whether or not it gives a term.
 }
 
+// Takes in the paths up to the greatest length, from `min_links` to `bounds.max_links`, that can be
+// searched in full. Fails if there's no such length, or if it falls short of the shortest path.
 pub fn take_survey(
   family: Family,
   rulebook: Rulebook,
   speaker_id: Int,
   relative_id: Int,
+  min_links: Size,
   bounds: Bounds,
 ) -> Survey {
   require speaker_id != relative_id
+  require min_links <= bounds.max_links
   claim if succeeds { are_supported(result.findings, rulebook) }
 
   // Reducing a path costs far more than finding it, so first make sure that there aren't too many.
   family.each_path(speaker_id, relative_id, bounds, _ => {})
 
-  var survey = Survey {}
+  var survey = Survey { max_links: bounds.max_links }
   family.each_path(speaker_id, relative_id, bounds, path => survey.add_path(rulebook, path))
 
   survey.findings.sort_by(finding => (finding.path.hops.size, finding.term))

@@ -1,4 +1,4 @@
-import ./family { Link, Person }
+import ./family { Link, Person, Relation, TooManyPaths }
 import ./kinship { Rule }
 
 const mother = 1
@@ -36,14 +36,51 @@ fn rules() -> List<Rule> {
 const bounds = Bounds { max_links: 8 }
 
 test "each term is found once, with its shortest path and a count of all that give it" {
-  survey = take_survey(tangled_family(), Rulebook(rules()), 0, 1, bounds)
+  survey = take_survey(tangled_family(), Rulebook(rules()), 0, 1, 8, bounds)
   expect survey.findings.map(
     each => (each.term, each.path.hops.size, each.steps.size, each.path_count)
   ) == [(sibling, 1, 1, 2), (cousin, 3, 5, 2)]
 }
 
 test "a path that gives no term is told apart from no path" {
-  unnamed = take_survey(tangled_family(), Rulebook([]), 0, 1, bounds)
+  unnamed = take_survey(tangled_family(), Rulebook([]), 0, 1, 8, bounds)
   expect unnamed.findings.is_empty() and unnamed.shortest_path?.hops.size == 1
-  expect take_survey(tangled_family(), Rulebook(rules()), 0, 6, bounds) == Survey {}
+  expect take_survey(tangled_family(), Rulebook(rules()), 0, 6, 8, bounds)
+    == Survey { max_links: 8 }
+}
+
+fn try_survey(family: Family, min_links: Size, limits: Bounds) -> Survey? {
+  take_survey(family, Rulebook(rules()), 0, 1, min_links, limits) catch TooManyPaths(_) { none }
+}
+
+type Few = Int where 0 <= it <= 6
+type Drawn = List<(Few, Relation, Few)> where it.size <= 20
+
+// Each family is tried under limits that range from refusing every search to allowing them all.
+test "a survey goes as far as the limits allow, and fails only if that isn't far enough" (
+  drawn: Drawn,
+  one: Few,
+  other: Few,
+) {
+  links =
+    drawn.map(((person_id, relation, relative_id)) => Link { person_id, relation, relative_id })
+  family = Family(List.filled_by(7, id => Person { id }), links)
+  (min_links, max_links) = (min(one, other), max(one, other))
+  whole = take_survey(family, Rulebook([]), 0, 1, max_links, Bounds { max_links })
+  needed = max(min_links, whole.shortest_path?.hops.size else 0)
+
+  for max_paths in [0, 1, 2, 4, 16, 200_000] {
+    for max_tries in [4, 16, 64, 50_000_000] {
+      limits = Bounds { max_links, max_paths, max_tries }
+
+      // It's the answer that a learner would get by trying each `max_links` in turn.
+      var expected: Survey? = none
+      for length in needed..=max_links {
+        exact = try_survey(family, length, Bounds { ..limits, max_links: length }) else continue
+        expected = Survey { ..exact, is_cut_short: length < max_links }
+      }
+
+      expect try_survey(family, min_links, limits) == expected
+    }
+  }
 }
