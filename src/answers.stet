@@ -3,7 +3,7 @@ import json { Json }
 import server/db
 import server/http { SignedIn }
 import server/verbs { Verbs }
-import ./community { Community, MaxLinks }
+import ./community { Community, MaxLinks, Reach }
 import ./explanation { Explained, HopView }
 import ./people { PersonView }
 import ./rulings { Ruling, RulingView }
@@ -16,12 +16,15 @@ pub fn add_routes(edit router: http.Router<Text>) {
   })
 }
 
-data Reach is http.Query { max_links: MaxLinks = community.usual_max_links }
+data Asked { max_links: MaxLinks? }
+Asked is http.Query { null_is_none = false }
 
 data Answer is Json {
   speaker: PersonView,
   relative: PersonView,
   max_links: Int,
+  // There were too many longer paths to search, and they might give other terms.
+  is_cut_short: Bool,
   outcome: Outcome,
   terms: List<Explained>,
   unnamed_path: List<HopView>? = none,  // If no path gives a term, this is the shortest.
@@ -34,15 +37,14 @@ fn ask(
   request: http.Request,
   speaker_id: Int,
   relative_id: Int,
-  reach: Reach,
+  asked: Asked,
 ) -> Answer {
   (known, ruling) = db.snapshot(tx => {
     (Community.load(edit tx), rulings.find(edit tx, speaker_id, relative_id))
   })
 
-  // Asking for shorter paths mustn't be a way around a ruling.
-  max_links = max(reach.max_links, ruling?.path_links else reach.max_links)
-  request.compute(() => answer(known, ruling, speaker_id, relative_id, max_links))
+  reach = Reach(asked.max_links, ruling?.path_links)
+  request.compute(() => answer(known, ruling, speaker_id, relative_id, reach))
 }
 
 fn answer(
@@ -50,9 +52,9 @@ fn answer(
   ruling: Ruling?,
   speaker_id: Int,
   relative_id: Int,
-  max_links: MaxLinks,
+  reach: Reach,
 ) -> Answer {
-  found = known.survey(speaker_id, relative_id, max_links)
+  found = known.survey(speaker_id, relative_id, reach)
   Verdict { outcome, findings } = found.verdict(ruling?.term_id)
   unnamed_path = if outcome is :no_term { found.shortest_path } else { none }
 
@@ -60,7 +62,8 @@ fn answer(
   Answer {
     speaker: directory.person(speaker_id),
     relative: directory.person(relative_id),
-    max_links,
+    max_links: found.max_links,
+    is_cut_short: found.is_cut_short,
     outcome,
     terms: findings.map(finding => directory.explain(finding)),
     unnamed_path: unnamed_path.map(path => directory.path(path)),

@@ -17,6 +17,16 @@ pub type MaxLinks = Int where 1 <= it <= 12
 // This reaches a second cousin's grandchild by links to parents and children alone.
 pub const usual_max_links: MaxLinks = 8
 
+// A search goes as far toward `max_links` as it can, and is refused if it can't get to `min_links`.
+pub data Reach { min_links: MaxLinks, max_links: MaxLinks }
+
+// `asked` is the request's `max_links`, and `ruled` is the length of a ruling's path.
+pub fn Reach.new(asked: MaxLinks?, ruled: MaxLinks?) -> Reach {
+  // Neither asking for shorter paths nor a crowded family may be a way around a ruling.
+  needed = ruled else 1
+  Reach { min_links: max(asked else 1, needed), max_links: max(asked else usual_max_links, needed) }
+}
+
 pub type Community {
   people: List<PersonRow>,
   links: List<Link>,
@@ -39,7 +49,7 @@ pub fn Community.load(edit tx: Tx) -> Community {
 }
 
 // This can take seconds, so call it in `request.compute`.
-pub fn Community.survey(self, speaker_id: Int, relative_id: Int, max_links: MaxLinks) -> Survey {
+pub fn Community.survey(self, speaker_id: Int, relative_id: Int, reach: Reach) -> Survey {
   for id in [speaker_id, relative_id] {
     if not @people.any(person => person.facts.id == id) { fail error.not_found() }
   }
@@ -47,7 +57,8 @@ pub fn Community.survey(self, speaker_id: Int, relative_id: Int, max_links: MaxL
   if speaker_id == relative_id { fail error.bad_request("that needs two different people") }
 
   family = Family(@people.map(person => person.facts), @links)
-  survey.take_survey(family, @rulebook, speaker_id, relative_id, max_links, Bounds {
+  Reach { min_links, max_links } = reach
+  survey.take_survey(family, @rulebook, speaker_id, relative_id, min_links, Bounds {
     max_links,
   }) catch TooManyPaths(_) {
     fail error.new(422, "there are too many paths, so lower max_links", code: "too_many_paths")

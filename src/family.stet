@@ -107,6 +107,29 @@ pub fn Family.each_path(self, from_id: Int, to_id: Int, bounds: Bounds, visit: f
   }
 }
 
+// The greatest length, from `min_links` to `bounds.max_links`, at which `each_path` can visit every
+// path. Fails if there's none.
+pub fn Family.searchable_length(
+  self,
+  from_id: Int,
+  to_id: Int,
+  min_links: Size,
+  bounds: Bounds,
+) -> Size {
+  require from_id != to_id
+
+  // Most searches fit at the full length, and so are only made once.
+  for max_links in reverse min_links..=bounds.max_links {
+    @each_path(from_id, to_id, Bounds { ..bounds, max_links }, _ => {}) catch TooManyPaths(_) {
+      continue
+    }
+
+    return max_links
+  }
+
+  fail TooManyPaths {}
+}
+
 // How many links each person is from the goal, or none if that's more than `max_links`.
 fn Family.distances_to(self, goal: Place, max_links: Size) -> SideTable<Place, Int?> {
   var distances = SideTable<Place, Int?>.filled(@members, none)

@@ -578,6 +578,14 @@ fn Sample.add_household(self, child_count: Int) -> (Int, Int) {
   (children[0], mother)
 }
 
+fn Sample.put_ruling(self, speaker: Int, relative: Int, choice: Str) -> Reply {
+  @custodian.put("/rulings/{speaker}/{relative}", choice)
+}
+
+fn is_too_many(reply: Reply) -> Bool {
+  reply.status() == 422 and reply.text_at("code") == "too_many_paths"
+}
+
 // The answer's `max_links` and `is_cut_short`.
 fn searched(reply: Reply) -> (Int, Bool) {
   (reply.int_at("max_links"), json.decode<Bool>(reply.json_at("is_cut_short")))
@@ -594,6 +602,103 @@ test "a child in a big family is told what to call their mother" {
     expect verdict(reply) == ("one_term", [mela]) and reply.int_at("terms.0.path.size") == 1
     expect reply.int_at("terms.0.path_count") == path_count
     expect searched(reply) == extent
+  })
+}
+
+test "a max_links that's given is searched in full, or refused" {
+  with_server(() => {
+    sample = enter_household_rules()
+    (child, mother) = sample.add_household(9)
+    expect is_too_many(sample.ask(child, mother, "?max_links=8"))
+    expect is_too_many(sample.put_ruling(child, mother, `{"term_id":1,"max_links":8}`))
+
+    reply = sample.ask(child, mother, "?max_links=2")
+    expect verdict(reply) == ("one_term", [mela]) and reply.int_at("terms.0.path_count") == 9
+    expect searched(reply) == (2, false)
+
+    expect sample.ask(child, mother, "?max_links=").status() == 400
+    expect sample.put_ruling(child, mother, `{"term_id":1,"max_links":null}`).status() == 400
+  })
+}
+
+test "a big family doesn't cut short the search for someone who has no links" {
+  with_server(() => {
+    sample = enter_household_rules()
+    (child, _) = sample.add_household(9)
+    reply = sample.ask(child, add_person(sample.family, "Pel", "female", 1990))
+    expect verdict(reply) == ("no_path", []) and searched(reply) == (8, false)
+  })
+}
+
+test "a search that's cut short shows each term that it reaches, and a custodian settles on one" {
+  with_server(() => {
+    sample = enter_household_rules()
+    sample.add_rules([
+      `{"kind":"link","relation":"parent","gives":2,"when":{"relative_sex":"male"}}`,
+      `{"kind":"link","relation":"spouse","gives":5}`,
+      `{"kind":"combine","first":2,"second":5,"gives":5}`,
+    ])
+
+    (child, mother) = sample.add_household(9)
+    both = sample.ask(child, mother)
+    expect verdict(both) == ("several_terms", [mela, kesh]) and searched(both) == (7, true)
+    expect both.int_at("terms.1.path.size") == 2 and both.int_at("terms.1.path_count") == 1
+
+    expect sample.put_ruling(child, mother, `{"term_id":5}`).status() == 204
+    settled = sample.ask(child, mother)
+    expect verdict(settled) == ("settled", [kesh]) and searched(settled) == (7, true)
+
+    refusal = sample.put_ruling(child, mother, `{"term_id":2}`)
+    expect refusal.status() == 409 and refusal.text_at("code") == "unsupported_term"
+  })
+}
+
+// Joins two people by rows of others, with everyone in a row a spouse of everyone in the next.
+fn Sample.join_by_rows(self, from: Int, to: Int, rows: Size, width: Size) {
+  var last: List<Int> = [from]
+  for _ in 0..rows {
+    row = List.filled_by(width, _ => add_person(@family, "Pel", "female", 1990))
+    for one in last {
+      for other in row { @link(one, "spouse", other) }
+    }
+
+    last = row
+  }
+
+  for one in last { @link(one, "spouse", to) }
+}
+
+test "two people with too many shortest paths aren't told that there's no path" {
+  with_server(() => {
+    sample = enter_household_rules()
+    (ilu, wen, _) = add_three(sample.family)
+    sample.join_by_rows(ilu, wen, rows: 7, width: 6)
+    expect is_too_many(sample.ask(ilu, wen))
+    expect is_too_many(sample.put_ruling(ilu, wen, `{"term_id":1}`))
+  })
+}
+
+// Makes kesh the term for someone at the end of any chain of spouses.
+const spouse_chain_rules: List<Str> = [
+  `{"kind":"link","relation":"spouse","gives":5}`,
+  `{"kind":"combine","first":5,"second":5,"gives":5}`,
+]
+
+test "a search isn't cut short of a ruling's path" {
+  with_server(() => {
+    sample = enter_household_rules()
+    sample.add_rules(spouse_chain_rules)
+    (child, mother) = sample.add_household(9)
+    sample.join_by_rows(child, mother, rows: 6, width: 1)
+    expect sample.put_ruling(child, mother, `{"term_id":5}`).status() == 204
+    settled = sample.ask(child, mother)
+    expect verdict(settled) == ("settled", [kesh]) and searched(settled) == (7, true)
+
+    // Now only paths of up to 6 links can all be searched.
+    sample.join_by_rows(child, mother, rows: 6, width: 8)
+    expect is_too_many(sample.ask(child, mother))
+    expect sample.custodian.delete("/rulings/{child}/{mother}").status() == 204
+    expect searched(sample.ask(child, mother)) == (6, true)
   })
 }
 

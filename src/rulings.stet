@@ -6,7 +6,7 @@ import server/db { Page, Tx }
 import server/http { SignedIn }
 import server/verbs { Verbs }
 import ./access { Custodian }
-import ./community { Community, MaxLinks }
+import ./community { Community, MaxLinks, Reach }
 import ./kinship { TermId }
 import ./screen { Screen }
 import ./wire { Paging, Remark }
@@ -51,11 +51,8 @@ fn list_rulings(_: SignedIn<Text>, edit tx: Tx, paging: Paging) -> Page<RulingVi
   Page { items: page.items.map(ruling => ruling.view(screen)), next: page.next }
 }
 
-data Choice is Json {
-  term_id: TermId,
-  note: Remark = "",
-  max_links: MaxLinks = community.usual_max_links,
-}
+data Choice { term_id: TermId, note: Remark = "", max_links: MaxLinks? }
+Choice is Json { null_is_none = false }
 
 // The search is too long to run in the transaction, so the rules may change before this is saved.
 // That's harmless, since each answer checks the ruling again.
@@ -67,7 +64,8 @@ fn settle(
   choice: Choice,
 ) {
   known = db.snapshot(tx => Community.load(edit tx))
-  found = request.compute(() => known.survey(speaker_id, relative_id, choice.max_links))
+  found =
+    request.compute(() => known.survey(speaker_id, relative_id, Reach(choice.max_links, none)))
   chosen = found.findings.first_where(finding => finding.term == choice.term_id)
     else fail error.conflict("the rules don't give that term for them", code: "unsupported_term")
 

@@ -1,5 +1,5 @@
 // Gathers the terms that all of the paths between two people give.
-import ./family { Bounds, Family, Path }
+import ./family { Bounds, Family, Path, TooManyPaths }
 import ./kinship { Rulebook, Step, TermId }
 
 // A term, with the shortest of the paths that give it, and the steps that reduce that path.
@@ -26,11 +26,16 @@ pub fn take_survey(
   require min_links <= bounds.max_links
   claim if succeeds { are_supported(result.findings, rulebook) }
 
-  // Reducing a path costs far more than finding it, so first make sure that there aren't too many.
-  family.each_path(speaker_id, relative_id, bounds, _ => {})
+  // Reducing a path costs far more than finding it, so first see how far the search can go.
+  max_links = family.searchable_length(speaker_id, relative_id, min_links, bounds)
+  searchable = Bounds { ..bounds, max_links }
 
-  var survey = Survey { max_links: bounds.max_links }
-  family.each_path(speaker_id, relative_id, bounds, path => survey.add_path(rulebook, path))
+  var survey = Survey { max_links, is_cut_short: max_links < bounds.max_links }
+  family.each_path(speaker_id, relative_id, searchable, path => survey.add_path(rulebook, path))
+
+  // The two are joined, or the longer search wouldn't have been too much, so "no path" would be
+  // false.
+  if survey.is_cut_short and survey.shortest_path is none { fail TooManyPaths {} }
 
   survey.findings.sort_by(finding => (finding.path.hops.size, finding.term))
   survey
