@@ -697,8 +697,49 @@ test "a search isn't cut short of a ruling's path" {
     // Now only paths of up to 6 links can all be searched.
     sample.join_by_rows(child, mother, rows: 6, width: 8)
     expect is_too_many(sample.ask(child, mother))
+    expect is_too_many(sample.put_ruling(child, mother, `{"term_id":1}`))
     expect sample.custodian.delete("/rulings/{child}/{mother}").status() == 204
     expect searched(sample.ask(child, mother)) == (6, true)
+  })
+}
+
+test "a custodian can settle on a term that a learner saw only because of a long ruling" {
+  with_server(() => {
+    sample = enter_household_rules()
+    sample.add_rules(spouse_chain_rules)
+    (ilu, wen, _) = add_three(sample.family)
+    sample.join_by_rows(ilu, wen, rows: 8, width: 1)
+    expect sample.put_ruling(ilu, wen, `{"term_id":5}`).status() == 409
+    expect sample.put_ruling(ilu, wen, `{"term_id":5,"max_links":9}`).status() == 204
+
+    // The chain now gives dovo, so the ruling lapses.
+    expect sample.custodian.delete("/rules/4").status() == 204
+    sample.add_rules([
+      `{"kind":"link","relation":"spouse","gives":2}`,
+      `{"kind":"same_term","second":2}`,
+    ])
+
+    shown = sample.ask(ilu, wen)
+    expect verdict(shown) == ("one_term", [dovo]) and searched(shown) == (9, false)
+    expect sample.put_ruling(ilu, wen, `{"term_id":2,"max_links":8}`).status() == 409
+    expect sample.put_ruling(ilu, wen, `{"term_id":2}`).status() == 204
+    expect verdict(sample.ask(ilu, wen)) == ("settled", [dovo])
+  })
+}
+
+test "a long ruling that can no longer be searched is replaced by a term within 8 links" {
+  with_server(() => {
+    sample = enter_household_rules()
+    sample.add_rules(spouse_chain_rules)
+    (child, mother) = sample.add_household(1)
+    sample.join_by_rows(child, mother, rows: 8, width: 1)
+    expect sample.put_ruling(child, mother, `{"term_id":5,"max_links":9}`).status() == 204
+
+    sample.join_by_rows(child, mother, rows: 8, width: 5)
+    expect is_too_many(sample.ask(child, mother))
+    expect sample.put_ruling(child, mother, `{"term_id":1}`).status() == 204
+    settled = sample.ask(child, mother)
+    expect verdict(settled) == ("settled", [mela]) and searched(settled) == (8, false)
   })
 }
 

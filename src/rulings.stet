@@ -9,6 +9,7 @@ import ./access { Custodian }
 import ./community { Community, MaxLinks, Reach }
 import ./kinship { TermId }
 import ./screen { Screen }
+import ./survey { Finding }
 import ./wire { Paging, Remark }
 import ./withholding
 
@@ -63,10 +64,11 @@ fn settle(
   relative_id: Int,
   choice: Choice,
 ) {
-  known = db.snapshot(tx => Community.load(edit tx))
-  found =
-    request.compute(() => known.survey(speaker_id, relative_id, Reach(choice.max_links, none)))
-  chosen = found.findings.first_where(finding => finding.term == choice.term_id)
+  (known, standing) = db.snapshot(tx => {
+    (Community.load(edit tx), find(edit tx, speaker_id, relative_id))
+  })
+
+  chosen = request.compute(() => find_choice(known, standing, speaker_id, relative_id, choice))
     else fail error.conflict("the rules don't give that term for them", code: "unsupported_term")
 
   db.transaction(tx => tx.execute("""
@@ -75,6 +77,33 @@ fn settle(
     on conflict (speaker_id, relative_id) do update
     set term_id = excluded.term_id, path_links = excluded.path_links, note = excluded.note
     """))
+}
+
+// With no `max_links`, this finds any term that a learner is shown, so it heeds the standing
+// ruling.
+fn find_choice(
+  known: Community,
+  standing: Ruling?,
+  speaker_id: Int,
+  relative_id: Int,
+  choice: Choice,
+) -> Finding? {
+  ruled = if choice.max_links is none { standing?.path_links } else { none }
+
+  // Going past the usual length may be slow or too much, so that's left until it's needed.
+  var reaches: List<Reach> = [
+    Reach(choice.max_links, ruled.map(links => min(links, community.usual_max_links))),
+  ]
+  reaches.push_unique(Reach(choice.max_links, ruled))
+
+  for reach in reaches {
+    found = known.survey(speaker_id, relative_id, reach)
+    if found.findings.first_where(finding => finding.term == choice.term_id) is some(chosen) {
+      return chosen
+    }
+  }
+
+  none
 }
 
 fn reopen(custodian: Custodian, edit tx: Tx, speaker_id: Int, relative_id: Int) {
