@@ -23,6 +23,11 @@ pub data Reach { min_links: MaxLinks, max_links: MaxLinks }
 // `asked` is the request's `max_links`, and `ruled` is the length of a ruling's path.
 pub fn Reach.new(asked: MaxLinks?, ruled: MaxLinks?) -> Reach {
   // Neither asking for shorter paths nor a crowded family may be a way around a ruling.
+  claim if ruled is some(links) { result.min_links >= links }
+
+  // A length that's asked for is never cut short.
+  claim if asked is some(links) { links <= result.min_links == result.max_links }
+
   needed = ruled else 1
   Reach { min_links: max(asked else 1, needed), max_links: max(asked else usual_max_links, needed) }
 }

@@ -117,6 +117,7 @@ pub fn Family.searchable_length(
   bounds: Bounds,
 ) -> Size {
   require from_id != to_id
+  claim if succeeds { min_links <= result <= bounds.max_links }
 
   // Most searches fit at the full length, and so are only made once.
   for max_links in reverse min_links..=bounds.max_links {

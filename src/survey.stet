@@ -25,6 +25,11 @@ pub fn take_survey(
   require speaker_id != relative_id
   require min_links <= bounds.max_links
   claim if succeeds { are_supported(result.findings, rulebook) }
+  claim if succeeds { min_links <= result.max_links <= bounds.max_links }
+
+  // A search that was cut short says so, and is never why a learner is told that there's no path.
+  claim if succeeds { result.is_cut_short == (result.max_links < bounds.max_links) }
+  claim if succeeds and result.is_cut_short { result.shortest_path is not none }
 
   // Reducing a path costs far more than finding it, so first see how far the search can go.
   max_links = family.searchable_length(speaker_id, relative_id, min_links, bounds)
@@ -60,6 +65,7 @@ fn Survey.add_path(edit self, rulebook: Rulebook, path: Path) {
   }
 
   claim if are_supported(old @findings, rulebook) { are_supported(@findings, rulebook) }
+  claim @max_links == old @max_links and @is_cut_short == old @is_cut_short
 
   if @shortest_path is not some(shortest) or path.hops.size < shortest.hops.size {
     @shortest_path = path
@@ -111,6 +117,7 @@ pub fn Survey.verdict(self, ruled: TermId?) -> Verdict {
   // none.
   claim every finding in result.findings { @findings.has(finding) }
   claim result.findings.is_empty() == @findings.is_empty()
+  claim if result.outcome is :no_path { @shortest_path is none }
 
   if @findings.first_where(finding => finding.term == ruled) is some(chosen) {
     return Verdict { outcome: :settled, findings: [chosen] }
