@@ -51,6 +51,15 @@ insert into withheld_name (person_id, name, letters)
 analyze person, link, term, rule, withheld_name;
 """
 
+# The search that gives up most often. People 101 to 499 are all each other's siblings, and 500 is
+# linked only to 101. So there's one path, and a search of over 3 links runs out of tries.
+DEAD_ENDS = """
+delete from link;
+insert into link (person_id, relation, relative_id)
+  select a, 'sibling', b from generate_series(101, 499) a, generate_series(a + 1, 499) b;
+insert into link (person_id, relation, relative_id) values (101, 'parent', 500);
+"""
+
 
 def call(token, method, path, body=None, status=200):
     request = urllib.request.Request(
@@ -121,6 +130,19 @@ def check():
     # With shorter paths there are few enough, and the direct link comes first.
     crowded = call(token, "GET", "/people/1/calls/2?max_links=6")["terms"][0]
     assert crowded["term"]["id"] == 8 and crowded["path_count"] > 30_000
+
+    # With no max_links, the service finds that length by itself.
+    fitted = call(token, "GET", "/people/1/calls/2")
+    assert (fitted["max_links"], fitted["is_cut_short"]) == (6, True) and fitted["terms"][0] == crowded
+    call(token, "GET", "/people/1/calls/2?max_links=7", status=422)
+    call(token, "PUT", "/rulings/1/2", {"term_id": fitted["terms"][-1]["term"]["id"]}, 204)
+
+    subprocess.run(psql, input=DEAD_ENDS.encode(), check=True)
+    with ThreadPoolExecutor(4) as learners:
+        for answer in learners.map(lambda _: call(token, "GET", "/people/101/calls/500"), range(4)):
+            assert (answer["outcome"], answer["max_links"], answer["is_cut_short"]) == ("one_term", 3, True)
+    call(token, "GET", "/people/101/calls/500?max_links=4", status=422)
+    call(token, "PUT", "/rulings/101/500", {"term_id": 1}, 204)
 
 
 server = subprocess.Popen([os.environ["PROGRAM"]], env={**os.environ, "ADMIN_TOKEN": ADMIN})
