@@ -43,17 +43,23 @@ The answer has one term, meḻa, with these steps:
     Ora is the sibling of [person 2], so [person 2] calls Ora “sefi”.
     Tavi calls [person 2] “meḻa” and [person 2] calls Ora “sefi”, so Tavi calls Ora “meḻa”.
 
+**Withholding a name hides only the whole name, as it was entered.** If Nia had been entered as "Nia Orel", then "Nia" by itself would still be shown in a note, a meaning or someone else's name. To hide a first name, a nickname or any other form, list it in `also`:
+
+```sh
+api PUT /withheld/2 '{"also":["Nia"]}'
+```
+
 ## Routes
 Each takes a bearer token. An account's role is `learner`, `family` or `custodian`, and a custodian may also do all that a family may. A `?` marks an optional field. A list takes `limit` and `after`, which is the last page's `next`.
 
 | Route | Who | Body or query |
 |-|-|-|
-| `GET /people/:speaker/calls/:relative` | any account | `max_links?`, from 1 to 12, or else 8 |
+| `GET /people/:speaker/calls/:relative` | any account | `max_links?`, from 1 to 12. See below |
 | `GET /people`, `/people/:id`, `/terms`, `/rules`, `/rulings` | any account | |
 | `GET /links` | any account | `person_id?` |
 | `POST /people`, `PATCH` or `DELETE /people/:id` | family | `name`, `sex?` (`female` or `male`), `birth_year?` |
 | `POST /links`, `DELETE /links/:id` | family | `person_id`, `relation`, `relative_id`. The relative is the person's `parent`, `child`, `sibling` or `spouse` |
-| `PUT /withheld/:person`, `GET /withheld` | family | `also?`, a list of other forms of the name. Send `{}` if there are none |
+| `PUT /withheld/:person`, `GET /withheld` | family | `also?`, a list of other forms of the name. A first name by itself is hidden only if it's listed here. Send `{}` if there are none |
 | `DELETE /withheld/:person` | custodian | |
 | `POST /terms`, `PATCH` or `DELETE /terms/:id` | custodian | `spelling`, `meaning?` |
 | `POST /rules`, `DELETE /rules/:id` | custodian | See below |
@@ -61,6 +67,8 @@ Each takes a bearer token. An account's role is `learner`, `family` or `custodia
 | `POST /accounts`, `POST` or `DELETE /accounts/:id/token` | the admin | `role` |
 
 An answer's `outcome` is `one_term`, `several_terms`, `settled`, `no_term` or `no_path`. Each of its `terms` has the shortest `path` that gives it, the `steps` with the rule for each, and a `path_count`. For `no_term`, `unnamed_path` shows the shortest path, so that a custodian can see which rule is missing.
+
+An answer comes from all of the paths of up to its `max_links` links. A request that gives no `max_links` is searched to the greatest length, 8 at most, that can be searched in full. If that's under 8, `is_cut_short` is true, since longer paths might give other terms. The reply is 422 `too_many_paths` if the search can't get as far as the shortest path between the two, their ruling's path, or a `max_links` that was given. A ruling is checked in the same way.
 
 ## Rules
 | `kind` | Fields | Meaning |
@@ -76,14 +84,17 @@ These are proved:
 - A path reduces to every term that the rules support for it, and to no other. A condition on sex or age is met only if that fact was entered.
 - Each term that's found is supported along the path that's kept with it, and taking in another path never drops a term.
 - All of the terms that were found are kept, unless a ruling names one of them, and then just that one is. A ruling can't add a term.
+- A search goes at least as far as it's told that a ruling's path or a given `max_links` needs, or else fails. It's marked as cut short exactly when it stops before the length that it aimed for. That such a search has found a path is checked on every call, so its outcome is never `no_path`.
 - Screening returns a text unchanged or not at all. It holds the text back exactly when a run of its words has the letters of a withheld name.
 
 These are only tested:
 - Finding the paths, which is compared with a plain search, choosing the shortest, and carrying the terms of all of them through to the reply.
+- That a search goes to the greatest length that it can, and is refused only when it has to be, which is compared with trying each length in turn.
+- Passing a request's `max_links` and its ruling to the search, and the length and `is_cut_short` to the reply.
 - The steps and the wording of an explanation.
 - How a text is split into words and letters, and that every reply's texts are screened.
 - Loading and saving, including that a spelling comes back byte for byte.
 - Who may do what. A test tries each route as each role, and others test the admin's routes.
-- Writes at the same time, retries, and a community that fills every quota. There, a question takes about a quarter of a second.
+- Writes at the same time, retries, and a community that fills every quota. There, a question takes about a quarter of a second, and one among 399 siblings, with millions of dead ends, takes a little over a second.
 
 NOTES.md has the open questions, and the smaller rules.

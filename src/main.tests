@@ -199,6 +199,18 @@ test "any family withholds a name, nobody then sees it, and only a custodian rel
   })
 }
 
+test "a first name by itself is hidden only once it's listed in also" {
+  with_server(() => {
+    family = new_account(:family)
+    (id, namesake) =
+      (add_person(family, "Nia Orel", "female", 1940), add_person(family, "Nia", "female", 2000))
+    expect family.put("/withheld/{id}", "\{}").status() == 204
+    expect family.get("/people/{namesake}").text_at("name") == "Nia"
+    expect family.put("/withheld/{id}", `{"also":["Nia"]}`).status() == 204
+    expect family.get("/people/{namesake}").json_at("name") == "null"
+  })
+}
+
 test "a name isn't released by changing or removing its person" {
   with_server(() => {
     family = new_account(:family)
