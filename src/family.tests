@@ -66,3 +66,23 @@ test "finds the same paths as a plain search" (drawn: Drawn, max_links: Few) {
   expected = plain_paths(links, [0], 1, max_links).sorted()
   expect paths(Family(people(6), links), 0, 1, Bounds { max_links }) == expected
 }
+
+// Links that are drawn at random seldom make a long path, so these are added to a line of people.
+type InLine = Int where 0 <= it <= 15
+type Shortcuts = List<(InLine, Relation, InLine)> where it.size <= 12
+type Long = Int where 8 <= it <= 12
+
+test "finds the same paths as a plain search, at the lengths that questions use" (
+  line: [Relation; 15],
+  shortcuts: Shortcuts,
+  max_links: Long,
+) {
+  links = List.filled_by(line.size, id => link(id, line[id], id + 1))
+    + shortcuts.map(((person_id, relation, relative_id)) => link(person_id, relation, relative_id))
+  family = Family(people(16), links)
+  for goal in 1..16 {
+    found = paths(family, 0, goal, Bounds { max_links })
+    expect found == plain_paths(links, [0], goal, max_links).sorted()
+    expect goal > max_links or not found.is_empty()
+  }
+}
