@@ -1,4 +1,6 @@
 // The graph of people and their links, and the paths through it. It holds no names.
+part search
+
 import json { Json }
 import sql { Row }
 
@@ -33,122 +35,106 @@ pub fn Path.person(self, position: Size) -> Person {
 
 fn Path.passes(self, id: Int) -> Bool { @start.id == id or @hops.any(hop => hop.person.id == id) }
 
+// ## What a path is
+// This is the definition that a `Search` is proved to follow.
+
+// Whether a family entered this link, from either end.
+pub spec fn is_linked(links: [Link], person_id: Int, relation: Relation, relative_id: Int) -> Bool {
+  backward: Relation = match relation {
+    :parent => :child
+    :child => :parent
+    :sibling | :spouse => relation
+  }
+
+  links.has(Link { person_id, relation, relative_id })
+    or links.has(Link { person_id: relative_id, relation: backward, relative_id: person_id })
+}
+
+// Whether the path has only these people, follows only these links, and meets nobody twice.
+pub spec fn is_path(people: [Person], links: [Link], path: Path) -> Bool {
+  people.has(path.start) and every i, hop in path.hops {
+    people.has(hop.person)
+      and is_linked(links, path.person(i).id, hop.relation, hop.person.id)
+      and hop.person.id != path.start.id
+      and every j in 0..i { path.hops[j].person.id != hop.person.id }
+  }
+}
+
+// The two people whom a path has to join, and how long it may be.
+pub data Span { from_id: Int, to_id: Int, max_links: Size }
+
+pub spec fn is_path_for(people: [Person], links: [Link], span: Span, path: Path) -> Bool {
+  is_path(people, links, path)
+    and 1 <= path.hops.size <= span.max_links
+    and path.start.id == span.from_id
+    and path.hops[path.hops.size - 1].person.id == span.to_id
+}
+
+// ## The graph
+
 type Place = index of Family.members
 type Tie { relation: Relation, relative: Place }
 type Member { person: Person, ties: List<Tie> = [] }
 
-pub type Family { members: List<Member>, places: Map<Int, Place> }
+pub type Family {
+  pub readonly people: ProofOnly<List<Person>>,
+  pub readonly links: ProofOnly<List<Link>>,
+  members: List<Member>,
+  places: Map<Int, Place>,
+}
+  claim are_members(@members, @people) and are_places(@places, @members)
+  claim are_tied(@members, @links)
 
-// Each link has to be between two of these people.
+spec fn are_members(members: [Member], people: [Person]) -> Bool {
+  members.size == people.size and every i, member in members { member.person == people[i] }
+}
+
+spec fn are_places(places: Map<Int, Place>, members: [Member]) -> Bool {
+  every id, place in places {
+    Int(place) < members.size and members[Int(place)].person.id == id
+  }
+    and every i, member in members {
+      places.get(member.person.id) is some(place) and Int(place) == i
+    }
+}
+
+spec fn are_tied(members: [Member], links: [Link]) -> Bool {
+  every member in members {
+    every tie in member.ties {
+      Int(tie.relative) < members.size
+        and is_linked(links, member.person.id, tie.relation, members[Int(tie.relative)].person.id)
+    }
+  }
+}
+
+// Each person has to have an id of their own, and each link has to be between two of them.
 pub fn Family.new(people: [Person], links: [Link]) -> Family {
-  var family = Family { members: people.map(person => Member { person }), places: Map() }
-  for place: Place, member in family.members { family.places[member.person.id] = place }
+  claim result.people == people and result.links == links
+
+  var members = people.map(person => Member { person })
+  var places = Map<Int, Place>()
+  for at, member in members {
+    invariant are_places(places, members[..at])
+
+    if places.put(member.person.id, Place(at)) is not none { panic("two people have one id") }
+  }
 
   for link in links {
-    (person, relative) = (family.place_of(link.person_id), family.place_of(link.relative_id))
-    family.members[person].ties.push(Tie { relation: link.relation, relative })
-    family.members[relative].ties.push(Tie { relation: link.relation.inverse, relative: person })
+    invariant are_members(members, people) and are_places(places, members)
+    invariant are_tied(members, links)
+
+    (person, relative) = (place_of(places, link.person_id), place_of(places, link.relative_id))
+    members[Int(person)].ties.push(Tie { relation: link.relation, relative })
+    members[Int(relative)].ties.push(Tie { relation: link.relation.inverse, relative: person })
   }
 
-  family
+  Family { people: proof_only(people), links: proof_only(links), members, places }
 }
 
-fn Family.place_of(self, id: Int) -> Place {
-  @places.get(id) else panic("a link or a question names someone who wasn't loaded")
+fn place_of(places: Map<Int, Place>, id: Int) -> Place {
+  places.get(id) else panic("a link or a question names someone who wasn't loaded")
 }
 
-// The number of paths grows exponentially with their length, so a search has to be bounded.
-pub data Bounds {
-  max_links: Size,
-  max_paths: Size = 200_000,
-  max_tries: Size = 50_000_000,  // Links that are looked at, including those to dead ends.
-}
-
-pub data TooManyPaths {}
-
-// Someone on the path so far, and how many of their ties have been tried.
-type Stop { place: Place, tried: Size = 0 }
-
-// Calls `visit` with every path from one person to another that has at most `max_links` links and
-// passes through nobody twice. Fails if the other bounds don't allow all of them to be visited.
-pub fn Family.each_path(self, from_id: Int, to_id: Int, bounds: Bounds, visit: fn(Path)) {
-  require from_id != to_id
-
-  (start, goal) = (@place_of(from_id), @place_of(to_id))
-  distances = @distances_to(goal, bounds.max_links)
-  var path = Path { start: @members[start].person }
-  var stops: List<Stop> = [Stop { place: start }]
-  var paths = 0, tries = 0
-  while not stops.is_empty() {
-    edit stop = stops[stops.size - 1]
-    tie = @members[stop.place].ties.get(stop.tried) else {
-      _ = (stops.pop(), path.hops.pop())
-      continue
-    }
-
-    stop.tried += 1
-    tries += 1
-    if tries > bounds.max_tries { fail TooManyPaths {} }
-
-    distance = distances[tie.relative] else continue
-    person = @members[tie.relative].person
-    if path.hops.size + 1 + distance > bounds.max_links or path.passes(person.id) { continue }
-
-    path.hops.push(Hop { relation: tie.relation, person })
-    if tie.relative != goal {
-      stops.push(Stop { place: tie.relative })
-      continue
-    }
-
-    paths += 1
-    if paths > bounds.max_paths { fail TooManyPaths {} }
-    visit(path)
-    _ = path.hops.pop()
-  }
-}
-
-// The greatest length, from `min_links` to `bounds.max_links`, at which `each_path` can visit every
-// path. Fails if there's none.
-pub fn Family.searchable_length(
-  self,
-  from_id: Int,
-  to_id: Int,
-  min_links: Size,
-  bounds: Bounds,
-) -> Size {
-  require from_id != to_id
-  claim if succeeds { min_links <= result <= bounds.max_links }
-
-  // Most searches fit at the full length, and so are only made once.
-  for max_links in reverse min_links..=bounds.max_links {
-    @each_path(from_id, to_id, Bounds { ..bounds, max_links }, _ => {}) catch TooManyPaths(_) {
-      continue
-    }
-
-    return max_links
-  }
-
-  fail TooManyPaths {}
-}
-
-// How many links each person is from the goal, or none if that's more than `max_links`.
-fn Family.distances_to(self, goal: Place, max_links: Size) -> SideTable<Place, Int?> {
-  var distances = SideTable<Place, Int?>.filled(@members, none)
-  distances[goal] = 0
-
-  var frontier: List<Place> = [goal]
-  for distance in 1..=max_links {
-    var reached = List<Place>()
-    for place in frontier {
-      for tie in @members[place].ties {
-        if distances[tie.relative] is not none { continue }
-        distances[tie.relative] = distance
-        reached.push(tie.relative)
-      }
-    }
-
-    frontier = reached
-  }
-
-  distances
+pub spec fn Family.joins(self, span: Span, path: Path) -> Bool {
+  is_path_for(@people, @links, span, path)
 }

@@ -7,11 +7,12 @@ fn link(person_id: Int, relation: Relation, relative_id: Int) -> Link {
 // Returns each path as a line such as "0 parent 1 child 2", in sorted order.
 fn paths(family: Family, from_id: Int, to_id: Int, bounds: Bounds) -> List<Text> {
   var lines = List<Text>()
-  family.each_path(from_id, to_id, bounds, path => {
-    var line = "{path.start.id}"
-    for hop in path.hops { line.add(" {hop.relation} {hop.person.id}") }
+  var search = family.search(from_id, to_id, bounds)
+  while search.advance() {
+    var line = "{search.path.start.id}"
+    for hop in search.path.hops { line.add(" {hop.relation} {hop.person.id}") }
     lines.push(line)
-  })
+  }
 
   lines.sorted()
 }

@@ -1,5 +1,5 @@
 // Gathers the terms that all of the paths between two people give.
-import ./family { Bounds, Family, Path, TooManyPaths }
+import ./family { Bounds, Family, Path, Span, TooManyPaths }
 import ./kinship { Rulebook, Step, TermId }
 
 // A term, with the shortest of the paths that give it, and the steps that reduce that path.
@@ -25,6 +25,13 @@ pub fn take_survey(
   require speaker_id != relative_id
   require min_links <= bounds.max_links
   claim if succeeds { are_supported(result.findings, rulebook) }
+
+  // Each path runs from the speaker to the relative, along links that a family entered.
+  claim if succeeds {
+    span = Span { from_id: speaker_id, to_id: relative_id, max_links: result.max_links }
+    result.has_real_paths(family, span)
+  }
+
   claim if succeeds { min_links <= result.max_links <= bounds.max_links }
 
   // A search that was cut short says so, and is never why a learner is told that there's no path.
@@ -33,10 +40,16 @@ pub fn take_survey(
 
   // Reducing a path costs far more than finding it, so first see how far the search can go.
   max_links = family.searchable_length(speaker_id, relative_id, min_links, bounds)
-  searchable = Bounds { ..bounds, max_links }
+  var search = family.search(speaker_id, relative_id, Bounds { ..bounds, max_links })
 
   var survey = Survey { max_links, is_cut_short: max_links < bounds.max_links }
-  family.each_path(speaker_id, relative_id, searchable, path => survey.add_path(rulebook, path))
+  spec span = search.span
+  while search.advance() {
+    invariant identical(search.family, family) and search.span == span
+    invariant survey.has_real_paths(family, span)
+
+    survey.add_path(rulebook, search.path)
+  }
 
   // The two are joined, or the longer search wouldn't have been too much, so "no path" would be
   // false.
@@ -56,6 +69,11 @@ spec fn are_supported(findings: [Finding], rulebook: Rulebook) -> Bool {
   }
 }
 
+spec fn Survey.has_real_paths(self, family: Family, span: Span) -> Bool {
+  (every finding in @findings { family.joins(span, finding.path) })
+    and if @shortest_path is some(path) { family.joins(span, path) }
+}
+
 fn Survey.add_path(edit self, rulebook: Rulebook, path: Path) {
   // Each of the path's terms is added, and no other. None that was found before is lost.
   claim every term: TermId {
@@ -65,6 +83,11 @@ fn Survey.add_path(edit self, rulebook: Rulebook, path: Path) {
   }
 
   claim if are_supported(old @findings, rulebook) { are_supported(@findings, rulebook) }
+  claim every finding in @findings {
+    finding.path == path or any earlier in old @findings { earlier.path == finding.path }
+  }
+
+  claim @shortest_path == path or @shortest_path == old @shortest_path
   claim @max_links == old @max_links and @is_cut_short == old @is_cut_short
 
   if @shortest_path is not some(shortest) or path.hops.size < shortest.hops.size {
