@@ -1,5 +1,5 @@
 // The graph of people and their links, and the paths through it. It holds no names.
-part search
+part search, search_proof
 
 import json { Json }
 import sql { Row }
@@ -83,7 +83,7 @@ pub type Family {
   places: Map<Int, Place>,
 }
   claim are_members(@members, @people) and are_places(@places, @members)
-  claim are_tied(@members, @links)
+  claim are_tied(@members, @links) and has_all_ties(@members, @places, @links)
 
 spec fn are_members(members: [Member], people: [Person]) -> Bool {
   members.size == people.size and every i, member in members { member.person == people[i] }
@@ -107,6 +107,26 @@ spec fn are_tied(members: [Member], links: [Link]) -> Bool {
   }
 }
 
+spec fn has_all_ties(members: [Member], places: Map<Int, Place>, links: [Link]) -> Bool {
+  every link in links {
+    has_tie(members, places, link.person_id, link.relation, link.relative_id)
+      and has_tie(members, places, link.relative_id, link.relation.inverse, link.person_id)
+  }
+}
+
+spec fn has_tie(
+  members: [Member],
+  places: Map<Int, Place>,
+  person_id: Int,
+  relation: Relation,
+  relative_id: Int,
+) -> Bool {
+  places.get(person_id) is some(place)
+    and places.get(relative_id) is some(relative)
+    and members.get(Int(place)) is some(member)
+    and member.ties.has(Tie { relation, relative })
+}
+
 // Each person has to have an id of their own, and each link has to be between two of them.
 pub fn Family.new(people: [Person], links: [Link]) -> Family {
   claim result.people == people and result.links == links
@@ -119,9 +139,9 @@ pub fn Family.new(people: [Person], links: [Link]) -> Family {
     if places.put(member.person.id, Place(at)) is not none { panic("two people have one id") }
   }
 
-  for link in links {
+  for at, link in links {
     invariant are_members(members, people) and are_places(places, members)
-    invariant are_tied(members, links)
+    invariant are_tied(members, links) and has_all_ties(members, places, links[..at])
 
     (person, relative) = (place_of(places, link.person_id), place_of(places, link.relative_id))
     members[Int(person)].ties.push(Tie { relation: link.relation, relative })

@@ -32,6 +32,15 @@ pub fn take_survey(
     result.has_real_paths(family, span)
   }
 
+  // No path of the stated length is left out, and no term is listed twice.
+  claim if succeeds {
+    span = Span { from_id: speaker_id, to_id: relative_id, max_links: result.max_links }
+    every path: Path {
+      if family.joins(span, path) { result.has_taken_in(rulebook, path) }
+    }
+  }
+
+  claim if succeeds { are_distinct(result.findings) }
   claim if succeeds { min_links <= result.max_links <= bounds.max_links }
 
   // A search that was cut short says so, and is never why a learner is told that there's no path.
@@ -47,6 +56,11 @@ pub fn take_survey(
   while search.advance() {
     invariant identical(search.family, family) and search.span == span
     invariant survey.has_real_paths(family, span)
+    invariant every path: Path {
+      if family.joins(span, path) {
+        search.has_ahead(path) or survey.has_taken_in(rulebook, path)
+      }
+    }
 
     survey.add_path(rulebook, search.path)
   }
@@ -74,6 +88,25 @@ spec fn Survey.has_real_paths(self, family: Family, span: Span) -> Bool {
     and if @shortest_path is some(path) { family.joins(span, path) }
 }
 
+// Whether each of the path's terms is listed, and no path that was kept in its place is longer.
+spec fn Survey.has_taken_in(self, rulebook: Rulebook, path: Path) -> Bool {
+  @shortest_path is some(shortest) and shortest.hops.size <= path.hops.size and every term: TermId {
+    if kinship.supports(rulebook.rules, path, 0, path.hops.size, term) {
+      lists_within(@findings, term, path.hops.size)
+    }
+  }
+}
+
+spec fn lists_within(findings: [Finding], term: TermId, links: Size) -> Bool {
+  any finding in findings { finding.term == term and finding.path.hops.size <= links }
+}
+
+spec fn are_distinct(findings: [Finding]) -> Bool {
+  every j in 0..findings.size {
+    every i in 0..j { findings[i].term != findings[j].term }
+  }
+}
+
 fn Survey.add_path(edit self, rulebook: Rulebook, path: Path) {
   // Each of the path's terms is added, and no other. None that was found before is lost.
   claim every term: TermId {
@@ -82,6 +115,12 @@ fn Survey.add_path(edit self, rulebook: Rulebook, path: Path) {
         or kinship.supports(rulebook.rules, path, 0, path.hops.size, term))
   }
 
+  claim @has_taken_in(rulebook, path)
+  claim every other: Path {
+    if (old self).has_taken_in(rulebook, other) { @has_taken_in(rulebook, other) }
+  }
+
+  claim if are_distinct(old @findings) { are_distinct(@findings) }
   claim if are_supported(old @findings, rulebook) { are_supported(@findings, rulebook) }
   claim every finding in @findings {
     finding.path == path or any earlier in old @findings { earlier.path == finding.path }
@@ -100,6 +139,11 @@ fn Survey.add_path(edit self, rulebook: Rulebook, path: Path) {
     invariant every term: TermId {
       lists(@findings, term)
         == (lists(old @findings, term) or kinship.has_term(conclusions[..i], term))
+    }
+
+    invariant every done in conclusions[..i] { lists_within(@findings, done.term, path.hops.size) }
+    invariant every term: TermId, links: Size {
+      if lists_within(old @findings, term, links) { lists_within(@findings, term, links) }
     }
 
     term = conclusion.term
