@@ -118,6 +118,46 @@ spec fn produces(rule: Rule, path: Path, at: Split, first: TermId, term: TermId)
     and if rule.form is :combine(_, _, gives) { term == gives } else { term == first }
 }
 
+// ## What an explanation has to show
+
+// Whether the steps end in this term for the whole path, and each of them is justified.
+pub spec fn explains(rules: [Rule], path: Path, steps: [Step], term: TermId) -> Bool {
+  steps.last() is some(last)
+    and last.from == 0
+    and last.to == path.hops.size
+    and last.term == term
+    and is_in_order(steps)
+    and every step in steps { is_by_its_rule(rules, path, step) }
+}
+
+// Whether the rule that the step cites gives its term, from the link or the terms that it states.
+spec fn is_by_its_rule(rules: [Rule], path: Path, step: Step) -> Bool {
+  any rule in rules {
+    rule.id == step.rule_id and match step.basis {
+      :link(relation) =>
+        names_link(rule, path, step.from, step.term)
+          and step.to == step.from + 1
+          and relation == path.hops[step.from].relation
+      :terms(first, via, second) =>
+        joins(rules, rule, first, second)
+          and produces(rule, path, Split { from: step.from, via, to: step.to }, first, step.term)
+    }
+  }
+}
+
+// Whether each term that a step rests on is given by an earlier step.
+spec fn is_in_order(steps: [Step]) -> Bool {
+  every at, step in steps {
+    if step.basis is :terms(first, via, second) {
+      gives_before(steps, at, step.from, via, first) and gives_before(steps, at, via, step.to, second)
+    }
+  }
+}
+
+spec fn gives_before(steps: [Step], end: Int, from: Size, to: Size, term: TermId) -> Bool {
+  any at, step in steps { at < end and step.from == from and step.to == to and step.term == term }
+}
+
 // ## Looking rules up
 
 // What a rule looks for.

@@ -13,8 +13,18 @@ pub spec fn has_term(steps: [Step], term: TermId) -> Bool {
 }
 
 spec fn is_right(steps: [Step], rules: [Rule], path: Path, from: Size, to: Size) -> Bool {
-  every term: TermId {
+  are_justified(steps, rules, path, from, to) and every term: TermId {
     has_term(steps, term) == supports(rules, path, from, to, term)
+  }
+}
+
+spec fn are_justified(steps: [Step], rules: [Rule], path: Path, from: Size, to: Size) -> Bool {
+  every step in steps { step.from == from and step.to == to and is_by_its_rule(rules, path, step) }
+}
+
+pub spec fn Chart.is_justified(self, rules: [Rule], path: Path) -> Bool {
+  @links == path.hops.size and every from: Size, to: Size {
+    if from < to <= @links { are_justified(@between(from, to), rules, path, from, to) }
   }
 }
 
@@ -25,6 +35,8 @@ pub fn Rulebook.reduce(self, path: Path) -> Chart {
   claim every term: TermId {
     has_term(result.conclusions(), term) == supports(@rules, path, 0, path.hops.size, term)
   }
+
+  claim result.is_justified(@rules, path)
 
   var chart = Chart { links: path.hops.size, steps: Map() }
   for last in 0..path.hops.size {
@@ -58,6 +70,7 @@ fn Rulebook.name_link(self, path: Path, from: Size) -> List<Step> {
   rules = @matching(:link(relation))
   var steps = List<Step>()
   for at, rule in rules {
+    invariant are_justified(steps, @rules, path, from, to)
     invariant every term: TermId {
       has_term(steps, term) == any done in rules[..at] { names_link(done, path, from, term) }
     }
@@ -81,6 +94,7 @@ fn Rulebook.name_stretch(self, path: Path, chart: Chart, from: Size, to: Size) -
 
   var steps = List<Step>()
   for via in reverse from + 1..to {
+    invariant are_justified(steps, @rules, path, from, to)
     invariant every term: TermId {
       has_term(steps, term) == any done in via..to {
         follows(@rules, path, chart, Split { from, via: done, to }, term)
@@ -106,6 +120,10 @@ fn Rulebook.name_split(self, edit steps: List<Step>, path: Path, chart: Chart, a
   require at.from < at.via < at.to <= path.hops.size
   claim every term: TermId {
     has_term(steps, term) == (has_term(old steps, term) or follows(@rules, path, chart, at, term))
+  }
+
+  claim if are_justified(old steps, @rules, path, at.from, at.to) {
+    are_justified(steps, @rules, path, at.from, at.to)
   }
 
   (firsts, seconds) = (chart.between(at.from, at.via), chart.between(at.via, at.to))
@@ -144,6 +162,10 @@ fn Rulebook.name_pair(
       == (has_term(old steps, term) or combines(@rules, path, at, first, second, term))
   }
 
+  claim if are_justified(old steps, @rules, path, at.from, at.to) {
+    are_justified(steps, @rules, path, at.from, at.to)
+  }
+
   Split { from, via, to } = at
   rules = @for_pair(first, second)
   for i, rule in rules {
@@ -165,6 +187,8 @@ fn add_if_new(edit steps: List<Step>, step: Step) {
     has_term(steps, term) == (has_term(old steps, term) or term == step.term)
   }
 
+  claim every each in steps { each == step or (old steps).has(each) }
+
   if not steps.any(known => known.term == step.term) { steps.push(step) }
 }
 
@@ -175,10 +199,35 @@ pub fn Chart.conclusions(self) -> [Step] { @between(0, @links) }
 
 // Returns the steps that lead to this one, each after those that it rests on, and then itself.
 pub fn Chart.explain(self, step: Step) -> List<Step> {
+  claim result.last() == step
+  claim every rules: List<Rule>, path: Path {
+    if @is_justified(rules, path) and is_by_its_rule(rules, path, step) {
+      is_in_order(result) and every each in result { is_by_its_rule(rules, path, each) }
+    }
+  }
+
   :terms(first, via, second) = step.basis else return [step]
 
   // allow(may-not-terminate): each call is about a shorter stretch of the path.
-  @explain(@step_for(step.from, via, first)) + @explain(@step_for(via, step.to, second)) + [step]
+  left = @explain(@step_for(step.from, via, first))
+  // allow(may-not-terminate): so is this one.
+  right = @explain(@step_for(via, step.to, second))
+  proof joined_in_order(left, right, step)
+  left + right + [step]
+}
+
+proof fn joined_in_order(left: [Step], right: [Step], step: Step) {
+  claim if is_in_order(left)
+    and is_in_order(right)
+    and step.basis is :terms(first, via, second)
+    and gives_before(left, left.size, step.from, via, first)
+    and gives_before(right, right.size, via, step.to, second) {
+    is_in_order(left + right + [step])
+  }
+
+  all = left + right + [step]
+  prove every at, each in left { all[at] == each }
+  prove every at, each in right { all[left.size + at] == each }
 }
 
 fn Chart.step_for(self, from: Size, to: Size, term: TermId) -> Step {

@@ -80,6 +80,7 @@ spec fn lists(findings: [Finding], term: TermId) -> Bool {
 spec fn are_supported(findings: [Finding], rulebook: Rulebook) -> Bool {
   every finding in findings {
     kinship.supports(rulebook.rules, finding.path, 0, finding.path.hops.size, finding.term)
+      and kinship.explains(rulebook.rules, finding.path, finding.steps, finding.term)
   }
 }
 
