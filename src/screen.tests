@@ -29,3 +29,66 @@ test "a name is caught between any two texts" (name: Text, before: Text, after: 
 }
 
 expect has_word("ŋ") and has_word("7") and not has_word(" -ʼ\u{3164}")
+
+// ## Against a plain model
+// The model knows what each piece of text stands for, so it needs no Unicode tables.
+
+table Piece   | typed: Str | letter: Str | is_gap: Bool {
+  a           | "a"        | "a"         | false
+  capital_a   | "A"        | "a"         | false
+  accented_a  | "Á"        | "a"         | false
+  eng         | "ŋ"        | "ŋ"         | false
+  capital_eng | "Ŋ"        | "ŋ"         | false
+  lined_l     | "ḻ"        | "l"         | false
+  digit       | "7"        | "7"         | false
+  underline   | "\u{331}"  | ""          | false
+  soft_hyphen | "\u{ad}"   | ""          | false
+  space       | " "        | ""          | true
+  hyphen      | "-"        | ""          | true
+  apostrophe  | "’"        | ""          | true
+  glottal     | "ʼ"        | ""          | true
+}
+
+type Pieces = List<Piece> where it.size <= 12
+
+fn typed(pieces: [Piece]) -> Text { pieces.map(piece => piece.typed).join("") }
+fn plain_letters(pieces: [Piece]) -> Text { pieces.map(piece => piece.letter).join("") }
+
+test "a text is hidden exactly when some of its words in a row spell the name" (text: Pieces) {
+  var words: List<Text> = [""]
+  for piece in text {
+    if piece.is_gap { words.push("") } else { words[words.size - 1].add(piece.letter) }
+  }
+
+  var runs = Set<Text>()
+  for from in 0..words.size {
+    for to in from + 1..=words.size { runs.add(words[from..to].join("")) }
+  }
+
+  // Each stretch of the text is tried as the name, so most are in it, but not all as whole words.
+  for from in 0..text.size {
+    for to in from + 1..=text.size {
+      letters = plain_letters(text[from..to])
+      is_hidden = not letters.is_empty() and runs.has(letters)
+      for name in [typed(text[from..to]), letters] {
+        expect (show([name], typed(text)) is none) == is_hidden
+      }
+    }
+  }
+}
+
+// Saved names are matched by the letters that were saved with them. If this has to change, so do
+// those, by a migration, or the names are shown again.
+test "a name's letters are the ones that have been saved for it" {
+  for (name, saved) in [
+    ("Ṯavi O'Rel", "taviorel"),
+    ("ŊAḺA-ʼNía 2", "ŋalania2"),
+    ("Straße", "strasse"),
+    ("Søł", "søł"),
+    ("Ｎｉａ", "ｎｉａ"),
+    ("ΝΊΑΣ", "νιασ"),
+    ("妮亚", "妮亚"),
+  ] {
+    expect letters_of(name) == saved.bytes
+  }
+}
