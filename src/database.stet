@@ -108,5 +108,14 @@ pub Migrations is db.Schema {
         create index on ruling (relative_id)
         """,
     ),
+    // `screen.letters_of` now gives i for ı.
+    db.step(
+      "fold_dotless_i",
+      """
+        update withheld_name
+        set letters = convert_to(replace(convert_from(letters, 'UTF8'), 'ı', 'i'), 'UTF8')
+        where position(convert_to('ı', 'UTF8') in letters) > 0
+        """,
+    ),
   ]
 }

@@ -134,13 +134,11 @@ pub spec fn explains(rules: [Rule], path: Path, steps: [Step], term: TermId) -> 
 spec fn is_by_its_rule(rules: [Rule], path: Path, step: Step) -> Bool {
   any rule in rules {
     rule.id == step.rule_id and match step.basis {
-      :link(relation) =>
-        names_link(rule, path, step.from, step.term)
-          and step.to == step.from + 1
-          and relation == path.hops[step.from].relation
-      :terms(first, via, second) =>
-        joins(rules, rule, first, second)
-          and produces(rule, path, Split { from: step.from, via, to: step.to }, first, step.term)
+      :link(relation) => names_link(rule, path, step.from, step.term)
+        and step.to == step.from + 1
+        and relation == path.hops[step.from].relation
+      :terms(first, via, second) => joins(rules, rule, first, second)
+        and produces(rule, path, Split { from: step.from, via, to: step.to }, first, step.term)
     }
   }
 }
@@ -149,13 +147,16 @@ spec fn is_by_its_rule(rules: [Rule], path: Path, step: Step) -> Bool {
 spec fn is_in_order(steps: [Step]) -> Bool {
   every at, step in steps {
     if step.basis is :terms(first, via, second) {
-      gives_before(steps, at, step.from, via, first) and gives_before(steps, at, via, step.to, second)
+      gives_before(steps, at, step.from, via, first)
+        and gives_before(steps, at, via, step.to, second)
     }
   }
 }
 
 spec fn gives_before(steps: [Step], end: Int, from: Size, to: Size, term: TermId) -> Bool {
-  any at, step in steps { at < end and step.from == from and step.to == to and step.term == term }
+  any at, step in steps {
+    at < end and step.from == from and step.to == to and step.term == term
+  }
 }
 
 // ## Looking rules up

@@ -2,6 +2,7 @@
 // Every person and every word in them is invented.
 import json
 import keys { FakeKeys }
+import sql
 import tasks
 import server/access_test { Customer }
 import server/db { Schema }
@@ -208,6 +209,19 @@ test "a first name by itself is hidden only once it's listed in also" {
     expect family.get("/people/{namesake}").text_at("name") == "Nia"
     expect family.put("/withheld/{id}", `{"also":["Nia"]}`).status() == 204
     expect family.get("/people/{namesake}").json_at("name") == "null"
+  })
+}
+
+test "a name with a dotless i that an earlier release withheld is hidden in both cases" {
+  steps_before_the_fix = database.Migrations.steps[..10]
+  inserts: List<Sql> = [
+    "insert into person (entered_by, name) values (1, 'Yıldız'), (1, 'YILDIZ'), (1, 'Ora')",
+    "insert into withheld_name values (1, 'Yıldız', convert_to('yıldız', 'UTF8'))",
+  ]
+
+  test_db.run(main, steps_before_the_fix, inserts: inserts, () => {
+    listed = admin().get("/people")
+    expect [0, 1, 2].map(i => listed.json_at("items.{i}.name")) == ["null", "null", `"Ora"`]
   })
 }
 

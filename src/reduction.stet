@@ -19,7 +19,9 @@ spec fn is_right(steps: [Step], rules: [Rule], path: Path, from: Size, to: Size)
 }
 
 spec fn are_justified(steps: [Step], rules: [Rule], path: Path, from: Size, to: Size) -> Bool {
-  every step in steps { step.from == from and step.to == to and is_by_its_rule(rules, path, step) }
+  every step in steps {
+    step.from == from and step.to == to and is_by_its_rule(rules, path, step)
+  }
 }
 
 pub spec fn Chart.is_justified(self, rules: [Rule], path: Path) -> Bool {
@@ -210,6 +212,7 @@ pub fn Chart.explain(self, step: Step) -> List<Step> {
 
   // allow(may-not-terminate): each call is about a shorter stretch of the path.
   left = @explain(@step_for(step.from, via, first))
+
   // allow(may-not-terminate): so is this one.
   right = @explain(@step_for(via, step.to, second))
   proof joined_in_order(left, right, step)
@@ -218,10 +221,10 @@ pub fn Chart.explain(self, step: Step) -> List<Step> {
 
 proof fn joined_in_order(left: [Step], right: [Step], step: Step) {
   claim if is_in_order(left)
-    and is_in_order(right)
-    and step.basis is :terms(first, via, second)
-    and gives_before(left, left.size, step.from, via, first)
-    and gives_before(right, right.size, via, step.to, second) {
+      and is_in_order(right)
+      and step.basis is :terms(first, via, second)
+      and gives_before(left, left.size, step.from, via, first)
+      and gives_before(right, right.size, via, step.to, second) {
     is_in_order(left + right + [step])
   }
 

@@ -21,7 +21,13 @@ spec fn mentions(chars: [Char], letters: [u8]) -> Bool {
 fn plain_chars(text: Str) -> List<Char> { unicode.nfd(unicode.fold_full(text)).char_list() }
 
 spec fn spelled(chars: [Char]) -> [u8] {
-  chars.flat_map(c => if part_of(c) is :letter { "{c}".bytes } else { [] })
+  chars.flat_map(c => if part_of(c) is not :letter {
+    []
+  } else if c == 'ı' {
+    ['i']
+  } else {
+    "{c}".bytes
+  })
 }
 
 spec fn is_edge(chars: [Char], at: Int) -> Bool {
@@ -58,7 +64,8 @@ fn Words.of(text: Str) -> Words {
 
     if unicode.is_default_ignorable(c) or unicode.category(c) is :nonspacing_mark { continue }
     if is_part_of_word(c) {
-      letters.extend("{c}")
+      // Folding leaves the dotless ı alone, though its capital is I.
+      if c == 'ı' { letters.push('i') } else { letters.extend("{c}") }
     } else if breaks.last() != letters.size {
       breaks.push(letters.size)
     }

@@ -77,6 +77,23 @@ test "a text is hidden exactly when some of its words in a row spell the name" (
   }
 }
 
+test "every letter is recognized in either case, and however its accents are encoded" {
+  set_time_limit(120s)
+  var missed = ""
+  for code in 0..0x2_0000 {
+    c = Char.of(u32(code)) else continue
+    if not unicode.is_upper(c) and not unicode.is_lower(c) { continue }
+
+    name = "{c}"
+    forms = [unicode.upper(name), unicode.lower(name), unicode.nfd(name), unicode.nfc(name)]
+    if forms.any(form => letters_of(form) != letters_of(name)) { missed.add(name) }
+  }
+
+  expect missed == ""
+}
+
+expect show(["Yıldız"], "YILDIZ") is none and show(["YILDIZ"], "Yıldız") is none
+
 // Saved names are matched by the letters that were saved with them. If this has to change, so do
 // those, by a migration, or the names are shown again.
 test "a name's letters are the ones that have been saved for it" {
@@ -84,6 +101,7 @@ test "a name's letters are the ones that have been saved for it" {
     ("Ṯavi O'Rel", "taviorel"),
     ("ŊAḺA-ʼNía 2", "ŋalania2"),
     ("Straße", "strasse"),
+    ("Yıldız", "yildiz"),
     ("Søł", "søł"),
     ("Ｎｉａ", "ｎｉａ"),
     ("ΝΊΑΣ", "νιασ"),
