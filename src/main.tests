@@ -799,6 +799,62 @@ fn names_nia(reply: Reply) -> Bool {
   ["Nia", "NIA", "Nía"].any(form => reply.contains(form))
 }
 
+// Nia is given this name, which is also put in every kind of text, and then withheld. Returns what
+// each role is then sent, including the refusals that are about those texts.
+fn replies_with_withheld(name: Str) -> List<Text> {
+  var replies = List<Text>()
+  with_server(() => {
+    sample = enter_sample()
+    Sample { custodian, family, learner } = sample
+    _ = (sample.add_marriage(), add_person(family, "Young {name}", "female", 2020))
+    expect family.patch("/people/{nia}", json.object().put("name", name).finish()).status() == 204
+    term = json.object().put("spelling", "{name}-sefi").put("meaning", "as {name} said it")
+    expect custodian.patch("/terms/{sefi}", term.finish()).status() == 204
+    expect settle(custodian, mela, "She is {name}'s sister.").status() == 204
+    expect learner.get("/people/{nia}").text_at("name") == name
+    expect family.put("/withheld/{nia}", "\{}").status() == 204
+
+    var paths: List<Text> = ["/people/{nia}"]
+    for list in ["people", "links", "terms", "rules", "rulings", "withheld"] {
+      paths.extend(["/{list}", "/{list}?limit=2"])
+    }
+
+    for speaker in tavi..=pel {
+      for relative in tavi..=pel { paths.push("/people/{speaker}/calls/{relative}") }
+    }
+
+    for client in [custodian, family, learner, admin()] {
+      for path in paths { replies.push(as_line(client.get(path))) }
+      for (method, path, body) in [
+        ("PATCH", "/people/{nia}", `{"name":"Wen"}`),
+        ("PATCH", "/people/{nia}", `{"birth_year":0}`),
+        ("DELETE", "/people/{nia}", ""),
+        ("PATCH", "/terms/{sefi}", `{"spelling":"dovo"}`),
+        ("DELETE", "/terms/{sefi}", ""),
+        ("POST", "/links", `{"person_id":2,"relation":"child","relative_id":1}`),
+        ("POST", "/links", `{"person_id":2,"relation":"parent","relative_id":1}`),
+        ("PUT", "/rulings/{tavi}/{nia}", `{"term_id":3}`),
+      ] {
+        refusal = client.call(method, path, body)
+        expect refusal.status() is 400..=409
+        replies.push(as_line(refusal))
+      }
+    }
+  })
+
+  replies
+}
+
+fn as_line(reply: Reply) -> Text { "{reply.status()} {reply.body}" }
+
+// two_worlds can't test this, since it needs someone who can tell the two worlds apart.
+test "no reply or refusal to any role depends on what a withheld name is" {
+  set_time_limit(120s)
+  (one, other) = (replies_with_withheld("Ammi"), replies_with_withheld("Zubaida Quell"))
+  expect one.size == other.size and one.any(line => line.contains("[person {nia}] is the parent"))
+  for i, line in one { expect line == other[i] }
+}
+
 // ## Every route
 // These find the routes by themselves, so they cover any that are added later.
 
@@ -818,6 +874,7 @@ fn set_up_community(name: Str) -> Customer {
   child = add_person(family, "{name} child", "male", 2010)
   elder = add_person(family, "{name} elder", "female", 1950)
   _ = new_id(post_link(family, child, "parent", elder))
+  _ = new_id(post_term(custodian, "{name} elder", "as {name} elder said it"))
   choice = json.object().put("term_id", term).put("note", "Ask {name} elder.").finish()
   expect custodian.put("/rulings/{child}/{elder}", choice).status() == 204
   expect family.put("/withheld/{elder}", "\{}").status() == 204
@@ -834,7 +891,7 @@ fn set_up_community(name: Str) -> Customer {
       (others, "select * from withheld_name where person_id = {elder} and name like '% elder'"),
       ([neighbor], "select * from person where id in ({child}, {elder})"),
     ],
-    never_sees: [(others, "select name from withheld_name")],
+    never_sees: [([custodian, family, neighbor, learner], "select name from withheld_name")],
   }
 }
 

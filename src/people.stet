@@ -8,7 +8,7 @@ import server/row
 import server/verbs { Verbs }
 import ./access { Contributor }
 import ./family { Person, Sex }
-import ./screen { Screen }
+import ./screen { Screen, Written }
 import ./quota
 import ./wire { Added, Paging, Phrase }
 import ./withholding
@@ -21,7 +21,7 @@ pub fn add_routes(edit router: http.Router<Text>) {
   router.change("DELETE /people/:id", remove_person)
 }
 
-pub data PersonRow is Row { facts: Person, name: Text }
+pub data PersonRow is Row { facts: Person, name: Written }
 
 // The name is null if it's withheld, whether it was marked for this person or for a namesake.
 pub data PersonView { id: Int, name: Text?, sex: Sex?, birth_year: Int? }
@@ -29,7 +29,7 @@ pub PersonView is Json { writes_null = true }
 
 pub fn PersonRow.view(self, screen: Screen) -> PersonView {
   Person { id, sex, birth_year } = @facts
-  PersonView { id, name: screen.show(@name), sex, birth_year }
+  PersonView { id, name: @name.through(screen), sex, birth_year }
 }
 
 fn list_people(_: SignedIn<Text>, edit tx: Tx, paging: Paging) -> Page<PersonView> {

@@ -8,7 +8,7 @@ import server/verbs { Verbs }
 import ./access { Custodian }
 import ./community { Community, MaxLinks, Reach }
 import ./kinship { TermId }
-import ./screen { Screen }
+import ./screen { Screen, Written }
 import ./survey { Finding }
 import ./wire { Paging, Remark }
 import ./withholding
@@ -24,7 +24,7 @@ pub data Ruling is Row {
   relative_id: Int,
   term_id: TermId,
   path_links: MaxLinks,  // The length of the shortest path that gave the term when it was settled.
-  note: Text,
+  note: Written,
 }
 
 // The note is null if it has a withheld name in it.
@@ -36,7 +36,7 @@ pub fn Ruling.view(self, screen: Screen) -> RulingView {
     speaker_id: @speaker_id,
     relative_id: @relative_id,
     term_id: @term_id,
-    note: screen.show(@note),
+    note: @note.through(screen),
   }
 }
 

@@ -2,6 +2,7 @@
 // shows it whole or not at all, so a spelling is never altered.
 part screen_proof
 
+import sql { Row }
 import unicode
 
 // ## When a text mentions a name
@@ -146,4 +147,30 @@ fn Screen.catches(self, words: Words) -> Bool {
   }
 
   false
+}
+
+// ## Saved texts
+
+// A name, a spelling, a meaning or a note, as it's loaded. Other modules get its text only through
+// a Screen, so a new field or refusal can't show a withheld name by mistake.
+pub type Written { text: Text }
+pub Written is Row
+
+pub Written is StandIn {
+  fn stand_in(self) -> Text {
+    panic("a Written is only read, and is sent through a Screen")
+  }
+
+  fn from_stand_in(take text: Text) -> Written? { Written { text } }
+}
+
+pub fn Written.through(self, screen: Screen) -> Text? {
+  claim screen.shows_as(self, result)
+
+  screen.show(@text)
+}
+
+// Whether this is the text byte for byte, or none because the text mentions a withheld name.
+pub spec fn Screen.shows_as(self, written: Written, shown: Text?) -> Bool {
+  if @hides(written.text) { shown is none } else { shown == written.text }
 }

@@ -6,7 +6,7 @@ import server/db { Page, Tx }
 import server/http { Created, SignedIn }
 import server/verbs { Verbs }
 import ./access { Custodian }
-import ./screen { Screen }
+import ./screen { Screen, Written }
 import ./quota
 import ./wire { Added, Paging, Phrase, Remark }
 import ./withholding
@@ -18,14 +18,14 @@ pub fn add_routes(edit router: http.Router<Text>) {
   router.change("DELETE /terms/:id", remove_term)
 }
 
-pub data TermRow is Row { id: Int, spelling: Text, meaning: Text }
+pub data TermRow is Row { id: Int, spelling: Written, meaning: Written }
 
 // A text is null if it has a withheld name in it.
 pub data TermView { id: Int, spelling: Text?, meaning: Text? }
 pub TermView is Json { writes_null = true }
 
 pub fn TermRow.view(self, screen: Screen) -> TermView {
-  TermView { id: @id, spelling: screen.show(@spelling), meaning: screen.show(@meaning) }
+  TermView { id: @id, spelling: @spelling.through(screen), meaning: @meaning.through(screen) }
 }
 
 fn list_terms(_: SignedIn<Text>, edit tx: Tx, paging: Paging) -> Page<TermView> {
