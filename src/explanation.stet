@@ -59,17 +59,23 @@ pub fn Directory.explain(self, finding: Finding) -> Explained {
 
 fn Directory.step(self, path: Path, step: Step) -> StepView {
   (speaker_id, relative_id) = (path.person(step.from).id, path.person(step.to).id)
-  (speaker, relative) = (@name(speaker_id), @name(relative_id))
   reason = match step.basis {
-    :link(relation) => "{relative} is the {relation} of {speaker}"
+    :link(relation) => "{@name(relative_id)} is the {relation} of {@name(speaker_id)}"
     :terms(first, via, second) => {
-      middle = @name(path.person(via).id)
-      "{speaker} calls {middle} {@quote(first)} and {middle} calls {relative} {@quote(second)}"
+      via_id = path.person(via).id
+      "{@calls(speaker_id, via_id, first)} and {@calls(via_id, relative_id, second)}"
     }
   }
 
-  text = "{reason}, so {speaker} calls {relative} {@quote(step.term)}."
+  text = "{reason}, so {@calls(speaker_id, relative_id, step.term)}."
   StepView { speaker_id, relative_id, term_id: step.term, rule_id: step.rule_id, text }
+}
+
+// A name and a term may each be fine to show, and yet spell a withheld name when they're together.
+fn Directory.calls(self, speaker_id: Int, relative_id: Int, term: TermId) -> Text {
+  quoted = @quote(term)
+  called = @screen.show("{@name(relative_id)} {quoted}") else "[person {relative_id}] {quoted}"
+  "{@name(speaker_id)} calls {called}"
 }
 
 fn Directory.name(self, id: Int) -> Text { @person(id).name else "[person {id}]" }

@@ -489,6 +489,18 @@ test "an explanation has a number in place of a withheld name, or of a term that
   })
 }
 
+test "an explanation doesn't put a name and a term side by side if they spell a withheld name" {
+  with_server(() => {
+    sample = enter_sample()
+    expect sample.family.put("/withheld/{pel}", `{"also":["Nia Mela", "Ora Sefi"]}`).status() == 204
+    expect step_texts(sample.ask(tavi, ora)) == [
+      "Nia is the parent of Tavi, so Tavi calls [person 2] “meḻa”.",
+      "Ora is the sibling of Nia, so Nia calls [person 3] “sefi”.",
+      "Tavi calls [person 2] “meḻa” and Nia calls [person 3] “sefi”, so Tavi calls Ora “meḻa”.",
+    ]
+  })
+}
+
 // ## Rulings
 
 fn settle(client: TestClient, term_id: Int, note: Str = "") -> Reply {
