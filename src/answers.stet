@@ -5,9 +5,11 @@ import server/http { SignedIn }
 import server/verbs { Verbs }
 import ./community { Community, MaxLinks, Reach }
 import ./explanation { Explained, HopView }
+import ./family { Path, Span }
+import ./kinship { TermId }
 import ./people { PersonView }
 import ./rulings { Ruling, RulingView }
-import ./survey { Outcome, Verdict }
+import ./survey { Finding, Outcome, Verdict }
 
 pub fn add_routes(edit router: http.Router<Text>) {
   // A long search goes on at a lower priority, so that it doesn't hold up short ones.
@@ -22,7 +24,7 @@ Asked is http.Query { null_is_none = false }
 data Answer is Json {
   speaker: PersonView,
   relative: PersonView,
-  max_links: Int,
+  max_links: Size,
   // There were too many longer paths to search, and they might give other terms.
   is_cut_short: Bool,
   outcome: Outcome,
@@ -30,6 +32,10 @@ data Answer is Json {
   unnamed_path: List<HopView>? = none,  // If no path gives a term, this is the shortest.
   ruling: RulingView? = none,
   has_lapsed_ruling: Bool,  // A custodian settled on a term that the rules no longer give.
+}
+
+spec fn Answer.span(self) -> Span {
+  Span { from_id: @speaker.id, to_id: @relative.id, max_links: @max_links }
 }
 
 fn ask(
@@ -43,8 +49,7 @@ fn ask(
     (Community.load(edit tx), rulings.find(edit tx, speaker_id, relative_id))
   })
 
-  reach = Reach(asked.max_links, ruling?.path_links)
-  request.compute(() => answer(known, ruling, speaker_id, relative_id, reach))
+  request.compute(() => answer(known, ruling, speaker_id, relative_id, asked.max_links))
 }
 
 fn answer(
@@ -52,20 +57,74 @@ fn answer(
   ruling: Ruling?,
   speaker_id: Int,
   relative_id: Int,
-  reach: Reach,
+  asked: MaxLinks?,
 ) -> Answer {
-  found = known.survey(speaker_id, relative_id, reach)
+  claim if succeeds {
+    result.speaker.id == speaker_id and result.relative.id == relative_id
+  }
+
+  // Each term comes with the shortest path that gives it, and with steps that justify it.
+  claim if succeeds {
+    every shown in result.terms {
+      any finding: Finding {
+        shown.shows(finding) and known.bears_out(result.span(), finding)
+      }
+    }
+  }
+
+  // It's spelled as it was loaded, unless that mentions a withheld name.
+  claim if succeeds {
+    every shown in result.terms { shown.term.is_spelled_from(known.terms, known.screen) }
+  }
+
+  // A ruling settles the matter exactly when a path gives its term. Otherwise no term is left out.
+  claim if succeeds {
+    (result.outcome is :settled)
+      == (ruling is some(ruled)
+        and any path: Path { known.gives(result.span(), path, ruled.term_id) })
+  }
+
+  claim if succeeds and result.outcome is :settled {
+    result.terms.size == 1 and result.terms[0].term.id == ruling?.term_id
+  }
+
+  claim if succeeds and result.outcome is not :settled {
+    every path: Path, term: TermId {
+      if known.gives(result.span(), path, term) {
+        any shown in result.terms { shown.term.id == term }
+      }
+    }
+  }
+
+  // Nobody is told that there's no path if there's one of the length that they asked for.
+  claim if succeeds and result.outcome is :no_path {
+    result.max_links >= (asked else 8) and not any path: Path { known.joins(result.span(), path) }
+  }
+
+  // The search reaches a length that was asked for and a ruling's path, and says if it's short
+  // of 8.
+  claim if succeeds {
+    result.max_links >= max(asked else 1, ruling?.path_links else 1)
+  }
+
+  claim if succeeds {
+    result.is_cut_short == (asked is none and result.max_links < 8)
+  }
+
+  found = known.survey(speaker_id, relative_id, Reach(asked, ruling?.path_links))
   Verdict { outcome, findings } = found.verdict(ruling?.term_id)
   unnamed_path = if outcome is :no_term { found.shortest_path } else { none }
 
   directory = known.directory()
+  terms = findings.map(finding => directory.explain(finding))
+  prove every shown in terms { shown.term.is_spelled_from(known.terms, known.screen) }
   Answer {
     speaker: directory.person(speaker_id),
     relative: directory.person(relative_id),
     max_links: found.max_links,
     is_cut_short: found.is_cut_short,
     outcome,
-    terms: findings.map(finding => directory.explain(finding)),
+    terms,
     unnamed_path: unnamed_path.map(path => directory.path(path)),
     ruling: if outcome is :settled { ruling.map(each => each.view(known.screen)) } else { none },
     has_lapsed_ruling: ruling is not none and outcome is not :settled,

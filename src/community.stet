@@ -3,12 +3,12 @@ import error
 import server/db { Tx }
 import ./access
 import ./explanation { Directory }
-import ./family { Bounds, Family, Link, TooManyPaths }
-import ./kinship { Rulebook }
+import ./family { Bounds, Family, Link, Path, Span, TooManyPaths }
+import ./kinship { Rulebook, TermId }
 import ./people { PersonRow }
 import ./rules
 import ./screen { Screen }
-import ./survey { Survey }
+import ./survey { Finding, Survey }
 import ./terms { TermRow }
 import ./withholding
 
@@ -35,7 +35,7 @@ pub fn Reach.new(asked: MaxLinks?, ruled: MaxLinks?) -> Reach {
 pub type Community {
   people: List<PersonRow>,
   links: List<Link>,
-  terms: List<TermRow>,
+  pub readonly terms: List<TermRow>,
   rulebook: Rulebook,
   pub readonly screen: Screen,
 }
@@ -53,8 +53,42 @@ pub fn Community.load(edit tx: Tx) -> Community {
   }
 }
 
+// Whether the path joins the span's two people by links that families entered.
+pub spec fn Community.joins(self, span: Span, path: Path) -> Bool {
+  family.is_path_for(@people.map(person => person.facts), @links, span, path)
+}
+
+// Whether it also gives this term, by the custodians' rules.
+pub spec fn Community.gives(self, span: Span, path: Path, term: TermId) -> Bool {
+  @joins(span, path) and kinship.supports(@rulebook.rules, path, 0, path.hops.size, term)
+}
+
+// Whether no shorter path gives the finding's term than its own, which its steps explain.
+pub spec fn Community.bears_out(self, span: Span, finding: Finding) -> Bool {
+  @gives(span, finding.path, finding.term)
+    and kinship.explains(@rulebook.rules, finding.path, finding.steps, finding.term)
+    and every path: Path {
+      if @gives(span, path, finding.term) { finding.path.hops.size <= path.hops.size }
+    }
+}
+
+// Whether the survey has every term that a path of its length gives, and no other.
+pub spec fn Community.is_surveyed(self, from_id: Int, to_id: Int, found: Survey) -> Bool {
+  span = Span { from_id, to_id, max_links: found.max_links }
+  (every finding in found.findings { @bears_out(span, finding) })
+    and (every path: Path, term: TermId {
+      if @gives(span, path, term) { survey.lists(found.findings, term) }
+    })
+    and (found.shortest_path is none) == not any path: Path { @joins(span, path) }
+}
+
 // This can take seconds, so call it in `request.compute`.
 pub fn Community.survey(self, speaker_id: Int, relative_id: Int, reach: Reach) -> Survey {
+  claim if succeeds { @is_surveyed(speaker_id, relative_id, result) }
+  claim if succeeds { reach.min_links <= result.max_links <= reach.max_links }
+  claim if succeeds { result.is_cut_short == (result.max_links < reach.max_links) }
+  claim if succeeds and result.is_cut_short { result.shortest_path is not none }
+
   for id in [speaker_id, relative_id] {
     if not @people.any(person => person.facts.id == id) { fail error.not_found() }
   }
@@ -70,4 +104,8 @@ pub fn Community.survey(self, speaker_id: Int, relative_id: Int, reach: Reach) -
   }
 }
 
-pub fn Community.directory(self) -> Directory { Directory(@people, @terms, @screen) }
+pub fn Community.directory(self) -> Directory {
+  claim result.is_of(@terms, @screen)
+
+  Directory(@people, @terms, @screen)
+}

@@ -9,8 +9,16 @@ import ./terms { TermRow, TermView }
 
 // Gives the views of the people and the terms that a survey refers to by id.
 pub type Directory { people: Map<Int, PersonRow>, terms: Map<TermId, TermRow>, screen: Screen }
+  claim every id, person in @people { person.facts.id == id }
+  claim every id, term in @terms { term.id == id }
+
+pub spec fn Directory.is_of(self, terms: [TermRow], screen: Screen) -> Bool {
+  identical(@screen, screen) and every _, term in @terms { terms.has(term) }
+}
 
 pub fn Directory.new(people: [PersonRow], terms: [TermRow], take screen: Screen) -> Directory {
+  claim result.is_of(terms, old screen)
+
   Directory {
     people: Map.of(people, person => (person.facts.id, person)),
     terms: Map.of(terms, term => (term.id, term)),
@@ -19,10 +27,16 @@ pub fn Directory.new(people: [PersonRow], terms: [TermRow], take screen: Screen)
 }
 
 pub fn Directory.person(self, id: Int) -> PersonView {
+  claim result.id == id
+
   (@people.get(id) else panic("a path only has people who were loaded")).view(@screen)
 }
 
 fn Directory.term(self, id: TermId) -> TermView {
+  claim result.id == id
+    and @terms.get(id) is some(row)
+    and @screen.shows_as(row.spelling, result.spelling)
+
   (@terms.get(id) else panic("a rule only has terms that were loaded")).view(@screen)
 }
 
@@ -44,11 +58,42 @@ pub data Explained is Json {
   steps: List<StepView>,
 }
 
+// Whether this has the finding's term, its path and its steps. It says nothing of their wording.
+pub spec fn Explained.shows(self, finding: Finding) -> Bool {
+  @term.id == finding.term
+    and @path_count == finding.path_count
+    and shows_path(@path, finding.path)
+    and @steps.size == finding.steps.size
+    and every i, step in finding.steps { @steps[i].shows(finding.path, step) }
+}
+
+spec fn shows_path(hops: [HopView], path: Path) -> Bool {
+  hops.size == path.hops.size and every i, hop in path.hops {
+    hops[i].relation == hop.relation and hops[i].person.id == hop.person.id
+  }
+}
+
+spec fn StepView.shows(self, path: Path, step: Step) -> Bool {
+  step.from <= path.hops.size
+    and step.to <= path.hops.size
+    and @speaker_id == path.person(step.from).id
+    and @relative_id == path.person(step.to).id
+    and @term_id == step.term
+    and @rule_id == step.rule_id
+}
+
 pub fn Directory.path(self, path: Path) -> List<HopView> {
+  claim shows_path(result, path)
+
   path.hops.map(hop => HopView { relation: hop.relation, person: @person(hop.person.id) })
 }
 
 pub fn Directory.explain(self, finding: Finding) -> Explained {
+  claim result.shows(finding)
+  claim every terms: List<TermRow>, screen: Screen {
+    if @is_of(terms, screen) { result.term.is_spelled_from(terms, screen) }
+  }
+
   Explained {
     term: @term(finding.term),
     path_count: finding.path_count,
@@ -58,6 +103,8 @@ pub fn Directory.explain(self, finding: Finding) -> Explained {
 }
 
 fn Directory.step(self, path: Path, step: Step) -> StepView {
+  claim result.shows(path, step)
+
   (speaker_id, relative_id) = (path.person(step.from).id, path.person(step.to).id)
   reason = match step.basis {
     :link(relation) => "{@name(relative_id)} is the {relation} of {@name(speaker_id)}"

@@ -28,6 +28,8 @@ pub data PersonView { id: Int, name: Text?, sex: Sex?, birth_year: Int? }
 pub PersonView is Json { writes_null = true }
 
 pub fn PersonRow.view(self, screen: Screen) -> PersonView {
+  claim result.id == @facts.id and screen.shows_as(@name, result.name)
+
   Person { id, sex, birth_year } = @facts
   PersonView { id, name: @name.through(screen), sex, birth_year }
 }

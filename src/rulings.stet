@@ -32,6 +32,8 @@ pub data RulingView { speaker_id: Int, relative_id: Int, term_id: TermId, note: 
 pub RulingView is Json { writes_null = true }
 
 pub fn Ruling.view(self, screen: Screen) -> RulingView {
+  claim result.term_id == @term_id and screen.shows_as(@note, result.note)
+
   RulingView {
     speaker_id: @speaker_id,
     relative_id: @relative_id,

@@ -73,7 +73,7 @@ pub fn take_survey(
   survey
 }
 
-spec fn lists(findings: [Finding], term: TermId) -> Bool {
+pub spec fn lists(findings: [Finding], term: TermId) -> Bool {
   any finding in findings { finding.term == term }
 }
 
@@ -98,7 +98,7 @@ spec fn Survey.has_taken_in(self, rulebook: Rulebook, path: Path) -> Bool {
   }
 }
 
-spec fn lists_within(findings: [Finding], term: TermId, links: Size) -> Bool {
+pub spec fn lists_within(findings: [Finding], term: TermId, links: Size) -> Bool {
   any finding in findings { finding.term == term and finding.path.hops.size <= links }
 }
 

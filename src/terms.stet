@@ -25,7 +25,15 @@ pub data TermView { id: Int, spelling: Text?, meaning: Text? }
 pub TermView is Json { writes_null = true }
 
 pub fn TermRow.view(self, screen: Screen) -> TermView {
+  claim result.id == @id and screen.shows_as(@spelling, result.spelling)
+  claim screen.shows_as(@meaning, result.meaning)
+
   TermView { id: @id, spelling: @spelling.through(screen), meaning: @meaning.through(screen) }
+}
+
+// Whether the spelling is that of one of these terms, byte for byte, unless it has to be hidden.
+pub spec fn TermView.is_spelled_from(self, terms: [TermRow], screen: Screen) -> Bool {
+  any row in terms { row.id == @id and screen.shows_as(row.spelling, @spelling) }
 }
 
 fn list_terms(_: SignedIn<Text>, edit tx: Tx, paging: Paging) -> Page<TermView> {
