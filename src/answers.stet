@@ -21,7 +21,7 @@ pub fn add_routes(edit router: http.Router<Text>) {
 data Asked { max_links: MaxLinks? }
 Asked is http.Query { null_is_none = false }
 
-data Answer is Json {
+pub data Answer is Json {
   speaker: PersonView,
   relative: PersonView,
   max_links: Size,
@@ -52,7 +52,7 @@ fn ask(
   request.compute(() => answer(known, ruling, speaker_id, relative_id, asked.max_links))
 }
 
-fn answer(
+pub fn answer(
   known: Community,
   ruling: Ruling?,
   speaker_id: Int,

@@ -6,7 +6,9 @@ import server/db { Page, Tx }
 import server/http { SignedIn }
 import server/verbs { Verbs }
 import ./access { Custodian }
+import ./answers
 import ./community { Community, MaxLinks, Reach }
+import ./family { Path, Span }
 import ./kinship { TermId }
 import ./screen { Screen, Written }
 import ./survey { Finding }
@@ -90,22 +92,39 @@ fn find_choice(
   relative_id: Int,
   choice: Choice,
 ) -> Finding? {
-  ruled = if choice.max_links is none { standing?.path_links } else { none }
-
-  // Going past the usual length may be slow or too much, so that's left until it's needed.
-  var reaches: List<Reach> = [
-    Reach(choice.max_links, ruled.map(links => min(links, community.usual_max_links))),
-  ]
-  reaches.push_unique(Reach(choice.max_links, ruled))
-
-  for reach in reaches {
-    found = known.survey(speaker_id, relative_id, reach)
-    if found.findings.first_where(finding => finding.term == choice.term_id) is some(chosen) {
-      return chosen
-    }
+  // The term is one that the rules give, and its path is no longer than a question can be searched.
+  claim if succeeds and result is some(chosen) {
+    span = Span { from_id: speaker_id, to_id: relative_id, max_links: 12 }
+    chosen.term == choice.term_id and known.gives(span, chosen.path, chosen.term)
   }
 
-  none
+  claim if choice.max_links is none
+      and answers.answer(known, standing, speaker_id, relative_id, none) returns answer
+      and (any shown in answer.terms { shown.term.id == choice.term_id }) {
+    succeeds and result is not none
+  }
+
+  // With a `max_links`, a term isn't called unsupported if a path of that length gives it.
+  claim if succeeds and result is none and choice.max_links is some(max_links) {
+    span = Span { from_id: speaker_id, to_id: relative_id, max_links }
+    not any path: Path { known.gives(span, path, choice.term_id) }
+  }
+
+  ruled = if choice.max_links is none { standing?.path_links } else { none }
+
+  // Going past the usual length may be slow or too much, so that's left until it's needed. Only the
+  // search that a question would make can refuse the term.
+  if ruled is some(links) and links > community.usual_max_links {
+    usual = Reach(none, community.usual_max_links)
+    nearby = (known.survey(speaker_id, relative_id, usual)
+        .finding(choice.term_id)) catch error.Error { status: 422, .. } {
+      none
+    }
+
+    if nearby is not none { return nearby }
+  }
+
+  known.survey(speaker_id, relative_id, Reach(choice.max_links, ruled)).finding(choice.term_id)
 }
 
 fn reopen(custodian: Custodian, edit tx: Tx, speaker_id: Int, relative_id: Int) {

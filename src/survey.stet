@@ -167,6 +167,10 @@ fn Survey.add_path(edit self, rulebook: Rulebook, path: Path) {
   }
 }
 
+pub fn Survey.finding(self, term: TermId) -> Finding? {
+  @findings.first_where(finding => finding.term == term)
+}
+
 pub type Outcome = one_term | several_terms | settled | no_term | no_path
 
 // What a learner is shown.
