@@ -442,6 +442,37 @@ test "a mother's sister takes the mother's term, step by step" {
   })
 }
 
+test "any spelling is the same in a list, an answer and its steps, as entered or as corrected" (
+  before: Text,
+  after: Text,
+) {
+  set_time_limit(5m)
+  with_server(() => {
+    sample = enter_sample()
+    entered = "{before.first_bytes(45)}ŋ{after.first_bytes(45)}"
+    added = post_term(sample.custodian, entered)
+    if entered.has('\u{0}') {
+      expect added.status() == 400  // Postgres can't hold it.
+      return
+    }
+
+    id = new_id(added)
+    _ = new_id(sample.custodian.post("/rules", `{"kind":"link","relation":"spouse","gives":6}`))
+    sample.link(nia, "spouse", bemo)
+    for spelling in [entered] + awkward_spellings {
+      if spelling != entered {
+        correction = json.object().put("spelling", spelling).finish()
+        expect sample.custodian.patch("/terms/{id}", correction).status() == 204
+      }
+
+      reply = sample.ask(nia, bemo)
+      expect sample.learner.get("/terms").text_at("items.5.spelling") == spelling
+      expect reply.text_at("terms.0.term.spelling") == spelling
+      expect step_texts(reply) == ["Bemo is the spouse of Nia, so Nia calls Bemo “{spelling}”."]
+    }
+  })
+}
+
 test "no term is made up where the rules or the links run out" {
   with_server(() => {
     sample = enter_sample()
