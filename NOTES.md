@@ -1,12 +1,15 @@
 # Notes
 
 ## Open questions
-This is for the language center and its custodians, and says what the service does meanwhile.
+These are for the language center and its custodians, and say what the service does meanwhile.
 
 - **How far does a ruling need a search to go, once its path has changed?** As far as its path went
   when it was settled. If links or rules have changed so that only a longer path gives its term, and
   the search is cut short of that, the answer has `has_lapsed_ruling` and `is_cut_short`. Refusing
   instead would leave a big family with no answer whenever a ruling has really lapsed.
+- **Should look-alike letters count as the same name?** They don't, unless they differ only by case
+  or by an accent that Unicode treats as one. So "Søl" doesn't hide "Sol", nor "Nia" the full-width
+  "Ｎｉａ". A family lists such forms in `also`.
 
 ## What must always hold
 1. I'm only given a term that the custodians' rules support, along links that a family entered.

@@ -80,21 +80,31 @@ An answer comes from all of the paths of up to its `max_links` links. A request 
 Terms are given by id. A rule's `when` may require a `speaker_sex`, a `relative_sex`, a `via_sex` for the relative in the middle, and a `relative_age` of `older` or `younger` than the speaker.
 
 ## What's proved, and what's only tested
+The proofs start from the people, links, rules, terms and withheld names as they were loaded, and end at the answer just before it's written as JSON. They cover the answers that are given, and don't say that a question gets one.
+
 These are proved:
-- A path reduces to every term that the rules support for it, and to no other. A condition on sex or age is met only if that fact was entered.
-- Each term that's found is supported along the path that's kept with it, and taking in another path never drops a term.
-- All of the terms that were found are kept, unless a ruling names one of them, and then just that one is. A ruling can't add a term.
-- A search goes at least as far as it's told that a ruling's path or a given `max_links` needs, or else fails. It's marked as cut short exactly when it stops before the length that it aimed for. That such a search has found a path is checked on every call, so its outcome is never `no_path`.
-- Screening returns a text unchanged or not at all. It holds the text back exactly when a run of its words has the letters of a withheld name.
+- Each term in an answer comes with a path from the speaker to the relative, which follows only links that were entered and meets nobody twice. The rules support the term along that path, and no shorter path gives it.
+- An answer has every term that any path gives, up to the length that it states. The exception is a ruling, which settles the matter exactly when one of those paths gives its term, and then just that term is shown.
+- A condition on sex or age is met only if that fact was entered.
+- Each step follows by the rule that it cites, from a link of the path or from earlier steps, and the last gives the term for the whole path. That covers a step's ids, and not its sentence.
+- A term's `spelling` in an answer is the loaded one byte for byte, or null exactly when it mentions a withheld name. A term's meaning, a person's name and a ruling's note are put in their views in the same way.
+- A search goes at least as far as a given `max_links` and a ruling's path. `is_cut_short` is true exactly when no `max_links` was given and it went less than 8 links.
+- The outcome is `no_path` only if there's no path within the given `max_links`, or within 8. That a search which was cut short has found a path is checked on every call.
+- A ruling is accepted only for a term that a path gives. One with no `max_links` is accepted for any term that a question with no `max_links` shows, on the same data. One with a `max_links` isn't called unsupported if a path of that length gives its term.
+- A text is held back exactly when a run of its whole words has the letters of a withheld name. That's proved against a separate definition of words and letters, which trusts the unicode library for case, accents and what a letter is.
+
+The compiler checks that the names, spellings, meanings and notes that are loaded for a reply can be read only through the screen. New SQL could still read one as plain text, which is left to the tests.
+
+These are checked at run time, by the database or in the request's transaction: that nobody is their own ancestor, that a withheld name isn't changed, that what a ruling or a rule uses isn't removed, and the quotas.
 
 These are only tested:
-- Finding the paths, which is compared with a plain search, choosing the shortest, and carrying the terms of all of them through to the reply.
 - That a search goes to the greatest length that it can, and is refused only when it has to be, which is compared with trying each length in turn.
-- Passing a request's `max_links` and its ruling to the search, and the length and `is_cut_short` to the reply.
-- The steps and the wording of an explanation.
-- How a text is split into words and letters, and that every reply's texts are screened.
-- Loading and saving, including that a spelling comes back byte for byte.
+- `path_count`, `unnamed_path`, `has_lapsed_ruling`, the order of the terms, and the choice among `one_term`, `several_terms` and `no_term`. The paths are also compared with a plain search, at up to 12 links.
+- The wording of an explanation, including the names and the spellings in it.
+- Loading and saving, and passing a request and its ruling to the proved code. The answers for generated communities are compared with what was sent, and generated spellings are followed from entry to reply.
+- That the screen ignores case and accents, which is tried for each cased letter and compared with a plain model, and that the right letters are saved with a withheld name.
+- That no reply shows a withheld name. One test searches each route's replies for it, as each role but the admin, and finds new routes by itself, though not every refusal. Another withholds two different names, and expects all four roles to get the same replies to a fixed list of reads and refused writes. Someone who guesses a name can still confirm it, as by entering a namesake and seeing that hidden.
 - Who may do what. A test tries each route as each role, and others test the admin's routes.
-- Writes at the same time, retries, and a community that fills every quota. There, a question takes about a quarter of a second, and one among 399 siblings, with millions of dead ends, takes a little over a second.
+- Writes at the same time, retries, and a community that fills every quota. There, a question takes about a quarter of a second, and one among 399 siblings, with millions of dead ends, takes one or two seconds.
 
 NOTES.md has the open questions, and the smaller rules.
