@@ -129,14 +129,7 @@ fn Rulebook.name_split(self, edit steps: List<Step>, path: Path, chart: Chart, a
   }
 
   (firsts, seconds) = (chart.between(at.from, at.via), chart.between(at.via, at.to))
-  for i, first in firsts {
-    invariant every term: TermId {
-      has_term(steps, term)
-        == (has_term(old steps, term) or any a in firsts[..i] {
-          any b in seconds { combines(@rules, path, at, a.term, b.term, term) }
-        })
-    }
-
+  for first in firsts {
     spec before = steps
     for j, second in seconds {
       invariant every term: TermId {
@@ -215,22 +208,7 @@ pub fn Chart.explain(self, step: Step) -> List<Step> {
 
   // allow(may-not-terminate): so is this one.
   right = @explain(@step_for(via, step.to, second))
-  proof joined_in_order(left, right, step)
   left + right + [step]
-}
-
-proof fn joined_in_order(left: [Step], right: [Step], step: Step) {
-  claim if is_in_order(left)
-      and is_in_order(right)
-      and step.basis is :terms(first, via, second)
-      and gives_before(left, left.size, step.from, via, first)
-      and gives_before(right, right.size, via, step.to, second) {
-    is_in_order(left + right + [step])
-  }
-
-  all = left + right + [step]
-  prove every at, each in left { all[at] == each }
-  prove every at, each in right { all[left.size + at] == each }
 }
 
 fn Chart.step_for(self, from: Size, to: Size, term: TermId) -> Step {

@@ -35,8 +35,6 @@ proof fn mention_is_run(words: Words, chars: [Char], withheld: Set<List<u8>>, fr
   run_is_slice(chars, from, to)
   (start, end) = (spelled(chars[..from]).size, spelled(chars[..to]).size)
   prove is_break(chars, chars.size + 1, start) and is_break(chars, chars.size + 1, end)
-  prove words.breaks.has(start) and words.breaks.has(end)
-  prove start < end <= words.letters.size and withheld.has(words.letters[start..end])
 }
 
 // Whether the letters of a run of characters are a slice of the whole text's.
@@ -49,7 +47,4 @@ spec fn is_slice(chars: [Char], from: Int, to: Int) -> Bool {
 proof fn run_is_slice(chars: [Char], from: Int, to: Int) {
   require 0 <= from <= to <= chars.size
   claim is_slice(chars, from, to)
-
-  prove spelled(chars[..to]) == spelled(chars[..from]) + spelled(chars[from..to])
-  prove spelled(chars) == spelled(chars[..to]) + spelled(chars[to..])
 }

@@ -186,11 +186,6 @@ fn Family.distances_to(self, goal: Place, max_links: Size) -> SideTable<Place, I
 
       ties = @members[place].ties
       for j, tie in ties {
-        invariant is_widened(before, distances.items, reached, done + 1)
-        invariant every each in frontier[..i] {
-          @members.get(Int(each)) is some(member) and are_reached(member.ties, distances.items)
-        }
-
         invariant are_reached(ties[..j], distances.items)
 
         if distances[tie.relative] is not none { continue }

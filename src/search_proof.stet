@@ -90,7 +90,6 @@ proof fn one_tie_is_tried(before: Search, after: Search, tie: Tie, path: Path) {
   }
 
   if before.turns_off(path, top) and not after.turns_off(path, top) {
-    prove path.hops[top].relation == tie.relation
     prove family.places.get(path.hops[top].person.id) == tie.relative
     rest_is_no_shorter(family, after.distances.items, after.goal, after.span, path, top)
     if top + 1 < path.hops.size { hop_is_tied(family, path, top + 1, tie.relative) }

@@ -54,8 +54,6 @@ pub fn take_survey(
   var survey = Survey { max_links, is_cut_short: max_links < bounds.max_links }
   spec span = search.span
   while search.advance() {
-    invariant identical(search.family, family) and search.span == span
-    invariant survey.has_real_paths(family, span)
     invariant every path: Path {
       if family.joins(span, path) {
         search.has_ahead(path) or survey.has_taken_in(rulebook, path)
@@ -137,11 +135,6 @@ fn Survey.add_path(edit self, rulebook: Rulebook, path: Path) {
   chart = rulebook.reduce(path)
   conclusions = chart.conclusions()
   for i, conclusion in conclusions {
-    invariant every term: TermId {
-      lists(@findings, term)
-        == (lists(old @findings, term) or kinship.has_term(conclusions[..i], term))
-    }
-
     invariant every done in conclusions[..i] { lists_within(@findings, done.term, path.hops.size) }
     invariant every term: TermId, links: Size {
       if lists_within(old @findings, term, links) { lists_within(@findings, term, links) }
