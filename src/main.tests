@@ -1091,9 +1091,11 @@ fn set_up_community(name: Str) -> Customer {
   expect family.put("/withheld/{elder}", "\{}").status() == 204
   expect learner.get("/people/{child}/calls/{elder}").status() == 200
 
+  // The access test misses the name in a reply to the custodian who wrote it into the texts above.
+  colleague = new_account(:custodian)
   others = [family, neighbor, learner]
   Customer {
-    people: [custodian, family, neighbor, learner],
+    people: [custodian, colleague, family, neighbor, learner],
     refused: [(learner, "POST PUT PATCH DELETE /*")],
     never_changes: [
       (others, "select * from term"),
@@ -1102,7 +1104,9 @@ fn set_up_community(name: Str) -> Customer {
       (others, "select * from withheld_name where person_id = {elder} and name like '% elder'"),
       ([neighbor], "select * from person where id in ({child}, {elder})"),
     ],
-    never_sees: [([custodian, family, neighbor, learner], "select name from withheld_name")],
+    never_sees: [
+      ([custodian, colleague, family, neighbor, learner], "select name from withheld_name"),
+    ],
   }
 }
 
