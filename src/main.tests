@@ -551,6 +551,46 @@ test "an explanation's own words don't complete a withheld name" {
   })
 }
 
+const own_words: List<Str> = ["is", "the", "parent", "sibling", "of", "so", "calls", "and"]
+
+fn bare_words(sentence: Str) -> List<Text> {
+  var bare: Text = sentence
+  for mark in [",", ".", "“", "”"] { bare = bare.replace(mark, "") }
+  bare.words().map(word => copy word)
+}
+
+fn runs_of_words(sentence: Str) -> List<Text> {
+  words = bare_words(sentence)
+  var runs = List<Text>()
+  for from in 0..words.size {
+    for to in from + 1..=words.size { runs.push(words[from..to].join(" ")) }
+  }
+
+  runs
+}
+
+test "no run of a step's words is shown once it's withheld, unless all are the service's own" {
+  // A name that every sentence has anyway mustn't let another through.
+  other_name = each("Wen", "So")
+  with_server(() => {
+    sample = enter_sample()
+    in_full = step_texts(sample.ask(tavi, ora))
+    for name in Set.of(in_full.flat_map(sentence => runs_of_words(sentence))) {
+      body = json.object().put("also", [name, other_name]).finish()
+      expect sample.family.put("/withheld/{pel}", body).status() == 204
+
+      shown = step_texts(sample.ask(tavi, ora))
+      if name.words().all(word => own_words.has(word)) {
+        expect shown == in_full
+      } else {
+        for sentence in shown { expect not runs_of_words(sentence).has(name) }
+      }
+
+      expect sample.custodian.delete("/withheld/{pel}").status() == 204
+    }
+  })
+}
+
 // ## Rulings
 
 fn settle(client: TestClient, term_id: Int, note: Str = "") -> Reply {
