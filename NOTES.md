@@ -42,8 +42,8 @@ These are for the language center and its custodians, and say what the service d
   wherever it's written: in a namesake's name, a spelling, a meaning or a note. Such a text is null
   in a reply, and `[person 2]` or `[term 3]` in a sentence. It's never altered, and such a term is
   still listed, by its number and its meaning.
-- If a relative's name and the term after it would spell a withheld name in a sentence, the relative
-  is shown there by number.
+- If a name or a term would spell a withheld name with the words next to it in a sentence, it's
+  shown there by number.
 - A withheld name is matched as whole words, ignoring case, accents, spaces and punctuation. A part
   of it, a nickname, or a form with a suffix is hidden only if it's listed in `also`. The service's
   own words, such as "parent", aren't screened.

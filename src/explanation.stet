@@ -107,26 +107,53 @@ fn Directory.step(self, path: Path, step: Step) -> StepView {
 
   (speaker_id, relative_id) = (path.person(step.from).id, path.person(step.to).id)
   reason = match step.basis {
-    :link(relation) => "{@name(relative_id)} is the {relation} of {@name(speaker_id)}"
+    :link(relation) => [@name(relative_id), own(" is the {relation} of "), @name(speaker_id)]
     :terms(first, via, second) => {
       via_id = path.person(via).id
-      "{@calls(speaker_id, via_id, first)} and {@calls(via_id, relative_id, second)}"
+      @calls(speaker_id, via_id, first) + [own(" and ")] + @calls(via_id, relative_id, second)
     }
   }
 
-  text = "{reason}, so {@calls(speaker_id, relative_id, step.term)}."
+  conclusion = @calls(speaker_id, relative_id, step.term)
+  text = sentence(reason + [own(", so ")] + conclusion + [own(".")], @screen)
   StepView { speaker_id, relative_id, term_id: step.term, rule_id: step.rule_id, text }
 }
 
-// A name and a term may each be fine to show, and yet spell a withheld name when they're together.
-fn Directory.calls(self, speaker_id: Int, relative_id: Int, term: TermId) -> Text {
-  quoted = @quote(term)
-  called = @screen.show("{@name(relative_id)} {quoted}") else "[person {relative_id}] {quoted}"
-  "{@name(speaker_id)} calls {called}"
+// ## Sentences
+
+// A piece of a sentence, and what stands for it where it can't be shown.
+data Piece { in_full: Text, by_number: Text }
+
+// The service's own words are always shown.
+fn own(words: Str) -> Piece { Piece { in_full: words, by_number: words } }
+
+fn Directory.name(self, id: Int) -> Piece {
+  by_number = "[person {id}]"
+  Piece { in_full: @person(id).name else by_number, by_number }
 }
 
-fn Directory.name(self, id: Int) -> Text { @person(id).name else "[person {id}]" }
+fn Directory.quote(self, id: TermId) -> Piece {
+  by_number = "[term {id}]"
+  Piece { in_full: @term(id).spelling.map(spelling => "“{spelling}”") else by_number, by_number }
+}
 
-fn Directory.quote(self, id: TermId) -> Text {
-  if @term(id).spelling is some(spelling) { "“{spelling}”" } else { "[term {id}]" }
+fn Directory.calls(self, speaker_id: Int, relative_id: Int, term: TermId) -> List<Piece> {
+  [@name(speaker_id), own(" calls "), @name(relative_id), own(" "), @quote(term)]
+}
+
+// Pieces may each be fine to show, and yet spell a withheld name when they're together.
+fn sentence(pieces: [Piece], screen: Screen) -> Text {
+  in_full = pieces.map(piece => piece.in_full).join("")
+  if screen.show(in_full) is some(shown) { return shown }
+
+  // Start from numbers, and put back each piece that doesn't complete a name.
+  var texts = pieces.map(piece => piece.by_number)
+  unavoidable = texts.join("")
+  for at, piece in reverse pieces {
+    if piece.in_full == piece.by_number { continue }
+    texts[at] = piece.in_full
+    if screen.finds_more_in(texts.join(""), than: unavoidable) { texts[at] = piece.by_number }
+  }
+
+  texts.join("")
 }

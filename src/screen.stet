@@ -122,7 +122,12 @@ pub fn Screen.show(self, text: Str) -> Text? {
 
   words = Words.of(text)
   proof runs_are_mentions(words, plain_chars(text), @withheld)
-  if @catches(words) { none } else { text }
+  if @names_in(words).is_empty() { text } else { none }
+}
+
+// Whether the text mentions a withheld name that the other doesn't.
+pub fn Screen.finds_more_in(self, text: Str, than: Str) -> Bool {
+  not @names_in(Words.of(than)).has_all(@names_in(Words.of(text)))
 }
 
 pub spec fn Screen.hides(self, text: Str) -> Bool {
@@ -137,16 +142,19 @@ spec fn has_run(words: Words, withheld: Set<List<u8>>) -> Bool {
   }
 }
 
-fn Screen.catches(self, words: Words) -> Bool {
-  claim result == has_run(words, @withheld)
+fn Screen.names_in(self, words: Words) -> Set<List<u8>> {
+  claim result.is_empty() == not has_run(words, @withheld)
 
+  var names = Set<List<u8>>()
   for start in words.breaks {
     for end in words.breaks {
-      if start < end and @withheld.has(words.letters[start..end]) { return true }
+      if start < end and @withheld.has(words.letters[start..end]) {
+        names.add(words.letters[start..end])
+      }
     }
   }
 
-  false
+  names
 }
 
 // ## Saved texts
