@@ -640,6 +640,31 @@ test "a ruling lapses while the rules don't give its term" {
   })
 }
 
+test "a short max_links isn't a way around a ruling whose path has grown" {
+  with_server(() => {
+    sample = enter_sample()
+    marriage = sample.add_marriage()
+    expect settle(sample.custodian, kesh).status() == 204
+
+    // It was Ora's younger sister whom Bemo married, so kesh now takes three links.
+    expect sample.family.delete("/links/{marriage}").status() == 204
+    sample.link(bemo, "spouse", pel)
+    sample.link(pel, "sibling", ora)
+
+    for query in ["", "?max_links=2", "?max_links=1"] {
+      reply = sample.ask(tavi, ora, query)
+      expect verdict(reply) == ("settled", [kesh]) and reply.json_at("has_lapsed_ruling") == "false"
+      expect searched(reply) == (if query == "" { 8 } else { 3 }, false)
+    }
+
+    // Once no path gives it, a question goes no further than it was asked to.
+    expect sample.family.delete("/people/{pel}").status() == 204
+    lapsed = sample.ask(tavi, ora, "?max_links=2")
+    expect verdict(lapsed) == ("one_term", [mela]) and searched(lapsed) == (2, false)
+    expect lapsed.json_at("has_lapsed_ruling") == "true"
+  })
+}
+
 test "a ruling isn't ended by removing one of its people" {
   with_server(() => {
     sample = enter_sample()
