@@ -130,3 +130,18 @@ pub fn answer(
     has_lapsed_ruling: ruling is not none and outcome is not :settled,
   }
 }
+
+// No `max_links` is a way around a ruling, even if its path has grown since it was settled.
+pub proof fn a_ruling_holds_at_any_max_links(
+  known: Community,
+  ruling: Ruling,
+  speaker_id: Int,
+  relative_id: Int,
+  asked: MaxLinks,
+) {
+  claim if answer(known, ruling, speaker_id, relative_id, none) returns usual
+      and usual.outcome is :settled
+      and answer(known, ruling, speaker_id, relative_id, asked) returns other {
+    other.outcome is :settled and not other.has_lapsed_ruling
+  }
+}
