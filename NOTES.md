@@ -32,7 +32,8 @@ These are for the language center and its custodians, and say what the service d
 - A custodian can only settle on a term that the rules give, so they add the rule or the link first.
 - A ruling is for one speaker and one relative, in that direction. It stands when new terms turn
   up, and a question is always searched at least as far as the ruling's path went, even past 8
-  links or the question's `max_links`.
+  links or the question's `max_links`. If that path has grown, a question with a short `max_links`
+  goes as far as the new one, provided that a question with none would find it.
 - A ruling with no `max_links` is checked as far as a question would be, counting the ruling that it
   replaces. But a term that's found within 8 links is accepted without looking further.
 - A ruling lapses while the rules don't give its term, and the answer then has `has_lapsed_ruling`.

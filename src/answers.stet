@@ -1,4 +1,5 @@
 // The route that answers "what do I call them?"
+import error
 import json { Json }
 import server/db
 import server/http { SignedIn }
@@ -9,7 +10,7 @@ import ./family { Path, Span }
 import ./kinship { TermId }
 import ./people { PersonView }
 import ./rulings { Ruling, RulingView }
-import ./survey { Finding, Outcome, Verdict }
+import ./survey { Finding, Outcome, Survey, Verdict }
 
 pub fn add_routes(edit router: http.Router<Text>) {
   // A long search goes on at a lower priority, so that it doesn't hold up short ones.
@@ -111,7 +112,7 @@ pub fn answer(
     result.is_cut_short == (asked is none and result.max_links < 8)
   }
 
-  found = known.survey(speaker_id, relative_id, Reach(asked, ruling?.path_links))
+  found = survey_for(known, ruling, speaker_id, relative_id, asked)
   Verdict { outcome, findings } = found.verdict(ruling?.term_id)
   unnamed_path = if outcome is :no_term { found.shortest_path } else { none }
 
@@ -129,6 +130,30 @@ pub fn answer(
     ruling: if outcome is :settled { ruling.map(each => each.view(known.screen)) } else { none },
     has_lapsed_ruling: ruling is not none and outcome is not :settled,
   }
+}
+
+// Searches as far as was asked, or as far as the ruling needs if that's further.
+fn survey_for(
+  known: Community,
+  ruling: Ruling?,
+  speaker_id: Int,
+  relative_id: Int,
+  asked: MaxLinks?,
+) -> Survey {
+  reach = Reach(asked, ruling?.path_links)
+  found = known.survey(speaker_id, relative_id, reach)
+  ruled = ruling else return found
+  if found.finding(ruled.term_id) is not none { return found }
+
+  // Its path may have grown since, so look as far as a question with no `max_links` would.
+  usual = Reach(none, ruled.path_links)
+  if reach.max_links >= usual.max_links { return found }
+  further = known.survey(speaker_id, relative_id, usual) catch error.Error { status: 422, .. } {
+    return found
+  }
+
+  grown = further.finding(ruled.term_id) else return found
+  known.survey(speaker_id, relative_id, Reach(asked, grown.path.hops.size))
 }
 
 // No `max_links` is a way around a ruling, even if its path has grown since it was settled.
