@@ -228,6 +228,39 @@ test "a name with a dotless i that an earlier release withheld is hidden in both
   })
 }
 
+test "a withheld name is hidden in full-width or styled letters, and beside an odd blank" {
+  (withheld, written) = each(
+    ("Nia", "Ｎｉａ"),
+    ("Ｎｉａ", "Nia"),
+    ("Nia", "Young 𝐍𝐢𝐚"),
+    ("Nia", "Nia\u{3164}Orel"),
+    ("Nia", "Nia\u{200b}Orel"),
+  )
+
+  with_server(() => {
+    family = new_account(:family)
+    ids = [withheld, written].map(name => add_person(family, name, "female", 1940))
+    expect family.put("/withheld/{ids[0]}", "\{}").status() == 204
+    expect family.get("/people/{ids[1]}").json_at("name") == "null"
+
+    expect new_account(:custodian).delete("/withheld/{ids[0]}").status() == 204
+    expect family.get("/people/{ids[1]}").text_at("name") == written
+  })
+}
+
+test "a full-width name that an earlier release withheld is hidden in ordinary letters too" {
+  steps_before_the_fix = database.Migrations.steps[..11]
+  inserts: List<Sql> = [
+    "insert into person (entered_by, name) values (1, 'Ｎí𝐀'), (1, 'Nia'), (1, 'Ora')",
+    "insert into withheld_name values (1, 'Ｎí𝐀', convert_to('ｎi𝐀', 'UTF8'))",
+  ]
+
+  test_db.run(main, steps_before_the_fix, inserts: inserts, () => {
+    listed = admin().get("/people")
+    expect [0, 1, 2].map(i => listed.json_at("items.{i}.name")) == ["null", "null", `"Ora"`]
+  })
+}
+
 test "a name isn't released by changing or removing its person" {
   with_server(() => {
     family = new_account(:family)
