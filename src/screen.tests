@@ -94,6 +94,40 @@ test "every letter is recognized in either case, and however its accents are enc
 
 expect show(["Yıldız"], "YILDIZ") is none and show(["YILDIZ"], "Yıldız") is none
 
+test "a name is the same in every style of letter that Unicode has, whichever is withheld" {
+  set_time_limit(120s)
+  var missed = ""
+  for code in 0..0x2_0000 {
+    c = Char.of(u32(code)) else continue
+    is_cased = unicode.is_upper(c) or unicode.is_lower(c)
+    if not is_cased and not unicode.is_letter(c) and not unicode.is_digit(c) { continue }
+
+    (styled, plain) = ("N{c}a", unicode.nfkc("N{c}a"))
+    if styled == plain { continue }
+    if show([plain], "as {styled} said") is not none
+        or show([styled], "as {plain} said") is not none {
+      missed.push_char(c)
+    }
+  }
+
+  // These two are whole phrases, and not letters of a name.
+  expect missed == "\u{fdfa}\u{fdfb}"
+}
+
+test "no space, symbol or punctuation beside a name lets it through" {
+  set_time_limit(120s)
+  var missed = ""
+  for code in 0..0x2_0000 {
+    c = Char.of(u32(code)) else continue
+    is_blank =
+      c.is_space() or c == '\u{200b}' or (unicode.is_letter(c) and unicode.is_default_ignorable(c))
+    if not is_blank and not unicode.is_punctuation_or_symbol(c) { continue }
+    if show(["Nia"], "Young{c}Nia{c}Orel") is not none { missed.push_char(c) }
+  }
+
+  expect missed == ""
+}
+
 // Saved names are matched by the letters that were saved with them. If this has to change, so do
 // those, by a migration, or the names are shown again.
 test "a name's letters are the ones that have been saved for it" {
