@@ -7,9 +7,10 @@ These are for the language center and its custodians, and say what the service d
   when it was settled. If links or rules have changed so that only a longer path gives its term, and
   the search is cut short of that, the answer has `has_lapsed_ruling` and `is_cut_short`. Refusing
   instead would leave a big family with no answer whenever a ruling has really lapsed.
-- **Should look-alike letters count as the same name?** They don't, unless they differ only by case
-  or by an accent that Unicode treats as one. So "Søl" doesn't hide "Sol", nor "Nia" the full-width
-  "Ｎｉａ". A family lists such forms in `also`.
+- **Should look-alike letters count as the same name?** They don't, unless Unicode says that they
+  differ only by case, accent or style. So "Ŋala" doesn't hide "Ngala", nor "Søl" "Sol", nor a Latin
+  letter its Cyrillic twin. A family lists such forms in `also`. Otherwise the custodians would have
+  to say which spellings are the same in their language.
 
 ## What must always hold
 1. I'm only given a term that the custodians' rules support, along links that a family entered.
@@ -45,9 +46,9 @@ These are for the language center and its custodians, and say what the service d
   still listed, by its number and its meaning.
 - If a name or a term would spell a withheld name with the words next to it in a sentence, it's
   shown there by number.
-- A withheld name is matched as whole words, ignoring case, accents, spaces and punctuation. A part
-  of it, a nickname, or a form with a suffix is hidden only if it's listed in `also`. The service's
-  own words, such as "parent", aren't screened.
+- A withheld name is matched as whole words, ignoring case, accents, spaces, punctuation and styles
+  of letter such as full-width. A part of it, a nickname, or a form with a suffix is hidden only if
+  it's listed in `also`. The service's own words, such as "parent", aren't screened.
 - A person can't be renamed or removed while their name is withheld, or removed while a ruling is
   about them. Removing a person removes their links.
 - Nobody can be linked to themselves, or be their own ancestor. They may have any number of parents

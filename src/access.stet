@@ -142,10 +142,11 @@ pub fn withheld_names() -> Rows<WithheldNames> { WithheldNames.rows().read_only(
 // Any family may withhold anyone's name, since it can't wait for whoever entered it. This returns a
 // statement and not the rows, so that a family can't release one.
 pub fn withhold(_: Contributor, person_id: Int, names: [Text]) -> sql.Statement {
-  letters = names.map(name => screen.letters_of(name))
+  forms = names.flat_map(name => screen.forms_of(name))
+  letters = forms.map(form => screen.letters_of(form))
   """
     insert into {WithheldNames.rows()} (person_id, name, letters)
-    select {person_id}, unnest({names}::text[]), unnest({letters}::bytea[]) on conflict do nothing
+    select {person_id}, unnest({forms}::text[]), unnest({letters}::bytea[]) on conflict do nothing
     """
 }
 

@@ -117,5 +117,17 @@ pub Migrations is db.Schema {
         where position(convert_to('ı', 'UTF8') in letters) > 0
         """,
     ),
+    // `screen.forms_of` now saves a styled name in ordinary letters too. An older build would show
+    // names that this one hides, so it mustn't start.
+    db.step(
+      "withhold_unstyled_names",
+      """
+        insert into withheld_name (person_id, name, letters)
+        select person_id, normalize(name, NFKC),
+          convert_to(lower(normalize(convert_from(letters, 'UTF8'), NFKD) collate "C"), 'UTF8')
+        from withheld_name where convert_from(letters, 'UTF8') is not NFKD normalized
+        on conflict do nothing
+        """,
+    ).block_rollback(),
   ]
 }

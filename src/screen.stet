@@ -7,7 +7,8 @@ import unicode
 
 // ## When a text mentions a name
 // This is the definition that a Screen is proved to follow. It shares nothing with the code below
-// but the unicode library, so that one slip can't change both.
+// but the unicode library, so that one slip can't change both. It's applied to a text and to its
+// `unstyled` form, which is only tested.
 
 // Whether the text has a run of whole words with exactly these letters.
 spec fn mentions(chars: [Char], letters: [u8]) -> Bool {
@@ -44,6 +45,42 @@ spec fn part_of(c: Char) -> Part {
     :modifier_letter => if unicode.is_digit(c) { :letter } else { :gap }
     else => if unicode.is_letter(c) or unicode.is_digit(c) { :letter } else { :gap }
   }
+}
+
+// ## Styled letters
+
+// Gives full-width, bold or circled letters their ordinary forms, and makes each blank a space.
+// Symbols are left alone, since "Nia™" mustn't become the one word "NiaTM".
+fn unstyled(text: Str) -> Text {
+  var plain = ""
+  for c in text.chars {
+    if is_odd_blank(c) { plain.push(' ') } else { plain.add(ordinary_form(c)) }
+  }
+
+  plain
+}
+
+// The zero-width space, and the Hangul fillers, which Unicode counts as letters.
+fn is_odd_blank(c: Char) -> Bool {
+  c is '\u{200b}' | '\u{115f}' | '\u{1160}' | '\u{3164}' | '\u{ffa0}'
+}
+
+fn ordinary_form(c: Char) -> Text {
+  typed = "{c}"
+
+  // A circled letter is a symbol with a case.
+  is_cased = unicode.is_upper(c) or unicode.is_lower(c)
+  if not is_cased and not unicode.is_letter(c) and not unicode.is_digit(c) { return typed }
+
+  // A ligature may be a whole phrase, and the time to screen a text grows fast with its words.
+  ordinary = unicode.nfkc(typed)
+  if ordinary.words().count() > 1 { typed } else { ordinary }
+}
+
+// The forms to save when a name is withheld.
+pub fn forms_of(name: Str) -> List<Text> {
+  plain = unstyled(name)
+  if letters_of(plain) == letters_of(name) { [name] } else { [name, plain] }
 }
 
 // ## Screening
@@ -120,18 +157,38 @@ pub fn Screen.show(self, text: Str) -> Text? {
   // In particular, a withheld name isn't shown when it's the whole text.
   claim if has_word(text) and @withheld.has(letters_of(text)) { result is none }
 
-  words = Words.of(text)
-  proof runs_are_mentions(words, plain_chars(text), @withheld)
-  if @names_in(words).is_empty() { text } else { none }
+  if @names_in(text).is_empty() { text } else { none }
 }
 
 // Whether the text mentions a withheld name that the other doesn't.
 pub fn Screen.finds_more_in(self, text: Str, than: Str) -> Bool {
-  not @names_in(Words.of(than)).has_all(@names_in(Words.of(text)))
+  not @names_in(than).has_all(@names_in(text))
 }
 
 pub spec fn Screen.hides(self, text: Str) -> Bool {
+  @is_mentioned_in(text) or @is_mentioned_in(unstyled(text))
+}
+
+spec fn Screen.is_mentioned_in(self, text: Str) -> Bool {
   any letters in @withheld { mentions(plain_chars(text), letters) }
+}
+
+// A text is read as it was typed and in ordinary letters, since its words may end in other places.
+fn Screen.names_in(self, text: Str) -> Set<List<u8>> {
+  claim result.is_empty() == not @hides(text)
+
+  var names = @names_as_typed(text)
+  plain = unstyled(text)
+  if plain != text { names.add_all(@names_as_typed(plain)) }
+  names
+}
+
+fn Screen.names_as_typed(self, text: Str) -> Set<List<u8>> {
+  claim result.is_empty() == not @is_mentioned_in(text)
+
+  words = Words.of(text)
+  proof runs_are_mentions(words, plain_chars(text), @withheld)
+  @names_among(words)
 }
 
 spec fn has_run(words: Words, withheld: Set<List<u8>>) -> Bool {
@@ -142,7 +199,7 @@ spec fn has_run(words: Words, withheld: Set<List<u8>>) -> Bool {
   }
 }
 
-fn Screen.names_in(self, words: Words) -> Set<List<u8>> {
+fn Screen.names_among(self, words: Words) -> Set<List<u8>> {
   claim result.is_empty() == not has_run(words, @withheld)
 
   var names = Set<List<u8>>()

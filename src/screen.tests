@@ -1,5 +1,5 @@
 fn show(withheld: List<Text>, text: Str) -> Text? {
-  Screen(withheld.map(name => letters_of(name))).show(text)
+  Screen(withheld.flat_map(name => forms_of(name)).map(form => letters_of(form))).show(text)
 }
 
 test "a withheld name is caught however it's typed" {
