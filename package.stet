@@ -8,3 +8,6 @@ limits src/main.stet
   // One file says which rows a statement can reach. Plain SQL can reach any.
   only src/access may use server/tables
   nobody may use db.unchecked
+
+  // A Screen that's made anywhere else might not have the withheld names, and would show them.
+  only src/withholding may use src/screen.Screen.new
