@@ -11,6 +11,23 @@ These are for the language center and its custodians, and say what the service d
   differ only by case, accent or style. So "Ŋala" doesn't hide "Ngala", nor "Søl" "Sol", nor a Latin
   letter its Cyrillic twin. A family lists such forms in `also`. Otherwise the custodians would have
   to say which spellings are the same in their language.
+- **Should a name be hidden inside a longer word?** It isn't. "Nia" doesn't hide "Niaku", "Nia2" or
+  "NiaOrel", and a name isn't found in a script that has no spaces. That matters if the community's
+  language adds suffixes to names. Matching the start of a word would also hide "Niall".
+- **What if a withheld name is one of the service's own words,** such as So or Child? The word is
+  still used, in sentences and as a `relation`. Hiding it would take away most explanations.
+- **May someone confirm a guess at a withheld name?** They can: a namesake whom they enter is hidden,
+  and so is a name in a sentence where it would complete the withheld one. The only way to stop that
+  is to show those texts.
+- **How far is a family's account trusted?** The quotas are shared, so in three requests one family
+  can use up `also` for everyone. It can also hide any term's spelling, by listing it there. A
+  custodian undoes either by releasing that person, which shows their own name until it's withheld
+  again. A quota for each account, or a custodian's approval, would stop this, but could hold up a
+  family that needs a name hidden.
+- **Should a search be cut short if the rules overlap a lot?** Only its paths are limited, and not the
+  work of reducing them. In a household with nine children, a question takes 2 seconds if each link
+  has 4 terms that all combine, and 15 seconds if it has 12. After 30 seconds the reply is 504. A
+  limit on that work would give a quick answer, but from shorter paths.
 
 ## What must always hold
 1. I'm only given a term that the custodians' rules support, along links that a family entered.
@@ -58,4 +75,4 @@ These are for the language center and its custodians, and say what the service d
 - The admin can read, but changes only accounts.
 - A name or a spelling has up to 100 characters, and a meaning or a note up to 500. The service
   holds 20,000 people, 80,000 links, 2,000 terms and 20,000 rules. Once 20,000 names are withheld,
-  `also` is refused, but a person's own name can always be withheld.
+  a request with `also` is refused whole, but a person's own name can always be withheld without it.

@@ -89,22 +89,23 @@ These are proved:
 - Each step follows by the rule that it cites, from a link of the path or from earlier steps, and the last gives the term for the whole path. That covers a step's ids, and not its sentence.
 - A term's `spelling` in an answer is the loaded one byte for byte, or null exactly when it mentions a withheld name. A term's meaning, a person's name and a ruling's note are put in their views in the same way.
 - A search goes at least as far as a given `max_links` and a ruling's path. `is_cut_short` is true exactly when no `max_links` was given and it went less than 8 links.
+- A ruling that settles a question with no `max_links` settles it with any `max_links`, and isn't said to have lapsed.
 - The outcome is `no_path` only if there's no path within the given `max_links`, or within 8. That a search which was cut short has found a path is checked on every call.
 - A ruling is accepted only for a term that a path gives. One with no `max_links` is accepted for any term that a question with no `max_links` shows, on the same data. One with a `max_links` isn't called unsupported if a path of that length gives its term.
-- A text is held back exactly when a run of its whole words has the letters of a withheld name. That's proved against a separate definition of words and letters, which trusts the unicode library for case, accents and what a letter is.
+- A text is held back exactly when a run of its whole words has the letters of a withheld name, either as it was typed or once it's put in ordinary letters. That's proved against a separate definition of words and letters, which trusts the unicode library for case, accents and what a letter is. Putting it in ordinary letters is only tested.
 
-The compiler checks that the names, spellings, meanings and notes that are loaded for a reply can be read only through the screen. New SQL could still read one as plain text, which is left to the tests.
+The compiler checks that the names, spellings, meanings and notes that are loaded for a reply can be read only through a screen, and that only the module which loads the withheld names can make one. New SQL could still read one as plain text, which is left to the tests.
 
 These are checked at run time, by the database or in the request's transaction: that nobody is their own ancestor, that a withheld name isn't changed, that what a ruling or a rule uses isn't removed, and the quotas.
 
 These are only tested:
 - That a search goes to the greatest length that it can, and is refused only when it has to be, which is compared with trying each length in turn.
-- `path_count`, `unnamed_path`, `has_lapsed_ruling`, the order of the terms, and the choice among `one_term`, `several_terms` and `no_term`. The paths are also compared with a plain search, at up to 12 links.
-- The wording of an explanation, including the names and the spellings in it.
+- `path_count`, `unnamed_path`, that `has_lapsed_ruling` is set when it should be, the order of the terms, and the choice among `one_term`, `several_terms` and `no_term`. The paths are also compared with a plain search, at up to 12 links.
+- The wording of an explanation, including the names and the spellings in it, and that its words don't join up to spell a withheld name. Each run of a sentence's words is withheld in turn.
 - Loading and saving, and passing a request and its ruling to the proved code. The answers for generated communities are compared with what was sent, and generated spellings are followed from entry to reply.
-- That the screen ignores case and accents, which is tried for each cased letter and compared with a plain model, and that the right letters are saved with a withheld name.
+- That the screen ignores case and accents, which is tried for each cased letter and compared with a plain model, that it ignores styles such as full-width, which is tried for each styled letter, and that the right letters are saved with a withheld name.
 - That no reply shows a withheld name. One test searches each route's replies for it, as each role but the admin, and finds new routes by itself, though not every refusal. Another withholds two different names, and expects all four roles to get the same replies to a fixed list of reads and refused writes. Someone who guesses a name can still confirm it, as by entering a namesake and seeing that hidden.
 - Who may do what. A test tries each route as each role, and others test the admin's routes.
-- Writes at the same time, retries, and a community that fills every quota. There, a question takes about a quarter of a second, and one among 399 siblings, with millions of dead ends, takes one or two seconds.
+- Writes at the same time, retries, and a community that fills every quota. There, a question takes about a quarter of a second, and one among 399 siblings, with millions of dead ends, takes one or two seconds. Rules that give each link many terms can make one far slower, as NOTES.md says.
 
 NOTES.md has the open questions, and the smaller rules.
