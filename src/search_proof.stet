@@ -94,6 +94,8 @@ proof fn one_tie_is_tried(before: Search, after: Search, tie: Tie, path: Path) {
     rest_is_no_shorter(family, after.distances.items, after.goal, after.span, path, top)
     if top + 1 < path.hops.size { hop_is_tied(family, path, top + 1, tie.relative) }
     prove path.start == after.path.start
+
+    // So the search doesn't skip this tie, and stops at it only if the path does.
     prove not after.path.passes(path.hops[top].person.id)
     prove (tie.relative == after.goal) == (path.hops.size == top + 1)
     prove after.goes_on_by(path, tie)

@@ -136,6 +136,8 @@ fn Survey.add_path(edit self, rulebook: Rulebook, path: Path) {
   conclusions = chart.conclusions()
   for i, conclusion in conclusions {
     invariant every done in conclusions[..i] { lists_within(@findings, done.term, path.hops.size) }
+
+    // No term that was found before is lost, or given a longer path.
     invariant every term: TermId, links: Size {
       if lists_within(old @findings, term, links) { lists_within(@findings, term, links) }
     }
