@@ -300,6 +300,85 @@ test "a term's spelling or meaning is left out whole if it has a withheld name i
   })
 }
 
+// ## Taking a form back
+
+fn add_named(client: TestClient, names: [Text]) -> List<Int> {
+  names.map(name => new_id(client.post("/people", json.object().put("name", name).finish())))
+}
+
+fn put_forms(client: TestClient, person_id: Int, forms: [Text]) -> Reply {
+  client.put("/withheld/{person_id}", json.object().put("also", forms).finish())
+}
+
+fn take_back(client: TestClient, person_id: Int, forms: [Text]) -> Reply {
+  client.post("/withheld/{person_id}/release", json.object().put("also", forms).finish())
+}
+
+// The people's names that aren't null, in the order that they were entered.
+fn shown_names(client: TestClient) -> List<Text> {
+  listed = client.get("/people")
+  names = List.filled_by(listed.int_at("items.size"), i => listed.json_at("items.{i}.name"))
+  names.filter(name => name != "null").map(name => json.decode<Text>(name))
+}
+
+test "a custodian takes back a mistaken form, and everything else stays hidden" {
+  with_server(() => {
+    (a, b) = (new_account(:family), new_account(:family))
+    (custodian, learner) = (new_account(:custodian), new_account(:learner))
+    _ = new_id(post_term(custodian, "meḻa"))
+    ids = add_named(a, ["Nia Korrel", "Nia Orel", "Bibi's boy", "Tavi"])
+    (her, him) = (ids[0], ids[3])
+    expect put_forms(a, her, ["Nia", "Mela"]).status() == 204
+    expect put_forms(b, her, ["Bibi"]).status() == 204
+    expect learner.get("/terms").json_at("items.0.spelling") == "null"
+
+    reply = take_back(custodian, her, ["MEḺA"])
+    expect reply.status() == 204 and reply.body == ""
+    expect learner.get("/terms").text_at("items.0.spelling") == "meḻa"
+    expect shown_names(learner) == ["Tavi"]
+    expect custodian.get("/withheld").json_at("items") == `[{"person_id":1}]`
+
+    expect take_back(custodian, her, ["Nia Korrel", "Nia", "Bib", "Zuzu"]).status() == 204
+    expect shown_names(learner) == ["Nia Orel", "Tavi"]
+
+    for other in [b, learner, admin()] { expect take_back(other, her, ["Bibi"]).status() == 403 }
+    for id in [him, 99] { expect take_back(custodian, id, ["Bibi"]).status() == 404 }
+    expect shown_names(learner) == ["Nia Orel", "Tavi"]
+
+    expect put_forms(a, him, ["Ｂｉｂｉ"]).status() == 204
+    expect take_back(custodian, her, ["Bibi"]).status() == 204
+    expect shown_names(learner) == ["Nia Orel"]
+    expect take_back(custodian, him, ["Bibi"]).status() == 204
+    expect shown_names(learner) == ["Nia Orel", "Bibi's boy"]
+  })
+}
+
+test "a form that an earlier release saved is taken back whole, and no other with it" {
+  // The next step gives each styled form a row in ordinary letters, where ™ becomes TM.
+  steps_before_styles = database.Migrations.steps[..11]
+  inserts: List<Sql> = [
+    """
+      insert into person (entered_by, name)
+      values (1, 'Ｎｉａ™'), (1, 'Nia'), (1, 'Bibi'), (1, 'Ｂｉｂｉ'), (1, 'Mela'), (1, 'Zuzu')
+      """,
+    """
+      insert into withheld_name select 1, name, convert_to(letters, 'UTF8') from (values
+        ('Ｎｉａ™', 'ｎｉａ'), ('Ｂｉｂｉ', 'ｂｉｂｉ'), ('Meḻa', 'mela'), ('MELA', 'mela'),
+        ('Ｚｕｚｕ™', 'ｚｕｚｕ')) saved (name, letters)
+      """,
+  ]
+
+  test_db.run(main, steps_before_styles, inserts: inserts, () => {
+    custodian = new_account(:custodian)
+    expect take_back(custodian, 1, ["Nia", "NiaTM", "ZuzuTM"]).status() == 204
+    expect shown_names(custodian) == []
+    expect take_back(custodian, 1, ["bibi", "mela"]).status() == 204
+    expect shown_names(custodian) == ["Bibi", "Ｂｉｂｉ", "Mela"]
+    expect take_back(custodian, 1, ["Zuzu"]).status() == 204
+    expect shown_names(custodian) == ["Bibi", "Ｂｉｂｉ", "Mela", "Zuzu"]
+  })
+}
+
 // ## Links
 
 fn post_link(client: TestClient, person_id: Int, relation: Str, relative_id: Int) -> Reply {
