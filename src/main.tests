@@ -379,6 +379,106 @@ test "a form that an earlier release saved is taken back whole, and no other wit
   })
 }
 
+// Each is someone's name, and may be listed for anyone.
+table Name   | plain: Str {
+  nia_korrel | "Nia Korrel"
+  nia        | "Nia"
+  bibi       | "Bibi"
+}
+
+type Style = plain | capitals | underlined | hyphenated | full_width | bold | last_circled
+
+fn Style.apply(self, plain: Str) -> Text {
+  var styled = ""
+  for at, byte in plain.bytes {
+    letter = Char(byte.lower_ascii())
+    styled.add(
+      if not byte.is_letter() {
+        "{letter}"
+      } else {
+        match self {
+          :plain => "{Char(byte)}"
+          :capitals => "{letter}".upper_ascii()
+          :underlined => "{letter}\u{331}"
+          :hyphenated => "{letter}-"
+          :full_width => in_alphabet('ａ', letter)
+          :bold => in_alphabet('𝐚', letter)
+          :last_circled => in_alphabet(if at == plain.size - 1 { 'ⓐ' } else { 'a' }, letter)
+        }
+      }
+    )
+  }
+
+  styled
+}
+
+fn in_alphabet(its_a: Char, letter: Char) -> Text {
+  "{Char.of(u32(Int(its_a) + Int(letter) - Int('a'))) else panic("an alphabet has 26 letters")}"
+}
+
+type Typed = List<(Name, Style)> where it.size <= 3
+type Change = withhold(Name, Typed) | take_back(Name, Typed) | release(Name)
+
+fn as_typed(forms: Typed) -> List<Text> { forms.map(((name, style)) => style.apply(name.plain)) }
+
+test "a name is hidden from when it's listed until a custodian undoes just that listing" (
+  own_styles: [Style; 3],
+  changes: [Change; 60],
+) {
+  set_time_limit(5m)
+  with_server(() => {
+    (families, custodian) = ([new_account(:family), new_account(:family)], new_account(:custodian))
+    names = Name.all.map(name => own_styles[Int(name)].apply(name.plain))
+    ids = add_named(custodian, names)
+
+    // Whose name is withheld, and in which form.
+    var withheld = Set<(Name, Name)>()
+    for turn, change in changes {
+      match change {
+        :withhold(person, forms) => {
+          expect put_forms(families[turn % 2], ids[Int(person)], as_typed(forms)).status() == 204
+          withheld.add((person, person))
+          for (form, _) in forms { withheld.add((person, form)) }
+        }
+        :take_back(person, forms) => {
+          status = take_back(custodian, ids[Int(person)], as_typed(forms)).status()
+          expect status == if withheld.has((person, person)) { 204 } else { 404 }
+          for (form, _) in forms {
+            if form != person { _ = withheld.swap_remove((person, form)) }
+          }
+        }
+        :release(person) => {
+          _ = custodian.delete("/withheld/{ids[Int(person)]}")
+          withheld.retain(((whose, _)) => whose != person)
+        }
+      }
+
+      hidden = withheld.map(((_, form)) => form)
+      shown = Name.all.filter(
+        name => not hidden.has(name) and not (name is :nia_korrel and hidden.has(:nia))
+      )
+      expect shown_names(custodian) == shown.map(name => names[Int(name)])
+    }
+  })
+}
+
+test "nothing else is shown, even for a moment, while a form is taken back and another is listed" {
+  with_server(() => {
+    (family, custodian) = (new_account(:family), new_account(:custodian))
+    her = add_named(family, ["Nia Korrel", "Bibi", "Mela", "Zuzu"])[0]
+    expect put_forms(family, her, ["Bibi", "Mela"]).status() == 204
+    _ = simulate(only: [], () => tasks.map_index(3, i => match i {
+      0 => expect take_back(custodian, her, ["Mela", "Nia Korrel"]).status() == 204
+      1 => expect put_forms(family, her, ["Zuzu"]).status() == 204
+      else => for _ in 0..4 {
+        expect shown_names(family).all(name => name is "Mela" | "Zuzu")
+      }
+    }))
+
+    expect shown_names(family) == ["Mela"]
+  })
+}
+
 // ## Links
 
 fn post_link(client: TestClient, person_id: Int, relation: Str, relative_id: Int) -> Reply {
@@ -1281,7 +1381,8 @@ fn set_up_community(name: Str) -> Customer {
   _ = new_id(post_term(custodian, "{name} elder", "as {name} elder said it"))
   choice = json.object().put("term_id", term).put("note", "Ask {name} elder.").finish()
   expect custodian.put("/rulings/{child}/{elder}", choice).status() == 204
-  expect family.put("/withheld/{elder}", "\{}").status() == 204
+  expect put_forms(family, elder, ["{name} nickname", "{name} mistake"]).status() == 204
+  expect take_back(custodian, elder, ["{name} mistake"]).status() == 204
   expect learner.get("/people/{child}/calls/{elder}").status() == 200
 
   // The access test misses the name in a reply to the custodian who wrote it into the texts above.
@@ -1295,6 +1396,7 @@ fn set_up_community(name: Str) -> Customer {
       (others, "select * from rule"),
       (others, "select * from ruling"),
       (others, "select * from withheld_name where person_id = {elder} and name like '% elder'"),
+      (others, "select * from withheld_name where person_id = {elder} and name like '% nickname'"),
       ([neighbor], "select * from person where id in ({child}, {elder})"),
     ],
     never_sees: [
