@@ -35,9 +35,12 @@ These are for the language center and its custodians, and say what the service d
 3. I see every term that any path gives, up to the length that the answer states, unless a custodian
    has settled which one I use.
 4. A withheld name never appears, even inside an explanation.
-5. Only custodians change terms, rules and rulings, or release a withheld name.
+5. Only custodians change terms, rules and rulings, or release a withheld name or a form of it.
 6. Another family can't change or remove the people whom my family entered.
 7. A search that was cut short always says so, and is never why I'm told that there's no path.
+8. Taking back a form never shows the person's own name, or any form that wasn't taken back, even for
+   a moment.
+9. Whatever is hidden stays hidden until a custodian releases it, even across an upgrade.
 
 ## Other rules
 - Paths follow only the links that were entered, and pass through nobody twice. Two children of one
@@ -66,6 +69,9 @@ These are for the language center and its custodians, and say what the service d
 - A withheld name is matched as whole words, ignoring case, accents, spaces, punctuation and styles
   of letter such as full-width. A part of it, a nickname, or a form with a suffix is hidden only if
   it's listed in `also`. The service's own words, such as "parent", aren't screened.
+- A custodian takes a form back from one person, whoever listed it. It has to match a whole form,
+  ignoring case, accents, spaces, punctuation and style, and stays hidden if it's withheld for someone
+  else. The reply is 204 whether or not the form was there, and 404 if the person isn't withheld.
 - A person can't be renamed or removed while their name is withheld, or removed while a ruling is
   about them. Removing a person removes their links.
 - Nobody can be linked to themselves, or be their own ancestor. They may have any number of parents

@@ -49,6 +49,12 @@ The answer has one term, meḻa, with these steps:
 api PUT /withheld/2 '{"also":["Nia"]}'
 ```
 
+If a form was listed by mistake, a custodian takes it back, and the rest stay hidden:
+
+```sh
+api POST /withheld/2/release '{"also":["Mela"]}'
+```
+
 ## Routes
 Each takes a bearer token. An account's role is `learner`, `family` or `custodian`, and a custodian may also do all that a family may. A `?` marks an optional field. A list takes `limit` and `after`, which is the last page's `next`.
 
@@ -60,7 +66,8 @@ Each takes a bearer token. An account's role is `learner`, `family` or `custodia
 | `POST /people`, `PATCH` or `DELETE /people/:id` | family | `name`, `sex?` (`female` or `male`), `birth_year?` |
 | `POST /links`, `DELETE /links/:id` | family | `person_id`, `relation`, `relative_id`. The relative is the person's `parent`, `child`, `sibling` or `spouse` |
 | `PUT /withheld/:person`, `GET /withheld` | family | `also?`, a list of other forms of the name. A first name by itself is hidden only if it's listed here. Send `{}` if there are none |
-| `DELETE /withheld/:person` | custodian | |
+| `POST /withheld/:person/release` | custodian | `also`, the forms to take back. The person's own name stays withheld |
+| `DELETE /withheld/:person` | custodian | This releases the name and all of its forms |
 | `POST /terms`, `PATCH` or `DELETE /terms/:id` | custodian | `spelling`, `meaning?` |
 | `POST /rules`, `DELETE /rules/:id` | custodian | See below |
 | `PUT` or `DELETE /rulings/:speaker/:relative` | custodian | `term_id`, `note?`, `max_links?` |

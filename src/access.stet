@@ -142,11 +142,17 @@ pub fn withheld_names() -> Rows<WithheldNames> { WithheldNames.rows().read_only(
 // Any family may withhold anyone's name, since it can't wait for whoever entered it. This returns a
 // statement and not the rows, so that a family can't release one.
 pub fn withhold(_: Contributor, person_id: Int, names: [Text]) -> sql.Statement {
-  forms = names.flat_map(name => screen.forms_of(name))
+  var listed_as = List<Text>(), forms = List<Text>()
+  for name in names {
+    forms.append(screen.forms_of(name))
+    listed_as.grow_to(forms.size, name)
+  }
+
   letters = forms.map(form => screen.letters_of(form))
   """
-    insert into {WithheldNames.rows()} (person_id, name, letters)
-    select {person_id}, unnest({forms}::text[]), unnest({letters}::bytea[]) on conflict do nothing
+    insert into {WithheldNames.rows()} (person_id, listed_as, name, letters)
+    select {person_id}, unnest({listed_as}::text[]), unnest({forms}::text[]), unnest({letters}::bytea[])
+    on conflict do nothing
     """
 }
 

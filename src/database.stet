@@ -129,5 +129,19 @@ pub Migrations is db.Schema {
         on conflict do nothing
         """,
     ).block_rollback(),
+    // A styled form has a second row in ordinary letters, and the two are taken back together.
+    // `listed_as` is the form that a row was saved for, or null if its `name` will do for that. It
+    // won't in the rows that the last step added, where "Ｎｉａ™" became "NiaTM".
+    db.step(
+      "add_withheld_name_listed_as",
+      """
+        alter table withheld_name add column listed_as text;
+        update withheld_name plain set listed_as = styled.name from withheld_name styled
+        where convert_from(styled.letters, 'UTF8') is not NFKD normalized
+          and plain.person_id = styled.person_id and plain.name = normalize(styled.name, NFKC)
+          and plain.letters
+            = convert_to(lower(normalize(convert_from(styled.letters, 'UTF8'), NFKD) collate "C"), 'UTF8')
+        """,
+    ),
   ]
 }

@@ -1381,7 +1381,8 @@ fn set_up_community(name: Str) -> Customer {
   _ = new_id(post_term(custodian, "{name} elder", "as {name} elder said it"))
   choice = json.object().put("term_id", term).put("note", "Ask {name} elder.").finish()
   expect custodian.put("/rulings/{child}/{elder}", choice).status() == 204
-  expect put_forms(family, elder, ["{name} nickname", "{name} mistake"]).status() == 204
+  nickname = "{name} nickname"
+  expect put_forms(family, elder, [nickname, "{name} mistake"]).status() == 204
   expect take_back(custodian, elder, ["{name} mistake"]).status() == 204
   expect learner.get("/people/{child}/calls/{elder}").status() == 200
 
@@ -1396,7 +1397,7 @@ fn set_up_community(name: Str) -> Customer {
       (others, "select * from rule"),
       (others, "select * from ruling"),
       (others, "select * from withheld_name where person_id = {elder} and name like '% elder'"),
-      (others, "select * from withheld_name where person_id = {elder} and name like '% nickname'"),
+      (others, "select * from withheld_name where person_id = {elder} and name = {nickname}"),
       ([neighbor], "select * from person where id in ({child}, {elder})"),
     ],
     never_sees: [

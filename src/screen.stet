@@ -83,6 +83,13 @@ pub fn forms_of(name: Str) -> List<Text> {
   if letters_of(plain) == letters_of(name) { [name] } else { [name, plain] }
 }
 
+// What tells one form of a name from another: its letters, in their ordinary style if they have
+// one.
+pub fn key_of(name: Str) -> List<u8> {
+  ordinary = letters_of(unstyled(name))
+  if ordinary.is_empty() { letters_of(name) } else { ordinary }
+}
+
 // ## Screening
 
 // A text's letters and digits in one case and with no accents, and where its words start and end.

@@ -6,6 +6,7 @@ import server/db { Page, Tx }
 import server/http
 import server/verbs { Verbs }
 import ./access { Contributor, Custodian }
+import ./forms
 import ./screen { Screen }
 import ./quota
 import ./wire { Paging, Phrase }
@@ -14,6 +15,7 @@ pub fn add_routes(edit router: http.Router<Text>) {
   router.query("GET /withheld", list_withheld)
   router.change("PUT /withheld/:person_id", withhold)
   router.change("DELETE /withheld/:person_id", release)
+  router.change("POST /withheld/:person_id/release", take_back)
 }
 
 // Call this in the same transaction that reads the texts to be shown.
@@ -31,11 +33,19 @@ fn list_withheld(_: Contributor, edit tx: Tx, paging: Paging) -> Page<Marked> {
 // Other forms of the name, such as a first name by itself, a nickname or another spelling.
 data OtherNames is Json { also: List<Phrase> = [] }
 
+fn OtherNames.texts(self) -> List<Text> { @also.map(form => Text(form)) }
+
+// The routes below compare names as plain text, and their replies have no body to show one in.
+fn own_name(edit tx: Tx, person_id: Int) -> Text {
+  error.found(tx.one<Text>("select name from {access.people()} where id = {person_id}"))
+}
+
+// The form that a row was saved for.
+const listed_form: Sql = "coalesce(listed_as, name)"
+
 // This only ever adds names, so a second request can't release what the first withheld.
 fn withhold(contributor: Contributor, edit tx: Tx, person_id: Int, others: OtherNames) {
-  name = error.found(tx.one<Text>("select name from {access.people()} where id = {person_id}"))
-  var names: List<Text> = [name]
-  for other in others.also { names.push(other) }
+  names = [own_name(edit tx, person_id)] + others.texts()
   tx.execute(access.withhold(contributor, person_id, names))
 
   // A person's own name can always be withheld.
@@ -44,4 +54,13 @@ fn withhold(contributor: Contributor, edit tx: Tx, person_id: Int, others: Other
 
 fn release(custodian: Custodian, edit tx: Tx, person_id: Int) {
   tx.must_change("delete from {access.withheld_names_for(custodian)} where person_id = {person_id}")
+}
+
+fn take_back(custodian: Custodian, edit tx: Tx, person_id: Int, unwanted: OtherNames) {
+  rows = access.withheld_names_for(custodian)
+  saved = tx.all<Text>("select distinct {listed_form} from {rows} where person_id = {person_id}")
+  if saved.is_empty() { fail error.not_found() }
+
+  taken = forms.taken_back(own_name(edit tx, person_id), saved, unwanted.texts())
+  tx.execute("delete from {rows} where person_id = {person_id} and {listed_form} = any({taken})")
 }
