@@ -479,6 +479,60 @@ test "nothing else is shown, even for a moment, while a form is taken back and a
   })
 }
 
+// ## An account's forms
+
+fn numbered_forms(from: Int, count: Size) -> List<Text> {
+  List.filled_by(count, i => "form {from + i}")
+}
+
+fn is_over_quota(reply: Reply) -> Bool {
+  reply.status() == 409 and reply.text_at("code") == "over_quota"
+}
+
+test "an account lists up to 500 forms, and gets a place back when a custodian frees it" {
+  with_server(() => {
+    (a, b, custodian) = (new_account(:family), new_account(:family), new_account(:custodian))
+    ids = add_named(a, ["Tavi", "Ora Venn", "Wen Sarn"])
+    (him, her, wen) = (ids[0], ids[1], ids[2])
+    for _ in 0..2 {
+      expect put_forms(b, him, numbered_forms(1, 499) + ["Ｂｉｂｉ"]).status() == 204
+    }
+
+    refusal = put_forms(b, wen, ["Wen"])
+    expect is_over_quota(refusal) and refusal.contains("nothing was withheld")
+    expect refusal.contains("the person's own name can still be withheld without also")
+    expect shown_names(a) == ["Ora Venn", "Wen Sarn"]
+    expect b.put("/withheld/{wen}", "\{}").status() == 204
+    expect shown_names(a) == ["Ora Venn"]
+    expect put_forms(a, her, ["Ora"]).status() == 204
+
+    expect take_back(custodian, him, ["Bibi"]).status() == 204
+    expect is_over_quota(put_forms(b, wen, ["Wen", "Sarn"]))
+    expect put_forms(b, wen, ["Wen"]).status() == 204
+    expect custodian.delete("/withheld/{him}").status() == 204
+    expect put_forms(b, wen, ["Sarn"]).status() == 204
+  })
+}
+
+test "forms that an earlier release saved stay hidden, and count against no account" {
+  steps_before_the_quota = database.Migrations.steps[..12]
+  inserts: List<Sql> = [
+    "insert into person (entered_by, name) values (1, 'Tavi'), (1, 'Form 600'), (1, 'Ora')",
+    "insert into withheld_name values (1, 'Tavi', convert_to('tavi', 'UTF8'))",
+    """
+      insert into withheld_name
+      select 1, 'Form ' || n, convert_to('form' || n, 'UTF8') from generate_series(1, 600) n
+      """,
+  ]
+
+  test_db.run(main, steps_before_the_quota, inserts: inserts, () => {
+    family = new_account(:family)
+    expect shown_names(family) == ["Ora"]
+    expect put_forms(family, 1, numbered_forms(1, 1100)).status() == 204
+    expect is_over_quota(put_forms(family, 1, numbered_forms(1101, 1)))
+  })
+}
+
 // ## Links
 
 fn post_link(client: TestClient, person_id: Int, relation: Str, relative_id: Int) -> Reply {
