@@ -41,6 +41,8 @@ These are for the language center and its custodians, and say what the service d
 8. Taking back a form never shows the person's own name, or any form that wasn't taken back, even for
    a moment.
 9. Whatever is hidden stays hidden until a custodian releases it, even across an upgrade.
+10. No account has over 500 forms listed, even with requests at the same time, and a person's own
+    name can always be withheld.
 
 ## Other rules
 - Paths follow only the links that were entered, and pass through nobody twice. Two children of one
@@ -72,6 +74,12 @@ These are for the language center and its custodians, and say what the service d
 - A custodian takes a form back from one person, whoever listed it. It has to match a whole form,
   ignoring case, accents, spaces, punctuation and style, and stays hidden if it's withheld for someone
   else. The reply is 204 whether or not the form was there, and 404 if the person isn't withheld.
+- A form counts against the account that first listed it, once for each person that it's listed for,
+  until it's taken back or the person is released. A custodian's account has the same 500. A form
+  that's already withheld for that person, in any case, accents, spaces, punctuation or style, costs
+  nothing and isn't saved again. Forms from before there was a quota count against no account.
+- A request that would pass 500 is refused whole, with 409 `over_quota`, so it doesn't withhold the
+  person's own name either. Its message says so.
 - A person can't be renamed or removed while their name is withheld, or removed while a ruling is
   about them. Removing a person removes their links.
 - Nobody can be linked to themselves, or be their own ancestor. They may have any number of parents

@@ -65,7 +65,7 @@ Each takes a bearer token. An account's role is `learner`, `family` or `custodia
 | `GET /links` | any account | `person_id?` |
 | `POST /people`, `PATCH` or `DELETE /people/:id` | family | `name`, `sex?` (`female` or `male`), `birth_year?` |
 | `POST /links`, `DELETE /links/:id` | family | `person_id`, `relation`, `relative_id`. The relative is the person's `parent`, `child`, `sibling` or `spouse` |
-| `PUT /withheld/:person`, `GET /withheld` | family | `also?`, a list of other forms of the name. A first name by itself is hidden only if it's listed here. Send `{}` if there are none |
+| `PUT /withheld/:person`, `GET /withheld` | family | `also?`, a list of other forms of the name. A first name by itself is hidden only if it's listed here. Send `{}` if there are none. An account may have 500 forms listed at a time |
 | `POST /withheld/:person/release` | custodian | `also`, the forms to take back. The person's own name stays withheld |
 | `DELETE /withheld/:person` | custodian | This releases the name and all of its forms |
 | `POST /terms`, `PATCH` or `DELETE /terms/:id` | custodian | `spelling`, `meaning?` |

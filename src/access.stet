@@ -141,7 +141,16 @@ pub fn withheld_names() -> Rows<WithheldNames> { WithheldNames.rows().read_only(
 
 // Any family may withhold anyone's name, since it can't wait for whoever entered it. This returns a
 // statement and not the rows, so that a family can't release one.
-pub fn withhold(_: Contributor, person_id: Int, names: [Text]) -> sql.Statement {
+pub fn withhold_own_name(_: Contributor, person_id: Int, name: Text) -> sql.Statement {
+  withhold(person_id, [name], listed_by: none)
+}
+
+// The same for other forms of the name, which count against the caller's quota.
+pub fn withhold_forms(contributor: Contributor, person_id: Int, forms: [Text]) -> sql.Statement {
+  withhold(person_id, forms, listed_by: contributor.account_id)
+}
+
+fn withhold(person_id: Int, names: [Text], listed_by: Int?) -> sql.Statement {
   var listed_as = List<Text>(), forms = List<Text>()
   for name in names {
     forms.append(screen.forms_of(name))
@@ -150,8 +159,9 @@ pub fn withhold(_: Contributor, person_id: Int, names: [Text]) -> sql.Statement 
 
   letters = forms.map(form => screen.letters_of(form))
   """
-    insert into {WithheldNames.rows()} (person_id, listed_as, name, letters)
-    select {person_id}, unnest({listed_as}::text[]), unnest({forms}::text[]), unnest({letters}::bytea[])
+    insert into {WithheldNames.rows()} (person_id, listed_by, listed_as, name, letters)
+    select {person_id}, {listed_by}::bigint,
+      unnest({listed_as}::text[]), unnest({forms}::text[]), unnest({letters}::bytea[])
     on conflict do nothing
     """
 }

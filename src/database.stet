@@ -143,5 +143,11 @@ pub Migrations is db.Schema {
             = convert_to(lower(normalize(convert_from(styled.letters, 'UTF8'), NFKD) collate "C"), 'UTF8')
         """,
     ),
+    // The account whose quota a form counts against. It's null for a person's own name, and for the
+    // forms that were saved before this step.
+    db.step(
+      "add_withheld_name_listed_by",
+      "alter table withheld_name add column listed_by bigint references account",
+    ),
   ]
 }

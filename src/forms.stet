@@ -2,8 +2,38 @@
 import ./screen
 
 // Two forms are the same if they differ only in case, accents, spaces, punctuation or style.
-spec fn is_among(form: Str, others: [Text]) -> Bool {
-  any other in others { screen.key_of(other) == screen.key_of(form) }
+spec fn is_among(form: Str, others: [Text]) -> Bool { has_key(others, screen.key_of(form)) }
+
+spec fn has_key(forms: [Text], key: [u8]) -> Bool {
+  any form in forms { screen.key_of(form) == key }
+}
+
+// Returns one of each wanted form that isn't saved for the person yet. A repeat costs nothing, so
+// it mustn't be saved, or one account could fill the service with spellings of one form.
+pub fn unsaved(saved: [Text], wanted: [Text]) -> List<Text> {
+  // No form that a family asked for is dropped.
+  claim every form in wanted { is_among(form, saved) or is_among(form, result) }
+
+  // None is charged for twice.
+  claim every at, form in result {
+    wanted.has(form) and not is_among(form, saved) and not is_among(form, result[..at])
+  }
+
+  var keys = Set.of(saved.map(form => screen.key_of(form))), new = List<Text>()
+  for done, form in wanted {
+    invariant every key: List<u8> { keys.has(key) == (has_key(saved, key) or has_key(new, key)) }
+    invariant every earlier in wanted[..done] { keys.has(screen.key_of(earlier)) }
+    invariant every at, added in new {
+      wanted.has(added) and not is_among(added, saved) and not is_among(added, new[..at])
+    }
+
+    key = screen.key_of(form)
+    if keys.has(key) { continue }
+    keys.add(key)
+    new.push(form)
+  }
+
+  new
 }
 
 // Returns those of a person's saved forms that go when a custodian takes back `unwanted`.

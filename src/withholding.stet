@@ -45,11 +45,22 @@ const listed_form: Sql = "coalesce(listed_as, name)"
 
 // This only ever adds names, so a second request can't release what the first withheld.
 fn withhold(contributor: Contributor, edit tx: Tx, person_id: Int, others: OtherNames) {
-  names = [own_name(edit tx, person_id)] + others.texts()
-  tx.execute(access.withhold(contributor, person_id, names))
+  name = own_name(edit tx, person_id)
+  tx.execute(access.withhold_own_name(contributor, person_id, name))
 
   // A person's own name can always be withheld.
-  if not others.also.is_empty() { quota.enforce(edit tx, :withheld_names) }
+  if others.also.is_empty() { return }
+
+  // A form that's saved has a row whose letters are its key, so the others needn't be loaded.
+  keys = others.also.map(form => screen.key_of(form))
+  saved = tx.all<Text>("""
+    select {listed_form} from {access.withheld_names()}
+    where person_id = {person_id} and letters = any({keys}::bytea[])
+    """)
+
+  tx.execute(access.withhold_forms(contributor, person_id, forms.unsaved(saved, others.texts())))
+  quota.enforce_forms(edit tx, contributor)
+  quota.enforce(edit tx, :withheld_names)
 }
 
 fn release(custodian: Custodian, edit tx: Tx, person_id: Int) {
