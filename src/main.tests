@@ -261,6 +261,20 @@ test "a full-width name that an earlier release withheld is hidden in ordinary l
   })
 }
 
+test "a word ends where a letter meets a digit" {
+  with_server(() => {
+    family = new_account(:family)
+    for id in add_named(family, ["Nia", "Ora2"]) {
+      expect family.put("/withheld/{id}", "\{}").status() == 204
+    }
+
+    others: List<Text> = ["Niall", "Niaku", "NiaOrel", "Ora", "Ora25"]
+    _ = add_named(family, ["Nia2", "2Nia", "Nia1952", "Ora2", "Ora 2"])
+    _ = add_named(family, others)
+    expect shown_names(family) == others
+  })
+}
+
 test "a name isn't released by changing or removing its person" {
   with_server(() => {
     family = new_account(:family)
