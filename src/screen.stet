@@ -23,7 +23,7 @@ spec fn mentions(chars: [Char], letters: [u8]) -> Bool {
 fn plain_chars(text: Str) -> List<Char> { unicode.nfd(unicode.fold_full(text)).char_list() }
 
 spec fn spelled(chars: [Char]) -> [u8] {
-  chars.flat_map(c => if part_of(c) is not :letter {
+  chars.flat_map(c => if part_of(c) is :gap | :ignored {
     []
   } else if c == 'ı' {
     ['i']
@@ -33,17 +33,31 @@ spec fn spelled(chars: [Char]) -> [u8] {
 }
 
 spec fn is_edge(chars: [Char], at: Int) -> Bool {
-  at == 0 or at == chars.size or (0 < at < chars.size and part_of(chars[at]) is :gap)
+  at == 0
+    or at == chars.size
+    or (0 < at < chars.size and parts_words(last_part(chars[..at]), part_of(chars[at])))
 }
 
-spec type Part = letter | gap | ignored
+// A word ends at a gap, and wherever a letter meets a digit.
+spec fn parts_words(before: Part, next: Part) -> Bool {
+  next is :gap or (before is :letter and next is :digit) or (before is :digit and next is :letter)
+}
+
+// What the characters end with, apart from any that are ignored.
+spec fn last_part(chars: [Char]) -> Part {
+  last = chars.last() else return :gap
+  if part_of(last) is :ignored { last_part(chars[..chars.size - 1]) } else { part_of(last) }
+}
+
+spec type Part = letter | digit | gap | ignored
 
 spec fn part_of(c: Char) -> Part {
   if unicode.is_default_ignorable(c) { return :ignored }
   match unicode.category(c) {
     :nonspacing_mark => :ignored
-    :modifier_letter => if unicode.is_digit(c) { :letter } else { :gap }
-    else => if unicode.is_letter(c) or unicode.is_digit(c) { :letter } else { :gap }
+    _ if unicode.is_digit(c) => :digit
+    :modifier_letter => :gap
+    else => if unicode.is_letter(c) { :letter } else { :gap }
   }
 }
 

@@ -57,7 +57,9 @@ fn plain_letters(pieces: [Piece]) -> Text { pieces.map(piece => piece.letter).jo
 test "a text is hidden exactly when some of its words in a row spell the name" (text: Pieces) {
   var words: List<Text> = [""]
   for piece in text {
-    if piece.is_gap { words.push("") } else { words[words.size - 1].add(piece.letter) }
+    is_other_kind = piece.letter != "" and words[words.size - 1].ends_with("7") != (piece is :digit)
+    if piece.is_gap or is_other_kind { words.push("") }
+    words[words.size - 1].add(piece.letter)
   }
 
   var runs = Set<Text>()
@@ -114,15 +116,20 @@ test "a name is the same in every style of letter that Unicode has, whichever is
   expect missed == "\u{fdfa}\u{fdfb}"
 }
 
-test "no space, symbol or punctuation beside a name lets it through" {
+test "no space, symbol, punctuation or digit beside a name lets it through" {
   set_time_limit(120s)
   var missed = ""
   for code in 0..0x2_0000 {
     c = Char.of(u32(code)) else continue
     is_blank =
       c.is_space() or c == '\u{200b}' or (unicode.is_letter(c) and unicode.is_default_ignorable(c))
-    if not is_blank and not unicode.is_punctuation_or_symbol(c) { continue }
-    if show(["Nia"], "Young{c}Nia{c}Orel") is not none { missed.push_char(c) }
+    if not is_blank and not unicode.is_punctuation_or_symbol(c) and not unicode.is_digit(c) {
+      continue
+    }
+
+    if ["Nia", "Niá"].any(name => show(["Nia"], "Young{c}{name}{c}Orel") is not none) {
+      missed.push_char(c)
+    }
   }
 
   expect missed == ""
