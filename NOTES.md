@@ -11,7 +11,7 @@ These are for the language center and its custodians, and say what the service d
   differ only by case, accent or style. So "Ŋala" doesn't hide "Ngala", nor "Søl" "Sol", nor a Latin
   letter its Cyrillic twin. A family lists such forms in `also`. Otherwise the custodians would have
   to say which spellings are the same in their language.
-- **Should a name be hidden inside a longer word?** It isn't. "Nia" doesn't hide "Niaku", "Nia2" or
+- **Should a name be hidden inside a longer word?** It isn't. "Nia" doesn't hide "Niaku" or
   "NiaOrel", and a name isn't found in a script that has no spaces. That matters if the community's
   language adds suffixes to names. Matching the start of a word would also hide "Niall".
 - **What if a withheld name is one of the service's own words,** such as So or Child? The word is
@@ -69,8 +69,10 @@ These are for the language center and its custodians, and say what the service d
 - If a name or a term would spell a withheld name with the words next to it in a sentence, it's
   shown there by number.
 - A withheld name is matched as whole words, ignoring case, accents, spaces, punctuation and styles
-  of letter such as full-width. A part of it, a nickname, or a form with a suffix is hidden only if
-  it's listed in `also`. The service's own words, such as "parent", aren't screened.
+  of letter such as full-width. A word also ends wherever a letter meets a digit, so "Nia" hides
+  "Nia2" and "2Nia", but "Ora2" doesn't hide "Ora25". A part of a name, a nickname, or a form with a
+  suffix is hidden only if it's listed in `also`. The service's own words, such as "parent", aren't
+  screened.
 - A custodian takes a form back from one person, whoever listed it. It has to match a whole form,
   ignoring case, accents, spaces, punctuation and style, and stays hidden if it's withheld for someone
   else. The reply is 204 whether or not the form was there, and 404 if the person isn't withheld.

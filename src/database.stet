@@ -149,5 +149,7 @@ pub Migrations is db.Schema {
       "add_withheld_name_listed_by",
       "alter table withheld_name add column listed_by bigint references account",
     ),
+    // An older build would show "Nia2" while Nia is withheld, so it mustn't start.
+    db.step("end_words_at_digits", "select 1 as end_words_at_digits").block_rollback(),
   ]
 }

@@ -114,20 +114,28 @@ fn Words.of(text: Str) -> Words {
   claim result.are_of(plain_chars(text))
 
   chars = unicode.nfd(unicode.fold_full(text)).char_list()
-  var letters = List<u8>(), breaks: List<Size> = [0]
+  var letters = List<u8>(), breaks: List<Size> = [0], was_digit = false
   for at, c in chars {
     invariant letters == spelled(chars[..at])
     invariant every offset: Size {
       breaks.has(offset) == (offset == 0 or is_break(chars, at, offset))
     }
 
+    invariant was_digit == (last_part(chars[..at]) is :digit)
+    invariant if last_part(chars[..at]) is :gap { breaks.has(letters.size) }
+
+    proof breaks_grow(chars, at)
     if unicode.is_default_ignorable(c) or unicode.category(c) is :nonspacing_mark { continue }
-    if is_part_of_word(c) {
-      // Folding leaves the dotless ı alone, though its capital is I.
-      if c == 'ı' { letters.push('i') } else { letters.extend("{c}") }
-    } else if breaks.last() != letters.size {
+    (is_gap, is_digit) = (not is_part_of_word(c), unicode.is_digit(c))
+    if (is_gap or is_digit != was_digit) and breaks.last() != letters.size {
       breaks.push(letters.size)
     }
+
+    was_digit = is_digit
+    if is_gap { continue }
+
+    // Folding leaves the dotless ı alone, though its capital is I.
+    if c == 'ı' { letters.push('i') } else { letters.extend("{c}") }
   }
 
   breaks.push(letters.size)
@@ -151,7 +159,8 @@ fn is_part_of_word(c: Char) -> Bool {
 }
 
 // What a name is recognized by. It's stored with each withheld name, since working them all out
-// would slow every request. So a change to `Words.of` needs the stored ones worked out again.
+// would slow every request. So a change to a text's `letters` needs the stored ones worked out
+// again.
 pub fn letters_of(name: Str) -> List<u8> {
   claim result == spelled(plain_chars(name))
 
@@ -160,14 +169,16 @@ pub fn letters_of(name: Str) -> List<u8> {
 
 pub fn has_word(text: Str) -> Bool { not letters_of(text).is_empty() }
 
-pub type Screen { withheld: Set<List<u8>> }
+pub type Screen { withheld: Set<List<u8>>, sizes: Set<Int> }
+  claim every letters in @withheld { @sizes.has(letters.size) }
 
 pub fn Screen.new(withheld_letters: [List<u8>]) -> Screen {
   claim every letters: List<u8> {
     result.withheld.has(letters) == withheld_letters.has(letters)
   }
 
-  Screen { withheld: Set.of(withheld_letters) }
+  sizes = Set.of(withheld_letters.map(letters => letters.size))
+  Screen { withheld: Set.of(withheld_letters), sizes }
 }
 
 // Returns none if one word of the text, or several in a row, spell a withheld name.
@@ -226,7 +237,8 @@ fn Screen.names_among(self, words: Words) -> Set<List<u8>> {
   var names = Set<List<u8>>()
   for start in words.breaks {
     for end in words.breaks {
-      if start < end and @withheld.has(words.letters[start..end]) {
+      // A text may have hundreds of words, and looking up every run of them would take seconds.
+      if start < end and @sizes.has(end - start) and @withheld.has(words.letters[start..end]) {
         names.add(words.letters[start..end])
       }
     }

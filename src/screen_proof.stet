@@ -48,3 +48,13 @@ proof fn run_is_slice(chars: [Char], from: Int, to: Int) {
   require 0 <= from <= to <= chars.size
   claim is_slice(chars, from, to)
 }
+
+// Each character adds at most one break, which is where its own letters start.
+proof fn breaks_grow(chars: [Char], at: Int) {
+  require 0 <= at < chars.size
+  claim every offset: Size {
+    is_break(chars, at + 1, offset)
+      == (is_break(chars, at, offset)
+        or (is_edge(chars, at) and offset == spelled(chars[..at]).size))
+  }
+}

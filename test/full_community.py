@@ -60,6 +60,13 @@ insert into link (person_id, relation, relative_id)
 insert into link (person_id, relation, relative_id) values (101, 'parent', 500);
 """
 
+# The page that's slowest to screen. Each character is a word, and one form is as long as any can be.
+MANY_WORDS = """
+update term set spelling = rpad(id || ' ', 100, '각𝟏'), meaning = repeat('각𝟏', 250) where id <= 100;
+insert into withheld_name (person_id, name, letters)
+  values (1, repeat('각', 100), convert_to(normalize(repeat('각', 100), NFD), 'UTF8'));
+"""
+
 
 def call(token, method, path, body=None, status=200):
     request = urllib.request.Request(
@@ -143,6 +150,9 @@ def check():
             assert (answer["outcome"], answer["max_links"], answer["is_cut_short"]) == ("one_term", 3, True)
     call(token, "GET", "/people/101/calls/500?max_links=4", status=422)
     call(token, "PUT", "/rulings/101/500", {"term_id": 1}, 204)
+
+    subprocess.run(psql, input=MANY_WORDS.encode(), check=True)
+    assert call(token, "GET", "/terms")["items"][99]["meaning"] == "각𝟏" * 250
 
 
 server = subprocess.Popen([os.environ["PROGRAM"]], env={**os.environ, "ADMIN_TOKEN": ADMIN})
