@@ -1208,6 +1208,27 @@ test "two people with too many shortest paths aren't told that there's no path" 
   })
 }
 
+test "a refusal for too many paths mentions max_links only if one was given" {
+  with_server(() => {
+    sample = enter_household_rules()
+    (ilu, wen, _) = add_three(sample.family)
+    sample.join_by_rows(ilu, wen, rows: 7, width: 6)
+    for reply in [sample.ask(ilu, wen), sample.put_ruling(ilu, wen, `{"term_id":1}`)] {
+      expect is_too_many(reply)
+      expect reply.text_at("error") == "there are too many paths between them to search"
+    }
+
+    ruling = sample.put_ruling(ilu, wen, `{"term_id":1,"max_links":8}`)
+    for reply in [sample.ask(ilu, wen, "?max_links=8"), ruling] {
+      expect is_too_many(reply)
+      expect reply.text_at("error")
+        == "there are too many paths, so lower max_links or leave it out"
+    }
+
+    expect verdict(sample.ask(ilu, wen, "?max_links=7")) == ("no_path", [])
+  })
+}
+
 // Makes kesh the term for someone at the end of any chain of spouses.
 const spouse_chain_rules: List<Str> = [
   `{"kind":"link","relation":"spouse","gives":5}`,
