@@ -112,6 +112,8 @@ pub fn answer(
     result.is_cut_short == (asked is none and result.max_links < 8)
   }
 
+  claim if fails error.Error { status: 422, reason, .. } { community.is_good_advice(reason, asked) }
+
   found = survey_for(known, ruling, speaker_id, relative_id, asked)
   Verdict { outcome, findings } = found.verdict(ruling?.term_id)
   unnamed_path = if outcome is :no_term { found.shortest_path } else { none }

@@ -32,6 +32,16 @@ pub fn Reach.new(asked: MaxLinks?, ruled: MaxLinks?) -> Reach {
   Reach { min_links: max(asked else 1, needed), max_links: max(asked else usual_max_links, needed) }
 }
 
+// Whether a refusal for too many paths suits the request's `max_links`. Someone who gave none and
+// was told to lower it would next be told that there's no path.
+pub spec fn is_good_advice(reason: Str, asked: MaxLinks?) -> Bool {
+  if asked is none {
+    reason == "there are too many paths between them to search"
+  } else {
+    reason == "there are too many paths, so lower max_links or leave it out"
+  }
+}
+
 pub type Community {
   people: List<PersonRow>,
   links: List<Link>,

@@ -110,6 +110,10 @@ fn find_choice(
     not any path: Path { known.gives(span, path, choice.term_id) }
   }
 
+  claim if fails error.Error { status: 422, reason, .. } {
+    community.is_good_advice(reason, choice.max_links)
+  }
+
   ruled = if choice.max_links is none { standing?.path_links } else { none }
 
   // Going past the usual length may be slow or too much, so that's left until it's needed. Only the
