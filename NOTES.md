@@ -49,6 +49,9 @@ These are for the language center and its custodians, and say what the service d
   parent aren't assumed to be siblings: that takes a rule, such as "a mother's son is a brother".
 - A length can't be searched in full if it has over 200,000 paths, or takes over 50 million looks at
   a link, counting dead ends. An answer never comes from only some of the paths of its length.
+- The refusal for too many paths, to a question or a ruling, says "there are too many paths between
+  them to search". If a `max_links` was given, it says "there are too many paths, so lower max_links or
+  leave it out".
 - If several rules apply, all of their terms count. A narrower rule doesn't beat a wider one.
 - A condition isn't met if the sex or a birth year is missing. Of two people who were born in the
   same year, neither is older.

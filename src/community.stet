@@ -18,7 +18,8 @@ pub type MaxLinks = Int where 1 <= it <= 12
 pub const usual_max_links: MaxLinks = 8
 
 // A search goes as far toward `max_links` as it can, and is refused if it can't get to `min_links`.
-pub data Reach { min_links: MaxLinks, max_links: MaxLinks }
+// `is_asked` is whether the request gave a `max_links`.
+pub data Reach { min_links: MaxLinks, max_links: MaxLinks, is_asked: Bool }
 
 // `asked` is the request's `max_links`, and `ruled` is the length of a ruling's path.
 pub fn Reach.new(asked: MaxLinks?, ruled: MaxLinks?) -> Reach {
@@ -29,7 +30,11 @@ pub fn Reach.new(asked: MaxLinks?, ruled: MaxLinks?) -> Reach {
   claim if asked is some(links) { links <= result.min_links == result.max_links }
 
   needed = ruled else 1
-  Reach { min_links: max(asked else 1, needed), max_links: max(asked else usual_max_links, needed) }
+  Reach {
+    min_links: max(asked else 1, needed),
+    max_links: max(asked else usual_max_links, needed),
+    is_asked: asked is not none,
+  }
 }
 
 // Whether a refusal for too many paths suits the request's `max_links`. Someone who gave none and
@@ -106,11 +111,17 @@ pub fn Community.survey(self, speaker_id: Int, relative_id: Int, reach: Reach) -
   if speaker_id == relative_id { fail error.bad_request("that needs two different people") }
 
   family = Family(@people.map(person => person.facts), @links)
-  Reach { min_links, max_links } = reach
+  Reach { min_links, max_links, is_asked } = reach
   survey.take_survey(family, @rulebook, speaker_id, relative_id, min_links, Bounds {
     max_links,
   }) catch TooManyPaths(_) {
-    fail error.new(422, "there are too many paths, so lower max_links", code: "too_many_paths")
+    advice: error.Sentence = if is_asked {
+      "there are too many paths, so lower max_links or leave it out"
+    } else {
+      "there are too many paths between them to search"
+    }
+
+    fail error.new(422, advice, code: "too_many_paths")
   }
 }
 
