@@ -154,6 +154,20 @@ def check():
     subprocess.run(psql, input=MANY_WORDS.encode(), check=True)
     assert call(token, "GET", "/terms")["items"][99]["meaning"] == "각𝟏" * 250
 
+    # Person 1 has 20,000 forms from before accounts had a quota. Each request here is about 60 KB.
+    saved = [f"w{n}".ljust(100, "ŋ") for n in range(1, 101)]
+    call(token, "POST", "/withheld/1/release", {"also": saved}, 204)
+    assert call(token, "GET", "/people/1")["name"] is None
+
+    subprocess.run(psql, input=b"delete from withheld_name where person_id > 1 or name like 'w19%'", check=True)
+    styled = [f"{n}".ljust(100, "ａ") for n in range(501)]
+    for start in range(0, 500, 100):
+        call(token, "PUT", "/withheld/1", {"also": styled[start : start + 100]}, 204)
+    assert "500 forms" in call(token, "PUT", "/withheld/1", {"also": styled[500:]}, 409)["error"]
+    call(token, "POST", "/withheld/1/release", {"also": styled[:100]}, 204)
+    call(token, "PUT", "/withheld/1", {"also": styled[401:]}, 204)
+    call(token, "PUT", "/withheld/1", {"also": ["a"] * 13_000}, 204)
+
 
 server = subprocess.Popen([os.environ["PROGRAM"]], env={**os.environ, "ADMIN_TOKEN": ADMIN})
 try:
