@@ -3,31 +3,11 @@
 ## Open questions
 These are for the language center and its custodians, and say what the service does meanwhile.
 
-- **How far does a ruling need a search to go, once its path has changed?** As far as its path went
-  when it was settled. If links or rules have changed so that only a longer path gives its term, and
-  the search is cut short of that, the answer has `has_lapsed_ruling` and `is_cut_short`. Refusing
-  instead would leave a big family with no answer whenever a ruling has really lapsed.
-- **Should look-alike letters count as the same name?** They don't, unless Unicode says that they
-  differ only by case, accent or style. So "Ŋala" doesn't hide "Ngala", nor "Søl" "Sol", nor a Latin
-  letter its Cyrillic twin. A family lists such forms in `also`. Otherwise the custodians would have
-  to say which spellings are the same in their language.
-- **Should a name be hidden inside a longer word?** It isn't. "Nia" doesn't hide "Niaku" or
-  "NiaOrel", and a name isn't found in a script that has no spaces. That matters if the community's
-  language adds suffixes to names. Matching the start of a word would also hide "Niall".
-- **What if a withheld name is one of the service's own words,** such as So or Child? The word is
-  still used, in sentences and as a `relation`. Hiding it would take away most explanations.
-- **May someone confirm a guess at a withheld name?** They can: a namesake whom they enter is hidden,
-  and so is a name in a sentence where it would complete the withheld one. The only way to stop that
-  is to show those texts.
-- **How far is a family's account trusted?** The quotas are shared, so in three requests one family
-  can use up `also` for everyone. It can also hide any term's spelling, by listing it there. A
-  custodian undoes either by releasing that person, which shows their own name until it's withheld
-  again. A quota for each account, or a custodian's approval, would stop this, but could hold up a
-  family that needs a name hidden.
-- **Should a search be cut short if the rules overlap a lot?** Only its paths are limited, and not the
-  work of reducing them. In a household with nine children, a question takes 2 seconds if each link
-  has 4 terms that all combine, and 15 seconds if it has 12. After 30 seconds the reply is 504. A
-  limit on that work would give a quick answer, but from shorter paths.
+- **Should people's own names count toward the service's 20,000?** They do, as they always have, and a
+  styled name or form counts twice. So one family could still use up `also` for everyone, by entering
+  and withholding up to 20,000 people, and so could the forms from before accounts had a quota. Own
+  names can be withheld even then. Counting only listed forms would stop the first, but the service
+  would then hold more names than it does now.
 
 ## What must always hold
 1. I'm only given a term that the custodians' rules support, along links that a family entered.
@@ -52,6 +32,9 @@ These are for the language center and its custodians, and say what the service d
 - The refusal for too many paths, to a question or a ruling, says "there are too many paths between
   them to search". If a `max_links` was given, it says "there are too many paths, so lower max_links or
   leave it out".
+- Only a search's paths are limited, and not the work of reducing them. So rules that overlap a lot
+  make a question slow, and after 30 seconds the reply is 504. With nine children in a household, it
+  takes 2 seconds if each link has 4 terms that all combine, and 15 seconds if it has 12.
 - If several rules apply, all of their terms count. A narrower rule doesn't beat a wider one.
 - A condition isn't met if the sex or a birth year is missing. Of two people who were born in the
   same year, neither is older.
@@ -60,22 +43,30 @@ These are for the language center and its custodians, and say what the service d
   up, and a question is always searched at least as far as the ruling's path went, even past 8
   links or the question's `max_links`. If that path has grown, a question with a short `max_links`
   goes as far as the new one, provided that a question with none would find it.
+- If links or rules change so that only a longer path gives a ruling's term, and the search is cut
+  short of that, the answer has `has_lapsed_ruling` and `is_cut_short`, and isn't refused.
 - A ruling with no `max_links` is checked as far as a question would be, counting the ruling that it
   replaces. But a term that's found within 8 links is accepted without looking further.
 - A ruling lapses while the rules don't give its term, and the answer then has `has_lapsed_ruling`.
   It applies again if they do.
 - A family changes only the people whom it entered, and links that reach one of them.
-- Any family may withhold anyone's name. It's then hidden from everyone, custodians included, and
-  wherever it's written: in a namesake's name, a spelling, a meaning or a note. Such a text is null
-  in a reply, and `[person 2]` or `[term 3]` in a sentence. It's never altered, and such a term is
-  still listed, by its number and its meaning.
+- Any family may withhold anyone's name, and needs no approval. It's then hidden from everyone,
+  custodians included, and wherever it's written: in a namesake's name, a spelling, a meaning or a
+  note. Such a text is null in a reply, and `[person 2]` or `[term 3]` in a sentence. It's never
+  altered, and such a term is still listed, by its number and its meaning.
 - If a name or a term would spell a withheld name with the words next to it in a sentence, it's
   shown there by number.
 - A withheld name is matched as whole words, ignoring case, accents, spaces, punctuation and styles
   of letter such as full-width. A word also ends wherever a letter meets a digit, so "Nia" hides
   "Nia2" and "2Nia", but "Ora2" doesn't hide "Ora25". A part of a name, a nickname, or a form with a
-  suffix is hidden only if it's listed in `also`. The service's own words, such as "parent", aren't
-  screened.
+  suffix is hidden only if it's listed in `also`.
+- A name that's joined to other letters isn't hidden. "Nia" doesn't hide "Niaku", "NiaOrel" or "Niall",
+  and a name isn't found in a script that has no spaces.
+- Look-alike letters are different, unless Unicode says that they differ only by case, accent or
+  style. "Ŋala" doesn't hide "Ngala", nor "Søl" "Sol", nor a Latin letter its Cyrillic twin.
+- The service's own words, such as "so" and "child", are used even if one is a withheld name.
+- Someone can confirm a guess at a withheld name: a namesake whom they enter is hidden, and so is a
+  name in a sentence where it would complete the withheld one.
 - A custodian takes a form back from one person, whoever listed it. It has to match a whole form,
   ignoring case, accents, spaces, punctuation and style, and stays hidden if it's withheld for someone
   else. The reply is 204 whether or not the form was there, and 404 if the person isn't withheld.

@@ -43,7 +43,7 @@ The answer has one term, meḻa, with these steps:
     Ora is the sibling of [person 2], so [person 2] calls Ora “sefi”.
     Tavi calls [person 2] “meḻa” and [person 2] calls Ora “sefi”, so Tavi calls Ora “meḻa”.
 
-**Withholding a name hides only the whole name, as it was entered.** If Nia had been entered as "Nia Orel", then "Nia" by itself would still be shown in a note, a meaning or someone else's name. To hide a first name, a nickname or any other form, list it in `also`:
+**Withholding a name hides only the whole name, as it was entered.** If Nia had been entered as "Nia Orel", then "Nia" by itself would still be shown in a note, a meaning or someone else's name. To hide a first name, a nickname or any other form, list it in `also`. A name with a suffix, such as "Niaku", or in another spelling, such as "Ngala" for "Ŋala", has to be listed there too. An account may have 500 forms listed at a time.
 
 ```sh
 api PUT /withheld/2 '{"also":["Nia"]}'
@@ -65,7 +65,7 @@ Each takes a bearer token. An account's role is `learner`, `family` or `custodia
 | `GET /links` | any account | `person_id?` |
 | `POST /people`, `PATCH` or `DELETE /people/:id` | family | `name`, `sex?` (`female` or `male`), `birth_year?` |
 | `POST /links`, `DELETE /links/:id` | family | `person_id`, `relation`, `relative_id`. The relative is the person's `parent`, `child`, `sibling` or `spouse` |
-| `PUT /withheld/:person`, `GET /withheld` | family | `also?`, a list of other forms of the name. A first name by itself is hidden only if it's listed here. Send `{}` if there are none. An account may have 500 forms listed at a time |
+| `PUT /withheld/:person`, `GET /withheld` | family | `also?`, a list of other forms of the name. A first name by itself is hidden only if it's listed here. Send `{}` if there are none. |
 | `POST /withheld/:person/release` | custodian | `also`, the forms to take back. The person's own name stays withheld |
 | `DELETE /withheld/:person` | custodian | This releases the name and all of its forms |
 | `POST /terms`, `PATCH` or `DELETE /terms/:id` | custodian | `spelling`, `meaning?` |
@@ -99,11 +99,13 @@ These are proved:
 - A ruling that settles a question with no `max_links` settles it with any `max_links`, and isn't said to have lapsed.
 - The outcome is `no_path` only if there's no path within the given `max_links`, or within 8. That a search which was cut short has found a path is checked on every call.
 - A ruling is accepted only for a term that a path gives. One with no `max_links` is accepted for any term that a question with no `max_links` shows, on the same data. One with a `max_links` isn't called unsupported if a path of that length gives its term.
-- A text is held back exactly when a run of its whole words has the letters of a withheld name, either as it was typed or once it's put in ordinary letters. That's proved against a separate definition of words and letters, which trusts the unicode library for case, accents and what a letter is. Putting it in ordinary letters is only tested.
+- A text is held back exactly when a run of its whole words has the letters of a withheld name, either as it was typed or once it's put in ordinary letters. A word also ends where a letter meets a digit. That's proved against a separate definition of words and letters, which trusts the unicode library for case, accents and what a letter is. Putting it in ordinary letters is only tested.
+- Of a person's saved forms, the ones chosen to be taken back are exactly those that match a form in the request and don't match the person's own name. Of the forms that a family lists, each is chosen to be saved unless it matches one that's saved or chosen already, and then it isn't. Which forms match, and finding, saving and deleting their rows, are only tested.
+- A refusal for too many paths, to a question or a ruling, mentions `max_links` exactly when one was given.
 
 The compiler checks that the names, spellings, meanings and notes that are loaded for a reply can be read only through a screen, and that only the module which loads the withheld names can make one. New SQL could still read one as plain text, which is left to the tests.
 
-These are checked at run time, by the database or in the request's transaction: that nobody is their own ancestor, that a withheld name isn't changed, that what a ruling or a rule uses isn't removed, and the quotas.
+These are checked at run time, by the database or in the request's transaction: that nobody is their own ancestor, that a withheld name isn't changed, that what a ruling or a rule uses isn't removed, and the quotas, including an account's 500 forms.
 
 These are only tested:
 - That a search goes to the greatest length that it can, and is refused only when it has to be, which is compared with trying each length in turn.
@@ -111,8 +113,9 @@ These are only tested:
 - The wording of an explanation, including the names and the spellings in it, and that its words don't join up to spell a withheld name. Each run of a sentence's words is withheld in turn.
 - Loading and saving, and passing a request and its ruling to the proved code. The answers for generated communities are compared with what was sent, and generated spellings are followed from entry to reply.
 - That the screen ignores case and accents, which is tried for each cased letter and compared with a plain model, that it ignores styles such as full-width, which is tried for each styled letter, and that the right letters are saved with a withheld name.
+- That two forms match if they differ only in case, accents, spaces, punctuation or style, that taking one back shows nothing else, and which account a form counts against. Generated runs of withholding, taking back and releasing are compared with plain models, and other tests start from rows that earlier releases saved.
 - That no reply shows a withheld name. One test searches each route's replies for it, as each role but the admin, and finds new routes by itself, though not every refusal. Another withholds two different names, and expects all four roles to get the same replies to a fixed list of reads and refused writes. Someone who guesses a name can still confirm it, as by entering a namesake and seeing that hidden.
 - Who may do what. A test tries each route as each role, and others test the admin's routes.
 - Writes at the same time, retries, and a community that fills every quota. There, a question takes about a quarter of a second, and one among 399 siblings, with millions of dead ends, takes one or two seconds. Rules that give each link many terms can make one far slower, as NOTES.md says.
 
-NOTES.md has the open questions, and the smaller rules.
+NOTES.md has an open question, and the smaller rules.

@@ -1,5 +1,5 @@
-// Why comparing slices of a text's letters finds just the names that it mentions. None of this
-// runs.
+// Why a text's breaks are its edges, and why comparing slices of its letters finds just the names
+// that it mentions. None of this runs.
 part of screen
 
 proof fn runs_are_mentions(words: Words, chars: [Char], withheld: Set<List<u8>>) {
