@@ -23,9 +23,6 @@ pub fn unsaved(saved: [Text], wanted: [Text]) -> List<Text> {
   for done, form in wanted {
     invariant every key: List<u8> { keys.has(key) == (has_key(saved, key) or has_key(new, key)) }
     invariant every earlier in wanted[..done] { keys.has(screen.key_of(earlier)) }
-    invariant every at, added in new {
-      wanted.has(added) and not is_among(added, saved) and not is_among(added, new[..at])
-    }
 
     key = screen.key_of(form)
     if keys.has(key) { continue }

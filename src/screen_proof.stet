@@ -32,6 +32,7 @@ proof fn mention_is_run(words: Words, chars: [Char], withheld: Set<List<u8>>, fr
   require spelled(chars[from..to]).size > 0 and withheld.has(spelled(chars[from..to]))
   claim has_run(words, withheld)
 
+  // The run's letters are the slice between two breaks.
   run_is_slice(chars, from, to)
   (start, end) = (spelled(chars[..from]).size, spelled(chars[..to]).size)
   prove is_break(chars, chars.size + 1, start) and is_break(chars, chars.size + 1, end)

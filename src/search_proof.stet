@@ -85,6 +85,8 @@ proof fn one_tie_is_tried(before: Search, after: Search, tie: Tie, path: Path) {
   claim after.has_ahead(path) or after.goes_on_by(path, tie)
 
   (family, top) = (after.family, after.path.hops.size)
+
+  // Trying a tie at the top leaves what's ahead at each earlier depth.
   prove every depth in 0..top {
     if before.turns_off(path, depth) { after.turns_off(path, depth) }
   }
@@ -95,8 +97,10 @@ proof fn one_tie_is_tried(before: Search, after: Search, tie: Tie, path: Path) {
     if top + 1 < path.hops.size { hop_is_tied(family, path, top + 1, tie.relative) }
     prove path.start == after.path.start
 
-    // So the search doesn't skip this tie, and stops at it only if the path does.
+    // So the search doesn't skip this tie.
     prove not after.path.passes(path.hops[top].person.id)
+
+    // It stops at this tie only if the path does.
     prove (tie.relative == after.goal) == (path.hops.size == top + 1)
     prove after.goes_on_by(path, tie)
   }
