@@ -1,21 +1,16 @@
 # Notes
 
 ## Open questions
-These are for the language center and its custodians, and say what the service does meanwhile.
-
-- **Should people's own names count toward the service's 20,000?** They do, as they always have, and a
-  styled name or form counts twice. So one family could still use up `also` for everyone, by entering
-  and withholding up to 20,000 people, and so could the forms from before accounts had a quota. Own
-  names can be withheld even then. Counting only listed forms would stop the first, but the service
-  would then hold more names than it does now.
+There are none.
 
 ## What must always hold
 1. I'm only given a term that the custodians' rules support, along links that a family entered.
 2. A term is spelled exactly as its custodian entered it.
 3. I see every term that any path gives, up to the length that the answer states, unless a custodian
-   has settled which one I use.
+   has settled which one I use. If one is preferred, all of the others are in `set_aside`.
 4. A withheld name never appears, even inside an explanation.
-5. Only custodians change terms, rules and rulings, or release a withheld name or a form of it.
+5. Only custodians change terms, rules, rulings and preferences, or release a withheld name or a
+   form of it.
 6. Another family can't change or remove the people whom my family entered.
 7. A search that was cut short always says so, and is never why I'm told that there's no path.
 8. Taking back a form never shows the person's own name, or any form that wasn't taken back, even for
@@ -23,6 +18,10 @@ These are for the language center and its custodians, and say what the service d
 9. Whatever is hidden stays hidden until a custodian releases it, even across an upgrade.
 10. No account has over 500 forms listed, even with requests at the same time, and a person's own
     name can always be withheld.
+11. A preferred term is one that the rules give along the path that I'm shown.
+12. Only the custodians' list prefers a term. A tie between terms is never broken by ids, or by the
+    order in which things were entered.
+13. A ruling that settles a pair is never overridden by a preference.
 
 ## Other rules
 - Paths follow only the links that were entered, and pass through nobody twice. Two children of one
@@ -49,6 +48,15 @@ These are for the language center and its custodians, and say what the service d
   replaces. But a term that's found within 8 links is accepted without looking further.
 - A ruling lapses while the rules don't give its term, and the answer then has `has_lapsed_ruling`.
   It applies again if they do.
+- Preferences never change how far a search goes, `is_cut_short`, or what's refused. A custodian can
+  rule for a term that was set aside.
+- For a `line` preference, the parent in a `child` link is the person whom the link leaves, who may be
+  the speaker. Sibling and spouse links never count against a path.
+- If the preferred term has several shortest paths left, the one shown goes by the links that were
+  entered first, as it does for any other term.
+- The list of preferences comes back with just the fields that were put, and may repeat one. A null in
+  it gets 400, so a list that was read with a hidden note can't be put back as it is. A list with both
+  a bad field and an unknown term gets 400.
 - A family changes only the people whom it entered, and links that reach one of them.
 - Any family may withhold anyone's name, and needs no approval. It's then hidden from everyone,
   custodians included, and wherever it's written: in a namesake's name, a spelling, a meaning or a
@@ -80,9 +88,11 @@ These are for the language center and its custodians, and say what the service d
   about them. Removing a person removes their links.
 - Nobody can be linked to themselves, or be their own ancestor. They may have any number of parents
   and spouses. A link is listed from one end, so a `child` link comes back as `parent`.
-- No two terms have exactly the same spelling, and one that a rule or a ruling uses can't be removed.
+- No two terms have exactly the same spelling, and one that a rule, a ruling or a preference uses
+  can't be removed.
 - One service holds one community, and everyone with an account can see all of its families.
 - The admin can read, but changes only accounts.
 - A name or a spelling has up to 100 characters, and a meaning or a note up to 500. The service
   holds 20,000 people, 80,000 links, 2,000 terms and 20,000 rules. Once 20,000 names are withheld,
   a request with `also` is refused whole, but a person's own name can always be withheld without it.
+  People's own names count toward those 20,000, and a styled name or form counts twice.
