@@ -102,6 +102,12 @@ Rulings is tables.Shared { name = "ruling" }
 pub fn rulings() -> Rows<Rulings> { Rulings.rows().read_only() }
 pub fn rulings_for(_: Custodian) -> Writable<Rulings, sql.Everyone> { Rulings.rows() }
 
+pub type Preferences {}
+Preferences is tables.Shared { name = "preference" }
+
+pub fn preferences() -> Rows<Preferences> { Preferences.rows().read_only() }
+pub fn preferences_for(_: Custodian) -> Writable<Preferences, sql.Everyone> { Preferences.rows() }
+
 // ## Families
 
 pub type People {}

@@ -151,5 +151,19 @@ pub Migrations is db.Schema {
     ),
     // An older build would show "Nia2" while Nia is withheld, so it mustn't start.
     db.step("end_words_at_digits", "select 1 as end_words_at_digits").block_rollback(),
+    db.step(
+      "create_preference",
+      """
+        create table preference (
+          position integer primary key check (position > 0),
+          kind text not null check (kind in ('closest', 'line', 'term')),
+          sex text check (sex in ('female', 'male')),
+          term_id bigint references term,
+          within integer check (within > 0),
+          note text,
+          constraint has_fields_of_kind check (
+            (sex is not null) = (kind = 'line') and (term_id is not null) = (kind = 'term')))
+        """,
+    ),
   ]
 }

@@ -14,6 +14,7 @@ import ./answers
 import ./database
 import ./links
 import ./people
+import ./preferences
 import ./rules
 import ./rulings
 import ./terms
@@ -28,6 +29,7 @@ fn add_routes(edit router: http.Router<Text>) {
   withholding.add_routes(edit router)
   answers.add_routes(edit router)
   rulings.add_routes(edit router)
+  preferences.add_routes(edit router)
   router.health("/healthz", () => true)
 }
 

@@ -1065,6 +1065,133 @@ test "two custodians who settle at once leave one ruling, which outlasts a resta
   })
 }
 
+// ## The list of preferences
+
+const closest: Str = `{"kind":"closest"}`
+const mothers: Str = `{"kind":"line","sex":"female"}`
+const fathers: Str = `{"kind":"line","sex":"male"}`
+
+fn the_term(id: Int) -> Text {
+  json.object().put("kind", "term").put("term_id", id).finish()
+}
+
+fn closest_with_note(note: Str) -> Text {
+  json.object().put("kind", "closest").put("note", note).finish()
+}
+
+fn as_list(entries: [Text]) -> Text { "\{\"preferences\":[{entries.join(",")}]}" }
+
+fn put_list(client: TestClient, entries: [Text]) -> Reply {
+  client.put("/preferences", as_list(entries))
+}
+
+test "a custodian replaces the whole list, and any account reads it as it was put" {
+  with_server(() => {
+    (custodian, learner) = (new_account(:custodian), new_account(:learner))
+    _ = new_id(post_term(custodian, "zuzu"))
+    expect learner.get("/preferences").body == `{"preferences":[]}`
+    expect anonymous().get("/preferences").status() == 401
+
+    in_full = `{"kind":"term","term_id":1,"within":12,"note":"As we were taught"}`
+    lists: List<List<Text>> = [
+      [mothers, in_full, closest_with_note(""), `{"kind":"closest","within":1}`, fathers],
+      List.filled(20, Text(closest)),
+      [the_term(1)],
+      [],
+    ]
+
+    for list in lists {
+      expect put_list(custodian, list).status() == 204
+      for client in [learner, custodian, admin()] {
+        expect client.get("/preferences").body == as_list(list)
+      }
+    }
+  })
+}
+
+test "a list that's refused changes nothing, and a term that's in the list can't be removed" {
+  with_server(() => {
+    custodian = new_account(:custodian)
+    zuzu = new_id(post_term(custodian, "zuzu"))
+    expect put_list(custodian, [the_term(zuzu)]).status() == 204
+    expect custodian.delete("/terms/{zuzu}").status() == 409
+    for other in [new_account(:family), new_account(:learner), admin()] {
+      expect put_list(other, [closest]).status() == 403
+    }
+
+    for body in ["\{}", `{"preferences":null}`, as_list(List.filled(21, Text(closest)))] {
+      expect custodian.put("/preferences", body).status() == 400
+    }
+
+    bad_entries: List<Text> = [
+      "\{}",
+      `{"kind":"oldest"}`,
+      `{"kind":"line"}`,
+      `{"kind":"line","sex":"other"}`,
+      `{"kind":"line","sex":"male","term_id":1}`,
+      `{"kind":"term"}`,
+      `{"kind":"term","term_id":1,"sex":"male"}`,
+      `{"kind":"closest","term_id":1}`,
+      `{"kind":"closest","sex":"male"}`,
+      `{"kind":"closest","position":1}`,
+      `{"kind":"closest","within":0}`,
+      `{"kind":"closest","within":13}`,
+      `{"kind":"closest","within":null}`,
+      `{"kind":"closest","note":null}`,
+      closest_with_note("ŋ".repeat(501)),
+      closest_with_note("a\u{0}"),
+    ]
+
+    for bad in bad_entries { expect put_list(custodian, [closest, bad]).status() == 400 }
+    expect put_list(custodian, [closest, the_term(9999)]).status() == 404
+    expect put_list(custodian, [the_term(9999), `{"kind":"line"}`]).status() == 400
+    expect custodian.get("/preferences").body == as_list([the_term(zuzu)])
+
+    expect put_list(custodian, []).status() == 204
+    expect custodian.delete("/terms/{zuzu}").status() == 204
+  })
+}
+
+test "a full list fits in a request, however its notes are escaped" {
+  with_server(() => {
+    custodian = new_account(:custodian)
+    escaped = closest_with_note("X".repeat(500)).replace("X", `\ud835\udc0d`)
+    expect put_list(custodian, List.filled(20, escaped)).status() == 204
+    expect custodian.get("/preferences").text_at("preferences.19.note") == "𝐍".repeat(500)
+  })
+}
+
+test "lists that are put at once aren't mixed, even for a moment" {
+  earlier: List<Text> = if each(true, false) { [] } else { [closest, closest] }
+  with_server(() => {
+    custodians = [new_account(:custodian), new_account(:custodian)]
+    lists: List<List<Text>> = [[mothers], [fathers, closest, fathers]]
+    wholes = lists.map(list => as_list(list))
+    expect put_list(custodians[0], earlier).status() == 204
+    _ = simulate(only: [], () => tasks.map_index(3, i => match i {
+      0 | 1 => expect put_list(custodians[i], lists[i]).status() == 204
+      else => for _ in 0..3 {
+        expect (wholes + [as_list(earlier)]).has(admin().get("/preferences").body)
+      }
+    }))
+
+    expect wholes.has(admin().get("/preferences").body)
+  })
+}
+
+test "a term that's listed and removed at once is either kept or not listed" {
+  with_server(() => {
+    (one, other) = (new_account(:custodian), new_account(:custodian))
+    zuzu = new_id(post_term(one, "zuzu"))
+    statuses = simulate(only: [], () => tasks.map_index(2, i => {
+      if i == 0 { return put_list(one, [the_term(zuzu)]).status() }
+      other.delete("/terms/{zuzu}").status()
+    }))
+
+    expect statuses is [204, 409] | [404, 204]
+  })
+}
+
 // ## Big families
 
 // It has the sample's terms, but rules of its own, and no people yet.
@@ -1468,8 +1595,9 @@ test "a withheld name is in no reply to anyone, nor in the log" {
     _ = (sample.add_marriage(), add_person(sample.family, "Young NIA", "female", 2020))
     _ = sample.custodian.patch("/terms/{mela}", `{"meaning":"mother, as Nía taught it"}`)
     _ = settle(sample.custodian, mela, "She is Nia's sister.")
+    _ = put_list(sample.custodian, [closest_with_note("As Nia taught us")])
 
-    var paths: List<Text> = ["/people", "/people/{nia}", "/terms", "/rulings"]
+    var paths: List<Text> = ["/people", "/people/{nia}", "/terms", "/rulings", "/preferences"]
     for (from, to) in [(tavi, ora), (tavi, nia), (nia, tavi), (ora, tavi), (nia, pel)] {
       paths.push("/people/{from}/calls/{to}")
     }
@@ -1501,10 +1629,11 @@ fn replies_with_withheld(name: Str) -> List<Text> {
     term = json.object().put("spelling", "{name}-sefi").put("meaning", "as {name} said it")
     expect custodian.patch("/terms/{sefi}", term.finish()).status() == 204
     expect settle(custodian, mela, "She is {name}'s sister.").status() == 204
+    expect put_list(custodian, [closest_with_note("As {name} taught us")]).status() == 204
     expect learner.get("/people/{nia}").text_at("name") == name
     expect family.put("/withheld/{nia}", "\{}").status() == 204
 
-    var paths: List<Text> = ["/people/{nia}"]
+    var paths: List<Text> = ["/people/{nia}", "/preferences"]
     for list in ["people", "links", "terms", "rules", "rulings", "withheld"] {
       paths.extend(["/{list}", "/{list}?limit=2"])
     }
@@ -1567,6 +1696,8 @@ fn set_up_community(name: Str) -> Customer {
   _ = new_id(post_term(custodian, "{name} elder", "as {name} elder said it"))
   choice = json.object().put("term_id", term).put("note", "Ask {name} elder.").finish()
   expect custodian.put("/rulings/{child}/{elder}", choice).status() == 204
+  list: List<Text> = [the_term(term), mothers, closest_with_note("As {name} elder taught us")]
+  expect put_list(custodian, list + [`{"kind":"closest","within":2}`]).status() == 204
   nickname = "{name} nickname"
   expect put_forms(family, elder, [nickname, "{name} mistake"]).status() == 204
   expect take_back(custodian, elder, ["{name} mistake"]).status() == 204
@@ -1582,6 +1713,7 @@ fn set_up_community(name: Str) -> Customer {
       (others, "select * from term"),
       (others, "select * from rule"),
       (others, "select * from ruling"),
+      (others, "select * from preference"),
       (others, "select * from withheld_name where person_id = {elder} and name like '% elder'"),
       (others, "select * from withheld_name where person_id = {elder} and name = {nickname}"),
       ([neighbor], "select * from person where id in ({child}, {elder})"),

@@ -10,6 +10,7 @@ import ./access { Custodian }
 import ./family { Relation }
 import ./kinship { Conditions, Form, Rule, Rulebook, TermId }
 import ./quota
+import ./terms
 import ./wire { Added, Paging }
 
 pub fn add_routes(edit router: http.Router<Text>) {
@@ -65,10 +66,7 @@ fn list_rules(_: SignedIn<Text>, paging: Paging) -> Page<RuleRow> {
 fn add_rule(custodian: Custodian, edit tx: Tx, new: Entry) -> Created<Added> {
   if new.form() is none { fail error.bad_request(new.kind.usage()) }
   for named in [new.first, new.second, new.gives] {
-    if named is some(id)
-        and tx.one<Int>("select id from {access.terms()} where id = {id}") is none {
-      fail error.not_found("there's no such term")
-    }
+    if named is some(id) { terms.check_exists(edit tx, id) }
   }
 
   when = new.when

@@ -36,6 +36,12 @@ pub spec fn TermView.is_spelled_from(self, terms: [TermRow], screen: Screen) -> 
   any row in terms { row.id == @id and screen.shows_as(row.spelling, @spelling) }
 }
 
+pub fn check_exists(edit tx: Tx, id: Int) {
+  if tx.one<Int>("select id from {access.terms()} where id = {id}") is none {
+    fail error.not_found("there's no such term")
+  }
+}
+
 fn list_terms(_: SignedIn<Text>, edit tx: Tx, paging: Paging) -> Page<TermView> {
   screen = withholding.load_screen(edit tx)
   page = tx.page<TermRow>(access.terms(), "id", paging.page())

@@ -1,0 +1,101 @@
+// The routes for the custodians' list of preferences. priority.stet says what each kind means.
+import error
+import json { Json }
+import sql { Row }
+import server/db { Tx }
+import server/http { SignedIn }
+import server/verbs { Verbs }
+import ./access { Custodian }
+import ./community { MaxLinks }
+import ./family { Sex }
+import ./kinship { TermId }
+import ./priority { Aim }
+import ./screen { Screen, Written }
+import ./terms
+import ./wire { Remark }
+import ./withholding
+
+pub fn add_routes(edit router: http.Router<Text>) {
+  router.query("GET /preferences", show_list)
+
+  // A full list's notes have 10,000 characters, and JSON may escape each as 12 bytes.
+  router.with(http.Options { max_body: 131_072 }, group => {
+    group.change("PUT /preferences", replace_list)
+  })
+}
+
+pub type Kind = closest | line | term
+pub Kind is Json, Row
+
+// A preference as it's sent, stored and shown, with the fields of every kind.
+pub data Entry<Note> {
+  kind: Kind,
+  sex: Sex? = none,
+  term_id: TermId? = none,
+  within: MaxLinks? = none,
+  note: Note? = none,
+}
+
+pub Entry<Note: Json> is Json { null_is_none = false }
+pub Entry<Note: Row> is Row
+
+pub type PreferenceRow = Entry<Written>
+
+// The note is null if it has a withheld name in it, and left out if there's none.
+pub type PreferenceView = Entry<Text?>
+
+// It's none unless the entry has just the fields of its kind.
+fn Entry.aim(self) -> Aim? {
+  match (@kind, @sex, @term_id) {
+    (:closest, none, none) => :closest
+    (:line, some(sex), none) => :line(sex)
+    (:term, none, some(id)) => :term(id)
+    else => none
+  }
+}
+
+table Kind.usage(self) -> error.Sentence {
+  :closest => "a closest preference has no sex or term_id"
+  :line    => "a line preference takes sex, and has no term_id"
+  :term    => "a term preference takes term_id, and has no sex"
+}
+
+pub fn view(row: PreferenceRow, screen: Screen) -> PreferenceView {
+  PreferenceView {
+    kind: row.kind,
+    sex: row.sex,
+    term_id: row.term_id,
+    within: row.within,
+    note: if row.note is some(note) { some(note.through(screen)) } else { none },
+  }
+}
+
+pub fn load(edit tx: Tx) -> List<PreferenceRow> {
+  tx.all<PreferenceRow>("select * from {access.preferences()} order by position")
+}
+
+data ListView is Json { preferences: List<PreferenceView> }
+
+fn show_list(_: SignedIn<Text>, edit tx: Tx) -> ListView {
+  screen = withholding.load_screen(edit tx)
+  ListView { preferences: load(edit tx).map(row => view(row, screen)) }
+}
+
+type Entries = List<Entry<Remark>> where it.size <= 20, "must have up to 20 preferences"
+data NewList is Json { preferences: Entries }
+
+fn replace_list(custodian: Custodian, edit tx: Tx, new: NewList) {
+  for entry in new.preferences {
+    if entry.aim() is none { fail error.bad_request(entry.kind.usage()) }
+  }
+
+  rows = access.preferences_for(custodian)
+  tx.execute("delete from {rows}")
+  for at, entry in new.preferences {
+    if entry.term_id is some(id) { terms.check_exists(edit tx, id) }
+    tx.execute("""
+      insert into {rows} (position, kind, sex, term_id, within, note)
+      values ({at + 1}, {entry.kind}, {entry.sex}, {entry.term_id}, {entry.within}, {entry.note})
+      """)
+  }
+}
