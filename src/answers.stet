@@ -1,5 +1,6 @@
 // The route that answers "what do I call them?"
 import error
+import format { Flat }
 import json { Json }
 import server/db
 import server/http { SignedIn }
@@ -9,8 +10,10 @@ import ./explanation { Explained, HopView }
 import ./family { Path, Span }
 import ./kinship { TermId }
 import ./people { PersonView }
+import ./preferences { PreferenceView }
 import ./rulings { Ruling, RulingView }
 import ./survey { Finding, Outcome, Survey, Verdict }
+import ./terms { TermView }
 
 pub fn add_routes(edit router: http.Router<Text>) {
   // A long search goes on at a lower priority, so that it doesn't hold up short ones.
@@ -31,9 +34,14 @@ pub data Answer is Json {
   outcome: Outcome,
   terms: List<Explained>,
   unnamed_path: List<HopView>? = none,  // If no path gives a term, this is the shortest.
+  preference: Reason? = none,
+  set_aside: List<TermView>? = none,  // The terms that weren't preferred.
   ruling: RulingView? = none,
   has_lapsed_ruling: Bool,  // A custodian settled on a term that the rules no longer give.
 }
+
+// The first preference after which only one term was left. Its position counts from 1.
+pub data Reason is Json { position: Size, entry: Flat<PreferenceView> }
 
 spec fn Answer.span(self) -> Span {
   Span { from_id: @speaker.id, to_id: @relative.id, max_links: @max_links }
@@ -115,7 +123,7 @@ pub fn answer(
   claim if fails error.Error { status: 422, reason, .. } { community.is_good_advice(reason, asked) }
 
   found = survey_for(known, ruling, speaker_id, relative_id, asked)
-  Verdict { outcome, findings } = found.verdict(ruling?.term_id)
+  Verdict { outcome, findings, position, set_aside } = found.verdict(ruling?.term_id)
   unnamed_path = if outcome is :no_term { found.shortest_path } else { none }
 
   directory = known.directory()
@@ -129,9 +137,15 @@ pub fn answer(
     outcome,
     terms,
     unnamed_path: unnamed_path.map(path => directory.path(path)),
+    preference: position.map(each => reason_at(known, each)),
+    set_aside: set_aside.map(ids => ids.map(id => directory.term(id))),
     ruling: if outcome is :settled { ruling.map(each => each.view(known.screen)) } else { none },
     has_lapsed_ruling: ruling is not none and outcome is not :settled,
   }
+}
+
+fn reason_at(known: Community, position: Size) -> Reason {
+  Reason { position, entry: Flat(preferences.view(known.preferences[position - 1], known.screen)) }
 }
 
 // Searches as far as was asked, or as far as the ruling needs if that's further.

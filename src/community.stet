@@ -6,6 +6,7 @@ import ./explanation { Directory }
 import ./family { Bounds, Family, Link, Path, Span, TooManyPaths }
 import ./kinship { Rulebook, TermId }
 import ./people { PersonRow }
+import ./preferences { PreferenceRow }
 import ./rules
 import ./screen { Screen }
 import ./survey { Finding, Survey }
@@ -52,6 +53,7 @@ pub type Community {
   links: List<Link>,
   pub readonly terms: List<TermRow>,
   rulebook: Rulebook,
+  pub readonly preferences: List<PreferenceRow>,
   pub readonly screen: Screen,
 }
 
@@ -64,6 +66,7 @@ pub fn Community.load(edit tx: Tx) -> Community {
     ),
     terms: tx.all<TermRow>("select * from {access.terms()}"),
     rulebook: rules.load_rulebook(edit tx),
+    preferences: preferences.load(edit tx),
     screen: withholding.load_screen(edit tx),
   }
 }
@@ -112,9 +115,10 @@ pub fn Community.survey(self, speaker_id: Int, relative_id: Int, reach: Reach) -
 
   family = Family(@people.map(person => person.facts), @links)
   Reach { min_links, max_links, is_asked } = reach
-  survey.take_survey(family, @rulebook, speaker_id, relative_id, min_links, Bounds {
-    max_links,
-  }) catch TooManyPaths(_) {
+  (bounds, list) = (Bounds { max_links }, @preferences.map(row => preferences.meaning(row)))
+  survey.take_survey(
+    family, @rulebook, speaker_id, relative_id, min_links, bounds, list,
+  ) catch TooManyPaths(_) {
     advice: error.Sentence = if is_asked {
       "there are too many paths, so lower max_links or leave it out"
     } else {

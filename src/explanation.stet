@@ -32,7 +32,7 @@ pub fn Directory.person(self, id: Int) -> PersonView {
   (@people.get(id) else panic("a path only has people who were loaded")).view(@screen)
 }
 
-fn Directory.term(self, id: TermId) -> TermView {
+pub fn Directory.term(self, id: TermId) -> TermView {
   claim result.id == id
     and @terms.get(id) is some(row)
     and @screen.shows_as(row.spelling, result.spelling)

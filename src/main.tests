@@ -1192,6 +1192,218 @@ test "a term that's listed and removed at once is either kept or not listed" {
   })
 }
 
+// ## Preferred terms
+// These start from a community in which Tavi's mother's brother has married his father's sister.
+
+// The terms and the people are entered in these orders.
+table Word | spelling: Str {
+  mela     | "meḻa"
+  bako     | "bako"
+  sefi     | "sefi"
+  dunu     | "dunu"
+  pira     | "pira"
+  kabe     | "kabe"
+  wino     | "wiṉo"
+  ngoto    | "ŋoto"
+  ruli     | "ṟuli"
+  yalu     | "yalu"
+  tomi     | "tomi"
+}
+
+table Kin | given_name: Str | sex: Str {
+  tavi    | "Tavi"          | "male"
+  nia     | "Nia"           | "female"
+  ilu     | "Ilu"           | "male"
+  wen     | "Wen"           | "male"
+  ora     | "Ora"           | "female"
+  sol     | "Sol"           | "female"
+}
+
+fn Word.id(self) -> Int { Int(self) + 1 }
+fn Kin.id(self) -> Int { Int(self) + 1 }
+
+fn Sample.combine(self, first: Word, second: Word, gives: Word) {
+  rule = json.object().put("kind", "combine").put("first", first.id()).put("second", second.id())
+  @add_rules([rule.put("gives", gives.id()).finish()])
+}
+
+fn enter_in_laws() -> Sample {
+  (custodian, family) = (new_account(:custodian), new_account(:family))
+  for word in Word.all { _ = new_id(post_term(custodian, word.spelling)) }
+  for kin in Kin.all { _ = add_person(family, kin.given_name, kin.sex, 1990) }
+
+  sample = Sample { custodian, family, learner: new_account(:learner) }
+  sample.add_rules([
+    `{"kind":"link","relation":"parent","gives":1,"when":{"relative_sex":"female"}}`,
+    `{"kind":"link","relation":"parent","gives":2,"when":{"relative_sex":"male"}}`,
+    `{"kind":"link","relation":"sibling","gives":3}`,
+    `{"kind":"link","relation":"spouse","gives":4}`,
+    `{"kind":"link","relation":"child","gives":5}`,
+  ])
+
+  sample.combine(:bako, :sefi, :kabe)
+  sample.combine(:mela, :sefi, :wino)
+  sample.combine(:wino, :dunu, :ngoto)
+  sample.combine(:kabe, :dunu, :ruli)
+  sample.combine(:wino, :pira, :yalu)
+  sample.combine(:kabe, :pira, :tomi)
+
+  ties: List<(Kin, Str, Kin)> = [
+    (:tavi, "parent", :nia),
+    (:tavi, "parent", :ilu),
+    (:nia, "sibling", :wen),
+    (:ilu, "sibling", :ora),
+    (:wen, "spouse", :ora),
+    (:sol, "parent", :wen),
+    (:sol, "parent", :ora),
+  ]
+
+  for (person, relation, relative) in ties { sample.link(person.id(), relation, relative.id()) }
+  sample
+}
+
+fn Sample.prefer(self, entries: [Text]) { expect put_list(@custodian, entries).status() == 204 }
+
+fn within(entry: Str, links: Int) -> Text { entry.replace("}", ",\"within\":{links}}") }
+
+fn Sample.ask_about(self, relative: Kin, query: Str = "") -> Reply {
+  @ask(Kin.tavi.id(), relative.id(), query)
+}
+
+// The text at each item of a list.
+fn texts_in(reply: Reply, list: Str, field: Str) -> Text {
+  List.filled_by(reply.int_at("{list}.size"), i => reply.text_at("{list}.{i}.{field}")).join(" ")
+}
+
+// Sums up what Tavi is told to call someone.
+fn Sample.told(self, relative: Kin, query: Str = "") -> Text {
+  reply = @ask_about(relative, query)
+  summary = "{reply.text_at("outcome")}: {texts_in(reply, "terms", "term.spelling")}"
+  if reply.text_at("outcome") != "preferred" {
+    expect not reply.contains("preference") and not reply.contains("set_aside")
+    return summary
+  }
+
+  (path, others) =
+    (texts_in(reply, "terms.0.path", "person.name"), texts_in(reply, "set_aside", "spelling"))
+  "{summary}, by {path}, at {reply.int_at("preference.position")}, over {others}"
+}
+
+test "the closest tie is preferred, where there would be several terms" {
+  with_server(() => {
+    sample = enter_in_laws()
+    before = sample.ask_about(:ora).body
+    expect sample.told(:ora) == "several_terms: kabe ŋoto"
+
+    sample.prefer([closest])
+    expect sample.told(:ora) == "preferred: kabe, by Ilu Ora, at 1, over ŋoto"
+    expect sample.ask_about(:ora).json_at("preference") == `{"position":1,"kind":"closest"}`
+    expect sample.ask_about(:ora).json_at("set_aside")
+      == `[{"id":8,"spelling":"ŋoto","meaning":""}]`
+    expect sample.told(:nia) == "one_term: meḻa"
+
+    sample.prefer([])
+    expect sample.ask_about(:ora).body == before
+  })
+}
+
+test "a line is preferred over a closer tie, if the search goes that far" {
+  with_server(() => {
+    sample = enter_in_laws()
+    sample.prefer([mothers, closest])
+    expect sample.told(:ora) == "preferred: ŋoto, by Nia Wen Ora, at 1, over kabe"
+    expect sample.told(:ora, "?max_links=2") == "one_term: kabe"
+
+    sample.prefer([fathers])
+    expect sample.told(:ora) == "preferred: kabe, by Ilu Ora, at 1, over ŋoto"
+  })
+}
+
+test "a preference with nothing to look at is passed over" {
+  with_server(() => {
+    sample = enter_in_laws()
+    sample.prefer([within(closest, 2), mothers])
+    expect sample.told(:ora) == "preferred: kabe, by Ilu Ora, at 1, over ŋoto"
+
+    sample.prefer([within(closest, 1), mothers])
+    expect sample.told(:ora) == "preferred: ŋoto, by Nia Wen Ora, at 2, over kabe"
+    expect sample.ask_about(:ora).json_at("preference")
+      == `{"position":2,"kind":"line","sex":"female"}`
+
+    sample.prefer([within(the_term(Word.ngoto.id()), 2), the_term(Word.mela.id()), closest])
+    expect sample.told(:ora) == "preferred: kabe, by Ilu Ora, at 3, over ŋoto"
+  })
+}
+
+test "a tie shows every term, including those that were dropped" {
+  with_server(() => {
+    sample = enter_in_laws()
+    before = sample.ask_about(:sol).body
+    expect sample.told(:sol) == "several_terms: yalu tomi"
+    sample.prefer([mothers])
+    expect sample.ask_about(:sol).body == before
+    sample.prefer([closest, mothers])
+    expect sample.ask_about(:sol).body == before
+
+    sample.prefer([closest, mothers, the_term(Word.tomi.id())])
+    expect sample.told(:sol) == "preferred: tomi, by Ilu Ora Sol, at 3, over yalu"
+
+    sample.combine(:bako, :sefi, :ruli)
+    sample.prefer([closest])
+    expect sample.told(:ora) == "several_terms: kabe ṟuli ŋoto"
+
+    // The position is where the last of the other terms was dropped.
+    sample.prefer([closest, the_term(Word.kabe.id()), fathers])
+    expect sample.told(:ora) == "preferred: kabe, by Ilu Ora, at 2, over ṟuli ŋoto"
+  })
+}
+
+test "the explanation follows the path that was preferred, though another is shorter" {
+  with_server(() => {
+    sample = enter_in_laws()
+    sample.combine(:ngoto, :pira, :tomi)
+    sample.prefer([mothers, closest])
+    expect sample.told(:sol) == "preferred: tomi, by Nia Wen Ora Sol, at 1, over yalu"
+    expect sample.ask_about(:sol).int_at("terms.0.path_count") == 2
+    expect step_texts(sample.ask_about(:sol)).last()
+      == "Tavi calls Ora “ŋoto” and Ora calls Sol “pira”, so Tavi calls Sol “tomi”."
+
+    expect sample.family.patch("/people/{Kin.ora.id()}", `{"sex":null}`).status() == 204
+    expect sample.told(:sol) == "preferred: yalu, by Nia Wen Sol, at 2, over tomi"
+  })
+}
+
+test "a ruling comes before the list, until it lapses" {
+  with_server(() => {
+    sample = enter_in_laws()
+    sample.prefer([closest])
+    expect sample.told(:wen) == "preferred: wiṉo, by Nia Wen, at 1, over ṟuli"
+    expect sample.put_ruling(Kin.tavi.id(), Kin.wen.id(), `{"term_id":9}`).status() == 204
+    for query in ["", "?max_links=2"] { expect sample.told(:wen, query) == "settled: ṟuli" }
+
+    expect sample.custodian.delete("/rules/9").status() == 204
+    sample.combine(:kabe, :dunu, :yalu)
+    expect sample.told(:wen) == "preferred: wiṉo, by Nia Wen, at 1, over yalu"
+    expect sample.ask_about(:wen).json_at("has_lapsed_ruling") == "true"
+  })
+}
+
+test "a withheld name is hidden in a preference's note, and in a term that's set aside" {
+  with_server(() => {
+    sample = enter_in_laws()
+    sample.prefer([closest_with_note("As Nia taught us")])
+    expect sample.ask_about(:ora).text_at("preference.note") == "As Nia taught us"
+    _ = sample.custodian.patch("/terms/{Word.ngoto.id()}", `{"meaning":"as Nia says it"}`)
+    expect put_forms(sample.family, Kin.nia.id(), ["Ŋoto"]).status() == 204
+
+    reply = sample.ask_about(:ora)
+    expect verdict(reply) == ("preferred", [Word.kabe.id()]) and not names_nia(reply)
+    expect reply.json_at("preference.note") == "null"
+    expect reply.json_at("set_aside") == `[{"id":8,"spelling":null,"meaning":null}]`
+    expect sample.learner.get("/preferences").json_at("preferences.0.note") == "null"
+  })
+}
+
 // ## Big families
 
 // It has the sample's terms, but rules of its own, and no people yet.

@@ -9,7 +9,7 @@ import ./access { Custodian }
 import ./community { MaxLinks }
 import ./family { Sex }
 import ./kinship { TermId }
-import ./priority { Aim }
+import ./priority { Aim, Preference }
 import ./screen { Screen, Written }
 import ./terms
 import ./wire { Remark }
@@ -58,6 +58,11 @@ table Kind.usage(self) -> error.Sentence {
   :closest => "a closest preference has no sex or term_id"
   :line    => "a line preference takes sex, and has no term_id"
   :term    => "a term preference takes term_id, and has no sex"
+}
+
+pub fn meaning(row: PreferenceRow) -> Preference {
+  aim = row.aim() else panic("the table's check gives a preference the fields of its kind")
+  Preference { aim, within: row.within }
 }
 
 pub fn view(row: PreferenceRow, screen: Screen) -> PreferenceView {

@@ -1,15 +1,21 @@
 // Gathers the terms that all of the paths between two people give.
 import ./family { Bounds, Family, Path, Span, TooManyPaths }
 import ./kinship { Rulebook, Step, TermId }
+import ./priority { Candidate, Contest, Preference, Winner }
 
 // A term, with the shortest of the paths that give it, and the steps that reduce that path.
 pub data Finding { term: TermId, path: Path, steps: List<Step>, path_count: Size }
+
+// The term that the custodians' list puts first. Its path is the shortest that the list left, and
+// `position` says which preference decided it.
+pub data Preferred { finding: Finding, position: Size }
 
 pub data Survey {
   max_links: Size,               // Every path of up to this many links was taken in.
   is_cut_short: Bool = false,    // Longer paths were wanted, but there were too many.
   findings: List<Finding> = [],  // One for each term, with the shortest path first.
   shortest_path: Path? = none,   // Whether or not it gives a term.
+  preferred: Preferred? = none,  // If there are several terms, and the list leaves one.
 }
 
 // Takes in the paths up to the greatest length, from `min_links` to `bounds.max_links`, that can be
@@ -21,6 +27,7 @@ pub fn take_survey(
   relative_id: Int,
   min_links: Size,
   bounds: Bounds,
+  preferences: [Preference] = [],
 ) -> Survey {
   require speaker_id != relative_id
   require min_links <= bounds.max_links
@@ -52,6 +59,7 @@ pub fn take_survey(
   var search = family.search(speaker_id, relative_id, Bounds { ..bounds, max_links })
 
   var survey = Survey { max_links, is_cut_short: max_links < bounds.max_links }
+  var contest = Contest(preferences)
   spec span = search.span
   while search.advance() {
     invariant every path: Path {
@@ -60,7 +68,7 @@ pub fn take_survey(
       }
     }
 
-    survey.add_path(rulebook, search.path)
+    survey.add_path(edit contest, rulebook, search.path)
   }
 
   // The two are joined, or the longer search wouldn't have been too much, so "no path" would be
@@ -68,7 +76,19 @@ pub fn take_survey(
   if survey.is_cut_short and survey.shortest_path is none { fail TooManyPaths {} }
 
   survey.findings.sort_by(finding => (finding.path.hops.size, finding.term))
+  if contest.winner() is some(winner) { survey.preferred = survey.explain(rulebook, winner) }
   survey
+}
+
+fn Survey.explain(self, rulebook: Rulebook, winner: Winner) -> Preferred {
+  Candidate { path, term } = winner.candidate
+  found = @finding(term) else panic("a candidate's term was found")
+  chart = rulebook.reduce(path)
+  conclusion = chart.conclusions().first_where(step => step.term == term)
+    else panic("a candidate's path gives its term")
+
+  finding = Finding { term, path, steps: chart.explain(conclusion), path_count: found.path_count }
+  Preferred { finding, position: winner.position }
 }
 
 pub spec fn lists(findings: [Finding], term: TermId) -> Bool {
@@ -106,7 +126,7 @@ spec fn are_distinct(findings: [Finding]) -> Bool {
   }
 }
 
-fn Survey.add_path(edit self, rulebook: Rulebook, path: Path) {
+fn Survey.add_path(edit self, edit contest: Contest, rulebook: Rulebook, path: Path) {
   // Each of the path's terms is added, and no other. None that was found before is lost.
   claim every term: TermId {
     lists(@findings, term)
@@ -134,6 +154,7 @@ fn Survey.add_path(edit self, rulebook: Rulebook, path: Path) {
 
   chart = rulebook.reduce(path)
   conclusions = chart.conclusions()
+  contest.add_path(path, conclusions)
   for i, conclusion in conclusions {
     invariant every done in conclusions[..i] { lists_within(@findings, done.term, path.hops.size) }
 
@@ -166,10 +187,15 @@ pub fn Survey.finding(self, term: TermId) -> Finding? {
   @findings.first_where(finding => finding.term == term)
 }
 
-pub type Outcome = one_term | several_terms | settled | no_term | no_path
+pub type Outcome = one_term | several_terms | preferred | settled | no_term | no_path
 
 // What a learner is shown.
-pub data Verdict { outcome: Outcome, findings: List<Finding> }
+pub data Verdict {
+  outcome: Outcome,
+  findings: List<Finding>,
+  position: Size? = none,  // These two are only for a preferred term.
+  set_aside: List<TermId>? = none,
+}
 
 // `ruled` is the term that a custodian settled on, which counts only while the rules still give it.
 pub fn Survey.verdict(self, ruled: TermId?) -> Verdict {
@@ -188,6 +214,12 @@ pub fn Survey.verdict(self, ruled: TermId?) -> Verdict {
 
   if @findings.first_where(finding => finding.term == ruled) is some(chosen) {
     return Verdict { outcome: :settled, findings: [chosen] }
+  }
+
+  if @preferred is some(preferred) {
+    Preferred { finding, position } = preferred
+    set_aside = @findings.map(each => each.term).filter(term => term != finding.term)
+    return Verdict { outcome: :preferred, findings: [finding], position, set_aside }
   }
 
   outcome: Outcome = match @findings.size {
