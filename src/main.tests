@@ -11,6 +11,8 @@ import server/scenarios { Reply, TestClient, anonymous, as_user, checkpoint, kil
 import server/test_db
 import ./family { Bounds, Family, Link, Person, Relation, Sex }
 import ./kinship { Conditions, Form, Rule, Rulebook }
+import ./priority { Candidate, Preference }
+import ./priority_model { DrawnList, as_preferences, plain_winner }
 import ./survey { Finding }
 
 with scenarios
@@ -1522,6 +1524,21 @@ test "a search that's cut short shows each term that it reaches, and a custodian
   })
 }
 
+test "a list doesn't change how far a search goes, or what's refused" {
+  with_server(() => {
+    sample = enter_household_rules()
+    sample.add_rules(spouse_chain_rules)
+    (child, mother) = sample.add_household(9)
+    sample.join_by_rows(child, mother, rows: 6, width: 1)
+    sample.prefer([within(the_term(dovo), 1), the_term(kesh), within(closest, 12)])
+
+    reply = sample.ask(child, mother)
+    expect verdict(reply) == ("preferred", [kesh]) and searched(reply) == (7, true)
+    expect verdict(sample.ask(child, mother, "?max_links=6")) == ("one_term", [mela])
+    expect is_too_many(sample.ask(child, mother, "?max_links=8"))
+  })
+}
+
 // Joins two people by rows of others, with everyone in a row a spouse of everyone in the next.
 fn Sample.join_by_rows(self, from: Int, to: Int, rows: Size, width: Size) {
   var last: List<Int> = [from]
@@ -1798,6 +1815,69 @@ test "a ruling is replaced by a term that a learner is shown, and not by one tha
   })
 }
 
+fn Sent.candidates(self, speaker: Int, relative: Int, max_links: Size) -> List<Candidate> {
+  (graph, rulebook) = (Family(@people, @links), Rulebook(@rules))
+  var candidates = List<Candidate>()
+  var search = graph.search(speaker, relative, Bounds { max_links })
+  while search.advance() {
+    for step in rulebook.reduce(search.path).conclusions() {
+      candidates.push(Candidate { path: search.path, term: step.term })
+    }
+  }
+
+  candidates
+}
+
+fn as_entry(preference: Preference) -> Text {
+  entry: Text = match preference.aim {
+    :closest => closest
+    :line(:female) => mothers
+    :line(:male) => fathers
+    :term(id) => the_term(id)
+  }
+
+  within(entry, preference.within else return entry)
+}
+
+test "the list that was sent chooses among all of the paths, and changes nothing else" (
+  drawn: Drawn,
+  list: DrawnList,
+) {
+  set_time_limit(5m)
+  with_server(() => {
+    custodian = new_account(:custodian)
+    (sent, preferences) = (drawn.enter(custodian), as_preferences(list))
+    pairs = List.filled_by(12, i => if i % 2 == 0 { (1, i + 2) } else { (i + 2, 1) })
+    questions = pairs.map(((speaker, relative)) => "/people/{speaker}/calls/{relative}")
+    earlier = questions.map(question => custodian.get(question))
+    expect put_list(custodian, preferences.map(each => as_entry(each))).status() == 204
+
+    for i, (speaker, relative) in pairs {
+      (before, reply) = (earlier[i], custodian.get(questions[i]))
+      winner = plain_winner(preferences, sent.candidates(speaker, relative, 8)) else {
+        expect reply.body == before.body
+        continue
+      }
+
+      Candidate { path, term } = winner.candidate
+      expect verdict(reply) == ("preferred", [term]) and searched(reply) == searched(before)
+      expect reply.int_at("preference.position") == winner.position
+      expect reply.int_at("terms.0.path.size") == path.hops.size
+      for j, hop in path.hops {
+        expect reply.int_at("terms.0.path.{j}.person.id") == hop.person.id
+        expect reply.text_at("terms.0.path.{j}.relation") == hop.relation.name
+      }
+
+      (outcome, all_terms) = verdict(before)
+      at = all_terms.find(term) else panic("a preferred term was one of several")
+      expect outcome == "several_terms"
+      expect reply.int_at("terms.0.path_count") == before.int_at("terms.{at}.path_count")
+      expect List.filled_by(reply.int_at("set_aside.size"), j => reply.int_at("set_aside.{j}.id"))
+        == all_terms.filter(each => each != term)
+    }
+  })
+}
+
 // ## Every reply
 
 test "a withheld name is in no reply to anyone, nor in the log" {
@@ -1870,6 +1950,17 @@ fn replies_with_withheld(name: Str) -> List<Text> {
         expect refusal.status() is 400..=409
         replies.push(as_line(refusal))
       }
+    }
+
+    // Without the ruling, the list chooses, and sets aside a term that has the name in it.
+    expect custodian.delete("/rulings/{tavi}/{ora}").status() == 204
+    expect custodian.patch("/terms/{kesh}", json.object().put("spelling", name).finish()).status()
+      == 204
+    sample.prefer([the_term(mela).replace("}", ",\"note\":\"Ask {name}\"}")])
+    for client in [custodian, family, learner, admin()] {
+      reply = client.get("/people/{tavi}/calls/{ora}")
+      expect verdict(reply) == ("preferred", [mela])
+      replies.push(as_line(reply))
     }
   })
 

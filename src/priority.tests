@@ -1,44 +1,5 @@
 import ./family { Hop, Person, Relation }
-
-// ## A plain model
-// It follows the ticket's words, and shares no code with a Contest.
-
-fn plain_cost(aim: Aim, path: Path) -> Int {
-  people = [path.start] + path.hops.map(hop => hop.person)
-  var parents = List<Person>()
-  for at, hop in path.hops {
-    if hop.relation is :parent { parents.push(people[at + 1]) }
-    if hop.relation is :child { parents.push(people[at]) }
-  }
-
-  match aim {
-    :closest => path.hops.size
-    :line(sex) => parents.size - parents.count(parent => parent.sex == sex)
-    :term(_) => 0
-  }
-}
-
-fn count_terms(candidates: [Candidate]) -> Int { Set.of(candidates.map(each => each.term)).size }
-
-pub fn plain_winner(preferences: [Preference], candidates: [Candidate]) -> Winner? {
-  if count_terms(candidates) < 2 { return none }
-
-  var left = copy candidates
-  var position: Size? = none
-  for at, preference in preferences {
-    var seen = copy left
-    if preference.within is some(links) { seen.retain(each => each.path.hops.size <= links) }
-    if preference.aim is :term(term) { seen.retain(each => each.term == term) }
-
-    best = seen.map(each => plain_cost(preference.aim, each.path)).min() else continue
-    left = seen.filter(each => plain_cost(preference.aim, each.path) == best)
-    if position is none and count_terms(left) == 1 { position = at + 1 }
-  }
-
-  Winner { candidate: try left.min_by(each => each.path.hops.size), position: try position }
-}
-
-// ## Tests
+import ./priority_model { DrawnList, DrawnTerm, as_preferences, plain_winner }
 
 fn winner_of(preferences: [Preference], paths: [(Path, List<TermId>)]) -> Winner? {
   var contest = Contest(preferences)
@@ -74,26 +35,9 @@ test "a line goes by the parent's sex in either direction, and a missing sex cou
   }
 }
 
-// Few terms and short paths are drawn, so that there are many ties.
-type Term = Int where 1 <= it <= 3
-type Short = Int where 1 <= it <= 4
-type DrawnAim = closest | line(Sex) | term(Term)
-type DrawnList = List<(DrawnAim, Short?)> where it.size <= 20
 type DrawnHops = List<(Relation, Sex?)> where 1 <= it.size <= 4
-type DrawnTerms = List<Term> where it.size <= 2
+type DrawnTerms = List<DrawnTerm> where it.size <= 2
 type DrawnPaths = List<(DrawnHops, DrawnTerms)> where it.size <= 12
-
-fn as_preferences(list: DrawnList) -> List<Preference> {
-  list.map(((drawn, within)) => {
-    aim: Aim = match drawn {
-      :closest => :closest
-      :line(sex) => :line(sex)
-      :term(term) => :term(term)
-    }
-
-    Preference { aim, within: within.map(links => Size(links)) }
-  })
-}
 
 fn as_paths(start: Sex?, drawn: DrawnPaths) -> List<(Path, List<TermId>)> {
   drawn.map(((hops, terms)) => (path_of(start, hops), terms.map(term => Int(term))))

@@ -68,6 +68,11 @@ insert into withheld_name (person_id, name, letters)
 """
 
 
+# A full list with the longest notes. Each preference but the last is passed over, so all are tried.
+TIES = [{"kind": "term", "term_id": 2000 - n, "within": 12, "note": "각𝟏" * 250} for n in range(19)]
+FULL_LIST = {"preferences": TIES + [{"kind": "term", "term_id": 8}]}
+
+
 def call(token, method, path, body=None, status=200):
     request = urllib.request.Request(
         os.environ["URL"] + path,
@@ -142,7 +147,22 @@ def check():
     fitted = call(token, "GET", "/people/1/calls/2")
     assert (fitted["max_links"], fitted["is_cut_short"]) == (6, True) and fitted["terms"][0] == crowded
     call(token, "GET", "/people/1/calls/2?max_links=7", status=422)
+
+    # A full list chooses among those paths, and changes nothing else.
+    call(token, "PUT", "/preferences", FULL_LIST, 204)
+    assert call(token, "GET", "/preferences") == FULL_LIST
+    preferred = call(token, "GET", "/people/1/calls/2")
+    assert (preferred["outcome"], preferred["terms"]) == ("preferred", [crowded])
+    assert (preferred["max_links"], preferred["is_cut_short"]) == (6, True)
+    assert preferred["preference"] == {"position": 20, "kind": "term", "term_id": 8}
+    assert preferred["set_aside"] == [each["term"] for each in fitted["terms"][1:]]
     call(token, "PUT", "/rulings/1/2", {"term_id": fitted["terms"][-1]["term"]["id"]}, 204)
+    assert call(token, "GET", "/people/1/calls/2")["outcome"] == "settled"
+
+    lists = [{"preferences": TIES[n:]} for n in range(8)]
+    with ThreadPoolExecutor(8) as custodians:
+        list(custodians.map(lambda each: call(token, "PUT", "/preferences", each, 204), lists))
+    assert call(token, "GET", "/preferences") in lists
 
     subprocess.run(psql, input=DEAD_ENDS.encode(), check=True)
     with ThreadPoolExecutor(4) as learners:
@@ -153,6 +173,8 @@ def check():
 
     subprocess.run(psql, input=MANY_WORDS.encode(), check=True)
     assert call(token, "GET", "/terms")["items"][99]["meaning"] == "각𝟏" * 250
+    call(token, "PUT", "/preferences", FULL_LIST, 204)
+    assert call(token, "GET", "/preferences") == FULL_LIST
 
     # Person 1 has 20,000 forms from before accounts had a quota. Each request here is about 60 KB.
     saved = [f"w{n}".ljust(100, "ŋ") for n in range(1, 101)]
