@@ -1,4 +1,6 @@
 // The custodians' preferences, and which term they put first.
+part priority_proof
+
 import ./family { Path, Sex }
 import ./kinship { Step, TermId }
 
@@ -16,6 +18,75 @@ pub data Preference { aim: Aim, within: Size? = none }
 // A path with one term that it gives.
 pub data Candidate { path: Path, term: TermId }
 
+// ## Which candidates a list leaves
+// This is the definition that a Contest is proved to follow. It asks only which candidates there
+// are, so their order can't matter.
+
+// Whether the candidate is left once the first `count` preferences have been applied in turn.
+pub spec fn is_left(list: [Preference], count: Int, all: [Candidate], one: Candidate) -> Bool {
+  decreases count
+
+  preference = list.get(count - 1) else return all.has(one)
+  is_left(list, count - 1, all, one) and every other in all {
+    if is_left(list, count - 1, all, other) and looks_at(preference, other) {
+      looks_at(preference, one) and cost(preference, one) <= cost(preference, other)
+    }
+  }
+}
+
+spec fn looks_at(preference: Preference, one: Candidate) -> Bool {
+  (if preference.within is some(links) { one.path.hops.size <= links })
+    and if preference.aim is :term(term) { one.term == term }
+}
+
+spec fn cost(preference: Preference, one: Candidate) -> Int {
+  match preference.aim {
+    :closest => one.path.hops.size
+    :line(sex) => range_list(0, one.path.hops.size).count(at => is_off_line(one.path, at, sex))
+    :term(_) => 0
+  }
+}
+
+spec fn is_off_line(path: Path, at: Int, sex: Sex) -> Bool {
+  hop = path.hops.get(at) else return false
+  before = if at == 0 { path.start } else { path.hops[at - 1].person }
+  (hop.relation is :parent and hop.person.sex != sex)
+    or (hop.relation is :child and before.sex != sex)
+}
+
+spec fn leaves_several(list: [Preference], count: Int, all: [Candidate]) -> Bool {
+  any one in all {
+    any other in all {
+      is_left(list, count, all, one) and is_left(list, count, all, other) and one.term != other.term
+    }
+  }
+}
+
+// Whether there were several terms, and the list leaves only one.
+pub spec fn chooses(list: [Preference], all: [Candidate]) -> Bool {
+  leaves_several(list, 0, all) and not leaves_several(list, list.size, all)
+}
+
+// Whether this is a shortest candidate left, and `position` is where its term was first left alone.
+pub spec fn is_winner(list: [Preference], all: [Candidate], one: Candidate, position: Int) -> Bool {
+  all.has(one)
+    and is_left(list, list.size, all, one)
+    and (every other in all {
+      if is_left(list, list.size, all, other) { one.path.hops.size <= other.path.hops.size }
+    })
+    and 1 <= position <= list.size
+    and leaves_several(list, position - 1, all)
+    and not leaves_several(list, position, all)
+}
+
+// Whether some preference gives a reason to put one candidate before the other.
+pub spec fn favors(list: [Preference], one: Candidate, other: Candidate) -> Bool {
+  any preference in list {
+    looks_at(preference, one)
+      and (not looks_at(preference, other) or cost(preference, one) < cost(preference, other))
+  }
+}
+
 // ## Ranking candidates
 // A question can have 200,000 paths, so they aren't kept for the list to be applied to. It comes to
 // the same if each preference gives a candidate a score, and the first score that differs decides.
@@ -24,6 +95,8 @@ pub data Candidate { path: Path, term: TermId }
 data Traits { term: TermId, links: Size, off_female: Size, off_male: Size }
 
 fn Traits.of(path: Path, term: TermId) -> Traits {
+  claim result.are_of(Candidate { path, term })
+
   Traits {
     term,
     links: path.hops.size,
@@ -33,8 +106,12 @@ fn Traits.of(path: Path, term: TermId) -> Traits {
 }
 
 fn count_off_line(path: Path, sex: Sex) -> Size {
+  claim result == range_list(0, path.hops.size).count(at => is_off_line(path, at, sex))
+
   var count: Size = 0
   for at, hop in path.hops {
+    invariant count <= at and count == range_list(0, at).count(done => is_off_line(path, done, sex))
+
     parent = match hop.relation {
       :parent => hop.person
       :child => path.person(at)
@@ -77,23 +154,52 @@ data Entrant { candidate: Candidate, traits: Traits }
 
 // Takes in candidates one path at a time, and keeps the two that decide the matter.
 pub type Contest {
-  preferences: List<Preference>,
+  pub readonly preferences: List<Preference>,
+  pub readonly candidates: ProofOnly<List<Candidate>> = proof_only([]),
   leader: Entrant? = none,  // No candidate is ahead of this one.
   rival: Entrant? = none,   // The foremost of those that have another term.
 }
+  claim are_foremost(@preferences, @candidates, @leader, @rival)
 
 pub fn Contest.new(preferences: [Preference]) -> Contest {
+  claim result.preferences == preferences and result.candidates.is_empty()
+
   Contest { preferences: copy preferences }
 }
 
 // Enters the path with each of the terms that these steps conclude.
 pub fn Contest.add_path(edit self, path: Path, conclusions: [Step]) {
+  claim @preferences == old @preferences
+  claim every one: Candidate {
+    @candidates.has(one)
+      == ((old @candidates).has(one)
+        or (one.path == path and kinship.has_term(conclusions, one.term)))
+  }
+
   first = conclusions.first() else return
   traits = Traits.of(path, first.term)
-  for conclusion in conclusions { @add(path, Traits { ..traits, term: conclusion.term }) }
+  for at, conclusion in conclusions {
+    invariant @preferences == old @preferences
+    invariant every one: Candidate {
+      @candidates.has(one)
+        == ((old @candidates).has(one)
+          or (one.path == path and kinship.has_term(conclusions[..at], one.term)))
+    }
+
+    @add(path, Traits { ..traits, term: conclusion.term })
+  }
 }
 
 fn Contest.add(edit self, path: Path, traits: Traits) {
+  proved require traits.are_of(Candidate { path, term: traits.term })
+  claim @preferences == old @preferences
+  claim @candidates == old @candidates + [Candidate { path, term: traits.term }]
+
+  spec new = Entrant { candidate: Candidate { path, term: traits.term }, traits }
+  proof takes_its_place(@preferences, @candidates, new, @leader else new)
+  proof takes_its_place(@preferences, @candidates, new, @rival else new)
+  proof gaps_agree(@preferences, @preferences.size, new.candidate, new.candidate, new.candidate)
+  @candidates = proof_only(@candidates + [new.candidate])
   if @rival is some(rival) and not is_ahead(@preferences, traits, rival.traits) { return }
 
   is_new_term = @leader?.traits.term != traits.term
@@ -111,7 +217,20 @@ pub data Winner { candidate: Candidate, position: Size }
 
 // It's none unless the candidates have several terms, and the list leaves only one.
 pub fn Contest.winner(self) -> Winner? {
+  claim (result is not none) == chooses(@preferences, @candidates)
+  claim if result is some(won) {
+    is_winner(@preferences, @candidates, won.candidate, won.position)
+  }
+
+  // No term loses by luck.
+  claim if result is some(won) {
+    every other in @candidates {
+      if other.term != won.candidate.term { favors(@preferences, won.candidate, other) }
+    }
+  }
+
   (leader, rival) = (try @leader, try @rival)
+  proof rival_decides(@preferences, @candidates, leader, rival)
   at = try deciding(@preferences, leader.traits, rival.traits)
   Winner { candidate: leader.candidate, position: at + 1 }
 }
