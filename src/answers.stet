@@ -47,6 +47,12 @@ spec fn Answer.span(self) -> Span {
   Span { from_id: @speaker.id, to_id: @relative.id, max_links: @max_links }
 }
 
+// Whether the term is one of its `terms`, or is set aside.
+pub spec fn Answer.lists(self, term: TermId) -> Bool {
+  (any shown in @terms { shown.term.id == term })
+    or (@set_aside is some(others) and any other in others { other.id == term })
+}
+
 fn ask(
   _: SignedIn<Text>,
   request: http.Request,
@@ -72,8 +78,9 @@ pub fn answer(
     result.speaker.id == speaker_id and result.relative.id == relative_id
   }
 
-  // Each term comes with the shortest path that gives it, and with steps that justify it.
-  claim if succeeds {
+  // Each term comes with the shortest path that gives it, and with steps that justify it. A
+  // preferred term's path is the list's choice, which is claimed below.
+  claim if succeeds and result.outcome is not :preferred {
     every shown in result.terms {
       any finding: Finding {
         shown.shows(finding) and known.bears_out(result.span(), finding)
@@ -84,6 +91,10 @@ pub fn answer(
   // It's spelled as it was loaded, unless that mentions a withheld name.
   claim if succeeds {
     every shown in result.terms { shown.term.is_spelled_from(known.terms, known.screen) }
+  }
+
+  claim if succeeds and result.set_aside is some(others) {
+    every other in others { other.is_spelled_from(known.terms, known.screen) }
   }
 
   // A ruling settles the matter exactly when a path gives its term. Otherwise no term is left out.
@@ -99,10 +110,40 @@ pub fn answer(
 
   claim if succeeds and result.outcome is not :settled {
     every path: Path, term: TermId {
-      if known.gives(result.span(), path, term) {
-        any shown in result.terms { shown.term.id == term }
-      }
+      if known.gives(result.span(), path, term) { result.lists(term) }
     }
+  }
+
+  // Failing a ruling, a term is preferred exactly when the list chooses one among all of the paths.
+  claim if succeeds and result.outcome is not :settled {
+    known.decides(result.span(), result.outcome is :preferred)
+  }
+
+  // It's the only term, and comes with the path that the list left and steps that justify it.
+  claim if succeeds and result.outcome is :preferred {
+    result.terms.size == 1 and result.preference is some(reason) and any finding: Finding {
+      result.terms[0].shows(finding)
+        and known.justifies(result.span(), finding)
+        and known.prefers(result.span(), finding, reason.position)
+    }
+  }
+
+  claim if succeeds and result.preference is some(reason) {
+    known.preferences.get(reason.position - 1) is some(listed)
+      and listed.is_shown_as(reason.entry.value, known.screen)
+  }
+
+  // Only other terms that a path gives are set aside, and only when one is preferred.
+  claim if succeeds and result.set_aside is some(others) {
+    every other in others {
+      other.id != result.terms[0].term.id
+        and any path: Path { known.gives(result.span(), path, other.id) }
+    }
+  }
+
+  claim if succeeds {
+    (result.outcome is :preferred) == (result.set_aside is not none)
+      and (result.outcome is :preferred) == (result.preference is not none)
   }
 
   // Nobody is told that there's no path if there's one of the length that they asked for.
@@ -124,11 +165,21 @@ pub fn answer(
 
   found = survey_for(known, ruling, speaker_id, relative_id, asked)
   Verdict { outcome, findings, position, set_aside } = found.verdict(ruling?.term_id)
+  spec span = Span { from_id: speaker_id, to_id: relative_id, max_links: found.max_links }
+  prove if outcome is not :preferred {
+    every finding in findings { known.bears_out(span, finding) }
+  }
+
+  prove every term: TermId {
+    survey.lists(found.findings, term) == any path: Path { known.gives(span, path, term) }
+  }
+
   unnamed_path = if outcome is :no_term { found.shortest_path } else { none }
 
   directory = known.directory()
   terms = findings.map(finding => directory.explain(finding))
   prove every shown in terms { shown.term.is_spelled_from(known.terms, known.screen) }
+  prove every at, shown in terms { shown.shows(findings[at]) }
   Answer {
     speaker: directory.person(speaker_id),
     relative: directory.person(relative_id),
@@ -138,14 +189,18 @@ pub fn answer(
     terms,
     unnamed_path: unnamed_path.map(path => directory.path(path)),
     preference: position.map(each => reason_at(known, each)),
-    set_aside: set_aside.map(ids => ids.map(id => directory.term(id))),
+    set_aside: set_aside.map(ids => directory.term_views(ids)),
     ruling: if outcome is :settled { ruling.map(each => each.view(known.screen)) } else { none },
     has_lapsed_ruling: ruling is not none and outcome is not :settled,
   }
 }
 
 fn reason_at(known: Community, position: Size) -> Reason {
-  Reason { position, entry: Flat(preferences.view(known.preferences[position - 1], known.screen)) }
+  claim result.position == position
+  claim known.preferences.get(position - 1) is some(listed)
+    and listed.is_shown_as(result.entry.value, known.screen)
+
+  Reason { position, entry: Flat(known.preferences[position - 1].view(known.screen)) }
 }
 
 // Searches as far as was asked, or as far as the ruling needs if that's further.
@@ -156,6 +211,19 @@ fn survey_for(
   relative_id: Int,
   asked: MaxLinks?,
 ) -> Survey {
+  claim if succeeds { known.is_surveyed(speaker_id, relative_id, result) }
+  claim if succeeds { known.is_heeded(speaker_id, relative_id, result) }
+  claim if succeeds {
+    result.max_links >= max(asked else 1, ruling?.path_links else 1)
+  }
+
+  claim if succeeds {
+    result.is_cut_short == (asked is none and result.max_links < 8)
+  }
+
+  claim if succeeds and result.shortest_path is none { result.max_links >= (asked else 8) }
+  claim if fails error.Error { status: 422, reason, .. } { community.is_good_advice(reason, asked) }
+
   reach = Reach(asked, ruling?.path_links)
   found = known.survey(speaker_id, relative_id, reach)
   ruled = ruling else return found

@@ -6,7 +6,8 @@ import ./explanation { Directory }
 import ./family { Bounds, Family, Link, Path, Span, TooManyPaths }
 import ./kinship { Rulebook, TermId }
 import ./people { PersonRow }
-import ./preferences { PreferenceRow }
+import ./preferences { Listed }
+import ./priority { Candidate, Candidates, Preference }
 import ./rules
 import ./screen { Screen }
 import ./survey { Finding, Survey }
@@ -53,7 +54,7 @@ pub type Community {
   links: List<Link>,
   pub readonly terms: List<TermRow>,
   rulebook: Rulebook,
-  pub readonly preferences: List<PreferenceRow>,
+  pub readonly preferences: List<Listed>,
   pub readonly screen: Screen,
 }
 
@@ -71,6 +72,8 @@ pub fn Community.load(edit tx: Tx) -> Community {
   }
 }
 
+pub fn Community.list(self) -> List<Preference> { @preferences.map(each => each.preference) }
+
 // Whether the path joins the span's two people by links that families entered.
 pub spec fn Community.joins(self, span: Span, path: Path) -> Bool {
   family.is_path_for(@people.map(person => person.facts), @links, span, path)
@@ -81,13 +84,17 @@ pub spec fn Community.gives(self, span: Span, path: Path, term: TermId) -> Bool 
   @joins(span, path) and kinship.supports(@rulebook.rules, path, 0, path.hops.size, term)
 }
 
-// Whether no shorter path gives the finding's term than its own, which its steps explain.
-pub spec fn Community.bears_out(self, span: Span, finding: Finding) -> Bool {
+// Whether the finding's path gives its term, and its steps explain that.
+pub spec fn Community.justifies(self, span: Span, finding: Finding) -> Bool {
   @gives(span, finding.path, finding.term)
     and kinship.explains(@rulebook.rules, finding.path, finding.steps, finding.term)
-    and every path: Path {
-      if @gives(span, path, finding.term) { finding.path.hops.size <= path.hops.size }
-    }
+}
+
+// Whether, as well, no shorter path gives the term.
+pub spec fn Community.bears_out(self, span: Span, finding: Finding) -> Bool {
+  @justifies(span, finding) and every path: Path {
+    if @gives(span, path, finding.term) { finding.path.hops.size <= path.hops.size }
+  }
 }
 
 // Whether the survey has every term that a path of its length gives, and no other.
@@ -100,9 +107,43 @@ pub spec fn Community.is_surveyed(self, from_id: Int, to_id: Int, found: Survey)
     and (found.shortest_path is none) == not any path: Path { @joins(span, path) }
 }
 
+// Whether these are all of the span's paths, each with every term that it gives.
+spec fn Community.has_candidates(self, span: Span, given: Candidates) -> Bool {
+  every one: Candidate { given.all.has(one) == @gives(span, one.path, one.term) }
+}
+
+// Whether `is_chosen` is right about the list leaving only one of several terms among those.
+pub spec fn Community.decides(self, span: Span, is_chosen: Bool) -> Bool {
+  opaque
+
+  any given: Candidates {
+    @has_candidates(span, given) and priority.chooses(@list(), given.all) == is_chosen
+  }
+}
+
+// Whether the finding has a shortest path that the list leaves, and `position` is what decided it.
+pub spec fn Community.prefers(self, span: Span, finding: Finding, position: Int) -> Bool {
+  opaque
+
+  any given: Candidates {
+    @has_candidates(span, given)
+      and priority.is_winner(@list(), given.all, finding.candidate(), position)
+  }
+}
+
+// Whether the survey prefers just what the list chooses.
+pub spec fn Community.is_heeded(self, from_id: Int, to_id: Int, found: Survey) -> Bool {
+  span = Span { from_id, to_id, max_links: found.max_links }
+  @decides(span, found.preferred is not none)
+    and if found.preferred is some(preferred) {
+      @justifies(span, preferred.finding) and @prefers(span, preferred.finding, preferred.position)
+    }
+}
+
 // This can take seconds, so call it in `request.compute`.
 pub fn Community.survey(self, speaker_id: Int, relative_id: Int, reach: Reach) -> Survey {
   claim if succeeds { @is_surveyed(speaker_id, relative_id, result) }
+  claim if succeeds { @is_heeded(speaker_id, relative_id, result) }
   claim if succeeds { reach.min_links <= result.max_links <= reach.max_links }
   claim if succeeds { result.is_cut_short == (result.max_links < reach.max_links) }
   claim if succeeds and result.is_cut_short { result.shortest_path is not none }
@@ -115,7 +156,7 @@ pub fn Community.survey(self, speaker_id: Int, relative_id: Int, reach: Reach) -
 
   family = Family(@people.map(person => person.facts), @links)
   Reach { min_links, max_links, is_asked } = reach
-  (bounds, list) = (Bounds { max_links }, @preferences.map(row => preferences.meaning(row)))
+  (bounds, list) = (Bounds { max_links }, @list())
   survey.take_survey(
     family, @rulebook, speaker_id, relative_id, min_links, bounds, list,
   ) catch TooManyPaths(_) {

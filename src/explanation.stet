@@ -32,12 +32,27 @@ pub fn Directory.person(self, id: Int) -> PersonView {
   (@people.get(id) else panic("a path only has people who were loaded")).view(@screen)
 }
 
-pub fn Directory.term(self, id: TermId) -> TermView {
+fn Directory.term(self, id: TermId) -> TermView {
   claim result.id == id
     and @terms.get(id) is some(row)
     and @screen.shows_as(row.spelling, result.spelling)
 
   (@terms.get(id) else panic("a rule only has terms that were loaded")).view(@screen)
+}
+
+pub fn Directory.term_views(self, ids: [TermId]) -> List<TermView> {
+  claim every view in result { ids.has(view.id) }
+  claim every id in ids {
+    any view in result { view.id == id }
+  }
+
+  claim every terms: List<TermRow>, screen: Screen {
+    if @is_of(terms, screen) {
+      every view in result { view.is_spelled_from(terms, screen) }
+    }
+  }
+
+  ids.map(id => @term(id))
 }
 
 // The person is the parent, child, sibling or spouse of the one before.

@@ -39,7 +39,8 @@ pub data Entry<Note> {
 pub Entry<Note: Json> is Json { null_is_none = false }
 pub Entry<Note: Row> is Row
 
-pub type PreferenceRow = Entry<Written>
+// A preference that's in the list, with the row that it was loaded from.
+pub data Listed { preference: Preference, row: Entry<Written> }
 
 // The note is null if it has a withheld name in it, and left out if there's none.
 pub type PreferenceView = Entry<Text?>
@@ -60,30 +61,40 @@ table Kind.usage(self) -> error.Sentence {
   :term    => "a term preference takes term_id, and has no sex"
 }
 
-pub fn meaning(row: PreferenceRow) -> Preference {
-  aim = row.aim() else panic("the table's check gives a preference the fields of its kind")
-  Preference { aim, within: row.within }
-}
+pub fn Listed.view(self, screen: Screen) -> PreferenceView {
+  claim @is_shown_as(result, screen)
 
-pub fn view(row: PreferenceRow, screen: Screen) -> PreferenceView {
   PreferenceView {
-    kind: row.kind,
-    sex: row.sex,
-    term_id: row.term_id,
-    within: row.within,
-    note: if row.note is some(note) { some(note.through(screen)) } else { none },
+    kind: @row.kind,
+    sex: @row.sex,
+    term_id: @row.term_id,
+    within: @row.within,
+    note: if @row.note is some(note) { some(note.through(screen)) } else { none },
   }
 }
 
-pub fn load(edit tx: Tx) -> List<PreferenceRow> {
-  tx.all<PreferenceRow>("select * from {access.preferences()} order by position")
+pub spec fn Listed.is_shown_as(self, view: PreferenceView, screen: Screen) -> Bool {
+  (view.kind, view.sex, view.term_id, view.within)
+      == (@row.kind, @row.sex, @row.term_id, @row.within)
+    and match @row.note {
+      some(note) => view.note is some(shown) and screen.shows_as(note, shown)
+      none => view.note is none
+    }
+}
+
+pub fn load(edit tx: Tx) -> List<Listed> {
+  rows = tx.all<Entry<Written>>("select * from {access.preferences()} order by position")
+  rows.map(row => {
+    aim = row.aim() else panic("the table's check gives a preference the fields of its kind")
+    Listed { preference: Preference { aim, within: row.within }, row }
+  })
 }
 
 data ListView is Json { preferences: List<PreferenceView> }
 
 fn show_list(_: SignedIn<Text>, edit tx: Tx) -> ListView {
   screen = withholding.load_screen(edit tx)
-  ListView { preferences: load(edit tx).map(row => view(row, screen)) }
+  ListView { preferences: load(edit tx).map(listed => listed.view(screen)) }
 }
 
 type Entries = List<Entry<Remark>> where it.size <= 20, "must have up to 20 preferences"

@@ -22,6 +22,9 @@ pub data Candidate { path: Path, term: TermId }
 // This is the definition that a Contest is proved to follow. It asks only which candidates there
 // are, so their order can't matter.
 
+// With this, a claim can speak of candidates however many there are.
+pub spec data Candidates { all: List<Candidate> }
+
 // Whether the candidate is left once the first `count` preferences have been applied in turn.
 pub spec fn is_left(list: [Preference], count: Int, all: [Candidate], one: Candidate) -> Bool {
   decreases count

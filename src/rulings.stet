@@ -83,8 +83,8 @@ fn settle(
     """))
 }
 
-// With no `max_links`, this finds any term that a learner is shown, so it heeds the standing
-// ruling.
+// With no `max_links`, this finds any term that a learner is shown, even one that's set aside, so
+// it heeds the standing ruling.
 fn find_choice(
   known: Community,
   standing: Ruling?,
@@ -100,7 +100,7 @@ fn find_choice(
 
   claim if choice.max_links is none
       and answers.answer(known, standing, speaker_id, relative_id, none) returns answer
-      and (any shown in answer.terms { shown.term.id == choice.term_id }) {
+      and answer.lists(choice.term_id) {
     succeeds and result is not none
   }
 

@@ -1,7 +1,7 @@
 // Gathers the terms that all of the paths between two people give.
 import ./family { Bounds, Family, Path, Span, TooManyPaths }
 import ./kinship { Rulebook, Step, TermId }
-import ./priority { Candidate, Contest, Preference, Winner }
+import ./priority { Candidate, Candidates, Contest, Preference, Winner }
 
 // A term, with the shortest of the paths that give it, and the steps that reduce that path.
 pub data Finding { term: TermId, path: Path, steps: List<Step>, path_count: Size }
@@ -9,6 +9,8 @@ pub data Finding { term: TermId, path: Path, steps: List<Step>, path_count: Size
 // The term that the custodians' list puts first. Its path is the shortest that the list left, and
 // `position` says which preference decided it.
 pub data Preferred { finding: Finding, position: Size }
+
+pub spec fn Finding.candidate(self) -> Candidate { Candidate { path: @path, term: @term } }
 
 pub data Survey {
   max_links: Size,               // Every path of up to this many links was taken in.
@@ -54,6 +56,18 @@ pub fn take_survey(
   claim if succeeds { result.is_cut_short == (result.max_links < bounds.max_links) }
   claim if succeeds and result.is_cut_short { result.shortest_path is not none }
 
+  // The list chooses among all of the paths, each with every term that it gives.
+  claim if succeeds {
+    span = Span { from_id: speaker_id, to_id: relative_id, max_links: result.max_links }
+    any given: Candidates {
+      are_candidates(family, rulebook, span, given) and result.follows(preferences, given)
+    }
+  }
+
+  claim if succeeds and result.preferred is some(preferred) {
+    is_explained(preferred.finding, rulebook)
+  }
+
   // Reducing a path costs far more than finding it, so first see how far the search can go.
   max_links = family.searchable_length(speaker_id, relative_id, min_links, bounds)
   var search = family.search(speaker_id, relative_id, Bounds { ..bounds, max_links })
@@ -68,6 +82,17 @@ pub fn take_survey(
       }
     }
 
+    invariant contest.preferences == preferences
+    invariant every one in contest.candidates {
+      family.joins(span, one.path) and is_given(rulebook, one)
+    }
+
+    invariant every one: Candidate {
+      if family.joins(span, one.path) and is_given(rulebook, one) {
+        search.has_ahead(one.path) or contest.candidates.has(one)
+      }
+    }
+
     survey.add_path(edit contest, rulebook, search.path)
   }
 
@@ -76,11 +101,21 @@ pub fn take_survey(
   if survey.is_cut_short and survey.shortest_path is none { fail TooManyPaths {} }
 
   survey.findings.sort_by(finding => (finding.path.hops.size, finding.term))
-  if contest.winner() is some(winner) { survey.preferred = survey.explain(rulebook, winner) }
+  survey.preferred = if contest.winner() is some(winner) {
+    survey.explain(rulebook, winner)
+  } else {
+    none
+  }
+
+  spec entered = Candidates { all: contest.candidates }
+  prove are_candidates(family, rulebook, span, entered) and survey.follows(preferences, entered)
   survey
 }
 
 fn Survey.explain(self, rulebook: Rulebook, winner: Winner) -> Preferred {
+  claim result.finding.candidate() == winner.candidate and result.position == winner.position
+  claim is_explained(result.finding, rulebook)
+
   Candidate { path, term } = winner.candidate
   found = @finding(term) else panic("a candidate's term was found")
   chart = rulebook.reduce(path)
@@ -89,6 +124,28 @@ fn Survey.explain(self, rulebook: Rulebook, winner: Winner) -> Preferred {
 
   finding = Finding { term, path, steps: chart.explain(conclusion), path_count: found.path_count }
   Preferred { finding, position: winner.position }
+}
+
+spec fn is_given(rulebook: Rulebook, one: Candidate) -> Bool {
+  kinship.supports(rulebook.rules, one.path, 0, one.path.hops.size, one.term)
+}
+
+spec fn are_candidates(family: Family, rulebook: Rulebook, span: Span, given: Candidates) -> Bool {
+  every one: Candidate {
+    given.all.has(one) == (family.joins(span, one.path) and is_given(rulebook, one))
+  }
+}
+
+spec fn is_explained(finding: Finding, rulebook: Rulebook) -> Bool {
+  kinship.explains(rulebook.rules, finding.path, finding.steps, finding.term)
+}
+
+// Whether a term is preferred exactly when the list chooses one, and it's the one that's chosen.
+pub spec fn Survey.follows(self, list: [Preference], given: Candidates) -> Bool {
+  (@preferred is not none) == priority.chooses(list, given.all)
+    and if @preferred is some(preferred) {
+      priority.is_winner(list, given.all, preferred.finding.candidate(), preferred.position)
+    }
 }
 
 pub spec fn lists(findings: [Finding], term: TermId) -> Bool {
@@ -132,6 +189,12 @@ fn Survey.add_path(edit self, edit contest: Contest, rulebook: Rulebook, path: P
     lists(@findings, term)
       == (lists(old @findings, term)
         or kinship.supports(rulebook.rules, path, 0, path.hops.size, term))
+  }
+
+  claim contest.preferences == old contest.preferences
+  claim every one: Candidate {
+    contest.candidates.has(one)
+      == ((old contest.candidates).has(one) or (one.path == path and is_given(rulebook, one)))
   }
 
   claim @has_taken_in(rulebook, path)
@@ -202,14 +265,27 @@ pub fn Survey.verdict(self, ruled: TermId?) -> Verdict {
   claim (result.outcome is :settled) == (ruled is some(term) and lists(@findings, term))
   claim if result.outcome is :settled {
     result.findings.size == 1 and result.findings[0].term == ruled
+  } else if @preferred is some(preferred) {
+    result.outcome is :preferred
+      and result.findings == [preferred.finding]
+      and result.position == preferred.position
+      and result.set_aside is some(others)
+      and every term: TermId {
+        others.has(term) == (lists(@findings, term) and term != preferred.finding.term)
+      }
   } else {
-    result.findings == @findings
+    result.outcome is not :preferred and result.findings == @findings
   }
+
+  claim if result.outcome is not :preferred { result.position is none and result.set_aside is none }
 
   // Whatever a custodian has ruled, a learner isn't taught a term that wasn't found, or left with
   // none.
-  claim every finding in result.findings { @findings.has(finding) }
-  claim result.findings.is_empty() == @findings.is_empty()
+  claim every finding in result.findings {
+    @findings.has(finding) or finding == @preferred?.finding
+  }
+
+  claim result.findings.is_empty() == (@findings.is_empty() and @preferred is none)
   claim if result.outcome is :no_path { @shortest_path is none }
 
   if @findings.first_where(finding => finding.term == ruled) is some(chosen) {
