@@ -71,9 +71,11 @@ Each takes a bearer token. An account's role is `learner`, `family` or `custodia
 | `POST /terms`, `PATCH` or `DELETE /terms/:id` | custodian | `spelling`, `meaning?` |
 | `POST /rules`, `DELETE /rules/:id` | custodian | See below |
 | `PUT` or `DELETE /rulings/:speaker/:relative` | custodian | `term_id`, `note?`, `max_links?` |
+| `GET /preferences` | any account | |
+| `PUT /preferences` | custodian | `preferences`, the whole list. See below |
 | `POST /accounts`, `POST` or `DELETE /accounts/:id/token` | the admin | `role` |
 
-An answer's `outcome` is `one_term`, `several_terms`, `settled`, `no_term` or `no_path`. Each of its `terms` has the shortest `path` that gives it, the `steps` with the rule for each, and a `path_count`. For `no_term`, `unnamed_path` shows the shortest path, so that a custodian can see which rule is missing.
+An answer's `outcome` is `one_term`, `several_terms`, `preferred`, `settled`, `no_term` or `no_path`. Each of its `terms` has the shortest `path` that gives it, unless a preference chose another, the `steps` with the rule for each, and a `path_count`. For `no_term`, `unnamed_path` shows the shortest path, so that a custodian can see which rule is missing.
 
 An answer comes from all of the paths of up to its `max_links` links. A request that gives no `max_links` is searched to the greatest length, 8 at most, that can be searched in full. If that's under 8, `is_cut_short` is true, since longer paths might give other terms. The reply is 422 `too_many_paths` if the search can't get as far as the shortest path between the two, their ruling's path, or a `max_links` that was given. A ruling is checked in the same way.
 
@@ -86,36 +88,62 @@ An answer comes from all of the paths of up to its `max_links` links. A request 
 
 Terms are given by id. A rule's `when` may require a `speaker_sex`, a `relative_sex`, a `via_sex` for the relative in the middle, and a `relative_age` of `older` or `younger` than the speaker.
 
+## Preferences
+Where paths give different terms, custodians can say once which comes first, in one ordered list of up to 20 preferences. This one says that the closest tie counts, and then the mother's line:
+
+```sh
+api PUT /preferences '{"preferences":[{"kind":"closest"},{"kind":"line","sex":"female"}]}'
+```
+
+| `kind` | It needs | It keeps |
+|-|-|-|
+| `closest` | | The paths with the fewest links |
+| `line` | `sex` | The paths with the fewest parent or child links whose parent isn't entered as that sex. A missing sex counts against a path |
+| `term` | `term_id` | That term, by any path that gives it |
+
+Each may also have `within`, from 1 to 12, and a `note`, which is null in a reply if it has a withheld name in it.
+
+The list is used only where the outcome would be `several_terms`, so a ruling that settles the pair comes first. A candidate is a path with one term that it gives, and each preference is applied in turn to the candidates that are left. It looks only at those of up to `within` links, and a `term` preference only at those with its term. If there are none, it's passed over. Otherwise it keeps the best of them, with any ties, and drops every other candidate.
+
+If several terms are left, the answer is `several_terms`, with all of the terms, even those that were dropped. If one is left, the outcome is `preferred`:
+- `terms` has only that term, with the `path` and `steps` of the shortest candidate left. Its `path_count` counts every path that gives it.
+- `preference` is the first one after which only that term was left, as the list shows it, with its `position`, counting from 1.
+- `set_aside` has the other terms, each with its `id`, `spelling` and `meaning`. A custodian can still rule for any of them.
+
+**A shorter search may prefer another term.** The list chooses only among the paths of up to the answer's `max_links`, and never changes how far a search goes. So the term may differ if a question gives a lower `max_links`, or if its search is cut short.
+
 ## What's proved, and what's only tested
-The proofs start from the people, links, rules, terms and withheld names as they were loaded, and end at the answer just before it's written as JSON. They cover the answers that are given, and don't say that a question gets one.
+The proofs start from the people, links, rules, terms, preferences and withheld names as they were loaded, and end at the answer just before it's written as JSON. They cover the answers that are given, and don't say that a question gets one.
 
 These are proved:
-- Each term in an answer comes with a path from the speaker to the relative, which follows only links that were entered and meets nobody twice. The rules support the term along that path, and no shorter path gives it.
-- An answer has every term that any path gives, up to the length that it states. The exception is a ruling, which settles the matter exactly when one of those paths gives its term, and then just that term is shown.
+- Each of an answer's `terms` comes with a path from the speaker to the relative, which follows only links that were entered and meets nobody twice. The rules support the term along that path, and no shorter path gives it unless it's preferred.
+- An answer has every term that any path gives, up to the length that it states, in `terms` or in `set_aside`. The exception is a ruling, which settles the matter exactly when one of those paths gives its term, whatever the preferences are, and then just that term is shown.
+- Otherwise the outcome is `preferred` exactly when those paths give several terms, and applying each preference in turn leaves one. The path shown is a shortest one left, and `position` is the first after which no other term was left. That's proved against a separate definition, in which neither the order of the paths nor the size of an id plays a part. Only such an answer has `preference` and `set_aside`, and `set_aside` has only other terms that a path gives.
 - A condition on sex or age is met only if that fact was entered.
 - Each step follows by the rule that it cites, from a link of the path or from earlier steps, and the last gives the term for the whole path. That covers a step's ids, and not its sentence.
-- A term's `spelling` in an answer is the loaded one byte for byte, or null exactly when it mentions a withheld name. A term's meaning, a person's name and a ruling's note are put in their views in the same way.
+- A term's `spelling` in an answer is the loaded one byte for byte, or null exactly when it mentions a withheld name. A term's meaning, a person's name and a ruling's or a preference's note are put in their views in the same way.
 - A search goes at least as far as a given `max_links` and a ruling's path. `is_cut_short` is true exactly when no `max_links` was given and it went less than 8 links.
 - A ruling that settles a question with no `max_links` settles it with any `max_links`, and isn't said to have lapsed.
 - The outcome is `no_path` only if there's no path within the given `max_links`, or within 8. That a search which was cut short has found a path is checked on every call.
-- A ruling is accepted only for a term that a path gives. One with no `max_links` is accepted for any term that a question with no `max_links` shows, on the same data. One with a `max_links` isn't called unsupported if a path of that length gives its term.
+- A ruling is accepted only for a term that a path gives. One with no `max_links` is accepted for any term that a question with no `max_links` shows or sets aside, on the same data. One with a `max_links` isn't called unsupported if a path of that length gives its term.
 - A text is held back exactly when a run of its whole words has the letters of a withheld name, either as it was typed or once it's put in ordinary letters. A word also ends where a letter meets a digit. That's proved against a separate definition of words and letters, which trusts the unicode library for case, accents and what a letter is. Putting it in ordinary letters is only tested.
 - Of a person's saved forms, the ones chosen to be taken back are exactly those that match a form in the request and don't match the person's own name. Of the forms that a family lists, each is chosen to be saved unless it matches one that's saved or chosen already, and then it isn't. Which forms match, and finding, saving and deleting their rows, are only tested.
 - A refusal for too many paths, to a question or a ruling, mentions `max_links` exactly when one was given.
 
 The compiler checks that the names, spellings, meanings and notes that are loaded for a reply can be read only through a screen, and that only the module which loads the withheld names can make one. New SQL could still read one as plain text, which is left to the tests.
 
-These are checked at run time, by the database or in the request's transaction: that nobody is their own ancestor, that a withheld name isn't changed, that what a ruling or a rule uses isn't removed, and the quotas, including an account's 500 forms.
+These are checked at run time, by the database or in the request's transaction: that nobody is their own ancestor, that a withheld name isn't changed, that what a ruling, a rule or a preference uses isn't removed, and the quotas, including an account's 500 forms.
 
 These are only tested:
 - That a search goes to the greatest length that it can, and is refused only when it has to be, which is compared with trying each length in turn.
-- `path_count`, `unnamed_path`, that `has_lapsed_ruling` is set when it should be, the order of the terms, and the choice among `one_term`, `several_terms` and `no_term`. The paths are also compared with a plain search, at up to 12 links.
+- `path_count`, `unnamed_path`, that `has_lapsed_ruling` is set when it should be, the order of the terms and of `set_aside`, and the choice among `one_term`, `several_terms` and `no_term`. The paths are also compared with a plain search, at up to 12 links.
+- That a list of preferences changes nothing else in an answer, nor what's refused. Generated lists are sent for generated communities, and the answers are compared with a plain model and with those for an empty list.
 - The wording of an explanation, including the names and the spellings in it, and that its words don't join up to spell a withheld name. Each run of a sentence's words is withheld in turn.
 - Loading and saving, and passing a request and its ruling to the proved code. The answers for generated communities are compared with what was sent, and generated spellings are followed from entry to reply.
 - That the screen ignores case and accents, which is tried for each cased letter and compared with a plain model, that it ignores styles such as full-width, which is tried for each styled letter, and that the right letters are saved with a withheld name.
 - That two forms match if they differ only in case, accents, spaces, punctuation or style, that taking one back shows nothing else, and which account a form counts against. Generated runs of withholding, taking back and releasing are compared with plain models, and other tests start from rows that earlier releases saved.
 - That no reply shows a withheld name. One test searches each route's replies for it, as each role but the admin, and finds new routes by itself, though not every refusal. Another withholds two different names, and expects all four roles to get the same replies to a fixed list of reads and refused writes. Someone who guesses a name can still confirm it, as by entering a namesake and seeing that hidden.
 - Who may do what. A test tries each route as each role, and others test the admin's routes.
-- Writes at the same time, retries, and a community that fills every quota. There, a question takes about a quarter of a second, and one among 399 siblings, with millions of dead ends, takes one or two seconds. Rules that give each link many terms can make one far slower, as NOTES.md says.
+- Writes at the same time, retries, and a community that fills every quota. There, a question takes about a quarter of a second, and one among 399 siblings, with millions of dead ends, takes one or two seconds. Rules that give each link many terms can make one far slower, as NOTES.md says. Timed by hand, a full list of preferences made a question up to 1.7 times as slow, and usually far less.
 
-NOTES.md has an open question, and the smaller rules.
+NOTES.md has the rules that must always hold, and the smaller ones.
