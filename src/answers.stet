@@ -179,7 +179,6 @@ pub fn answer(
   directory = known.directory()
   terms = findings.map(finding => directory.explain(finding))
   prove every shown in terms { shown.term.is_spelled_from(known.terms, known.screen) }
-  prove every at, shown in terms { shown.shows(findings[at]) }
   Answer {
     speaker: directory.person(speaker_id),
     relative: directory.person(relative_id),

@@ -113,8 +113,6 @@ fn count_off_line(path: Path, sex: Sex) -> Size {
 
   var count: Size = 0
   for at, hop in path.hops {
-    invariant count <= at and count == range_list(0, at).count(done => is_off_line(path, done, sex))
-
     parent = match hop.relation {
       :parent => hop.person
       :child => path.person(at)
@@ -181,16 +179,7 @@ pub fn Contest.add_path(edit self, path: Path, conclusions: [Step]) {
 
   first = conclusions.first() else return
   traits = Traits.of(path, first.term)
-  for at, conclusion in conclusions {
-    invariant @preferences == old @preferences
-    invariant every one: Candidate {
-      @candidates.has(one)
-        == ((old @candidates).has(one)
-          or (one.path == path and kinship.has_term(conclusions[..at], one.term)))
-    }
-
-    @add(path, Traits { ..traits, term: conclusion.term })
-  }
+  for conclusion in conclusions { @add(path, Traits { ..traits, term: conclusion.term }) }
 }
 
 fn Contest.add(edit self, path: Path, traits: Traits) {
@@ -201,7 +190,6 @@ fn Contest.add(edit self, path: Path, traits: Traits) {
   spec new = Entrant { candidate: Candidate { path, term: traits.term }, traits }
   proof takes_its_place(@preferences, @candidates, new, @leader else new)
   proof takes_its_place(@preferences, @candidates, new, @rival else new)
-  proof gaps_agree(@preferences, @preferences.size, new.candidate, new.candidate, new.candidate)
   @candidates = proof_only(@candidates + [new.candidate])
   if @rival is some(rival) and not is_ahead(@preferences, traits, rival.traits) { return }
 

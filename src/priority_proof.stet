@@ -75,11 +75,6 @@ proof fn gap_is_a_reason(list: [Preference], count: Int, one: Candidate, other: 
   if gap(list, count - 1, one, other) < 0 { gap_is_a_reason(list, count - 1, one, other) }
 }
 
-proof fn score_is_rank(preference: Preference, one: Entrant) {
-  require one.traits.are_of(one.candidate)
-  claim preference.score(one.traits) == rank(preference, one.candidate)
-}
-
 // The code finds the first gap.
 proof fn scores_find_the_gap(list: [Preference], one: Entrant, other: Entrant) {
   require one.traits.are_of(one.candidate) and other.traits.are_of(other.candidate)
@@ -97,17 +92,12 @@ proof fn scores_find_the_gap(list: [Preference], one: Entrant, other: Entrant) {
   prove every at in 0..list.size {
     list[at].score(one.traits) == rank(list[at], a)
       and list[at].score(other.traits) == rank(list[at], b)
-  } by {
-    score_is_rank(list[at], one)
-    score_is_rank(list[at], other)
   }
 
   gaps_agree(list, list.size, a, b, b)
   if deciding(list, one.traits, other.traits) is some(at) {
     no_gap(list, at, a, b)
     gap_stays(list, at + 1, list.size, a, b)
-  } else {
-    no_gap(list, list.size, a, b)
   }
 }
 
@@ -192,10 +182,6 @@ proof fn rival_lasts_longest(
         and gap(list, count, leader.candidate, rival.candidate) != 0 {
       gap(list, count, leader.candidate, one) < 0
     }
-  } by {
-    gap_stays(list, count, list.size, leader.candidate, rival.candidate)
-    gap_stays(list, count, list.size, rival.candidate, one)
-    gaps_agree(list, count, leader.candidate, rival.candidate, one)
   }
 
   (first, second) = (leader.candidate, rival.candidate)

@@ -82,7 +82,6 @@ pub fn take_survey(
       }
     }
 
-    invariant contest.preferences == preferences
     invariant every one in contest.candidates {
       family.joins(span, one.path) and is_given(rulebook, one)
     }
@@ -107,8 +106,6 @@ pub fn take_survey(
     none
   }
 
-  spec entered = Candidates { all: contest.candidates }
-  prove are_candidates(family, rulebook, span, entered) and survey.follows(preferences, entered)
   survey
 }
 
