@@ -8,7 +8,8 @@ There are none.
 2. A term is spelled exactly as its custodian entered it.
 3. I see every term that any path gives, up to the length that the answer states, unless a custodian
    has settled which one I use. If one is preferred, all of the others are in `set_aside`.
-4. A withheld name never appears, even inside an explanation.
+4. A withheld name never appears, even inside an explanation, and can't be spelled out by looking
+   people up.
 5. Only custodians change terms, rules, rulings and preferences, or release a withheld name or a
    form of it.
 6. Another family can't change or remove the people whom my family entered.
@@ -22,6 +23,8 @@ There are none.
 12. Only the custodians' list prefers a term. A tie between terms is never broken by ids, or by the
     order in which things were entered.
 13. A ruling that settles a pair is never overridden by a preference.
+14. Looking people up by name never lists someone whose name doesn't match.
+15. Paging through a lookup gives me each result once, whatever the `limit`.
 
 ## Other rules
 - Paths follow only the links that were entered, and pass through nobody twice. Two children of one
@@ -75,6 +78,15 @@ There are none.
 - The service's own words, such as "so" and "child", are used even if one is a withheld name.
 - Someone can confirm a guess at a withheld name: a namesake whom they enter is hidden, and so is a
   name in a sentence where it would complete the withheld one.
+- A lookup by name never lists someone whose name is hidden, for any role, and they count toward no
+  page or `next`. That includes a namesake, even by a part of their name that isn't withheld. Otherwise
+  a name could be worked out a letter at a time, so rule 4 comes before listing everyone who matches.
+  The forms in `also` aren't looked up either.
+- In a lookup, any Unicode space splits what was typed, and so does a zero-width one. A symbol such as
+  "+", or a glottal stop written as "ʼ", counts as punctuation, as it does in a withheld name. Any
+  combining mark counts as an accent, including a vowel sign, so it's ignored and starts no word.
+- Two parts of a lookup may match the same word, so "nia ni" finds "Nia". Its 100 characters are counted
+  as they were typed, with any spaces and separate accents.
 - A custodian takes a form back from one person, whoever listed it. It has to match a whole form,
   ignoring case, accents, spaces, punctuation and style, and stays hidden if it's withheld for someone
   else. The reply is 204 whether or not the form was there, and 404 if the person isn't withheld.
