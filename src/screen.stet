@@ -65,7 +65,7 @@ spec fn part_of(c: Char) -> Part {
 
 // Gives full-width, bold or circled letters their ordinary forms, and makes each blank a space.
 // Symbols are left alone, since "Nia™" mustn't become the one word "NiaTM".
-fn unstyled(text: Str) -> Text {
+pub fn unstyled(text: Str) -> Text {
   var plain = ""
   for c in text.chars {
     if is_odd_blank(c) { plain.push(' ') } else { plain.add(ordinary_form(c)) }
@@ -168,6 +168,13 @@ pub fn letters_of(name: Str) -> List<u8> {
 }
 
 pub fn has_word(text: Str) -> Bool { not letters_of(text).is_empty() }
+
+// Whether the text has each part's letters in a row, from the start of one of its words. They may
+// stop inside that word, or run on into the next ones.
+pub fn has_parts(text: Str, parts: [List<u8>]) -> Bool {
+  words = Words.of(text)
+  parts.all(part => words.breaks.any(start => words.letters[start..].starts_with(part)))
+}
 
 pub type Screen { withheld: Set<List<u8>>, sizes: Set<Int> }
   claim every letters in @withheld { @sizes.has(letters.size) }
