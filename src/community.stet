@@ -61,7 +61,7 @@ pub type Community {
 // Links are in a fixed order, so that a question always gets the same explanation.
 pub fn Community.load(edit tx: Tx) -> Community {
   Community {
-    people: tx.all<PersonRow>("select id, sex, birth_year, name from {access.people()}"),
+    people: people.load(edit tx),
     links: tx.all<Link>(
       "select person_id, relation, relative_id from {access.links()} order by id"
     ),

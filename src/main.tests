@@ -1878,6 +1878,159 @@ test "the list that was sent chooses among all of the paths, and changes nothing
   })
 }
 
+// ## Looking a person up
+
+const namesakes: List<Text> = [
+  "Nia Orel",
+  "Tania Wen",
+  "Ṉiall Ma'ri",
+  "Ora-Nia M. Korrel",
+  "Ŋala Orel",
+  "Nia Orel",
+  "Tavi2",
+]
+
+// The scene is given the family that entered them, and a learner.
+fn with_namesakes(scene: fn(TestClient, TestClient)) {
+  with_server(() => {
+    family = new_account(:family)
+    expect add_named(family, namesakes) == [1, 2, 3, 4, 5, 6, 7]
+    scene(family, new_account(:learner))
+  })
+}
+
+fn look_up(client: TestClient, typed: Str, query: Str = "") -> Reply {
+  client.get("/people?name={typed.percent_encode()}{query}")
+}
+
+fn ids_in(reply: Reply) -> List<Int> {
+  expect reply.status() == 200
+  List.filled_by(reply.int_at("items.size"), i => reply.int_at("items.{i}.id"))
+}
+
+fn next_in(reply: Reply) -> Text? { json.parse(reply.body).at("next").opt_text() }
+
+fn found(client: TestClient, typed: Str) -> List<Int> {
+  reply = look_up(client, typed)
+  expect next_in(reply) is none
+  ids_in(reply)
+}
+
+// Follows `next` until there's none.
+fn pages_found(client: TestClient, typed: Str, limit: Int) -> List<List<Int>> {
+  var reply = look_up(client, typed, "&limit={limit}"), pages: List<List<Int>> = [ids_in(reply)]
+  while next_in(reply) is some(after) {
+    reply = look_up(client, typed, "&limit={limit}&after={after}")
+    pages.push(ids_in(reply))
+  }
+
+  pages
+}
+
+test "any account finds people by the start of a word, in any case, accents or style" {
+  with_namesakes((family, learner) => {
+    for typed in ["nia", "NÍA", "ｎｉａ", "ⓝⓘⓐ", "ni_"] {
+      expect found(learner, typed) == [1, 3, 4, 6]
+    }
+
+    for typed in ["ania", "n%a"] { expect found(learner, typed) == [] }
+
+    for client in [family, new_account(:custodian), admin()] {
+      for typed in ["nia", "NÍA", "ｎｉａ", "ni_", "ania", "n%a"] {
+        expect as_line(look_up(client, typed)) == as_line(look_up(learner, typed))
+      }
+    }
+
+    expect look_up(anonymous(), "nia").status() == 401
+  })
+}
+
+test "a name has to have every part, in any order" {
+  with_namesakes((_, learner) => {
+    expect found(learner, "or") == [1, 4, 5, 6]
+    expect found(learner, "orel nia") == [1, 6] and found(learner, "orel - nia") == [1, 6]
+    expect found(learner, "korrel, nia") == [4] and found(learner, "nia zed") == []
+    expect ids_in(learner.get("/people?name=orel+nia")) == [1, 6]
+  })
+}
+
+test "a part may run on into the next words, and other letters stay different" {
+  with_namesakes((_, learner) => {
+    for typed in ["mari", "ma’ri", "ri"] { expect found(learner, typed) == [3] }
+    expect found(learner, "niaorel") == [1, 6] and found(learner, "orelnia") == []
+    expect found(learner, "2") == [7]
+    expect found(learner, "ŋa") == [5] and found(learner, "nga") == []
+  })
+}
+
+test "each page of a lookup is full but the last, which has no next" {
+  with_namesakes((_, learner) => {
+    expect pages_found(learner, "nia", limit: 3) == [[1, 3, 4], [6]]
+    expect pages_found(learner, "nia", limit: 2) == [[1, 3], [4, 6]]
+  })
+}
+
+test "a lookup has the form of the whole list, and takes the same limit and after" {
+  with_namesakes((family, learner) => {
+    expect family.patch("/people/1", `{"sex":"female","birth_year":1970}`).status() == 204
+    first = learner.get("/people?limit=1")
+    expect look_up(learner, "nia", "&limit=1").body == first.body
+    expect ids_in(look_up(learner, "nia", "&after={first.text_at("next")}")) == [3, 4, 6]
+    expect ids_in(look_up(learner, "nia", "&after=")) == [1, 3, 4, 6]
+
+    for query in ["limit=0", "limit=101", "after=3"] {
+      refusal = learner.get("/people?{query}")
+      expect refusal.status() == 400
+      for typed in ["nia", "zed"] {
+        expect as_line(look_up(learner, typed, "&{query}")) == as_line(refusal)
+      }
+    }
+  })
+}
+
+test "a lookup follows a person who's renamed or removed" {
+  with_namesakes((family, learner) => {
+    expect family.patch("/people/2", `{"name":"Niamh Wen"}`).status() == 204
+    expect family.delete("/people/6").status() == 204
+    expect found(learner, "nia") == [1, 2, 3, 4] and found(learner, "tania") == []
+  })
+}
+
+test "a lookup needs a letter or a digit, and up to 100 characters" {
+  with_namesakes((_, learner) => {
+    for bad in ["", "%", " - ", "a".repeat(101)] { expect look_up(learner, bad).status() == 400 }
+    for long in ["a".repeat(100), "ŋ".repeat(100)] { expect found(learner, long) == [] }
+    expect found(learner, "tavi\u{0}") == [7]
+    expect ids_in(learner.get("/people")) == [1, 2, 3, 4, 5, 6, 7]
+  })
+}
+
+test "people whom an earlier release saved are found" {
+  inserts: List<Sql> = ["insert into person (entered_by, name) values (1, 'Ora'), (1, 'Ṉiall')"]
+  test_db.run(main, database.Migrations.steps[..11], inserts: inserts, () => {
+    expect found(admin(), "nia") == [2]
+  })
+}
+
+test "a hidden name isn't found by any role, and leaves no trace in a page, until it's released" {
+  with_namesakes((family, learner) => {
+    custodian = new_account(:custodian)
+    expect put_forms(family, 6, ["Bibi", "Korrel"]).status() == 204
+    for client in [learner, family, custodian, admin()] {
+      // 1 is her namesake, and 4 has one of her forms in their name.
+      expect pages_found(client, "nia", limit: 1) == [[3]]
+      for typed in ["nia orel", "niao", "bibi", "ora"] {
+        expect as_line(look_up(client, typed)) == as_line(look_up(client, "zed"))
+      }
+    }
+
+    expect take_back(custodian, 6, ["Korrel"]).status() == 204
+    expect found(learner, "nia") == [3, 4]
+    expect custodian.delete("/withheld/6").status() == 204
+    expect found(learner, "nia") == [1, 3, 4, 6]
+  })
+}
+
 // ## Every reply
 
 test "a withheld name is in no reply to anyone, nor in the log" {
@@ -1894,10 +2047,13 @@ test "a withheld name is in no reply to anyone, nor in the log" {
       paths.push("/people/{from}/calls/{to}")
     }
 
+    paths.extend(["/people?name=Nia", "/people?name=young"])
     for path in paths { expect names_nia(sample.learner.get(path)) }
     expect sample.family.put("/withheld/{nia}", "\{}").status() == 204
     for client in [sample.learner, sample.family, sample.custodian] {
       for path in paths + ["/links", "/rules"] { expect not names_nia(client.get(path)) }
+      refusal = look_up(client, "Nia ".repeat(26))
+      expect refusal.status() == 400 and not refusal.contains("Nia")
     }
 
     expect since.places_reached("Nia") == [:peer("sql")]
@@ -1928,6 +2084,11 @@ fn replies_with_withheld(name: Str) -> List<Text> {
     var paths: List<Text> = ["/people/{nia}", "/preferences"]
     for list in ["people", "links", "terms", "rules", "rulings", "withheld"] {
       paths.extend(["/{list}", "/{list}?limit=2"])
+    }
+
+    // These are the guesses of someone who's trying to spell out either name.
+    for guess in ["a", "am", "ammi", "z", "zubaida", "q", "young", "young+a", "t", "o"] {
+      paths.extend(["/people?name={guess}", "/people?name={guess}&limit=1"])
     }
 
     for speaker in tavi..=pel {
@@ -2005,6 +2166,7 @@ fn set_up_community(name: Str) -> Customer {
   expect put_forms(family, elder, [nickname, "{name} mistake"]).status() == 204
   expect take_back(custodian, elder, ["{name} mistake"]).status() == 204
   expect learner.get("/people/{child}/calls/{elder}").status() == 200
+  expect found(learner, name) == [child]
 
   // The access test misses the name in a reply to the custodian who wrote it into the texts above.
   colleague = new_account(:custodian)

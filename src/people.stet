@@ -8,13 +8,15 @@ import server/row
 import server/verbs { Verbs }
 import ./access { Contributor }
 import ./family { Person, Sex }
+import ./lookup { Lookup }
 import ./screen { Screen, Written }
 import ./quota
 import ./wire { Added, Paging, Phrase }
 import ./withholding
 
 pub fn add_routes(edit router: http.Router<Text>) {
-  router.query("GET /people", list_people)
+  // A lookup among very long names goes on at a lower priority, as a long search for paths does.
+  router.with(http.Options { slow: :cut }, group => group.read("GET /people", list_people))
   router.query("GET /people/:id", show_person)
   router.change("POST /people", add_person)
   router.change("PATCH /people/:id", change_person)
@@ -34,10 +36,51 @@ pub fn PersonRow.view(self, screen: Screen) -> PersonView {
   PersonView { id, name: @name.through(screen), sex, birth_year }
 }
 
-fn list_people(_: SignedIn<Text>, edit tx: Tx, paging: Paging) -> Page<PersonView> {
+type Typed = Text
+  where it.char_count() <= 100 and not Lookup(it).is_empty(),
+    "must be up to 100 characters, with a letter or a digit"
+
+data Filter { name: Typed? }
+Filter is http.Query { null_is_none = false }
+
+fn list_people(
+  _: SignedIn<Text>,
+  request: http.Request,
+  filter: Filter,
+  paging: Paging,
+) -> Page<PersonView> {
+  typed = filter.name else return db.snapshot(tx => page_of_everyone(edit tx, paging))
+  (everyone, screen) = db.snapshot(tx => (load(edit tx), withholding.load_screen(edit tx)))
+  page_among(request.compute(() => look_up(everyone, screen, typed)), paging)
+}
+
+fn page_of_everyone(edit tx: Tx, paging: Paging) -> Page<PersonView> {
   screen = withholding.load_screen(edit tx)
   page = tx.page<PersonRow>(access.people(), "id", paging.page())
   Page { items: page.items.map(person => person.view(screen)), next: page.next }
+}
+
+pub fn load(edit tx: Tx) -> List<PersonRow> {
+  tx.all<PersonRow>("select id, sex, birth_year, name from {access.people()}")
+}
+
+// Only the names that can be shown are compared. If a hidden one could match, even just to give a
+// page its `next`, anyone could spell it out a letter at a time.
+fn look_up(everyone: [PersonRow], screen: Screen, typed: Str) -> List<PersonView> {
+  lookup = Lookup(typed)
+  views = everyone.map(person => person.view(screen))
+  views.filter(view => view.name is some(name) and lookup.finds(name))
+}
+
+data Numbered is Row { id: Int }
+
+// The database pages the ids, so that `after` and `next` are those of the whole list. It doesn't
+// read the people again, since one may have been renamed or withheld after they were found.
+fn page_among(found: [PersonView], paging: Paging) -> Page<PersonView> {
+  by_id = Map.of(found, view => (view.id, copy view))
+  ids: sql.Rows<Numbered> = "select unnest({by_id.keys()}::bigint[]) as id"
+  page = db.page<Numbered>(ids, "id", paging.page())
+  Page { items: page.items.map(each => by_id[each.id]), next: page.next }
 }
 
 fn show_person(_: SignedIn<Text>, edit tx: Tx, id: Int) -> PersonView {
