@@ -11,6 +11,7 @@ import server/scenarios { Reply, TestClient, anonymous, as_user, checkpoint, kil
 import server/test_db
 import ./family { Bounds, Family, Link, Person, Relation, Sex }
 import ./kinship { Conditions, Form, Rule, Rulebook }
+import ./lookup { Lookup }
 import ./priority { Candidate, Preference }
 import ./priority_model { DrawnList, as_preferences, plain_winner }
 import ./survey { Finding }
@@ -2028,6 +2029,62 @@ test "a hidden name isn't found by any role, and leaves no trace in a page, unti
     expect found(learner, "nia") == [3, 4]
     expect custodian.delete("/withheld/6").status() == 204
     expect found(learner, "nia") == [1, 3, 4, 6]
+  })
+}
+
+type Household = List<(Name, Style)> where it.size <= 14
+type Limit = Int where 1 <= it <= 5
+
+test "the pages of a lookup have each shown name that matches, once and in order" (
+  entered: Household,
+  withheld: Name?,
+  limit: Limit,
+) {
+  with_server(() => {
+    family = new_account(:family)
+    names = entered.map(((name, style)) => style.apply(name.plain))
+    ids = add_named(family, names)
+    if withheld is some(name) {
+      expect put_forms(family, add_named(family, [name.plain])[0], []).status() == 204
+    }
+
+    shown = shown_names(family)
+    for typed in ["n", "nia", "kor nia", "i", "zed"] {
+      lookup = Lookup(typed)
+      wanted = ids.filter(id => shown.has(names[id - 1]) and lookup.finds(names[id - 1]))
+      pages = pages_found(family, typed, limit)
+      expect pages
+        == if wanted.is_empty() { [[]] } else { wanted.chunks(limit).map(page => copy page) }
+    }
+  })
+}
+
+test "a lookup's next page is right after people are added, renamed and removed" {
+  with_namesakes((family, learner) => {
+    after = look_up(learner, "nia", "&limit=2").text_at("next")
+    expect family.delete("/people/3").status() == 204
+    for id in [2, 5] {
+      expect family.patch("/people/{id}", `{"name":"Niamh"}`).status() == 204
+    }
+
+    expect add_named(family, ["Young Nia"]) == [8]
+    expect ids_in(look_up(learner, "nia", "&after={after}")) == [4, 5, 6, 8]
+  })
+}
+
+test "a lookup lists only names that match, while people are renamed and withheld" {
+  with_namesakes((family, learner) => {
+    _ = simulate(only: [], () => tasks.map_index(3, i => match i {
+      0 => expect family.patch("/people/3", `{"name":"Wen"}`).status() == 204
+      1 => expect put_forms(family, 4, []).status() == 204
+      else => for _ in 0..4 {
+        reply = look_up(learner, "nia", "&limit=2")
+        expect ids_in(reply) is [1, 3 | 4 | 6]
+        expect reply.text_at("items.1.name") == namesakes[reply.int_at("items.1.id") - 1]
+      }
+    }))
+
+    expect found(learner, "nia") == [1, 6]
   })
 }
 

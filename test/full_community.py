@@ -5,6 +5,7 @@ import os
 import subprocess
 import time
 import urllib.error
+import urllib.parse
 import urllib.request
 from concurrent.futures import ThreadPoolExecutor
 
@@ -67,6 +68,22 @@ insert into withheld_name (person_id, name, letters)
   values (1, repeat('각', 100), convert_to(normalize(repeat('각', 100), NFD), 'UTF8'));
 """
 
+# 20,000 people with ordinary names, of whom every hundredth is withheld.
+ORDINARY_NAMES = """
+delete from withheld_name;
+update person set name = (array['Nia', 'Ṉiall', 'Tania', 'Ŋaḻa', 'Ora-Nia'])[1 + id % 5]
+  || ' Yuṟpiya ' || (array['Orel', 'Ma’ri', 'Korrel'])[1 + id % 3] || case id % 100 when 0 then ' Wen' else '' end;
+insert into withheld_name (person_id, name, letters) values (100, 'Wen', 'wen');
+"""
+
+# The names that are slowest to look up, since each character is a word, and any run of them is as long as
+# some withheld form.
+LONG_NAMES = """
+update person set name = repeat('각𝟏', 49) || 'ｚ' || id % 10 where id <> 100;
+insert into withheld_name (person_id, name, letters)
+  select 100, 'w' || n, convert_to(repeat('w', n), 'UTF8') from generate_series(1, 700) n;
+"""
+
 
 # A full list with the longest notes. Each preference but the last is passed over, so all are tried.
 TIES = [{"kind": "term", "term_id": 2000 - n, "within": 12, "note": "각𝟏" * 250} for n in range(19)]
@@ -100,6 +117,30 @@ def wait_for_server():
     raise SystemExit("the server didn't start")
 
 
+def look_up(token, name, **paging):
+    return call(token, "GET", "/people?" + urllib.parse.urlencode({"name": name, **paging}))
+
+
+def check_lookups(token, psql):
+    subprocess.run(psql, input=ORDINARY_NAMES.encode(), check=True)
+    wanted = [n for n in range(1, 20001) if n % 5 in (0, 1, 4) and n % 3 == 1 and n % 100]
+    page, seconds = {"next": ""}, []
+    for start in range(0, 500, 100):
+        started = time.monotonic()
+        page = look_up(token, "mari nia", after=page["next"])
+        seconds.append(time.monotonic() - started)
+        assert [person["id"] for person in page["items"]] == wanted[start : start + 100]
+    # The best time is the one that other work on the machine affects least.
+    assert min(seconds) < 1, seconds
+    with ThreadPoolExecutor(16) as learners:
+        for page in learners.map(lambda _: look_up(token, "wen"), range(16)):
+            assert page == {"items": []}
+
+    subprocess.run(psql, input=LONG_NAMES.encode(), check=True)
+    page = look_up(token, "z7 " + "ｚ " * 48 + "7")
+    assert [person["id"] for person in page["items"]] == list(range(7, 1000, 10))
+
+
 def check():
     account = call(ADMIN, "POST", "/accounts", {"role": "custodian"}, 201)["id"]
     token = call(ADMIN, "POST", f"/accounts/{account}/token", status=201)["token"]
@@ -126,6 +167,8 @@ def check():
     assert call(token, "GET", "/people/20000")["name"] is None
     for path in ["/people", "/links", "/terms", "/rules", "/withheld"]:
         assert len(call(token, "GET", path)["items"]) == 100
+
+    assert look_up(token, "p") == {"items": []}
 
     question = "/people/10001/calls/10002"
     with ThreadPoolExecutor(4) as learners:
@@ -189,6 +232,8 @@ def check():
     call(token, "POST", "/withheld/1/release", {"also": styled[:100]}, 204)
     call(token, "PUT", "/withheld/1", {"also": styled[401:]}, 204)
     call(token, "PUT", "/withheld/1", {"also": ["a"] * 13_000}, 204)
+
+    check_lookups(token, psql)
 
 
 server = subprocess.Popen([os.environ["PROGRAM"]], env={**os.environ, "ADMIN_TOKEN": ADMIN})
