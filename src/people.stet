@@ -8,7 +8,7 @@ import server/row
 import server/verbs { Verbs }
 import ./access { Contributor }
 import ./family { Person, Sex }
-import ./lookup { Lookup }
+import ./lookup { Lookup, matches }
 import ./screen { Screen, Written }
 import ./quota
 import ./wire { Added, Paging, Phrase }
@@ -67,9 +67,29 @@ pub fn load(edit tx: Tx) -> List<PersonRow> {
 // Only the names that can be shown are compared. If a hidden one could match, even just to give a
 // page its `next`, anyone could spell it out a letter at a time.
 fn look_up(everyone: [PersonRow], screen: Screen, typed: Str) -> List<PersonView> {
+  // Nobody is found unless their name matches, and is one that the screen shows.
+  claim every each in result {
+    each.name is some(name) and matches(name, typed) and not screen.hides(name)
+  }
+
+  claim every each in result {
+    any person in everyone { person.view(screen) == each }
+  }
+
+  // Nobody else is missed.
+  claim every person in everyone {
+    view = person.view(screen)
+    if view.name is some(name) and matches(name, typed) { result.has(view) }
+  }
+
   lookup = Lookup(typed)
-  views = everyone.map(person => person.view(screen))
-  views.filter(view => view.name is some(name) and lookup.finds(name))
+  var found = List<PersonView>()
+  for person in everyone {
+    view = person.view(screen)
+    if view.name is some(name) and lookup.finds(name) { found.push(view) }
+  }
+
+  found
 }
 
 data Numbered is Row { id: Int }

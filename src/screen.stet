@@ -19,6 +19,15 @@ spec fn mentions(chars: [Char], letters: [u8]) -> Bool {
   }
 }
 
+// Whether the text has these letters in a row, from the start of one of its words.
+pub spec fn has_part(text: Str, letters: [u8]) -> Bool { follows_edge(plain_chars(text), letters) }
+
+spec fn follows_edge(chars: [Char], letters: [u8]) -> Bool {
+  any from in 0..=chars.size {
+    is_edge(chars, from) and spelled(chars[from..]).starts_with(letters)
+  }
+}
+
 // A text's characters in one case, with each accent apart from its letter.
 fn plain_chars(text: Str) -> List<Char> { unicode.nfd(unicode.fold_full(text)).char_list() }
 
@@ -172,7 +181,13 @@ pub fn has_word(text: Str) -> Bool { not letters_of(text).is_empty() }
 // Whether the text has each part's letters in a row, from the start of one of its words. They may
 // stop inside that word, or run on into the next ones.
 pub fn has_parts(text: Str, parts: [List<u8>]) -> Bool {
+  claim result == every part in parts { has_part(text, part) }
+
   words = Words.of(text)
+  prove every part in parts { follows_break(words, part) == has_part(text, part) } by {
+    breaks_are_edges(words, plain_chars(text), part)
+  }
+
   parts.all(part => words.breaks.any(start => words.letters[start..].starts_with(part)))
 }
 

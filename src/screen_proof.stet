@@ -1,5 +1,5 @@
 // Why a text's breaks are its edges, and why comparing slices of its letters finds just the names
-// that it mentions. None of this runs.
+// that it mentions, and the parts that it has. None of this runs.
 part of screen
 
 proof fn runs_are_mentions(words: Words, chars: [Char], withheld: Set<List<u8>>) {
@@ -36,6 +36,28 @@ proof fn mention_is_run(words: Words, chars: [Char], withheld: Set<List<u8>>, fr
   run_is_slice(chars, from, to)
   (start, end) = (spelled(chars[..from]).size, spelled(chars[..to]).size)
   prove is_break(chars, chars.size + 1, start) and is_break(chars, chars.size + 1, end)
+}
+
+spec fn follows_break(words: Words, letters: [u8]) -> Bool {
+  any start in words.breaks {
+    start <= words.letters.size and words.letters[start..].starts_with(letters)
+  }
+}
+
+proof fn breaks_are_edges(words: Words, chars: [Char], letters: [u8]) {
+  require words.are_of(chars)
+  claim follows_break(words, letters) == follows_edge(chars, letters)
+
+  prove every from in 0..=chars.size {
+    start = spelled(chars[..from]).size
+    start <= words.letters.size and spelled(chars[from..]) == words.letters[start..]
+  } by {
+    run_is_slice(chars, from, chars.size)
+  }
+
+  prove every from in 0..=chars.size {
+    if is_edge(chars, from) { is_break(chars, chars.size + 1, spelled(chars[..from]).size) }
+  }
 }
 
 // Whether the letters of a run of characters are a slice of the whole text's.
