@@ -61,7 +61,8 @@ Each takes a bearer token. An account's role is `learner`, `family` or `custodia
 | Route | Who | Body or query |
 |-|-|-|
 | `GET /people/:speaker/calls/:relative` | any account | `max_links?`, from 1 to 12. See below |
-| `GET /people`, `/people/:id`, `/terms`, `/rules`, `/rulings` | any account | |
+| `GET /people` | any account | `name?`. See below |
+| `GET /people/:id`, `/terms`, `/rules`, `/rulings` | any account | |
 | `GET /links` | any account | `person_id?` |
 | `POST /people`, `PATCH` or `DELETE /people/:id` | family | `name`, `sex?` (`female` or `male`), `birth_year?` |
 | `POST /links`, `DELETE /links/:id` | family | `person_id`, `relation`, `relative_id`. The relative is the person's `parent`, `child`, `sibling` or `spouse` |
@@ -78,6 +79,21 @@ Each takes a bearer token. An account's role is `learner`, `family` or `custodia
 An answer's `outcome` is `one_term`, `several_terms`, `preferred`, `settled`, `no_term` or `no_path`. Each of its `terms` has the shortest `path` that gives it, unless a preference chose another, the `steps` with the rule for each, and a `path_count`. For `no_term`, `unnamed_path` shows the shortest path, so that a custodian can see which rule is missing.
 
 An answer comes from all of the paths of up to its `max_links` links. A request that gives no `max_links` is searched to the greatest length, 8 at most, that can be searched in full. If that's under 8, `is_cut_short` is true, since longer paths might give other terms. The reply is 422 `too_many_paths` if the search can't get as far as the shortest path between the two, their ruling's path, or a `max_links` that was given. A ruling is checked in the same way.
+
+## Looking a person up
+A question needs a person's id, which a learner can find from their name:
+
+```sh
+api GET '/people?name=ora'
+```
+
+What's typed is split at spaces into parts, and a name has to have every part, in any order. It has a part if that part's letters and digits come in a row from the start of one of its words. They may stop inside that word, or run on into the next ones. So "korrel nia", "or" and "niam" each find "Ora-Nia M. Korrel", and "orrel" doesn't. A word starts after a space or a punctuation mark, and wherever a letter meets a digit.
+
+Case, accents, punctuation and styles such as full-width are ignored, so "nia" finds "Ṉiall". **Other letters stay different,** so "nga" doesn't find "Ŋala". Type "ŋa", or another word of the name.
+
+People come in the form and the order of the whole list, with the same `limit` and `after`. A `name` with no letter or digit, or with over 100 characters, gets 400.
+
+**Nobody whose name is hidden is found,** even by a custodian, since a withheld name could otherwise be worked out a letter at a time. They're still in the whole list with a null name, and `GET /links?person_id=` finds them from a relative.
 
 ## Rules
 | `kind` | Fields | Meaning |
@@ -129,6 +145,7 @@ These are proved:
 - A text is held back exactly when a run of its whole words has the letters of a withheld name, either as it was typed or once it's put in ordinary letters. A word also ends where a letter meets a digit. That's proved against a separate definition of words and letters, which trusts the unicode library for case, accents and what a letter is. Putting it in ordinary letters is only tested.
 - Of a person's saved forms, the ones chosen to be taken back are exactly those that match a form in the request and don't match the person's own name. Of the forms that a family lists, each is chosen to be saved unless it matches one that's saved or chosen already, and then it isn't. Which forms match, and finding, saving and deleting their rows, are only tested.
 - A refusal for too many paths, to a question or a ruling, mentions `max_links` exactly when one was given.
+- A lookup finds a loaded person exactly when their name isn't held back and has every part of what was typed, by that same definition of words and letters. Putting both in ordinary letters, dropping marks such as vowel signs, and paging the people who were found are only tested.
 
 The compiler checks that the names, spellings, meanings and notes that are loaded for a reply can be read only through a screen, and that only the module which loads the withheld names can make one. New SQL could still read one as plain text, which is left to the tests.
 
@@ -142,7 +159,8 @@ These are only tested:
 - Loading and saving, and passing a request and its ruling to the proved code. The answers for generated communities are compared with what was sent, and generated spellings are followed from entry to reply.
 - That the screen ignores case and accents, which is tried for each cased letter and compared with a plain model, that it ignores styles such as full-width, which is tried for each styled letter, and that the right letters are saved with a withheld name.
 - That two forms match if they differ only in case, accents, spaces, punctuation or style, that taking one back shows nothing else, and which account a form counts against. Generated runs of withholding, taking back and releasing are compared with plain models, and other tests start from rows that earlier releases saved.
-- That no reply shows a withheld name. One test searches each route's replies for it, as each role but the admin, and finds new routes by itself, though not every refusal. Another withholds two different names, and expects all four roles to get the same replies to a fixed list of reads and refused writes. Someone who guesses a name can still confirm it, as by entering a namesake and seeing that hidden.
+- That a lookup's pages have each result once and in order, for generated names and limits, and while people are renamed or withheld. Which names match is also compared with a plain model. Each page looks through everyone, which takes about a tenth of a second among 20,000 ordinary names. It took 7 seconds when every name had 100 one-character words, with withheld forms chosen to be slow.
+- That no reply shows a withheld name. One test searches each route's replies for it, as each role but the admin, and finds new routes by itself, though not every refusal. Another withholds two different names, and expects all four roles to get the same replies to a fixed list of reads, lookups and refused writes. Someone who guesses a name can still confirm it, as by entering a namesake and seeing that hidden.
 - Who may do what. A test tries each route as each role, and others test the admin's routes.
 - Writes at the same time, retries, and a community that fills every quota. There, a question takes about a quarter of a second, and one among 399 siblings, with millions of dead ends, takes one or two seconds. Rules that give each link many terms can make one far slower, as NOTES.md says. Timed by hand, a full list of preferences made a question up to 1.7 times as slow, and usually far less.
 
