@@ -51,8 +51,6 @@ proof fn breaks_are_edges(words: Words, chars: [Char], letters: [u8]) {
   prove every from in 0..=chars.size {
     start = spelled(chars[..from]).size
     start <= words.letters.size and spelled(chars[from..]) == words.letters[start..]
-  } by {
-    run_is_slice(chars, from, chars.size)
   }
 
   prove every from in 0..=chars.size {
