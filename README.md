@@ -129,25 +129,36 @@ If several terms are left, the answer is `several_terms`, with all of the terms,
 **A shorter search may prefer another term.** The list chooses only among the paths of up to the answer's `max_links`, and never changes how far a search goes. So the term may differ if a question gives a lower `max_links`, or if its search is cut short.
 
 ## What's proved, and what's only tested
-The proofs start from the people, links, rules, terms, preferences and withheld names as they were loaded, and end at the answer just before it's written as JSON. They cover the answers that are given, and don't say that a question gets one.
+The proofs start from the people, links, rules, terms, preferences and withheld names as they were loaded from the database, and end just before a reply is written as JSON. They cover the answers that are given, and don't say that a question gets one.
 
-These are proved:
-- Each of an answer's `terms` comes with a path from the speaker to the relative, which follows only links that were entered and meets nobody twice. The rules support the term along that path, and no shorter path gives it unless it's preferred.
-- An answer has every term that any path gives, up to the length that it states, in `terms` or in `set_aside`. The exception is a ruling, which settles the matter exactly when one of those paths gives its term, whatever the preferences are, and then just that term is shown.
-- Otherwise the outcome is `preferred` exactly when those paths give several terms, and applying each preference in turn leaves one. The path shown is a shortest one left, and `position` is the first after which no other term was left. That's proved against a separate definition, in which neither the order of the paths nor the size of an id plays a part. Only such an answer has `preference` and `set_aside`, and `set_aside` has only other terms that a path gives.
+These are proved about an answer:
+- Each of its `terms` comes with a path from the speaker to the relative, which follows only links that were entered and meets nobody twice. The rules support the term along that path. No shorter path gives the term, unless it's a preferred one.
+- It has every term that any path gives, up to the length that it states, in `terms` or in `set_aside`, unless a ruling settles the matter.
+- A ruling settles the matter exactly when one of those paths gives its term, whatever the preferences are. Just that term is then shown.
+- If no ruling settles it, the outcome is `preferred` exactly when those paths give several terms, and applying each preference in turn leaves one. The path shown is a shortest one left, and `position` is the first preference after which no other term was left. Ids and the order of entry play no part in choosing the term.
+- Only a `preferred` answer has `preference` and `set_aside`, and `set_aside` has only other terms that a path gives.
 - A condition on sex or age is met only if that fact was entered.
 - Each step follows by the rule that it cites, from a link of the path or from earlier steps, and the last gives the term for the whole path. That covers a step's ids, and not its sentence.
-- A term's `spelling` in an answer is the loaded one byte for byte, or null exactly when it mentions a withheld name. A term's meaning, a person's name and a ruling's or a preference's note are put in their views in the same way.
-- A search goes at least as far as a given `max_links` and a ruling's path. `is_cut_short` is true exactly when no `max_links` was given and it went less than 8 links.
-- A ruling that settles a question with no `max_links` settles it with any `max_links`, and isn't said to have lapsed.
-- The outcome is `no_path` only if there's no path within the given `max_links`, or within 8. That a search which was cut short has found a path is checked on every call.
-- A ruling is accepted only for a term that a path gives. One with no `max_links` is accepted for any term that a question with no `max_links` shows or sets aside, on the same data. One with a `max_links` isn't called unsupported if a path of that length gives its term.
-- A text is held back exactly when a run of its whole words has the letters of a withheld name, either as it was typed or once it's put in ordinary letters. A word also ends where a letter meets a digit. That's proved against a separate definition of words and letters, which trusts the unicode library for case, accents and what a letter is. Putting it in ordinary letters is only tested.
-- Of a person's saved forms, the ones chosen to be taken back are exactly those that match a form in the request and don't match the person's own name. Of the forms that a family lists, each is chosen to be saved unless it matches one that's saved or chosen already, and then it isn't. Which forms match, and finding, saving and deleting their rows, are only tested.
-- A refusal for too many paths, to a question or a ruling, mentions `max_links` exactly when one was given.
-- A lookup finds a loaded person exactly when their name isn't held back and has every part of what was typed, by that same definition of words and letters. Putting both in ordinary letters, dropping marks such as vowel signs, and paging the people who were found are only tested.
+- A term's `spelling` is the saved one byte for byte, or null exactly when it has a withheld name in it. The same is proved of the functions that prepare a name, a meaning or a note for a reply, but that each reply carries the right one is only tested.
+- The search goes at least as far as a given `max_links` and a ruling's path. `is_cut_short` is true exactly when no `max_links` was given and it went less than 8 links.
+- The outcome is `no_path` only if there's no path within the given `max_links`, or within 8 if none was given. That a search which was cut short has found a path is checked on every call.
 
-The compiler checks that the names, spellings, meanings and notes that are loaded for a reply can be read only through a screen, and that only the module which loads the withheld names can make one. New SQL could still read one as plain text, which is left to the tests.
+About rulings and refusals:
+- If a ruling settles a question that has no `max_links`, it settles that question at any `max_links`, and isn't said to have lapsed.
+- A ruling is accepted only for a term that a path gives.
+- A ruling with a `max_links` isn't called unsupported if a path within that length gives its term.
+- A ruling with no `max_links` is accepted for any term that the same question, with no `max_links`, shows or sets aside. If that search is cut short, a term that only a longer path gives is called unsupported, with no warning.
+- A refusal for too many paths, to a question or a ruling, mentions `max_links` exactly when one was given.
+
+About names:
+- A name, a spelling, a meaning or a note is hidden exactly when one of its words, or several in a row, have just the letters of a withheld name. So "Ora" also hides a meaning with "or a" in it. A word also ends where a letter meets a digit. The text is read both as it was typed and in ordinary letters.
+- A lookup finds a person exactly when their name isn't hidden and has every part of what was typed. Splitting the results into pages is only tested.
+- A custodian's request takes back exactly those of a person's forms that match one in the request, apart from any that match the person's own name.
+- Each form that a family lists is saved, unless it matches one that's saved for that person or comes earlier in the request.
+
+For the last two, the proofs cover choosing the forms. Which forms match, and finding, saving and deleting their rows, are only tested. For all four, putting styled letters in ordinary ones is only tested, as is dropping vowel signs in a lookup, and the unicode library is trusted for case, accents and what a letter is. So the proofs don't say that words and accents are what a reader would take them to be. The Greek iota subscript counts as a letter, and in hiding a name, a vowel sign such as "ा" ends a word.
+
+The compiler checks that the names, spellings, meanings and notes that are loaded for a reply can be read only through the screen, which is the code that hides withheld names. It also checks that only the module which loads those names can set up a screen. New SQL could still read such a text directly, which is left to the tests.
 
 These are checked at run time, by the database or in the request's transaction: that nobody is their own ancestor, that a withheld name isn't changed, that what a ruling, a rule or a preference uses isn't removed, and the quotas, including an account's 500 forms.
 
