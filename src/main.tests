@@ -370,6 +370,25 @@ test "a custodian takes back a mistaken form, and everything else stays hidden" 
   })
 }
 
+test "a DELETE with also releases nothing, and says how to take a form back" {
+  with_server(() => {
+    custodian = new_account(:custodian)
+    _ = (add_named(custodian, ["Nia Korrel"]), new_id(post_term(custodian, "meḻa")))
+    expect put_forms(custodian, 1, ["Mela"]).status() == 204
+
+    for (query, body) in [("", `{"also":["Mela"]}`), ("?also=Mela", "")] {
+      refusal = custodian.call("DELETE", "/withheld/1{query}", body)
+      expect refusal.status() == 400 and refusal.contains("POST /withheld/:person/release")
+      expect shown_names(custodian) == []
+      expect custodian.get("/terms").json_at("items.0.spelling") == "null"
+    }
+
+    expect custodian.delete("/withheld/1").status() == 204
+    expect shown_names(custodian) == ["Nia Korrel"]
+    expect custodian.get("/terms").text_at("items.0.spelling") == "meḻa"
+  })
+}
+
 test "a form that an earlier release saved is taken back whole, and no other with it" {
   // The next step gives each styled form a row in ordinary letters, where ™ becomes TM.
   steps_before_styles = database.Migrations.steps[..11]
