@@ -7,7 +7,7 @@ import tasks
 import server/access_test { Customer }
 import server/db { Schema }
 import server/request_search
-import server/scenarios { Reply, TestClient, anonymous, as_user, checkpoint, kill, start }
+import server/scenarios { BodyType, Reply, TestClient, anonymous, as_user, checkpoint, kill, start }
 import server/test_db
 import ./family { Bounds, Family, Link, Person, Relation, Sex }
 import ./kinship { Conditions, Form, Rule, Rulebook }
@@ -386,6 +386,55 @@ test "a DELETE with also releases nothing, and says how to take a form back" {
     expect custodian.delete("/withheld/1").status() == 204
     expect shown_names(custodian) == ["Nia Korrel"]
     expect custodian.get("/terms").text_at("items.0.spelling") == "meḻa"
+  })
+}
+
+// Ways in which a client might send `also`, as a query and a body.
+const sent_with_also: List<(Str, Str)> = [
+  ("", `{"also":["Mela"]}`),
+  ("", `{"also":"Mela"}`),
+  ("", `{"also":[]}`),
+  ("", `{"also":null}`),
+  ("", `{"note":"a slip", "\u0061lso":["Mela"]}`),
+  ("", `{"also":["Mela"`),
+  ("", `[{"also":["Mela"]}]`),
+  ("", "also=Mela"),
+  ("?also=Mela", "\{}"),
+  ("?also=Mela&also=Bibi", ""),
+  ("?why=slip&%61lso=%FF", ""),
+  ("?also%5B%5D=Mela", ""),
+  ("?also=", ""),
+  ("?also", ""),
+]
+
+test "no request that has also shows a person's own name, however it's sent" {
+  with_server(() => {
+    custodian = new_account(:custodian)
+    expect put_forms(custodian, add_named(custodian, ["Nia Korrel"])[0], ["Mela"]).status() == 204
+    for (query, body) in sent_with_also {
+      for body_type in [BodyType.json, BodyType.form, BodyType.text] {
+        for path in ["/withheld", "/withheld/1", "/withheld/1/release"] {
+          for method in ["POST", "PUT", "PATCH", "DELETE"] {
+            reply = custodian.call(method, "{path}{query}", body, body_type)
+            if method == "DELETE" and path == "/withheld/1" {
+              expect reply.status() == 400 and reply.contains("POST /withheld/:person/release")
+            }
+          }
+        }
+
+        expect shown_names(custodian) == []
+      }
+    }
+  })
+}
+
+test "a DELETE with anything but also still releases the name" {
+  (query, body) = each(("", "\{}"), ("?why=also", ""), ("", `{"why":"she's also agreed"}`))
+  with_server(() => {
+    custodian = new_account(:custodian)
+    expect put_forms(custodian, add_named(custodian, ["Nia"])[0], []).status() == 204
+    expect custodian.call("DELETE", "/withheld/1{query}", body).status() == 204
+    expect shown_names(custodian) == ["Nia"]
   })
 }
 
