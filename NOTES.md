@@ -90,6 +90,8 @@ There are none.
 - A custodian takes a form back from one person, whoever listed it. It has to match a whole form,
   ignoring case, accents, spaces, punctuation and style, and stays hidden if it's withheld for someone
   else. The reply is 204 whether or not the form was there, and 404 if the person isn't withheld.
+- `DELETE /withheld/:person` gets 400 for an `also` that's empty or null too, and even if the person
+  isn't withheld. A body that isn't a JSON object counts if it has "also" anywhere in it.
 - A form counts against the account that first listed it, once for each person that it's listed for,
   until it's taken back or the person is released. A custodian's account has the same 500. A form
   that's already withheld for that person, in any case, accents, spaces, punctuation or style, costs

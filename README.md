@@ -68,7 +68,7 @@ Each takes a bearer token. An account's role is `learner`, `family` or `custodia
 | `POST /links`, `DELETE /links/:id` | family | `person_id`, `relation`, `relative_id`. The relative is the person's `parent`, `child`, `sibling` or `spouse` |
 | `PUT /withheld/:person`, `GET /withheld` | family | `also?`, a list of other forms of the name. A first name by itself is hidden only if it's listed here. Send `{}` if there are none. |
 | `POST /withheld/:person/release` | custodian | `also`, the forms to take back. The person's own name stays withheld |
-| `DELETE /withheld/:person` | custodian | This releases the name and all of its forms |
+| `DELETE /withheld/:person` | custodian | This releases the name and all of its forms. With `also` in its body or its query, it gets 400 and releases nothing |
 | `POST /terms`, `PATCH` or `DELETE /terms/:id` | custodian | `spelling`, `meaning?` |
 | `POST /rules`, `DELETE /rules/:id` | custodian | See below |
 | `PUT` or `DELETE /rulings/:speaker/:relative` | custodian | `term_id`, `note?`, `max_links?` |

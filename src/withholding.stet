@@ -63,8 +63,35 @@ fn withhold(contributor: Contributor, edit tx: Tx, person_id: Int, others: Other
   quota.enforce(edit tx, :withheld_names)
 }
 
-fn release(custodian: Custodian, edit tx: Tx, person_id: Int) {
+fn release(
+  custodian: Custodian,
+  edit tx: Tx,
+  request: http.Request,
+  person_id: Int,
+  body: http.Body,
+) {
+  if query_has_also(request.target()) or body_has_also(body.bytes) {
+    fail error.bad_request(
+      "DELETE releases the whole name, so nothing was released. To take a form back, use POST /withheld/:person/release"
+    )
+  }
+
   tx.must_change("delete from {access.withheld_names_for(custodian)} where person_id = {person_id}")
+}
+
+// Whoever sends `also` doesn't mean to release the name, so these two find it even where a typed
+// input wouldn't: empty, as `also[]`, or in a body that isn't a JSON object.
+fn query_has_also(target: Str) -> Bool {
+  query = target.cut('?').1 else return false
+  query.split('&').any(pair => {
+    name = pair.cut('=').0.percent_decode() else return false
+    name.cut('[').0 == "also"
+  })
+}
+
+fn body_has_also(body: [u8]) -> Bool {
+  members = json.decode<Map<Text, json.RawJson>>(body) catch _ { return body.contains("also") }
+  members.has("also")
 }
 
 fn take_back(custodian: Custodian, edit tx: Tx, person_id: Int, unwanted: OtherNames) {
