@@ -564,6 +564,46 @@ test "nothing else is shown, even for a moment, while a form is taken back and a
   })
 }
 
+// ## A name in another order
+
+test "a person's own name is hidden surname first, until they're released" {
+  with_server(() => {
+    custodian = new_account(:custodian)
+    hidden: List<Text> = ["Lira Moss", "Moss, Lira", "MOSS Lira"]
+    others: List<Text> = ["Lira M. Moss", "Tavi Moss", "Moss, Liran"]
+    _ = add_named(custodian, hidden + others)
+    _ = new_id(post_term(custodian, "meḻa", "as told by Moss, Lira"))
+    expect custodian.put("/withheld/1", "\{}").status() == 204
+    expect shown_names(custodian) == others and found(custodian, "moss") == [4, 5, 6]
+    expect custodian.get("/terms").json_at("items.0.meaning") == "null"
+
+    expect take_back(custodian, 1, ["Moss Lira"]).status() == 204
+    expect shown_names(custodian) == others
+
+    expect custodian.delete("/withheld/1").status() == 204
+    expect shown_names(custodian) == hidden + others
+    expect custodian.get("/terms").text_at("items.0.meaning") == "as told by Moss, Lira"
+  })
+}
+
+test "a name that an earlier release withheld is hidden surname first" {
+  steps_before_the_fix = database.Migrations.steps[..16]
+  inserts: List<Sql> = [
+    "insert into person (entered_by, name) values (1, 'Ora Jane Venn'), (1, 'Ma''ri')",
+    """
+      insert into withheld_name (person_id, name, letters, listed_as)
+      values (1, 'Ora Jane Venn', 'orajanevenn', 'Ora Jane Venn'), (2, 'Ma''ri', 'mari', 'Ma''ri')
+      """,
+  ]
+
+  test_db.run(main, steps_before_the_fix, inserts: inserts, () => {
+    family = new_account(:family)
+    others: List<Text> = ["Venn, Ora", "Jane Ora Venn", "Rima"]
+    _ = (add_named(family, ["Venn, Ora Jane", "Jane Venn Ora"]), add_named(family, others))
+    expect shown_names(family) == others
+  })
+}
+
 // ## An account's forms
 
 fn numbered_forms(from: Int, count: Size) -> List<Text> {
