@@ -14,6 +14,7 @@ import ./kinship { Conditions, Form, Rule, Rulebook }
 import ./lookup { Lookup }
 import ./priority { Candidate, Preference }
 import ./priority_model { DrawnList, as_preferences, plain_winner }
+import ./screen
 import ./survey { Finding }
 
 with scenarios
@@ -601,6 +602,94 @@ test "a name that an earlier release withheld is hidden surname first" {
     others: List<Text> = ["Venn, Ora", "Jane Ora Venn", "Rima"]
     _ = (add_named(family, ["Venn, Ora Jane", "Jane Venn Ora"]), add_named(family, others))
     expect shown_names(family) == others
+  })
+}
+
+// Saves a name as the builds did that knew neither its styles nor its other orders.
+fn withhold_as_early_builds_did(person_id: Int, name: Str) {
+  with db.Pool = db.new_pool(), db.Db = test_db.of_scene() {
+    _ = db.execute("""
+      insert into withheld_name (person_id, name, letters)
+      values ({person_id}, {name}, {screen.letters_of(name)})
+      """)
+  }
+}
+
+// An earlier build goes on serving for a while as a new one starts.
+type SavedBy = this_build | earlier_build | earlier_build_still_serving
+
+table Spacing | text: Str {
+  one         | " "
+  two         | "  "
+  no_break    | "\u{a0}"
+  ideographic | "\u{3000}"
+  zero_width  | "\u{200b}"
+  dash        | " - "
+}
+
+fn orders_of(words: [Text]) -> List<List<Text>> {
+  if words.is_empty() { return [[]] }
+  words.flat_map(first => {
+    orders_of(words.filter(word => word != first)).map(rest => [Text(first)] + rest)
+  })
+}
+
+type WordCount = Int where 1 <= it <= 4
+
+test "just two other orders of a person's own name are hidden, whichever build saved it" (
+  count: WordCount,
+  styles: [Style; 4],
+  spacing: Spacing,
+  saved_by: SavedBy,
+) {
+  set_time_limit(5m)
+  all_words: List<Text> = ["Ora", "Ma'ri", "Jane-Wen", "Venn"]
+  words = all_words[..count]
+  name = List.filled_by(count, i => styles[i].apply(words[i]) + spacing.text).join("")
+  with_server(() => {
+    custodian = new_account(:custodian)
+    id = add_named(custodian, [name])[0]
+    if saved_by is :this_build {
+      expect put_forms(custodian, id, []).status() == 204
+    } else {
+      withhold_as_early_builds_did(id, name)
+    }
+
+    if saved_by is :earlier_build {
+      kill()
+      start([])
+    }
+
+    // Neither a listed form nor a single word is turned around.
+    expect put_forms(custodian, id, ["Bibi Zuzu"]).status() == 204
+    unturned: List<Text> = ["Zuzu Bibi", "Ri Ma", "Wen Jane"]
+    orders = orders_of(words).map(order => order.join(", "))
+    _ = add_named(custodian, unturned + orders)
+
+    // Each of these starts at one of the words, and goes round.
+    hidden = [0, 1, count - 1].map(from => (words[from..] + words[..from]).join(", "))
+    shown = unturned + orders.filter(order => not hidden.has(order))
+    expect shown_names(custodian) == shown
+    expect put_forms(custodian, id, hidden).status() == 204
+    expect take_back(custodian, id, hidden + ["Bibi Zuzu"]).status() == 204
+    expect shown_names(custodian) == shown
+
+    expect custodian.delete("/withheld/{id}").status() == 204
+    expect shown_names(custodian) == [name] + unturned + orders
+  })
+}
+
+test "a name's other orders count toward no quota, even if they're listed" {
+  with_server(() => {
+    family = new_account(:family)
+    id = add_named(family, ["Ora Jane Venn", "Venn, Ora Jane"])[0]
+    expect put_forms(family, id, numbered_forms(1, 500)).status() == 204
+    expect put_forms(family, id, ["Venn, Ora Jane", "Jane Venn Ora"]).status() == 204
+    expect is_over_quota(put_forms(family, id, ["Jane Ora Venn"]))
+    expect shown_names(family) == []
+
+    // The service's 20,000 are these rows.
+    expect test_db.rows("select count(*) from withheld_name") == [["501"]]
   })
 }
 
