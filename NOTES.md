@@ -71,6 +71,10 @@ There are none.
   of letter such as full-width. A word also ends wherever a letter meets a digit, so "Nia" hides
   "Nia2" and "2Nia", but "Ora2" doesn't hide "Ora25". A part of a name, a nickname, or a form with a
   suffix is hidden only if it's listed in `also`.
+- When a person's own name is turned around, any Unicode space splits its words, and so does a
+  zero-width one. Punctuation that stands alone, such as "-" or "†", isn't a word. A form in `also`
+  is hidden only in the order that it was listed. Listing one of the name's two turned orders costs
+  nothing, and taking it back doesn't show it.
 - A name that's joined to other letters isn't hidden. "Nia" doesn't hide "Niaku", "NiaOrel" or "Niall",
   and a name isn't found in a script that has no spaces.
 - Look-alike letters are different, unless Unicode says that they differ only by case, accent or

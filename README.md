@@ -43,7 +43,9 @@ The answer has one term, meḻa, with these steps:
     Ora is the sibling of [person 2], so [person 2] calls Ora “sefi”.
     Tavi calls [person 2] “meḻa” and [person 2] calls Ora “sefi”, so Tavi calls Ora “meḻa”.
 
-**Withholding a name hides only the whole name, as it was entered.** If Nia had been entered as "Nia Orel", then "Nia" by itself would still be shown in a note, a meaning or someone else's name. To hide a first name, a nickname or any other form, list it in `also`. A name with a suffix, such as "Niaku", or in another spelling, such as "Ngala" for "Ŋala", has to be listed there too. An account may have 500 forms listed at a time.
+**Withholding a name hides only the whole name, as it was entered.** If Nia had been entered as "Nia Orel", then "Nia" by itself would still be shown in a note, a meaning or someone else's name. To hide a first name, a nickname or any other form, list it in `also`. A name with a suffix, such as "Niaku", or in another spelling, such as "Ngala" for "Ŋala", has to be listed there too.
+
+A person's own name is also hidden with its last word moved to the front, or its first word to the end, where words are split at spaces. So withholding "Ora Jane Venn" hides "Venn, Ora Jane" and "Jane Venn Ora". That counts toward no quota, and ends only when the person is released. **Any other order, or an added initial, has to be listed in `also`,** as with "Jane Ora Venn", or "Lira M. Moss" for "Lira Moss". An account may have 500 forms listed at a time.
 
 ```sh
 api PUT /withheld/2 '{"also":["Nia"]}'

@@ -9,6 +9,7 @@ import server/auth
 import server/http { SignedIn, Staff }
 import server/tables
 import server/verbs { NoDatabase }
+import ./forms
 import ./screen
 
 // ## Callers
@@ -148,27 +149,44 @@ pub fn withheld_names() -> Rows<WithheldNames> { WithheldNames.rows().read_only(
 // Any family may withhold anyone's name, since it can't wait for whoever entered it. This returns a
 // statement and not the rows, so that a family can't release one.
 pub fn withhold_own_name(_: Contributor, person_id: Int, name: Text) -> sql.Statement {
-  withhold(person_id, [name], listed_by: none)
+  withhold(person_id, [name], forms.turned_keys(name), listed_by: none)
 }
 
 // The same for other forms of the name, which count against the caller's quota.
-pub fn withhold_forms(contributor: Contributor, person_id: Int, forms: [Text]) -> sql.Statement {
-  withhold(person_id, forms, listed_by: contributor.account_id)
+pub fn withhold_forms(contributor: Contributor, person_id: Int, names: [Text]) -> sql.Statement {
+  withhold(person_id, names, more_letters: [], listed_by: contributor.account_id)
 }
 
-fn withhold(person_id: Int, names: [Text], listed_by: Int?) -> sql.Statement {
-  var listed_as = List<Text>(), forms = List<Text>()
+fn withhold(
+  person_id: Int,
+  names: [Text],
+  more_letters: [List<u8>],
+  listed_by: Int?,
+) -> sql.Statement {
+  var listed_as = List<Text>(), styles = List<Text>()
   for name in names {
-    forms.append(screen.forms_of(name))
-    listed_as.grow_to(forms.size, name)
+    styles.append(screen.forms_of(name))
+    listed_as.grow_to(styles.size, name)
   }
 
-  letters = forms.map(form => screen.letters_of(form))
+  letters = styles.map(form => screen.letters_of(form))
   """
-    insert into {WithheldNames.rows()} (person_id, listed_by, listed_as, name, letters)
-    select {person_id}, {listed_by}::bigint,
-      unnest({listed_as}::text[]), unnest({forms}::text[]), unnest({letters}::bytea[])
+    insert into {WithheldNames.rows()} (person_id, listed_by, more_letters, listed_as, name, letters)
+    select {person_id}, {listed_by}::bigint, {more_letters}::bytea[],
+      unnest({listed_as}::text[]), unnest({styles}::text[]), unnest({letters}::bytea[])
     on conflict do nothing
+    """
+}
+
+// This needs no caller, since it can only hide more.
+pub fn complete_withheld_name(
+  person_id: Int,
+  name: Str,
+  more_letters: [List<u8>],
+) -> sql.Statement {
+  """
+    update {WithheldNames.rows()} set more_letters = {more_letters}::bytea[]
+    where person_id = {person_id} and name = {name} and more_letters is null
     """
 }
 

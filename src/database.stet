@@ -165,5 +165,12 @@ pub Migrations is db.Schema {
             (sex is not null) = (kind = 'line') and (term_id is not null) = (kind = 'term')))
         """,
     ),
+    // What a row hides besides its `letters`. SQL can't work that out, so it's null in the rows
+    // that older builds saved, until `withholding.complete_old_rows` has run. Those builds would
+    // show "Moss, Lira" while Lira Moss is withheld, so they mustn't start.
+    db.step(
+      "add_withheld_name_more_letters",
+      "alter table withheld_name add column more_letters bytea[]",
+    ).block_rollback(),
   ]
 }

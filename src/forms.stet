@@ -1,5 +1,26 @@
-// Decides which forms of a person's name a request is about.
+// Decides which forms of a person's name are withheld, and which a request is about.
+import unicode
 import ./screen
+
+// A person's own name with its last word moved to the front, and with its first moved to the end.
+// Punctuation that stands alone isn't a word.
+pub fn turned(own_name: Str) -> List<Text> {
+  words = unicode
+    .split_where(own_name, c => c.is_space() or screen.is_odd_blank(c))
+    .filter(word => not screen.key_of(word).is_empty())
+  if words.size < 2 { return [] }
+
+  var orders = List<Text>()
+  for from in [words.size - 1, 1] {
+    orders.push_unique((words[from..] + words[..from]).join(" "))
+  }
+
+  orders
+}
+
+pub fn turned_keys(own_name: Str) -> List<List<u8>> {
+  turned(own_name).map(order => screen.key_of(order))
+}
 
 // Two forms are the same if they differ only in case, accents, spaces, punctuation or style.
 spec fn is_among(form: Str, others: [Text]) -> Bool { has_key(others, screen.key_of(form)) }

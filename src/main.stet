@@ -53,6 +53,7 @@ fn main() {
   // handler has checked is still true when it commits.
   var opened = db.open_from_settings(db.all_serializable())
   opened.migrate<database.Migrations>()
+  with Db = opened { withholding.complete_old_rows() }
 
   // Up to four cores serve requests. They share what's created above, and the database's
   // connections.

@@ -1115,11 +1115,7 @@ test "an explanation doesn't put a name and a term side by side if they spell a 
 test "an explanation's own words don't complete a withheld name" {
   with_server(() => {
     sample = enter_sample()
-    for name in ["So Nia", "Tavi So"] {
-      id = add_person(sample.family, name, "female", 1940)
-      expect sample.family.put("/withheld/{id}", "\{}").status() == 204
-    }
-
+    expect put_forms(sample.family, pel, ["So Nia", "Tavi So"]).status() == 204
     expect step_texts(sample.ask(tavi, ora)) == [
       "Nia is the parent of [person 1], so Tavi calls Nia “meḻa”.",
       "Ora is the sibling of Nia, so [person 2] calls Ora “sefi”.",

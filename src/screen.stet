@@ -84,7 +84,7 @@ pub fn unstyled(text: Str) -> Text {
 }
 
 // The zero-width space, and the Hangul fillers, which Unicode counts as letters.
-fn is_odd_blank(c: Char) -> Bool {
+pub fn is_odd_blank(c: Char) -> Bool {
   c is '\u{200b}' | '\u{115f}' | '\u{1160}' | '\u{3164}' | '\u{ffa0}'
 }
 

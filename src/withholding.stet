@@ -20,7 +20,43 @@ pub fn add_routes(edit router: http.Router<Text>) {
 
 // Call this in the same transaction that reads the texts to be shown.
 pub fn load_screen(edit tx: Tx) -> Screen {
-  Screen(tx.all<List<u8>>("select letters from {access.withheld_names()}"))
+  saved = tx.all<List<u8>>(
+    "select unnest(array_prepend(letters, more_letters)) from {access.withheld_names()}"
+  )
+
+  // An older build may still be saving names after this one has started.
+  Screen(saved + load_old_rows(edit tx, limit: none).flat_map(row => row.more_letters()))
+}
+
+// A row that an older build saved, without its `more_letters`.
+data OldRow is Row { person_id: Int, name: Text, is_own_name: Bool }
+
+fn load_old_rows(edit tx: Tx, limit: Int?) -> List<OldRow> {
+  tx.all<OldRow>("""
+    select person_id, withheld_name.name, withheld_name.name = person.name as is_own_name
+    from {access.withheld_names()} join {access.people()} on person.id = person_id
+    where more_letters is null limit {limit}
+    """)
+}
+
+fn OldRow.more_letters(self) -> List<List<u8>> {
+  if @is_own_name { forms.turned_keys(@name) } else { [] }
+}
+
+// Call this at startup, or every request will work these letters out again.
+pub fn complete_old_rows() {
+  loop {
+    count = db.transaction(tx => {
+      rows = load_old_rows(edit tx, limit: 500)
+      for row in rows {
+        tx.execute(access.complete_withheld_name(row.person_id, row.name, row.more_letters()))
+      }
+
+      rows.size
+    })
+
+    if count == 0 { return }
+  }
 }
 
 data Marked is Json, Row { person_id: Int }
@@ -58,7 +94,8 @@ fn withhold(contributor: Contributor, edit tx: Tx, person_id: Int, others: Other
     where person_id = {person_id} and letters = any({keys}::bytea[])
     """)
 
-  tx.execute(access.withhold_forms(contributor, person_id, forms.unsaved(saved, others.texts())))
+  new = forms.unsaved(saved + forms.turned(name), others.texts())
+  tx.execute(access.withhold_forms(contributor, person_id, new))
   quota.enforce_forms(edit tx, contributor)
   quota.enforce(edit tx, :withheld_names)
 }
