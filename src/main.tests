@@ -265,6 +265,46 @@ test "a full-width name that an earlier release withheld is hidden in ordinary l
   })
 }
 
+test "a styled name that an earlier release withheld is hidden as it would be today" {
+  people: Sql = """
+    insert into person (entered_by, name)
+    values (1, 'Marceŀla'), (1, 'ǅana'), (1, 'ﺃﺣﻤﺪ'), (1, '𝚴𝛊𝛋𝛐𝛓'), (1, 'Kʷala'), (1, 'Ｎｉａ™')
+    """
+  first_rows: Sql = """
+    insert into withheld_name values
+      (1, 'Marceŀla', 'marceŀla'), (2, 'ǅana', 'ǆana'), (3, 'ﺃﺣﻤﺪ', 'ﺃﺣﻤﺪ'), (4, '𝚴𝛊𝛋𝛐𝛓', '𝚴𝛊𝛋𝛐𝛓'),
+      (5, 'Kʷala', 'kala'), (6, 'Ｎｉａ™', 'ｎｉａ')
+    """
+
+  // What a later release added to those, by its migrations and when five plain forms were listed.
+  later_rows: Sql = """
+    insert into withheld_name (person_id, name, letters, listed_as) values
+      (1, 'Marcel·la', 'marcel·la', 'Marceŀla'), (2, 'Džana', 'dz\u{30c}ana', 'ǅana'),
+      (3, 'أحمد', '\u{627}\u{654}حمد', 'ﺃﺣﻤﺪ'), (4, 'Νικος', 'Νικος', '𝚴𝛊𝛋𝛐𝛓'),
+      (5, 'Kwala', 'kwala', 'Kʷala'), (6, 'NiaTM', 'nia', 'Ｎｉａ™')
+    """
+
+  step_count = each(10, 16)
+  inserts: List<Sql> = if step_count == 10 {
+    [people, first_rows]
+  } else {
+    [people, first_rows, later_rows]
+  }
+
+  test_db.run(main, database.Migrations.steps[..step_count], inserts: inserts, () => {
+    custodian = new_account(:custodian)
+    plain: List<Text> = ["Marcel·la", "Džana", "أحمد", "Νικος", "Kwala", "Nia", "Kala"]
+    _ = add_named(custodian, plain + ["NiaTM"])
+    expect shown_names(custodian) == ["NiaTM"]
+    for name in plain[..5] { expect found(custodian, name) == [] }
+
+    expect put_forms(custodian, 6, ["NiaTM"]).status() == 204
+    expect shown_names(custodian) == []
+    expect take_back(custodian, 6, ["NiaTM"]).status() == 204
+    expect shown_names(custodian) == ["NiaTM"]
+  })
+}
+
 test "a word ends where a letter meets a digit" {
   with_server(() => {
     family = new_account(:family)
