@@ -4,10 +4,13 @@ import json
 import keys { FakeKeys }
 import sql
 import tasks
+import unicode
 import server/access_test { Customer }
 import server/db { Schema }
 import server/request_search
-import server/scenarios { BodyType, Reply, TestClient, anonymous, as_user, checkpoint, kill, start }
+import server/scenarios {
+  BodyType, Reply, TestClient, anonymous, as_user, becomes_true, checkpoint, kill, start,
+}
 import server/test_db
 import ./family { Bounds, Family, Link, Person, Relation, Sex }
 import ./kinship { Conditions, Form, Rule, Rulebook }
@@ -302,6 +305,81 @@ test "a styled name that an earlier release withheld is hidden as it would be to
     expect shown_names(custodian) == []
     expect take_back(custodian, 6, ["NiaTM"]).status() == 204
     expect shown_names(custodian) == ["NiaTM"]
+  })
+}
+
+// Saves a name as the builds did that knew neither its styles nor its other orders.
+fn withhold_as_early_builds_did(person_id: Int, name: Str) {
+  with db.Pool = db.new_pool(), db.Db = test_db.of_scene() {
+    _ = db.execute("""
+      insert into withheld_name (person_id, name, letters)
+      values ({person_id}, {name}, {screen.letters_of(name)})
+      """)
+  }
+}
+
+// Names that between them have each letter and digit that Unicode has an ordinary form for. The two
+// that are whole phrases are left out, since the screen doesn't change them.
+fn names_in_every_style() -> List<Text> {
+  var styled = List<Text>()
+  for code in 0..0x2_0000 {
+    c = Char.of(u32(code)) else continue
+    is_cased = unicode.is_upper(c) or unicode.is_lower(c)
+    if not is_cased and not unicode.is_letter(c) and not unicode.is_digit(c) { continue }
+    if unicode.nfkc("{c}") != "{c}" and c is not '\u{fdfa}' | '\u{fdfb}' { styled.push("{c}") }
+  }
+
+  styled.chunks(24).map(letters => "Ｎ{letters.join("")}a")
+}
+
+test "every styled letter that an early release saved is hidden, and so is any form listed since" {
+  set_time_limit(120s)
+  (is_own_name, symbol) = (each(true, false), each("", "™"))
+  names = names_in_every_style()
+  test_db.run(main, database.Migrations.steps[..10], autostart: false, () => {
+    for i, name in names {
+      saved: List<Text> = if is_own_name { [name + symbol] } else { ["Pel {i}", name + symbol] }
+      with db.Pool = db.new_pool(), db.Db = test_db.of_scene() {
+        _ = db.execute("insert into person (entered_by, name) values (1, {saved[0]})")
+      }
+
+      for form in saved { withhold_as_early_builds_did(i + 1, form) }
+    }
+
+    start([])
+    expect becomes_true(1m, () => anonymous().get("/healthz").end is :status(200))
+    custodian = new_account(:custodian)
+    for i, name in names {
+      (plain, spelled_out) = (unicode.nfkc(name), unicode.nfkc(name + symbol))
+      expect is_hidden(custodian, plain)
+
+      // The upgrade has given one of the person's rows this name, though not always its letters.
+      expect put_forms(custodian, i + 1, [spelled_out]).status() == 204
+      expect is_hidden(custodian, spelled_out)
+    }
+  })
+}
+
+fn is_hidden(client: TestClient, name: Text) -> Bool {
+  client.get("/people/{add_named(client, [name])[0]}").json_at("name") == "null"
+}
+
+test "a styled form that an earlier release saved costs nothing again, and is taken back whole" {
+  inserts: List<Sql> = [
+    "insert into person (entered_by, name) values (1, 'Tavi'), (1, 'Marcel·la'), (1, 'Kwala')",
+    """
+      insert into withheld_name
+      values (1, 'Tavi', 'tavi'), (1, 'Marceŀla', 'marceŀla'), (1, 'Kʷala', 'kala')
+      """,
+  ]
+
+  test_db.run(main, database.Migrations.steps[..10], inserts: inserts, () => {
+    custodian = new_account(:custodian)
+    forms: List<Text> = ["Marcel·la", "Kwala"]
+    expect put_forms(custodian, 1, numbered_forms(1, 500) + forms).status() == 204
+    expect shown_names(custodian) == []
+    expect take_back(custodian, 1, forms).status() == 204
+    expect shown_names(custodian) == forms
   })
 }
 
@@ -643,16 +721,6 @@ test "a name that an earlier release withheld is hidden surname first" {
     _ = (add_named(family, ["Venn, Ora Jane", "Jane Venn Ora"]), add_named(family, others))
     expect shown_names(family) == others
   })
-}
-
-// Saves a name as the builds did that knew neither its styles nor its other orders.
-fn withhold_as_early_builds_did(person_id: Int, name: Str) {
-  with db.Pool = db.new_pool(), db.Db = test_db.of_scene() {
-    _ = db.execute("""
-      insert into withheld_name (person_id, name, letters)
-      values ({person_id}, {name}, {screen.letters_of(name)})
-      """)
-  }
 }
 
 // An earlier build goes on serving for a while as a new one starts.
