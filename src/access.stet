@@ -144,6 +144,9 @@ pub fn links_for(contributor: Contributor) -> Writable<Links, sql.Everyone> {
 pub type WithheldNames {}
 WithheldNames is tables.Shared { name = "withheld_name" }
 
+// The form that a row was saved for.
+pub const listed_form: Sql = "coalesce(listed_as, withheld_name.name)"
+
 pub fn withheld_names() -> Rows<WithheldNames> { WithheldNames.rows().read_only() }
 
 // Any family may withhold anyone's name, since it can't wait for whoever entered it. This returns a
@@ -182,11 +185,13 @@ fn withhold(
 pub fn complete_withheld_name(
   person_id: Int,
   name: Str,
+  form: Str,
   more_letters: [List<u8>],
 ) -> sql.Statement {
   """
     update {WithheldNames.rows()} set more_letters = {more_letters}::bytea[]
-    where person_id = {person_id} and name = {name} and more_letters is null
+    where person_id = {person_id} and name = {name} and {listed_form} = {form}
+      and more_letters is null
     """
 }
 

@@ -172,5 +172,15 @@ pub Migrations is db.Schema {
       "add_withheld_name_more_letters",
       "alter table withheld_name add column more_letters bytea[]",
     ).block_rollback(),
+    // Two forms may need rows of the same name, as "Ｎｉａ™" and "NiaTM" do, with different
+    // letters.
+    db.step(
+      "key_withheld_name_by_form",
+      """
+        create unique index withheld_name_by_form
+          on withheld_name (person_id, name, coalesce(listed_as, name));
+        alter table withheld_name drop constraint withheld_name_pkey
+        """,
+    ),
   ]
 }

@@ -5,7 +5,7 @@ import sql { Row }
 import server/db { Page, Tx }
 import server/http
 import server/verbs { Verbs }
-import ./access { Contributor, Custodian }
+import ./access { Contributor, Custodian, listed_form }
 import ./forms
 import ./screen { Screen }
 import ./quota
@@ -29,18 +29,23 @@ pub fn load_screen(edit tx: Tx) -> Screen {
 }
 
 // A row that an older build saved, without its `more_letters`.
-data OldRow is Row { person_id: Int, name: Text, is_own_name: Bool }
+data OldRow is Row { person_id: Int, name: Text, form: Text, letters: List<u8>, is_own_name: Bool }
 
 fn load_old_rows(edit tx: Tx, limit: Int?) -> List<OldRow> {
   tx.all<OldRow>("""
-    select person_id, withheld_name.name, withheld_name.name = person.name as is_own_name
+    select person_id, withheld_name.name, {listed_form} as form, letters,
+      withheld_name.name = person.name as is_own_name
     from {access.withheld_names()} join {access.people()} on person.id = person_id
     where more_letters is null limit {limit}
     """)
 }
 
+// The form's key may be in none of its rows, since a migration worked those out in SQL.
 fn OldRow.more_letters(self) -> List<List<u8>> {
-  if @is_own_name { forms.turned_keys(@name) } else { [] }
+  var more = if @is_own_name { forms.turned_keys(@name) } else { [] }
+  key = screen.key_of(@form)
+  if key != @letters { more.push(key) }
+  more
 }
 
 // Call this at startup, or every request will work these letters out again.
@@ -49,7 +54,9 @@ pub fn complete_old_rows() {
     count = db.transaction(tx => {
       rows = load_old_rows(edit tx, limit: 500)
       for row in rows {
-        tx.execute(access.complete_withheld_name(row.person_id, row.name, row.more_letters()))
+        tx.execute(
+          access.complete_withheld_name(row.person_id, row.name, row.form, row.more_letters())
+        )
       }
 
       rows.size
@@ -76,9 +83,6 @@ fn own_name(edit tx: Tx, person_id: Int) -> Text {
   error.found(tx.one<Text>("select name from {access.people()} where id = {person_id}"))
 }
 
-// The form that a row was saved for.
-const listed_form: Sql = "coalesce(listed_as, name)"
-
 // This only ever adds names, so a second request can't release what the first withheld.
 fn withhold(contributor: Contributor, edit tx: Tx, person_id: Int, others: OtherNames) {
   name = own_name(edit tx, person_id)
@@ -87,11 +91,12 @@ fn withhold(contributor: Contributor, edit tx: Tx, person_id: Int, others: Other
   // A person's own name can always be withheld.
   if others.also.is_empty() { return }
 
-  // A form that's saved has a row whose letters are its key, so the others needn't be loaded.
+  // A form that's saved has a row with its key, or an old row, so the others needn't be loaded.
   keys = others.also.map(form => screen.key_of(form))
   saved = tx.all<Text>("""
     select {listed_form} from {access.withheld_names()}
-    where person_id = {person_id} and letters = any({keys}::bytea[])
+    where person_id = {person_id} and (letters = any({keys}::bytea[])
+      or more_letters && {keys}::bytea[] or more_letters is null)
     """)
 
   new = forms.unsaved(saved + forms.turned(name), others.texts())
