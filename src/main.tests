@@ -1369,6 +1369,45 @@ test "two custodians who settle at once leave one ruling, which outlasts a resta
   })
 }
 
+fn with_key(client: TestClient, key: Str) -> TestClient {
+  client.with_header("idempotency-key", key)
+}
+
+// Person 2 is the parent of person 1, and the rules give terms 1 and 2 for that.
+fn enter_two_terms_for_a_parent(custodian: TestClient) {
+  for spelling in sample_spellings[..2] {
+    rule = json.object().put("kind", "link").put("relation", "parent")
+    _ = new_id(
+      custodian.post("/rules", rule.put("gives", new_id(post_term(custodian, spelling))).finish())
+    )
+  }
+
+  _ = (add_named(custodian, ["Tavi", "Nia"]), new_id(post_link(custodian, 1, "parent", 2)))
+}
+
+test "a ruling that's repeated with its key doesn't erase a newer one, or come back" {
+  with_server(() => {
+    (a, b) = (with_key(new_account(:custodian), "k-1"), new_account(:custodian))
+    enter_two_terms_for_a_parent(b)
+    expect a.put("/rulings/1/2", `{"term_id":1}`).status() == 204
+    expect b.put("/rulings/1/2", `{"term_id":2,"note":"agreed by the elders"}`).status() == 204
+    expect a.put("/rulings/1/2", `{"term_id":1}`).status() == 204
+    expect b.get("/rulings").json_at("items")
+      == `[{"speaker_id":1,"relative_id":2,"term_id":2,"note":"agreed by the elders"}]`
+
+    refusal = a.put("/rulings/1/2", `{"term_id":2}`)
+    expect refusal.status() == 409 and refusal.text_at("code") == "key_reused"
+
+    expect b.delete("/rulings/1/2").status() == 204
+    expect a.put("/rulings/1/2", `{"term_id":1}`).status() == 204
+    expect b.get("/rulings").int_at("items.size") == 0
+
+    // A repeat isn't checked against the rules again.
+    expect b.delete("/rules/1").status() == 204
+    expect a.put("/rulings/1/2", `{"term_id":1}`).status() == 204
+  })
+}
+
 // ## The list of preferences
 
 const closest: Str = `{"kind":"closest"}`
