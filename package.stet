@@ -11,3 +11,6 @@ limits src/main.stet
 
   // A Screen that's made anywhere else might not have the withheld names, and would show them.
   only src/withholding may use src/screen.Screen.new
+
+  // A `write` route ignores Idempotency-Key, so a retry could undo a later change.
+  nobody may use verbs.Verbs.write
