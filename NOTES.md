@@ -25,6 +25,9 @@ There are none.
 13. A ruling that settles a pair is never overridden by a preference.
 14. Looking people up by name never lists someone whose name doesn't match.
 15. Paging through a lookup gives me each result once, whatever the `limit`.
+16. Once I get 204 for withholding a name or listing a form, it's hidden, whichever build saved the
+    earlier ones.
+17. A request that's repeated with its key never undoes what someone did in between.
 
 ## Other rules
 - Paths follow only the links that were entered, and pass through nobody twice. Two children of one
@@ -109,6 +112,8 @@ There are none.
 - No two terms have exactly the same spelling, and one that a rule, a ruling or a preference uses
   can't be removed.
 - One service holds one community, and everyone with an account can see all of its families.
+- An `Idempotency-Key` belongs to one account, and is kept for a day. A request that was refused isn't
+  remembered, so its repeat is a new try.
 - The admin can read, but changes only accounts.
 - A name or a spelling has up to 100 characters, and a meaning or a note up to 500. The service
   holds 20,000 people, 80,000 links, 2,000 terms and 20,000 rules. Once 20,000 names are withheld,

@@ -78,6 +78,8 @@ Each takes a bearer token. An account's role is `learner`, `family` or `custodia
 | `PUT /preferences` | custodian | `preferences`, the whole list. See below |
 | `POST /accounts`, `POST` or `DELETE /accounts/:id/token` | the admin | `role` |
 
+Any write may have an `Idempotency-Key` header. A repeat within a day gets the first reply and changes nothing, and another request with that key gets 409 `key_reused`. A token isn't stored, so a repeated `POST /accounts/:id/token` gets 409 `already_done`. If its reply was lost, ask again with a new key.
+
 An answer's `outcome` is `one_term`, `several_terms`, `preferred`, `settled`, `no_term` or `no_path`. Each of its `terms` has the shortest `path` that gives it, unless a preference chose another, the `steps` with the rule for each, and a `path_count`. For `no_term`, `unnamed_path` shows the shortest path, so that a custodian can see which rule is missing.
 
 An answer comes from all of the paths of up to its `max_links` links. A request that gives no `max_links` is searched to the greatest length, 8 at most, that can be searched in full. If that's under 8, `is_cut_short` is true, since longer paths might give other terms. The reply is 422 `too_many_paths` if the search can't get as far as the shortest path between the two, their ruling's path, or a `max_links` that was given. A ruling is checked in the same way.

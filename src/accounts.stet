@@ -11,8 +11,9 @@ import ./wire { Added }
 pub fn add_routes(edit router: http.Router<Text>) {
   router.change("POST /accounts", add_account)
 
-  // A token is never stored, so a retry can't be sent the same one. It gets a new one.
-  router.change("POST /accounts/:id/token", replace_token, key: :ignored)
+  // A token is never stored, so a retry can't be sent the same one, and gets 409. A new one would
+  // undo a revocation that came in between.
+  router.change("POST /accounts/:id/token", replace_token)
   router.change("DELETE /accounts/:id/token", revoke_token)
 }
 

@@ -17,7 +17,7 @@ import ./withholding
 
 pub fn add_routes(edit router: http.Router<Text>) {
   router.query("GET /rulings", list_rulings)
-  router.write("PUT /rulings/:speaker_id/:relative_id", settle)
+  router.change_after("PUT /rulings/:speaker_id/:relative_id", check_choice, settle)
   router.change("DELETE /rulings/:speaker_id/:relative_id", reopen)
 }
 
@@ -59,28 +59,36 @@ fn list_rulings(_: SignedIn<Text>, edit tx: Tx, paging: Paging) -> Page<RulingVi
 data Choice { term_id: TermId, note: Remark = "", max_links: MaxLinks? }
 Choice is Json { null_is_none = false }
 
+// A choice that the rules support.
+data Checked { speaker_id: Int, relative_id: Int, choice: Choice, path_links: Size }
+
 // The search is too long to run in the transaction, so the rules may change before this is saved.
 // That's harmless, since each answer checks the ruling again.
-fn settle(
-  custodian: Custodian,
+fn check_choice(
+  _: Custodian,
+  take _key: http.CallKey,
   request: http.Request,
   speaker_id: Int,
   relative_id: Int,
   choice: Choice,
-) {
+) -> Checked {
   (known, standing) = db.snapshot(tx => {
     (Community.load(edit tx), find(edit tx, speaker_id, relative_id))
   })
 
   chosen = request.compute(() => find_choice(known, standing, speaker_id, relative_id, choice))
     else fail error.conflict("the rules don't give that term for them", code: "unsupported_term")
+  Checked { speaker_id, relative_id, choice, path_links: chosen.path.hops.size }
+}
 
-  db.transaction(tx => tx.execute("""
+fn settle(custodian: Custodian, edit tx: Tx, checked: Checked) {
+  Checked { speaker_id, relative_id, choice, path_links } = checked
+  tx.execute("""
     insert into {access.rulings_for(custodian)} (speaker_id, relative_id, term_id, path_links, note)
-    values ({speaker_id}, {relative_id}, {chosen.term}, {chosen.path.hops.size}, {choice.note})
+    values ({speaker_id}, {relative_id}, {choice.term_id}, {path_links}, {choice.note})
     on conflict (speaker_id, relative_id) do update
     set term_id = excluded.term_id, path_links = excluded.path_links, note = excluded.note
-    """))
+    """)
 }
 
 // With no `max_links`, this finds any term that a learner is shown, even one that's set aside, so
