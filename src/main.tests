@@ -1865,6 +1865,48 @@ test "a search that's cut short shows each term that it reaches, and a custodian
   })
 }
 
+test "a refused ruling says so if its search was cut short" {
+  with_server(() => {
+    custodian = new_account(:custodian)
+    sample = Sample { custodian, family: custodian, learner: custodian }
+    for spelling in ["meḻa", "sefi"] { _ = new_id(post_term(custodian, spelling)) }
+    sample.add_rules([
+      `{"kind":"link","relation":"parent","gives":1}`,
+      `{"kind":"link","relation":"spouse","gives":2}`,
+      `{"kind":"same_term","second":2}`,
+    ])
+
+    // Here the parents aren't linked to each other.
+    expect sample.add_household(9) == (3, 1) and custodian.delete("/links/1").status() == 204
+    sample.join_by_rows(3, 1, rows: 7, width: 1)
+    expect why_unsupported(sample.put_ruling(3, 1, `{"term_id":2}`))
+      == "the search was cut short at 7 links, and the rules don't give that term within them"
+    expect why_unsupported(sample.put_ruling(3, 1, `{"term_id":2,"max_links":7}`))
+      == "the rules don't give that term for them"
+
+    expect custodian.delete("/people/11").status() == 204
+    expect sample.put_ruling(3, 1, `{"term_id":2}`).status() == 204
+  })
+}
+
+test "a refused ruling gives the length that a question is cut short at" {
+  (child_count, message) = each(
+    (8, "the rules don't give that term for them"),
+    (12, "the search was cut short at 6 links, and the rules don't give that term within them"),
+  )
+
+  with_server(() => {
+    sample = enter_household_rules()
+    (child, mother) = sample.add_household(child_count)
+    expect why_unsupported(sample.put_ruling(child, mother, `{"term_id":2}`)) == message
+  })
+}
+
+fn why_unsupported(reply: Reply) -> Text {
+  expect reply.status() == 409 and reply.text_at("code") == "unsupported_term"
+  reply.text_at("error")
+}
+
 test "a list doesn't change how far a search goes, or what's refused" {
   with_server(() => {
     sample = enter_household_rules()
