@@ -112,9 +112,9 @@ fn find_choice(
     succeeds and result is not none
   }
 
-  // With a `max_links`, a term isn't called unsupported if a path of that length gives it.
-  claim if succeeds and result is none and choice.max_links is some(max_links) {
-    span = Span { from_id: speaker_id, to_id: relative_id, max_links }
+  // A term isn't called unsupported if a path of the length that was wanted gives it.
+  claim if succeeds and result is none {
+    span = Span { from_id: speaker_id, to_id: relative_id, max_links: choice.max_links else 8 }
     not any path: Path { known.gives(span, path, choice.term_id) }
   }
 
