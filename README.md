@@ -82,7 +82,7 @@ Any write may have an `Idempotency-Key` header. A repeat within a day gets the f
 
 An answer's `outcome` is `one_term`, `several_terms`, `preferred`, `settled`, `no_term` or `no_path`. Each of its `terms` has the shortest `path` that gives it, unless a preference chose another, the `steps` with the rule for each, and a `path_count`. For `no_term`, `unnamed_path` shows the shortest path, so that a custodian can see which rule is missing.
 
-An answer comes from all of the paths of up to its `max_links` links. A request that gives no `max_links` is searched to the greatest length, 8 at most, that can be searched in full. If that's under 8, `is_cut_short` is true, since longer paths might give other terms. The reply is 422 `too_many_paths` if the search can't get as far as the shortest path between the two, their ruling's path, or a `max_links` that was given. A ruling is checked in the same way.
+An answer comes from all of the paths of up to its `max_links` links. A request that gives no `max_links` is searched to the greatest length, 8 at most, that can be searched in full. If that's under 8, `is_cut_short` is true, since longer paths might give other terms. The reply is 422 `too_many_paths` if the search can't get as far as the shortest path between the two, their ruling's path, or a `max_links` that was given. A ruling is checked in the same way, and gets 409 `unsupported_term` if the search doesn't find its term. If that search was cut short, the message says so, as in "the search was cut short at 7 links, and the rules don't give that term within them".
 
 ## Looking a person up
 A question needs a person's id, which a learner can find from their name:
@@ -150,8 +150,8 @@ These are proved about an answer:
 About rulings and refusals:
 - If a ruling settles a question that has no `max_links`, it settles that question at any `max_links`, and isn't said to have lapsed.
 - A ruling is accepted only for a term that a path gives.
-- A ruling with a `max_links` isn't called unsupported if a path within that length gives its term.
-- A ruling with no `max_links` is accepted for any term that the same question, with no `max_links`, shows or sets aside. If that search is cut short, a term that only a longer path gives is called unsupported, with no warning.
+- A ruling is told just that the rules don't give its term only if no path gives it within the ruling's `max_links`, or within 8 links if it has none. It's told that the search was cut short only if it has no `max_links`, the search went less than 8 links, and no path of that length gives the term. The number in that message is only tested.
+- A ruling with no `max_links` is accepted for any term that the same question, with no `max_links`, shows or sets aside.
 - A refusal for too many paths, to a question or a ruling, mentions `max_links` exactly when one was given.
 
 About names:

@@ -239,6 +239,21 @@ fn survey_for(
   known.survey(speaker_id, relative_id, Reach(asked, grown.path.hops.size))
 }
 
+// A question with no `max_links` takes all of its terms from one search, which a ruling repeats.
+pub proof fn lists_only_what_is_surveyed(
+  known: Community,
+  ruling: Ruling?,
+  speaker_id: Int,
+  relative_id: Int,
+  term: TermId,
+) {
+  claim if answer(known, ruling, speaker_id, relative_id, none) returns usual
+      and usual.lists(term) {
+    known.survey(speaker_id, relative_id, Reach(none, ruling?.path_links)) returns found
+      and survey.lists(found.findings, term)
+  }
+}
+
 // No `max_links` is a way around a ruling, even if its path has grown since it was settled.
 pub proof fn a_ruling_holds_at_any_max_links(
   known: Community,

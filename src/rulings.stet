@@ -92,7 +92,7 @@ fn settle(custodian: Custodian, edit tx: Tx, checked: Checked) {
 }
 
 // With no `max_links`, this finds any term that a learner is shown, even one that's set aside, so
-// it heeds the standing ruling.
+// it heeds the standing ruling. It returns none only if the search wasn't cut short.
 fn find_choice(
   known: Community,
   standing: Ruling?,
@@ -118,10 +118,27 @@ fn find_choice(
     not any path: Path { known.gives(span, path, choice.term_id) }
   }
 
+  // A search is said to be cut short only if it had no `max_links`, and didn't find the term.
+  claim if fails error.Error { status: 409, .. } {
+    choice.max_links is none
+      and known.survey(speaker_id, relative_id, Reach(none, standing?.path_links)) returns found
+      and found.max_links < 8
+      and not any path: Path {
+        known.gives(
+          Span { from_id: speaker_id, to_id: relative_id, max_links: found.max_links },
+          path,
+          choice.term_id,
+        )
+      }
+  }
+
   claim if fails error.Error { status: 422, reason, .. } {
     community.is_good_advice(reason, choice.max_links)
   }
 
+  proof answers.lists_only_what_is_surveyed(
+    known, standing, speaker_id, relative_id, choice.term_id,
+  )
   ruled = if choice.max_links is none { standing?.path_links } else { none }
 
   // Going past the usual length may be slow or too much, so that's left until it's needed. Only the
@@ -136,7 +153,16 @@ fn find_choice(
     if nearby is not none { return nearby }
   }
 
-  known.survey(speaker_id, relative_id, Reach(choice.max_links, ruled)).finding(choice.term_id)
+  found = known.survey(speaker_id, relative_id, Reach(choice.max_links, ruled))
+  chosen = found.finding(choice.term_id)
+  if chosen is none and found.is_cut_short {
+    fail error.conflict(
+      "the search was cut short at {found.max_links} links, and the rules don't give that term within them",
+      code: "unsupported_term",
+    )
+  }
+
+  chosen
 }
 
 fn reopen(custodian: Custodian, edit tx: Tx, speaker_id: Int, relative_id: Int) {
