@@ -113,6 +113,29 @@ test "a spelling comes back byte for byte" {
   })
 }
 
+fn respell(client: TestClient, id: Int, spelling: Str) -> Reply {
+  client.patch("/terms/{id}", json.object().put("spelling", spelling).finish())
+}
+
+test "a spelling that's encoded another way is refused as an exact copy is" {
+  with_server(() => {
+    custodian = new_account(:custodian)
+    (composed, apart) = ("me\u{1e3b}a", "mel\u{331}a")
+    for spelling in [composed, "sefi"] { _ = new_id(post_term(custodian, spelling)) }
+
+    refusal = post_term(custodian, apart)
+    expect refusal.status() == 409 and refusal.text_at("code") == "duplicate"
+    expect as_line(refusal) == as_line(post_term(custodian, composed))
+    for spelling in [apart, composed] {
+      expect as_line(respell(custodian, 2, spelling)) == `409 {"error":"it already exists"}`
+    }
+
+    for spelling in ["mela", "Me\u{1e3b}a"] { _ = new_id(post_term(custodian, spelling)) }
+    expect respell(custodian, 1, apart).status() == 204
+    expect custodian.get("/terms").text_at("items.0.spelling") == apart
+  })
+}
+
 test "only a custodian corrects or removes a term" {
   with_server(() => {
     (custodian, family) = (new_account(:custodian), new_account(:family))
