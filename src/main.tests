@@ -136,6 +136,66 @@ test "a spelling that's encoded another way is refused as an exact copy is" {
   })
 }
 
+// Those in one row are canonically equivalent, and no two rows are.
+const encodings: List<List<Text>> = [
+  ["\u{1e3b}a", "l\u{331}a"],
+  ["\u{1e3a}a", "L\u{331}a"],
+  ["la"],
+  ["ｌａ"],
+  ["\u{1ead}", "a\u{323}\u{302}", "a\u{302}\u{323}", "\u{e2}\u{323}"],
+  ["a\u{301}\u{302}"],
+  ["a\u{302}\u{301}", "\u{1ea5}"],
+  ["\u{212b}", "\u{c5}", "A\u{30a}"],
+  ["\u{ac01}", "\u{1100}\u{1161}\u{11a8}"],
+  ["\u{105c9}", "\u{105d2}\u{307}"],  // This is newer than some versions of Postgres.
+]
+
+test "a spelling is added or corrected exactly when no other term has an equivalent one" {
+  with_server(() => {
+    custodian = new_account(:custodian)
+    other = new_id(post_term(custodian, "sefi"))
+    for row in encodings {
+      id = new_id(post_term(custodian, row[0]))
+      for held in row {
+        expect respell(custodian, id, held).status() == 204
+        for spelling in row {
+          expect post_term(custodian, spelling).text_at("code") == "duplicate"
+          expect respell(custodian, other, spelling).status() == 409
+        }
+      }
+    }
+  })
+}
+
+test "custodians who enter one spelling at once, in several encodings, leave one term with it" {
+  with_server(() => {
+    custodian = new_account(:custodian)
+    ids = ["sefi", "dovo"].map(spelling => new_id(post_term(custodian, spelling)))
+    statuses = simulate(only: [], () => tasks.map_index(4, i => {
+      if i < 2 { return respell(custodian, ids[i], encodings[4][i]).status() }
+      post_term(custodian, encodings[4][i]).status()
+    }))
+
+    expect statuses.sorted() is [201 | 204, 409, 409, 409]
+  })
+}
+
+test "terms that an earlier release saved in both encodings stay, and their meanings can change" {
+  inserts: List<Sql> = [
+    "insert into term (spelling, meaning) values ('me\u{1e3b}a', ''), ('mel\u{331}a', '')",
+  ]
+  test_db.run(main, database.Migrations.steps[..16], inserts: inserts, () => {
+    custodian = new_account(:custodian)
+    expect custodian.patch("/terms/1", `{"meaning":"mother"}`).status() == 204
+    whole = json.object().put("spelling", "mel\u{331}a").put("meaning", "aunt").finish()
+    expect custodian.patch("/terms/2", whole).status() == 204
+
+    listed = custodian.get("/terms")
+    expect texts_in(listed, "items", "spelling") == "me\u{1e3b}a mel\u{331}a"
+    expect texts_in(listed, "items", "meaning") == "mother aunt"
+  })
+}
+
 test "only a custodian corrects or removes a term" {
   with_server(() => {
     (custodian, family) = (new_account(:custodian), new_account(:family))
