@@ -104,12 +104,14 @@ const awkward_spellings: List<Text> = [
 ]
 
 test "a spelling comes back byte for byte" {
+  // The first two can't both be entered.
+  spellings = [awkward_spellings[each(0, 1)]] + awkward_spellings[2..]
   with_server(() => {
     custodian = new_account(:custodian)
-    for spelling in awkward_spellings { _ = new_id(post_term(custodian, spelling)) }
+    for spelling in spellings { _ = new_id(post_term(custodian, spelling)) }
 
     listed = new_account(:learner).get("/terms")
-    for i, spelling in awkward_spellings { expect listed.text_at("items.{i}.spelling") == spelling }
+    for i, spelling in spellings { expect listed.text_at("items.{i}.spelling") == spelling }
   })
 }
 
@@ -177,6 +179,18 @@ test "custodians who enter one spelling at once, in several encodings, leave one
     }))
 
     expect statuses.sorted() is [201 | 204, 409, 409, 409]
+  })
+}
+
+test "of two custodians who add the very same spelling at once, one is told that it's a duplicate" {
+  with_server(() => {
+    custodian = new_account(:custodian)
+    codes = simulate(only: [], () => tasks.map_index(2, _ => {
+      reply = post_term(custodian, "sefi")
+      if reply.status() == 201 { "added" } else { reply.text_at("code") }
+    }))
+
+    expect codes.sorted() == ["added", "duplicate"]
   })
 }
 

@@ -2,8 +2,10 @@
 import error
 import json { Json }
 import sql { Row }
+import unicode
 import server/db { Page, Tx }
 import server/http { Created, SignedIn }
+import server/row
 import server/verbs { Verbs }
 import ./access { Custodian }
 import ./screen { Screen, Written }
@@ -51,20 +53,40 @@ fn list_terms(_: SignedIn<Text>, edit tx: Tx, paging: Paging) -> Page<TermView> 
 data Details is Json, Row { spelling: Phrase, meaning: Remark = "" }
 data Editable is Row { id: Int, details: Details }
 
+// Whether another term has this spelling, however its accents are encoded. The spellings are loaded
+// as plain text only to compare them.
+fn is_taken(edit tx: Tx, spelling: Str, except_id: Int?) -> Bool {
+  others =
+    tx.all<Text>("select spelling from {access.terms()} where id is distinct from {except_id}")
+  wanted = unicode.nfd(spelling)
+  others.any(other => unicode.nfd(other) == wanted)
+}
+
 fn add_term(custodian: Custodian, edit tx: Tx, new: Details) -> Created<Added> {
+  if is_taken(edit tx, new.spelling, except_id: none) {
+    fail error.conflict("a term is already spelled that way", code: "duplicate")
+  }
+
   added = tx.execute_one<Added>("""
     insert into {access.terms_for(custodian)} (spelling, meaning)
-    values ({new.spelling}, {new.meaning})
-    on conflict (spelling) do nothing returning id
+    values ({new.spelling}, {new.meaning}) returning id
     """)
   quota.enforce(edit tx, :terms)
-  Created(added else fail error.conflict("a term is already spelled that way", code: "duplicate"))
+  Created(row.required(added))
 }
 
 fn change_term(custodian: Custodian, edit tx: Tx, id: Int, patch: http.Patch<Details>) {
   terms = access.terms_for(custodian)
   before = error.found(tx.find<Editable>(terms, id))
-  tx.save(terms, before, Editable { id, details: patch.applied_to(before.details) })
+  details = patch.applied_to(before.details)
+
+  // An earlier release may have saved a term both ways, and each can keep its spelling.
+  if details.spelling != before.details.spelling
+      and is_taken(edit tx, details.spelling, except_id: id) {
+    fail error.conflict("it already exists")
+  }
+
+  tx.save(terms, before, Editable { id, details })
 }
 
 // The database refuses this while the term is in use.
