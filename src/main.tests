@@ -2567,6 +2567,36 @@ test "a lookup lists only names that match, while people are renamed and withhel
   })
 }
 
+// ## Refused removals
+
+const is_withheld: Str = "a person can't be removed while their name is withheld"
+const has_ruling: Str = "a person can't be removed while a ruling is about them"
+const is_in_use: Str = "a term can't be removed while a rule, a ruling or a preference uses it"
+
+// It's none if the removal was done.
+fn why_kept(reply: Reply) -> Text? {
+  if reply.status() == 204 { return none }
+  expect reply.status() == 409
+  reply.text_at("error")
+}
+
+test "a refused removal gives its reason, and leaves the links" {
+  with_server(() => {
+    custodian = new_account(:custodian)
+    enter_two_terms_for_a_parent(custodian)
+    expect custodian.put("/rulings/1/2", `{"term_id":1}`).status() == 204
+    expect put_forms(custodian, 2, []).status() == 204
+
+    expect why_kept(custodian.delete("/people/2")) == is_withheld
+    expect why_kept(custodian.delete("/people/1")) == has_ruling
+    expect new_account(:family).delete("/people/2").status() == 404
+    expect custodian.delete("/withheld/2").status() == 204
+    expect why_kept(custodian.delete("/people/2")) == has_ruling
+    expect why_kept(custodian.delete("/terms/1")) == is_in_use
+    expect custodian.get("/links").int_at("items.size") == 1
+  })
+}
+
 // ## Repeats
 
 // Each route that writes, and what someone else might do before that request is repeated.
