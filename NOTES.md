@@ -106,13 +106,14 @@ There are none.
 - A request that would pass 500 is refused whole, with 409 `over_quota`, so it doesn't withhold the
   person's own name either. Its message says so.
 - A person can't be renamed or removed while their name is withheld, or removed while a ruling is
-  about them. Removing a person removes their links.
+  about them. A refused removal gets 409 with that reason, or with the first if both hold. Removing a
+  person removes their links.
 - Nobody can be linked to themselves, or be their own ancestor. They may have any number of parents
   and spouses. A link is listed from one end, so a `child` link comes back as `parent`.
 - A term can't be added with, or respelled to, a spelling that Unicode calls canonically equivalent to
   another term's. One that differs in case, accents or style is fine. Terms that were saved both ways
   before stay, and their meanings can be changed.
-- A term that a rule, a ruling or a preference uses can't be removed.
+- A term that a rule, a ruling or a preference uses can't be removed, and the 409 says so.
 - One service holds one community, and everyone with an account can see all of its families.
 - An `Idempotency-Key` belongs to one account, and is kept for a day. A request that was refused isn't
   remembered, so its repeat is a new try.

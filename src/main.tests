@@ -2590,6 +2590,10 @@ test "a refused removal gives its reason, and leaves the links" {
     expect why_kept(custodian.delete("/people/2")) == is_withheld
     expect why_kept(custodian.delete("/people/1")) == has_ruling
     expect new_account(:family).delete("/people/2").status() == 404
+    for path in ["/people/9", "/terms/9"] {
+      expect as_line(custodian.delete(path)) == as_line(custodian.delete("/rules/9"))
+    }
+
     expect custodian.delete("/withheld/2").status() == 204
     expect why_kept(custodian.delete("/people/2")) == has_ruling
     expect why_kept(custodian.delete("/terms/1")) == is_in_use

@@ -130,5 +130,17 @@ fn change_person(contributor: Contributor, edit tx: Tx, id: Int, patch: http.Pat
 // The database refuses this while their name is withheld or a ruling is about them, since only a
 // custodian may end either.
 fn remove_person(contributor: Contributor, edit tx: Tx, id: Int) {
-  tx.must_change("delete from {access.people_for(contributor)} where id = {id}")
+  // The database names only one of the keys that refuse it, and this reason comes first.
+  is_withheld = withholding.is_withheld(edit tx, id)
+  removed = tx.execute_and_count(
+    "delete from {access.people_for(contributor)} where id = {id}"
+  ) catch error.Error { cause: :foreign_key(key), .. } {
+    if is_withheld or key == "withheld_name_person_id_fkey" {
+      fail error.conflict("a person can't be removed while their name is withheld")
+    }
+
+    fail error.conflict("a person can't be removed while a ruling is about them")
+  }
+
+  if removed == 0 { fail error.not_found() }
 }

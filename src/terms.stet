@@ -91,5 +91,11 @@ fn change_term(custodian: Custodian, edit tx: Tx, id: Int, patch: http.Patch<Det
 
 // The database refuses this while the term is in use.
 fn remove_term(custodian: Custodian, edit tx: Tx, id: Int) {
-  tx.must_change("delete from {access.terms_for(custodian)} where id = {id}")
+  removed = tx.execute_and_count(
+    "delete from {access.terms_for(custodian)} where id = {id}"
+  ) catch error.Error { cause: :foreign_key(_), .. } {
+    fail error.conflict("a term can't be removed while a rule, a ruling or a preference uses it")
+  }
+
+  if removed == 0 { fail error.not_found() }
 }

@@ -66,6 +66,11 @@ pub fn complete_old_rows() {
   }
 }
 
+pub fn is_withheld(edit tx: Tx, person_id: Int) -> Bool {
+  tx.one<Int>("select 1 from {access.withheld_names()} where person_id = {person_id} limit 1")
+    is not none
+}
+
 data Marked is Json, Row { person_id: Int }
 
 fn list_withheld(_: Contributor, edit tx: Tx, paging: Paging) -> Page<Marked> {
