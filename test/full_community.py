@@ -90,13 +90,15 @@ TIES = [{"kind": "term", "term_id": 2000 - n, "within": 12, "note": "각𝟏" * 
 FULL_LIST = {"preferences": TIES + [{"kind": "term", "term_id": 8}]}
 
 
-def call(token, method, path, body=None, status=200):
+def call(token, method, path, body=None, status=200, key=None):
     request = urllib.request.Request(
         os.environ["URL"] + path,
         method=method,
         data=None if body is None else json.dumps(body).encode(),
         headers={"authorization": "Bearer " + token, "content-type": "application/json"},
     )
+    if key:
+        request.add_header("idempotency-key", key)
     started = time.monotonic()
     try:
         response = urllib.request.urlopen(request, timeout=60)
@@ -108,8 +110,17 @@ def call(token, method, path, body=None, status=200):
     return json.loads(text) if text else None
 
 
-def wait_for_server():
-    for _ in range(300):
+def stop_server():
+    if server:
+        server.terminate()
+        server.wait()
+
+
+def start_server():
+    global server
+    stop_server()
+    server = subprocess.Popen([os.environ["PROGRAM"]], env={**os.environ, "ADMIN_TOKEN": ADMIN})
+    for _ in range(1200):
         try:
             return urllib.request.urlopen(os.environ["URL"] + "/healthz")
         except OSError:
@@ -153,6 +164,11 @@ def check():
     psql = ["psql", "-q", "-v", "ON_ERROR_STOP=1", os.environ["DATABASE_URL"]]
     subprocess.run(psql, input=FILL.encode(), check=True)
 
+    # Those withheld names are as an older build saved them, so this is the largest upgrade.
+    start_server()
+    call(token, "PATCH", "/terms/1", {"meaning": "ḻ P19999 " + "ḻ " * 46}, 204)
+    assert call(token, "GET", "/terms?limit=1")["items"][0]["meaning"] is None
+
     for method, path, body in [
         ("POST", "/people", {"name": "Extra"}),
         ("POST", "/links", {"person_id": 20000, "relation": "parent", "relative_id": 18001}),
@@ -161,6 +177,13 @@ def check():
         ("PUT", "/withheld/20000", {"also": ["Extra"]}),
     ]:
         assert call(token, method, path, body, 409)["code"] == "over_quota"
+
+    call(token, "PATCH", "/terms/2000", {"spelling": "ḻ" * 50}, 204)
+    assert call(token, "POST", "/terms", {"spelling": "l\u0331" * 50}, 409)["code"] == "duplicate"
+    call(token, "PATCH", "/terms/1999", {"spelling": "l\u0331" * 50}, 409)
+    assert "withheld" in call(token, "DELETE", "/people/1", status=409)["error"]
+    assert "a rule" in call(token, "DELETE", "/terms/9", status=409)["error"]
+    call(token, "DELETE", "/withheld/1", {"also": ["a"] * 13_000}, 400)
 
     assert call(token, "GET", "/people/20000")["name"].startswith("P20000")
     call(token, "PUT", "/withheld/20000", {}, 204)
@@ -212,7 +235,9 @@ def check():
         for answer in learners.map(lambda _: call(token, "GET", "/people/101/calls/500"), range(4)):
             assert (answer["outcome"], answer["max_links"], answer["is_cut_short"]) == ("one_term", 3, True)
     call(token, "GET", "/people/101/calls/500?max_links=4", status=422)
-    call(token, "PUT", "/rulings/101/500", {"term_id": 1}, 204)
+    with ThreadPoolExecutor(4) as retries:
+        list(retries.map(lambda _: call(token, "PUT", "/rulings/101/500", {"term_id": 1}, 204, key="k"), range(4)))
+    assert "cut short at 3 links" in call(token, "PUT", "/rulings/101/500", {"term_id": 2}, 409)["error"]
 
     subprocess.run(psql, input=MANY_WORDS.encode(), check=True)
     assert call(token, "GET", "/terms")["items"][99]["meaning"] == "각𝟏" * 250
@@ -236,10 +261,9 @@ def check():
     check_lookups(token, psql)
 
 
-server = subprocess.Popen([os.environ["PROGRAM"]], env={**os.environ, "ADMIN_TOKEN": ADMIN})
+server = None
 try:
-    wait_for_server()
+    start_server()
     check()
 finally:
-    server.terminate()
-    server.wait()
+    stop_server()
