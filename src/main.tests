@@ -644,6 +644,20 @@ test "no request that has also shows a person's own name, however it's sent" {
   })
 }
 
+test "a form that's sent in the query isn't reported as listed or taken back" {
+  with_server(() => {
+    custodian = new_account(:custodian)
+    _ = add_named(custodian, ["Nia Korrel", "Mela"])
+    refusal = custodian.put("/withheld/1?also=Mela", "\{}")
+    expect refusal.status() == 400 and refusal.contains("body")
+    expect shown_names(custodian) == ["Nia Korrel", "Mela"]
+
+    expect put_forms(custodian, 1, ["Mela"]).status() == 204
+    expect as_line(custodian.post("/withheld/1/release?also=Mela", "\{}")) == as_line(refusal)
+    expect shown_names(custodian) == []
+  })
+}
+
 test "a DELETE with anything but also still releases the name" {
   (query, body) = each(("", "\{}"), ("?why=also", ""), ("", `{"why":"she's also agreed"}`))
   with_server(() => {
