@@ -99,6 +99,7 @@ There are none.
   else. The reply is 204 whether or not the form was there, and 404 if the person isn't withheld.
 - `DELETE /withheld/:person` gets 400 for an `also` that's empty or null too, and even if the person
   isn't withheld. A body that isn't a JSON object counts if it has "also" anywhere in it.
+- `also` in the query of a request to withhold or to take back gets 400, and nothing is changed.
 - A form counts against the account that first listed it, once for each person that it's listed for,
   until it's taken back or the person is released. A custodian's account has the same 500. A form
   that's already withheld for that person, in any case, accents, spaces, punctuation or style, costs

@@ -89,7 +89,14 @@ fn own_name(edit tx: Tx, person_id: Int) -> Text {
 }
 
 // This only ever adds names, so a second request can't release what the first withheld.
-fn withhold(contributor: Contributor, edit tx: Tx, person_id: Int, others: OtherNames) {
+fn withhold(
+  contributor: Contributor,
+  edit tx: Tx,
+  request: http.Request,
+  person_id: Int,
+  others: OtherNames,
+) {
+  refuse_also_in_query(request)
   name = own_name(edit tx, person_id)
   tx.execute(access.withhold_own_name(contributor, person_id, name))
 
@@ -126,8 +133,32 @@ fn release(
   tx.must_change("delete from {access.withheld_names_for(custodian)} where person_id = {person_id}")
 }
 
-// Whoever sends `also` doesn't mean to release the name, so these two find it even where a typed
-// input wouldn't: empty, as `also[]`, or in a body that isn't a JSON object.
+fn take_back(
+  custodian: Custodian,
+  edit tx: Tx,
+  request: http.Request,
+  person_id: Int,
+  unwanted: OtherNames,
+) {
+  refuse_also_in_query(request)
+  rows = access.withheld_names_for(custodian)
+  saved = tx.all<Text>("select distinct {listed_form} from {rows} where person_id = {person_id}")
+  if saved.is_empty() { fail error.not_found() }
+
+  taken = forms.taken_back(own_name(edit tx, person_id), saved, unwanted.texts())
+  tx.execute("delete from {rows} where person_id = {person_id} and {listed_form} = any({taken})")
+}
+
+// ## An `also` in the wrong place
+// Ignoring one would show a name that its sender takes to be hidden. So it's found even where a
+// typed input would miss it: empty, as `also[]`, or in a body that isn't a JSON object.
+
+fn refuse_also_in_query(request: http.Request) {
+  if query_has_also(request.target()) {
+    fail error.bad_request("also goes in the body and not the query, so nothing was changed")
+  }
+}
+
 fn query_has_also(target: Str) -> Bool {
   query = target.cut('?').1 else return false
   query.split('&').any(pair => {
@@ -139,13 +170,4 @@ fn query_has_also(target: Str) -> Bool {
 fn body_has_also(body: [u8]) -> Bool {
   members = json.decode<Map<Text, json.RawJson>>(body) catch _ { return body.contains("also") }
   members.has("also")
-}
-
-fn take_back(custodian: Custodian, edit tx: Tx, person_id: Int, unwanted: OtherNames) {
-  rows = access.withheld_names_for(custodian)
-  saved = tx.all<Text>("select distinct {listed_form} from {rows} where person_id = {person_id}")
-  if saved.is_empty() { fail error.not_found() }
-
-  taken = forms.taken_back(own_name(edit tx, person_id), saved, unwanted.texts())
-  tx.execute("delete from {rows} where person_id = {person_id} and {listed_form} = any({taken})")
 }
