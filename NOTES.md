@@ -1,7 +1,8 @@
 # Notes
 
 ## Open questions
-There are none.
+- Rule 17 says "never", but a key is kept for only a day, as it always has been, and a later repeat
+  runs again. Is a day longer than any client goes on retrying?
 
 ## What must always hold
 1. I'm only given a term that the custodians' rules support, along links that a family entered.
@@ -117,7 +118,8 @@ There are none.
 - A term that a rule, a ruling or a preference uses can't be removed, and the 409 says so.
 - One service holds one community, and everyone with an account can see all of its families.
 - An `Idempotency-Key` belongs to one account, and is kept for a day. A request that was refused isn't
-  remembered, so its repeat is a new try.
+  remembered, so its repeat is a new try. A repeat waits up to 10 seconds for a first request that's
+  still running, such as a slow ruling, and then gets 503.
 - The admin can read, but changes only accounts.
 - A name or a spelling has up to 100 characters, and a meaning or a note up to 500. The service
   holds 20,000 people, 80,000 links, 2,000 terms and 20,000 rules. Once 20,000 names are withheld,

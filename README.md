@@ -11,6 +11,8 @@ Postgres 14 or later has to be installed.
 
 HOST and PORT say where it listens, and HOSTS lists the names that it answers to.
 
+The first start after an upgrade works out what else each withheld name hides, which takes about 5 seconds in a full community. Older builds would show some of those names, so they then refuse to start. Stop any that's still running.
+
 ## An example
 Run this on an empty database, with the same ADMIN_TOKEN. It needs curl and python3.
 
@@ -158,13 +160,13 @@ About names:
 - A name, a spelling, a meaning or a note is hidden exactly when one of its words, or several in a row, have just the letters of a withheld name. So "Ora" also hides a meaning with "or a" in it. A word also ends where a letter meets a digit. The text is read both as it was typed and in ordinary letters.
 - A lookup finds a person exactly when their name isn't hidden and has every part of what was typed. Splitting the results into pages is only tested.
 - A custodian's request takes back exactly those of a person's forms that match one in the request, apart from any that match the person's own name.
-- Each form that a family lists is saved, unless it matches one that's saved for that person or comes earlier in the request.
+- Each form that a family lists is saved, unless it matches one that's saved for that person, one of the two other orders of their own name, or one that comes earlier in the request.
 
 For the last two, the proofs cover choosing the forms. Which forms match, and finding, saving and deleting their rows, are only tested. For all four, putting styled letters in ordinary ones is only tested, as is dropping vowel signs in a lookup, and the unicode library is trusted for case, accents and what a letter is. So the proofs don't say that words and accents are what a reader would take them to be. The Greek iota subscript counts as a letter, and in hiding a name, a vowel sign such as "ा" ends a word.
 
 The compiler checks that the names, spellings, meanings and notes that are loaded for a reply can be read only through the screen, which is the code that hides withheld names. It also checks that only the module which loads those names can set up a screen. New SQL could still read such a text directly, which is left to the tests.
 
-These are checked at run time, by the database or in the request's transaction: that nobody is their own ancestor, that a withheld name isn't changed, that what a ruling, a rule or a preference uses isn't removed, and the quotas, including an account's 500 forms.
+These are checked at run time, by the database or in the request's transaction: that nobody is their own ancestor, that a withheld name isn't changed, that what a ruling, a rule or a preference uses isn't removed, that no other term has an equivalent spelling, and the quotas, including an account's 500 forms.
 
 These are only tested:
 - That a search goes to the greatest length that it can, and is refused only when it has to be, which is compared with trying each length in turn.
@@ -173,6 +175,10 @@ These are only tested:
 - The wording of an explanation, including the names and the spellings in it, and that its words don't join up to spell a withheld name. Each run of a sentence's words is withheld in turn.
 - Loading and saving, and passing a request and its ruling to the proved code. The answers for generated communities are compared with what was sent, and generated spellings are followed from entry to reply.
 - That the screen ignores case and accents, which is tried for each cased letter and compared with a plain model, that it ignores styles such as full-width, which is tried for each styled letter, and that the right letters are saved with a withheld name.
+- That a person's own name is hidden in just its two other orders, which is tried for every order of generated names of up to four words, whichever build saved them.
+- That a name which an early release saved is hidden in ordinary letters after an upgrade, and that a form which is listed then is hidden too. That's tried for each styled letter.
+- That a request with `also` never shows a person's own name, and that canonically equivalent spellings are refused, even at the same time.
+- That a repeat with its key changes nothing, which is tried for each route that writes, and that a refused removal gives the right reason.
 - That two forms match if they differ only in case, accents, spaces, punctuation or style, that taking one back shows nothing else, and which account a form counts against. Generated runs of withholding, taking back and releasing are compared with plain models, and other tests start from rows that earlier releases saved.
 - That a lookup's pages have each result once and in order, for generated names and limits, and while people are renamed or withheld. Which names match is also compared with a plain model. Each page looks through everyone, which takes about a tenth of a second among 20,000 ordinary names. It took 7 seconds when every name had 100 one-character words, with withheld forms chosen to be slow.
 - That no reply shows a withheld name. One test searches each route's replies for it, as each role but the admin, and finds new routes by itself, though not every refusal. Another withholds two different names, and expects all four roles to get the same replies to a fixed list of reads, lookups and refused writes. Someone who guesses a name can still confirm it, as by entering a namesake and seeing that hidden.
