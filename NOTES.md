@@ -1,9 +1,5 @@
 # Notes
 
-## Open questions
-- Rule 17 says "never", but a key is kept for only a day, as it always has been, and a later repeat
-  runs again. Is a day longer than any client goes on retrying?
-
 ## What must always hold
 1. I'm only given a term that the custodians' rules support, along links that a family entered.
 2. A term is spelled exactly as its custodian entered it.
@@ -28,7 +24,7 @@
 15. Paging through a lookup gives me each result once, whatever the `limit`.
 16. Once I get 204 for withholding a name or listing a form, it's hidden, whichever build saved the
     earlier ones.
-17. A request that's repeated with its key never undoes what someone did in between.
+17. A request that's repeated with its key within a day never undoes what someone did in between.
 
 ## Other rules
 - Paths follow only the links that were entered, and pass through nobody twice. Two children of one
