@@ -228,15 +228,21 @@ test "only a custodian corrects or removes a term" {
 
 // ## People
 
-fn add_person(client: TestClient, name: Str, sex: Str, birth_year: Int) -> Int {
-  body = json.object().put("name", name).put("sex", sex).put("birth_year", birth_year)
+fn add_person(client: TestClient, name: Str, sex: Sex? = none, birth_year: Int? = none) -> Int {
+  var body = json.object().put("name", name)
+  if sex is not none { body = body.put("sex", sex) }
+  if birth_year is not none { body = body.put("birth_year", birth_year) }
   new_id(client.post("/people", body.finish()))
+}
+
+fn add_people(client: TestClient, names: [Text]) -> List<Int> {
+  names.map(name => add_person(client, name))
 }
 
 test "a family enters, corrects and removes a person, whom a learner can only look up" {
   with_server(() => {
     (family, learner) = (new_account(:family), new_account(:learner))
-    id = add_person(family, "Nia", "female", 1970)
+    id = add_person(family, "Nia", :female, 1970)
     expect family.patch("/people/{id}", `{"name":"Nía","birth_year":null}`).status() == 204
     expect learner.get("/people/{id}").json_at("name") == `"Nía"`
     expect learner.get("/people").text_at("items.0.sex") == "female"
@@ -257,7 +263,7 @@ test "a person is changed by their own family or a custodian, and not by another
   with_server(() => {
     (family, other, custodian) =
       (new_account(:family), new_account(:family), new_account(:custodian))
-    id = add_person(family, "Nia", "female", 1970)
+    id = add_person(family, "Nia", :female, 1970)
     expect other.patch("/people/{id}", `{"name":"Ora"}`).status() == 404
     expect other.delete("/people/{id}").status() == 404
     expect custodian.patch("/people/{id}", `{"birth_year":1971}`).status() == 204
@@ -282,9 +288,9 @@ test "any family withholds a name, nobody then sees it, and only a custodian rel
   with_server(() => {
     (family, other) = (new_account(:family), new_account(:family))
     (learner, custodian) = (new_account(:learner), new_account(:custodian))
-    id = add_person(family, "Tavi Orel", "male", 1940)
+    id = add_person(family, "Tavi Orel", :male, 1940)
     for name in ["TAVI OREL", "Little Tavi", "Nia Orel"] {
-      _ = add_person(other, name, "male", 2000)
+      _ = add_person(other, name, :male, 2000)
     }
 
     expect learner.put("/withheld/{id}", "\{}").status() == 403
@@ -311,7 +317,7 @@ test "a first name by itself is hidden only once it's listed in also" {
   with_server(() => {
     family = new_account(:family)
     (id, namesake) =
-      (add_person(family, "Nia Orel", "female", 1940), add_person(family, "Nia", "female", 2000))
+      (add_person(family, "Nia Orel", :female, 1940), add_person(family, "Nia", :female, 2000))
     expect family.put("/withheld/{id}", "\{}").status() == 204
     expect family.get("/people/{namesake}").text_at("name") == "Nia"
     expect family.put("/withheld/{id}", `{"also":["Nia"]}`).status() == 204
@@ -343,7 +349,7 @@ test "a withheld name is hidden in full-width or styled letters, and beside an o
 
   with_server(() => {
     family = new_account(:family)
-    ids = [withheld, written].map(name => add_person(family, name, "female", 1940))
+    ids = [withheld, written].map(name => add_person(family, name, :female, 1940))
     expect family.put("/withheld/{ids[0]}", "\{}").status() == 204
     expect family.get("/people/{ids[1]}").json_at("name") == "null"
 
@@ -394,7 +400,7 @@ test "a styled name that an earlier release withheld is hidden as it would be to
   test_db.run(main, database.Migrations.steps[..step_count], inserts: inserts, () => {
     custodian = new_account(:custodian)
     plain: List<Text> = ["Marcel·la", "Džana", "أحمد", "Νικος", "Kwala", "Nia", "Kala"]
-    _ = add_named(custodian, plain + ["NiaTM"])
+    _ = add_people(custodian, plain + ["NiaTM"])
     expect shown_names(custodian) == ["NiaTM"]
     for name in plain[..5] { expect found(custodian, name) == [] }
 
@@ -458,7 +464,7 @@ test "every styled letter that an early release saved is hidden, and so is any f
 }
 
 fn is_hidden(client: TestClient, name: Text) -> Bool {
-  client.get("/people/{add_named(client, [name])[0]}").json_at("name") == "null"
+  client.get("/people/{add_person(client, name)}").json_at("name") == "null"
 }
 
 test "a styled form that an earlier release saved costs nothing again, and is taken back whole" {
@@ -483,13 +489,13 @@ test "a styled form that an earlier release saved costs nothing again, and is ta
 test "a word ends where a letter meets a digit" {
   with_server(() => {
     family = new_account(:family)
-    for id in add_named(family, ["Nia", "Ora2"]) {
+    for id in add_people(family, ["Nia", "Ora2"]) {
       expect family.put("/withheld/{id}", "\{}").status() == 204
     }
 
     others: List<Text> = ["Niall", "Niaku", "NiaOrel", "Ora", "Ora25"]
-    _ = add_named(family, ["Nia2", "2Nia", "Nia1952", "Ora2", "Ora 2"])
-    _ = add_named(family, others)
+    _ = add_people(family, ["Nia2", "2Nia", "Nia1952", "Ora2", "Ora 2"])
+    _ = add_people(family, others)
     expect shown_names(family) == others
   })
 }
@@ -497,7 +503,7 @@ test "a word ends where a letter meets a digit" {
 test "a name isn't released by changing or removing its person" {
   with_server(() => {
     family = new_account(:family)
-    id = add_person(family, "Tavvi", "male", 1940)
+    id = add_person(family, "Tavvi", :male, 1940)
     expect family.put("/withheld/{id}", "\{}").status() == 204
     expect family.patch("/people/{id}", `{"name":"Tavi"}`).status() == 409
     expect family.delete("/people/{id}").status() == 409
@@ -509,7 +515,7 @@ test "a name isn't released by changing or removing its person" {
 test "a name that's changed and withheld at once ends up withheld" {
   with_server(() => {
     (family, other) = (new_account(:family), new_account(:family))
-    id = add_person(family, "Tavvi", "male", 1940)
+    id = add_person(family, "Tavvi", :male, 1940)
     statuses = simulate(only: [], () => tasks.map_index(2, i => {
       if i == 0 { return other.put("/withheld/{id}", "\{}").status() }
       family.patch("/people/{id}", `{"name":"Tavi"}`).status()
@@ -524,7 +530,7 @@ test "a term's spelling or meaning is left out whole if it has a withheld name i
   with_server(() => {
     custodian = new_account(:custodian)
     _ = (post_term(custodian, "tavi", "uncle"), post_term(custodian, "mela", "as Tavi said it"))
-    id = add_person(custodian, "Tavi", "male", 1940)
+    id = add_person(custodian, "Tavi", :male, 1940)
     expect custodian.put("/withheld/{id}", "\{}").status() == 204
 
     listed = custodian.get("/terms")
@@ -534,10 +540,6 @@ test "a term's spelling or meaning is left out whole if it has a withheld name i
 }
 
 // ## Taking a form back
-
-fn add_named(client: TestClient, names: [Text]) -> List<Int> {
-  names.map(name => new_id(client.post("/people", json.object().put("name", name).finish())))
-}
 
 fn put_forms(client: TestClient, person_id: Int, forms: [Text]) -> Reply {
   client.put("/withheld/{person_id}", json.object().put("also", forms).finish())
@@ -559,7 +561,7 @@ test "a custodian takes back a mistaken form, and everything else stays hidden" 
     (a, b) = (new_account(:family), new_account(:family))
     (custodian, learner) = (new_account(:custodian), new_account(:learner))
     _ = new_id(post_term(custodian, "meḻa"))
-    ids = add_named(a, ["Nia Korrel", "Nia Orel", "Bibi's boy", "Tavi"])
+    ids = add_people(a, ["Nia Korrel", "Nia Orel", "Bibi's boy", "Tavi"])
     (her, him) = (ids[0], ids[3])
     expect put_forms(a, her, ["Nia", "Mela"]).status() == 204
     expect put_forms(b, her, ["Bibi"]).status() == 204
@@ -589,7 +591,7 @@ test "a custodian takes back a mistaken form, and everything else stays hidden" 
 test "a DELETE with also releases nothing, and says how to take a form back" {
   with_server(() => {
     custodian = new_account(:custodian)
-    _ = (add_named(custodian, ["Nia Korrel"]), new_id(post_term(custodian, "meḻa")))
+    _ = (add_person(custodian, "Nia Korrel"), new_id(post_term(custodian, "meḻa")))
     expect put_forms(custodian, 1, ["Mela"]).status() == 204
 
     for (query, body) in [("", `{"also":["Mela"]}`), ("?also=Mela", "")] {
@@ -626,7 +628,7 @@ const sent_with_also: List<(Str, Str)> = [
 test "no request that has also shows a person's own name, however it's sent" {
   with_server(() => {
     custodian = new_account(:custodian)
-    expect put_forms(custodian, add_named(custodian, ["Nia Korrel"])[0], ["Mela"]).status() == 204
+    expect put_forms(custodian, add_person(custodian, "Nia Korrel"), ["Mela"]).status() == 204
     for (query, body) in sent_with_also {
       for body_type in [BodyType.json, BodyType.form, BodyType.text] {
         for path in ["/withheld", "/withheld/1", "/withheld/1/release"] {
@@ -647,7 +649,7 @@ test "no request that has also shows a person's own name, however it's sent" {
 test "a form that's sent in the query isn't reported as listed or taken back" {
   with_server(() => {
     custodian = new_account(:custodian)
-    _ = add_named(custodian, ["Nia Korrel", "Mela"])
+    _ = add_people(custodian, ["Nia Korrel", "Mela"])
     refusal = custodian.put("/withheld/1?also=Mela", "\{}")
     expect refusal.status() == 400 and refusal.contains("body")
     expect shown_names(custodian) == ["Nia Korrel", "Mela"]
@@ -662,7 +664,7 @@ test "a DELETE with anything but also still releases the name" {
   (query, body) = each(("", "\{}"), ("?why=also", ""), ("", `{"why":"she's also agreed"}`))
   with_server(() => {
     custodian = new_account(:custodian)
-    expect put_forms(custodian, add_named(custodian, ["Nia"])[0], []).status() == 204
+    expect put_forms(custodian, add_person(custodian, "Nia"), []).status() == 204
     expect custodian.call("DELETE", "/withheld/1{query}", body).status() == 204
     expect shown_names(custodian) == ["Nia"]
   })
@@ -744,7 +746,7 @@ test "a name is hidden from when it's listed until a custodian undoes just that 
   with_server(() => {
     (families, custodian) = ([new_account(:family), new_account(:family)], new_account(:custodian))
     names = Name.all.map(name => own_styles[Int(name)].apply(name.plain))
-    ids = add_named(custodian, names)
+    ids = add_people(custodian, names)
 
     // Whose name is withheld, and in which form.
     var withheld = Set<(Name, Name)>()
@@ -780,7 +782,7 @@ test "a name is hidden from when it's listed until a custodian undoes just that 
 test "nothing else is shown, even for a moment, while a form is taken back and another is listed" {
   with_server(() => {
     (family, custodian) = (new_account(:family), new_account(:custodian))
-    her = add_named(family, ["Nia Korrel", "Bibi", "Mela", "Zuzu"])[0]
+    her = add_people(family, ["Nia Korrel", "Bibi", "Mela", "Zuzu"])[0]
     expect put_forms(family, her, ["Bibi", "Mela"]).status() == 204
     _ = simulate(only: [], () => tasks.map_index(3, i => match i {
       0 => expect take_back(custodian, her, ["Mela", "Nia Korrel"]).status() == 204
@@ -801,7 +803,7 @@ test "a person's own name is hidden surname first, until they're released" {
     custodian = new_account(:custodian)
     hidden: List<Text> = ["Lira Moss", "Moss, Lira", "MOSS Lira"]
     others: List<Text> = ["Lira M. Moss", "Tavi Moss", "Moss, Liran"]
-    _ = add_named(custodian, hidden + others)
+    _ = add_people(custodian, hidden + others)
     _ = new_id(post_term(custodian, "meḻa", "as told by Moss, Lira"))
     expect custodian.put("/withheld/1", "\{}").status() == 204
     expect shown_names(custodian) == others and found(custodian, "moss") == [4, 5, 6]
@@ -829,7 +831,7 @@ test "a name that an earlier release withheld is hidden surname first" {
   test_db.run(main, steps_before_the_fix, inserts: inserts, () => {
     family = new_account(:family)
     others: List<Text> = ["Venn, Ora", "Jane Ora Venn", "Rima"]
-    _ = (add_named(family, ["Venn, Ora Jane", "Jane Venn Ora"]), add_named(family, others))
+    _ = (add_people(family, ["Venn, Ora Jane", "Jane Venn Ora"]), add_people(family, others))
     expect shown_names(family) == others
   })
 }
@@ -867,7 +869,7 @@ test "just two other orders of a person's own name are hidden, whichever build s
   name = List.filled_by(count, i => styles[i].apply(words[i]) + spacing.text).join("")
   with_server(() => {
     custodian = new_account(:custodian)
-    id = add_named(custodian, [name])[0]
+    id = add_person(custodian, name)
     if saved_by is :this_build {
       expect put_forms(custodian, id, []).status() == 204
     } else {
@@ -883,7 +885,7 @@ test "just two other orders of a person's own name are hidden, whichever build s
     expect put_forms(custodian, id, ["Bibi Zuzu"]).status() == 204
     unturned: List<Text> = ["Zuzu Bibi", "Ri Ma", "Wen Jane"]
     orders = orders_of(words).map(order => order.join(", "))
-    _ = add_named(custodian, unturned + orders)
+    _ = add_people(custodian, unturned + orders)
 
     // Each of these starts at one of the words, and goes round.
     hidden = [0, 1, count - 1].map(from => (words[from..] + words[..from]).join(", "))
@@ -901,7 +903,7 @@ test "just two other orders of a person's own name are hidden, whichever build s
 test "a name's other orders count toward no quota, even if they're listed" {
   with_server(() => {
     family = new_account(:family)
-    id = add_named(family, ["Ora Jane Venn", "Venn, Ora Jane"])[0]
+    id = add_people(family, ["Ora Jane Venn", "Venn, Ora Jane"])[0]
     expect put_forms(family, id, numbered_forms(1, 500)).status() == 204
     expect put_forms(family, id, ["Venn, Ora Jane", "Jane Venn Ora"]).status() == 204
     expect is_over_quota(put_forms(family, id, ["Jane Ora Venn"]))
@@ -925,7 +927,7 @@ fn is_over_quota(reply: Reply) -> Bool {
 test "an account lists up to 500 forms, and gets a place back when a custodian frees it" {
   with_server(() => {
     (a, b, custodian) = (new_account(:family), new_account(:family), new_account(:custodian))
-    ids = add_named(a, ["Tavi", "Ora Venn", "Wen Sarn"])
+    ids = add_people(a, ["Tavi", "Ora Venn", "Wen Sarn"])
     (him, her, wen) = (ids[0], ids[1], ids[2])
     for _ in 0..2 {
       expect put_forms(b, him, numbered_forms(1, 499) + ["Ｂｉｂｉ"]).status() == 204
@@ -986,7 +988,7 @@ test "a request is refused, and saves nothing, exactly when its new forms would 
   with_server(() => {
     accounts = [new_account(:family), new_account(:custodian)]
     (custodian, names) = (accounts[1], ["Tavi", "Ora Venn"])
-    ids = add_named(custodian, names.map(name => Text(name)))
+    ids = add_people(custodian, names.map(name => Text(name)))
 
     // The account that listed each numbered form of each person.
     var listed_by = Map<(Int, Text), Int>()
@@ -1028,7 +1030,7 @@ test "spelling one form in thousands of ways doesn't stop another family from li
   style = each(Style.capitals, Style.full_width, Style.last_circled)
   with_server(() => {
     (a, b) = (new_account(:family), new_account(:family))
-    ids = add_named(a, ["Tavi", "Ora Venn"])
+    ids = add_people(a, ["Tavi", "Ora Venn"])
     form = "abcdefghijklmno"
     for request in 0..21 {
       // The bits of each number say which letters are styled.
@@ -1053,7 +1055,7 @@ test "requests at the same time can't take an account past 500 forms, or hold up
   set_time_limit(120s)
   with_server(() => {
     family = new_account(:family)
-    ids = add_named(family, ["Ilu", "Wen", "Zefa", "Rudo"])
+    ids = add_people(family, ["Ilu", "Wen", "Zefa", "Rudo"])
     statuses = simulate(only: [], () => tasks.map_index(4, i => {
       put_forms(family, ids[i], numbered_forms(1, if i < 3 { 250 } else { 0 })).status()
     }))
@@ -1070,15 +1072,11 @@ fn post_link(client: TestClient, person_id: Int, relation: Str, relative_id: Int
   client.post("/links", body.put("relative_id", relative_id).finish())
 }
 
-fn add_three(client: TestClient) -> (Int, Int, Int) {
-  ids = ["Ilu", "Wen", "Zefa"].map(name => add_person(client, name, "female", 1970))
-  (ids[0], ids[1], ids[2])
-}
-
 test "a link is kept once, from whichever end it's stated, and goes with its person" {
   with_server(() => {
     family = new_account(:family)
-    (ilu, wen, zefa) = add_three(family)
+    (ilu, wen, zefa) =
+      (add_person(family, "Ilu"), add_person(family, "Wen"), add_person(family, "Zefa"))
     expect post_link(family, ilu, "child", wen).status() == 201
     expect post_link(family, wen, "parent", ilu).status() == 409
     expect post_link(family, zefa, "sibling", wen).status() == 201
@@ -1096,8 +1094,8 @@ test "a link is kept once, from whichever end it's stated, and goes with its per
 test "a family adds and removes only links that reach one of its own people" {
   with_server(() => {
     (family, other) = (new_account(:family), new_account(:family))
-    (ilu, wen, _) = add_three(family)
-    rudo = add_person(other, "Rudo", "male", 1970)
+    (ilu, wen) = (add_person(family, "Ilu"), add_person(family, "Wen"))
+    rudo = add_person(other, "Rudo", :male, 1970)
     expect post_link(other, ilu, "sibling", wen).status() == 403
     expect post_link(new_account(:learner), ilu, "sibling", wen).status() == 403
 
@@ -1112,7 +1110,8 @@ test "a family adds and removes only links that reach one of its own people" {
 test "nobody becomes their own ancestor, even by links that are added at once" {
   with_server(() => {
     family = new_account(:family)
-    (ilu, wen, zefa) = add_three(family)
+    (ilu, wen, zefa) =
+      (add_person(family, "Ilu"), add_person(family, "Wen"), add_person(family, "Zefa"))
     circle = [(ilu, wen), (wen, zefa), (zefa, ilu)]
     statuses =
       tasks.map_index(3, i => post_link(family, circle[i].0, "parent", circle[i].1).status())
@@ -1174,39 +1173,37 @@ const ora = 3  // She is Nia's older sister.
 const bemo = 4
 const pel = 5  // She is linked to nobody.
 
-fn enter_sample() -> Sample {
+// A community that has only these terms so far.
+fn enter_terms(spellings: [Text]) -> Sample {
   (custodian, family) = (new_account(:custodian), new_account(:family))
-  for spelling in sample_spellings { _ = new_id(post_term(custodian, spelling)) }
+  for spelling in spellings { _ = new_id(post_term(custodian, spelling)) }
+  Sample { custodian, family, learner: new_account(:learner) }
+}
 
-  for rule in [
+fn enter_sample() -> Sample {
+  sample = enter_terms(sample_spellings)
+  sample.add_rules([
     `{"kind":"link","relation":"parent","gives":1,"when":{"relative_sex":"female"}}`,
     `{"kind":"link","relation":"parent","gives":2,"when":{"relative_sex":"male"}}`,
     `{"kind":"link","relation":"sibling","gives":3,"when":{"relative_sex":"female","relative_age":"older"}}`,
     `{"kind":"link","relation":"child","gives":4,"when":{"speaker_sex":"female"}}`,
     `{"kind":"same_term","second":3,"when":{"via_sex":"female"}}`,
-  ] {
-    _ = new_id(custodian.post("/rules", rule))
-  }
+  ])
 
   for (name, sex, birth_year) in [
-    ("Tavi", "male", 2010),
-    ("Nia", "female", 1985),
-    ("Ora", "female", 1980),
-    ("Bemo", "male", 1982),
-    ("Pel", "female", 1990),
+    ("Tavi", Sex.male, 2010),
+    ("Nia", Sex.female, 1985),
+    ("Ora", Sex.female, 1980),
+    ("Bemo", Sex.male, 1982),
+    ("Pel", Sex.female, 1990),
   ] {
-    _ = add_person(family, name, sex, birth_year)
+    _ = add_person(sample.family, name, sex, birth_year)
   }
 
-  for (person, relation, relative) in [
-    (nia, "child", tavi),
-    (tavi, "parent", bemo),
-    (ora, "sibling", nia),
-  ] {
-    _ = new_id(post_link(family, person, relation, relative))
-  }
-
-  Sample { custodian, family, learner: new_account(:learner) }
+  sample.link(nia, "child", tavi)
+  sample.link(tavi, "parent", bemo)
+  sample.link(ora, "sibling", nia)
+  sample
 }
 
 fn Sample.ask(self, speaker: Int, relative: Int, query: Str = "") -> Reply {
@@ -1385,9 +1382,18 @@ test "no run of a step's words is shown once it's withheld, unless all are the s
 
 // ## Rulings
 
-fn settle(client: TestClient, term_id: Int, note: Str = "") -> Reply {
-  body = json.object().put("term_id", term_id).put("note", note).finish()
-  client.put("/rulings/{tavi}/{ora}", body)
+fn put_ruling(
+  client: TestClient,
+  speaker: Int,
+  relative: Int,
+  term_id: Int,
+  note: Str? = none,
+  max_links: Int? = none,
+) -> Reply {
+  var body = json.object().put("term_id", term_id)
+  if note is some(text) { body = body.put("note", text) }
+  if max_links is not none { body = body.put("max_links", max_links) }
+  client.put("/rulings/{speaker}/{relative}", body.finish())
 }
 
 test "only a custodian settles between terms, changes that, or reopens it" {
@@ -1395,18 +1401,18 @@ test "only a custodian settles between terms, changes that, or reopens it" {
     sample = enter_sample()
     _ = sample.add_marriage()
     for other in [sample.family, sample.learner, admin()] {
-      expect settle(other, kesh).status() == 403
+      expect put_ruling(other, tavi, ora, kesh).status() == 403
     }
 
-    expect settle(sample.custodian, dovo).status() == 409
+    expect put_ruling(sample.custodian, tavi, ora, dovo).status() == 409
     expect verdict(sample.ask(tavi, ora)) == ("several_terms", [mela, kesh])
 
-    expect settle(sample.custodian, kesh).status() == 204
+    expect put_ruling(sample.custodian, tavi, ora, kesh).status() == 204
     expect verdict(sample.ask(tavi, ora)) == ("settled", [kesh])
     expect verdict(sample.ask(tavi, ora, "?max_links=1")) == ("settled", [kesh])
     expect verdict(sample.ask(ora, tavi)) == ("no_term", [])
 
-    expect settle(sample.custodian, mela, "She raised him.").status() == 204
+    expect put_ruling(sample.custodian, tavi, ora, mela, "She raised him.").status() == 204
     expect verdict(sample.ask(tavi, ora)) == ("settled", [mela])
     expect sample.ask(tavi, ora).text_at("ruling.note") == "She raised him."
 
@@ -1420,7 +1426,7 @@ test "a ruling lapses while the rules don't give its term" {
   with_server(() => {
     sample = enter_sample()
     marriage = sample.add_marriage()
-    expect settle(sample.custodian, kesh).status() == 204
+    expect put_ruling(sample.custodian, tavi, ora, kesh).status() == 204
     expect sample.family.delete("/links/{marriage}").status() == 204
 
     reply = sample.ask(tavi, ora)
@@ -1436,7 +1442,7 @@ test "a short max_links isn't a way around a ruling whose path has grown" {
   with_server(() => {
     sample = enter_sample()
     marriage = sample.add_marriage()
-    expect settle(sample.custodian, kesh).status() == 204
+    expect put_ruling(sample.custodian, tavi, ora, kesh).status() == 204
 
     // It was Ora's younger sister whom Bemo married, so kesh now takes three links.
     expect sample.family.delete("/links/{marriage}").status() == 204
@@ -1460,7 +1466,7 @@ test "a short max_links isn't a way around a ruling whose path has grown" {
 test "a ruling isn't ended by removing one of its people" {
   with_server(() => {
     sample = enter_sample()
-    expect settle(sample.custodian, mela).status() == 204
+    expect put_ruling(sample.custodian, tavi, ora, mela).status() == 204
     for id in [tavi, ora] { expect sample.family.delete("/people/{id}").status() == 409 }
   })
 }
@@ -1470,7 +1476,8 @@ test "two custodians who settle at once leave one ruling, which outlasts a resta
     sample = enter_sample()
     _ = sample.add_marriage()
     (custodians, choices) = ([sample.custodian, new_account(:custodian)], [mela, kesh])
-    expect tasks.map_index(2, i => settle(custodians[i], choices[i]).status()) == [204, 204]
+    expect tasks.map_index(2, i => put_ruling(custodians[i], tavi, ora, choices[i]).status())
+      == [204, 204]
 
     kill()
     start([])
@@ -1493,29 +1500,29 @@ fn enter_two_terms_for_a_parent(custodian: TestClient) {
     )
   }
 
-  _ = (add_named(custodian, ["Tavi", "Nia"]), new_id(post_link(custodian, 1, "parent", 2)))
+  _ = (add_people(custodian, ["Tavi", "Nia"]), new_id(post_link(custodian, 1, "parent", 2)))
 }
 
 test "a ruling that's repeated with its key doesn't erase a newer one, or come back" {
   with_server(() => {
     (a, b) = (with_key(new_account(:custodian), "k-1"), new_account(:custodian))
     enter_two_terms_for_a_parent(b)
-    expect a.put("/rulings/1/2", `{"term_id":1}`).status() == 204
-    expect b.put("/rulings/1/2", `{"term_id":2,"note":"agreed by the elders"}`).status() == 204
-    expect a.put("/rulings/1/2", `{"term_id":1}`).status() == 204
+    expect put_ruling(a, tavi, nia, mela).status() == 204
+    expect put_ruling(b, tavi, nia, dovo, "agreed by the elders").status() == 204
+    expect put_ruling(a, tavi, nia, mela).status() == 204
     expect b.get("/rulings").json_at("items")
       == `[{"speaker_id":1,"relative_id":2,"term_id":2,"note":"agreed by the elders"}]`
 
-    refusal = a.put("/rulings/1/2", `{"term_id":2}`)
+    refusal = put_ruling(a, tavi, nia, dovo)
     expect refusal.status() == 409 and refusal.text_at("code") == "key_reused"
 
     expect b.delete("/rulings/1/2").status() == 204
-    expect a.put("/rulings/1/2", `{"term_id":1}`).status() == 204
+    expect put_ruling(a, tavi, nia, mela).status() == 204
     expect b.get("/rulings").int_at("items.size") == 0
 
     // A repeat isn't checked against the rules again.
     expect b.delete("/rules/1").status() == 204
-    expect a.put("/rulings/1/2", `{"term_id":1}`).status() == 204
+    expect put_ruling(a, tavi, nia, mela).status() == 204
   })
 }
 
@@ -1664,13 +1671,13 @@ table Word | spelling: Str {
   tomi     | "tomi"
 }
 
-table Kin | given_name: Str | sex: Str {
-  tavi    | "Tavi"          | "male"
-  nia     | "Nia"           | "female"
-  ilu     | "Ilu"           | "male"
-  wen     | "Wen"           | "male"
-  ora     | "Ora"           | "female"
-  sol     | "Sol"           | "female"
+table Kin | given_name: Str | sex: Sex {
+  tavi    | "Tavi"          | :male
+  nia     | "Nia"           | :female
+  ilu     | "Ilu"           | :male
+  wen     | "Wen"           | :male
+  ora     | "Ora"           | :female
+  sol     | "Sol"           | :female
 }
 
 fn Word.id(self) -> Int { Int(self) + 1 }
@@ -1682,11 +1689,9 @@ fn Sample.combine(self, first: Word, second: Word, gives: Word) {
 }
 
 fn enter_in_laws() -> Sample {
-  (custodian, family) = (new_account(:custodian), new_account(:family))
-  for word in Word.all { _ = new_id(post_term(custodian, word.spelling)) }
-  for kin in Kin.all { _ = add_person(family, kin.given_name, kin.sex, 1990) }
+  sample = enter_terms(Word.all.map(word => Text(word.spelling)))
+  for kin in Kin.all { _ = add_person(sample.family, kin.given_name, kin.sex, 1990) }
 
-  sample = Sample { custodian, family, learner: new_account(:learner) }
   sample.add_rules([
     `{"kind":"link","relation":"parent","gives":1,"when":{"relative_sex":"female"}}`,
     `{"kind":"link","relation":"parent","gives":2,"when":{"relative_sex":"male"}}`,
@@ -1832,7 +1837,7 @@ test "a ruling comes before the list, until it lapses" {
     sample = enter_in_laws()
     sample.prefer([closest])
     expect sample.told(:wen) == "preferred: wiṉo, by Nia Wen, at 1, over ṟuli"
-    expect sample.put_ruling(Kin.tavi.id(), Kin.wen.id(), `{"term_id":9}`).status() == 204
+    expect put_ruling(sample.custodian, Kin.tavi.id(), Kin.wen.id(), 9).status() == 204
     for query in ["", "?max_links=2"] { expect sample.told(:wen, query) == "settled: ṟuli" }
 
     expect sample.custodian.delete("/rules/9").status() == 204
@@ -1862,10 +1867,7 @@ test "a withheld name is hidden in a preference's note, and in a term that's set
 
 // It has the sample's terms, but rules of its own, and no people yet.
 fn enter_household_rules() -> Sample {
-  (custodian, family) = (new_account(:custodian), new_account(:family))
-  for spelling in sample_spellings { _ = new_id(post_term(custodian, spelling)) }
-
-  sample = Sample { custodian, family, learner: new_account(:learner) }
+  sample = enter_terms(sample_spellings)
   sample.add_rules([
     `{"kind":"link","relation":"parent","gives":1,"when":{"relative_sex":"female"}}`,
     `{"kind":"link","relation":"sibling","gives":3}`,
@@ -1886,23 +1888,19 @@ fn Sample.link(self, person_id: Int, relation: Str, relative_id: Int) {
 // Enters a couple and their children, each linked to both parents and to every other child. Returns
 // the first child and the mother.
 fn Sample.add_household(self, child_count: Int) -> (Int, Int) {
-  mother = add_person(@family, "Zefa", "female", 1970)
-  father = add_person(@family, "Rudo", "male", 1970)
+  mother = add_person(@family, "Zefa", :female, 1970)
+  father = add_person(@family, "Rudo", :male, 1970)
   @link(mother, "spouse", father)
 
   var children = List<Int>()
   for n in 0..child_count {
-    child = add_person(@family, "Child {n}", "male", 2000 + n)
+    child = add_person(@family, "Child {n}", :male, 2000 + n)
     for parent in [mother, father] { @link(child, "parent", parent) }
     for sibling in children { @link(child, "sibling", sibling) }
     children.push(child)
   }
 
   (children[0], mother)
-}
-
-fn Sample.put_ruling(self, speaker: Int, relative: Int, choice: Str) -> Reply {
-  @custodian.put("/rulings/{speaker}/{relative}", choice)
 }
 
 fn is_too_many(reply: Reply) -> Bool {
@@ -1933,14 +1931,15 @@ test "a max_links that's given is searched in full, or refused" {
     sample = enter_household_rules()
     (child, mother) = sample.add_household(9)
     expect is_too_many(sample.ask(child, mother, "?max_links=8"))
-    expect is_too_many(sample.put_ruling(child, mother, `{"term_id":1,"max_links":8}`))
+    expect is_too_many(put_ruling(sample.custodian, child, mother, 1, max_links: 8))
 
     reply = sample.ask(child, mother, "?max_links=2")
     expect verdict(reply) == ("one_term", [mela]) and reply.int_at("terms.0.path_count") == 9
     expect searched(reply) == (2, false)
 
     expect sample.ask(child, mother, "?max_links=").status() == 400
-    expect sample.put_ruling(child, mother, `{"term_id":1,"max_links":null}`).status() == 400
+    with_null = `{"term_id":1,"max_links":null}`
+    expect sample.custodian.put("/rulings/{child}/{mother}", with_null).status() == 400
   })
 }
 
@@ -1948,7 +1947,7 @@ test "a big family doesn't cut short the search for someone who has no links" {
   with_server(() => {
     sample = enter_household_rules()
     (child, _) = sample.add_household(9)
-    reply = sample.ask(child, add_person(sample.family, "Pel", "female", 1990))
+    reply = sample.ask(child, add_person(sample.family, "Pel", :female, 1990))
     expect verdict(reply) == ("no_path", []) and searched(reply) == (8, false)
   })
 }
@@ -1967,20 +1966,18 @@ test "a search that's cut short shows each term that it reaches, and a custodian
     expect verdict(both) == ("several_terms", [mela, kesh]) and searched(both) == (7, true)
     expect both.int_at("terms.1.path.size") == 2 and both.int_at("terms.1.path_count") == 1
 
-    expect sample.put_ruling(child, mother, `{"term_id":5}`).status() == 204
+    expect put_ruling(sample.custodian, child, mother, 5).status() == 204
     settled = sample.ask(child, mother)
     expect verdict(settled) == ("settled", [kesh]) and searched(settled) == (7, true)
 
-    refusal = sample.put_ruling(child, mother, `{"term_id":2}`)
+    refusal = put_ruling(sample.custodian, child, mother, 2)
     expect refusal.status() == 409 and refusal.text_at("code") == "unsupported_term"
   })
 }
 
 test "a refused ruling says so if its search was cut short" {
   with_server(() => {
-    custodian = new_account(:custodian)
-    sample = Sample { custodian, family: custodian, learner: custodian }
-    for spelling in ["meḻa", "sefi"] { _ = new_id(post_term(custodian, spelling)) }
+    sample = enter_terms(["meḻa", "sefi"])
     sample.add_rules([
       `{"kind":"link","relation":"parent","gives":1}`,
       `{"kind":"link","relation":"spouse","gives":2}`,
@@ -1988,15 +1985,15 @@ test "a refused ruling says so if its search was cut short" {
     ])
 
     // Here the parents aren't linked to each other.
-    expect sample.add_household(9) == (3, 1) and custodian.delete("/links/1").status() == 204
+    expect sample.add_household(9) == (3, 1) and sample.family.delete("/links/1").status() == 204
     sample.join_by_rows(3, 1, rows: 7, width: 1)
-    expect why_unsupported(sample.put_ruling(3, 1, `{"term_id":2}`))
+    expect why_unsupported(put_ruling(sample.custodian, 3, 1, 2))
       == "the search was cut short at 7 links, and the rules don't give that term within them"
-    expect why_unsupported(sample.put_ruling(3, 1, `{"term_id":2,"max_links":7}`))
+    expect why_unsupported(put_ruling(sample.custodian, 3, 1, 2, max_links: 7))
       == "the rules don't give that term for them"
 
-    expect custodian.delete("/people/11").status() == 204
-    expect sample.put_ruling(3, 1, `{"term_id":2}`).status() == 204
+    expect sample.family.delete("/people/11").status() == 204
+    expect put_ruling(sample.custodian, 3, 1, 2).status() == 204
   })
 }
 
@@ -2009,7 +2006,7 @@ test "a refused ruling gives the length that a question is cut short at" {
   with_server(() => {
     sample = enter_household_rules()
     (child, mother) = sample.add_household(child_count)
-    expect why_unsupported(sample.put_ruling(child, mother, `{"term_id":2}`)) == message
+    expect why_unsupported(put_ruling(sample.custodian, child, mother, 2)) == message
   })
 }
 
@@ -2037,7 +2034,7 @@ test "a list doesn't change how far a search goes, or what's refused" {
 fn Sample.join_by_rows(self, from: Int, to: Int, rows: Size, width: Size) {
   var last: List<Int> = [from]
   for _ in 0..rows {
-    row = List.filled_by(width, _ => add_person(@family, "Pel", "female", 1990))
+    row = List.filled_by(width, _ => add_person(@family, "Pel", :female, 1990))
     for one in last {
       for other in row { @link(one, "spouse", other) }
     }
@@ -2051,24 +2048,24 @@ fn Sample.join_by_rows(self, from: Int, to: Int, rows: Size, width: Size) {
 test "two people with too many shortest paths aren't told that there's no path" {
   with_server(() => {
     sample = enter_household_rules()
-    (ilu, wen, _) = add_three(sample.family)
+    (ilu, wen) = (add_person(sample.family, "Ilu"), add_person(sample.family, "Wen"))
     sample.join_by_rows(ilu, wen, rows: 7, width: 6)
     expect is_too_many(sample.ask(ilu, wen))
-    expect is_too_many(sample.put_ruling(ilu, wen, `{"term_id":1}`))
+    expect is_too_many(put_ruling(sample.custodian, ilu, wen, 1))
   })
 }
 
 test "a refusal for too many paths mentions max_links only if one was given" {
   with_server(() => {
     sample = enter_household_rules()
-    (ilu, wen, _) = add_three(sample.family)
+    (ilu, wen) = (add_person(sample.family, "Ilu"), add_person(sample.family, "Wen"))
     sample.join_by_rows(ilu, wen, rows: 7, width: 6)
-    for reply in [sample.ask(ilu, wen), sample.put_ruling(ilu, wen, `{"term_id":1}`)] {
+    for reply in [sample.ask(ilu, wen), put_ruling(sample.custodian, ilu, wen, 1)] {
       expect is_too_many(reply)
       expect reply.text_at("error") == "there are too many paths between them to search"
     }
 
-    ruling = sample.put_ruling(ilu, wen, `{"term_id":1,"max_links":8}`)
+    ruling = put_ruling(sample.custodian, ilu, wen, 1, max_links: 8)
     for reply in [sample.ask(ilu, wen, "?max_links=8"), ruling] {
       expect is_too_many(reply)
       expect reply.text_at("error")
@@ -2091,14 +2088,14 @@ test "a search isn't cut short of a ruling's path" {
     sample.add_rules(spouse_chain_rules)
     (child, mother) = sample.add_household(9)
     sample.join_by_rows(child, mother, rows: 6, width: 1)
-    expect sample.put_ruling(child, mother, `{"term_id":5}`).status() == 204
+    expect put_ruling(sample.custodian, child, mother, 5).status() == 204
     settled = sample.ask(child, mother)
     expect verdict(settled) == ("settled", [kesh]) and searched(settled) == (7, true)
 
     // Now only paths of up to 6 links can all be searched.
     sample.join_by_rows(child, mother, rows: 6, width: 8)
     expect is_too_many(sample.ask(child, mother))
-    expect is_too_many(sample.put_ruling(child, mother, `{"term_id":1}`))
+    expect is_too_many(put_ruling(sample.custodian, child, mother, 1))
     expect sample.custodian.delete("/rulings/{child}/{mother}").status() == 204
     expect searched(sample.ask(child, mother)) == (6, true)
   })
@@ -2108,10 +2105,10 @@ test "a custodian can settle on a term that a learner saw only because of a long
   with_server(() => {
     sample = enter_household_rules()
     sample.add_rules(spouse_chain_rules)
-    (ilu, wen, _) = add_three(sample.family)
+    (ilu, wen) = (add_person(sample.family, "Ilu"), add_person(sample.family, "Wen"))
     sample.join_by_rows(ilu, wen, rows: 8, width: 1)
-    expect sample.put_ruling(ilu, wen, `{"term_id":5}`).status() == 409
-    expect sample.put_ruling(ilu, wen, `{"term_id":5,"max_links":9}`).status() == 204
+    expect put_ruling(sample.custodian, ilu, wen, 5).status() == 409
+    expect put_ruling(sample.custodian, ilu, wen, 5, max_links: 9).status() == 204
 
     // The chain now gives dovo, so the ruling lapses.
     expect sample.custodian.delete("/rules/4").status() == 204
@@ -2122,8 +2119,8 @@ test "a custodian can settle on a term that a learner saw only because of a long
 
     shown = sample.ask(ilu, wen)
     expect verdict(shown) == ("one_term", [dovo]) and searched(shown) == (9, false)
-    expect sample.put_ruling(ilu, wen, `{"term_id":2,"max_links":8}`).status() == 409
-    expect sample.put_ruling(ilu, wen, `{"term_id":2}`).status() == 204
+    expect put_ruling(sample.custodian, ilu, wen, 2, max_links: 8).status() == 409
+    expect put_ruling(sample.custodian, ilu, wen, 2).status() == 204
     expect verdict(sample.ask(ilu, wen)) == ("settled", [dovo])
   })
 }
@@ -2134,11 +2131,11 @@ test "a long ruling that can no longer be searched is replaced by a term within 
     sample.add_rules(spouse_chain_rules)
     (child, mother) = sample.add_household(1)
     sample.join_by_rows(child, mother, rows: 8, width: 1)
-    expect sample.put_ruling(child, mother, `{"term_id":5,"max_links":9}`).status() == 204
+    expect put_ruling(sample.custodian, child, mother, 5, max_links: 9).status() == 204
 
     sample.join_by_rows(child, mother, rows: 8, width: 5)
     expect is_too_many(sample.ask(child, mother))
-    expect sample.put_ruling(child, mother, `{"term_id":1}`).status() == 204
+    expect put_ruling(sample.custodian, child, mother, 1).status() == 204
     settled = sample.ask(child, mother)
     expect verdict(settled) == ("settled", [mela]) and searched(settled) == (8, false)
   })
@@ -2279,8 +2276,7 @@ test "a ruling is replaced by a term that a learner is shown, and not by one tha
     var rulings = List<(Int, Int, Finding)>()
     for (speaker, relative) in [(1, 13), (13, 2), (2, 11), (12, 4), (3, 6), (9, 1)] {
       ruled = sent.findings(speaker, relative, 12).last() else panic("the line gives a term")
-      choice = json.object().put("term_id", ruled.term).put("max_links", 12).finish()
-      expect custodian.put("/rulings/{speaker}/{relative}", choice).status() == 204
+      expect put_ruling(custodian, speaker, relative, ruled.term, max_links: 12).status() == 204
       rulings.push((speaker, relative, ruled))
     }
 
@@ -2295,15 +2291,14 @@ test "a ruling is replaced by a term that a learner is shown, and not by one tha
       standing = found.filter(finding => finding.term == ruled.term)
       expect_shown(custodian.get(question), if standing.is_empty() { found } else { standing })
 
-      put = "/rulings/{speaker}/{relative}"
       for term in 1..=3 {
         if found.any(finding => finding.term == term) { continue }
-        expect custodian.put(put, json.object().put("term_id", term).finish()).status() == 409
+        expect put_ruling(custodian, speaker, relative, term).status() == 409
       }
 
       // The term with the longest path is the likeliest to be missed.
       chosen = found.last() else continue
-      expect custodian.put(put, json.object().put("term_id", chosen.term).finish()).status() == 204
+      expect put_ruling(custodian, speaker, relative, chosen.term).status() == 204
       expect verdict(custodian.get(question)) == ("settled", [chosen.term])
     }
   })
@@ -2388,7 +2383,7 @@ const namesakes: List<Text> = [
 fn with_namesakes(scene: fn(TestClient, TestClient)) {
   with_server(() => {
     family = new_account(:family)
-    expect add_named(family, namesakes) == [1, 2, 3, 4, 5, 6, 7]
+    expect add_people(family, namesakes) == [1, 2, 3, 4, 5, 6, 7]
     scene(family, new_account(:learner))
   })
 }
@@ -2536,9 +2531,9 @@ test "the pages of a lookup have each shown name that matches, once and in order
   with_server(() => {
     family = new_account(:family)
     names = entered.map(((name, style)) => style.apply(name.plain))
-    ids = add_named(family, names)
+    ids = add_people(family, names)
     if withheld is some(name) {
-      expect put_forms(family, add_named(family, [name.plain])[0], []).status() == 204
+      expect put_forms(family, add_person(family, name.plain), []).status() == 204
     }
 
     shown = shown_names(family)
@@ -2560,7 +2555,7 @@ test "a lookup's next page is right after people are added, renamed and removed"
       expect family.patch("/people/{id}", `{"name":"Niamh"}`).status() == 204
     }
 
-    expect add_named(family, ["Young Nia"]) == [8]
+    expect add_people(family, ["Young Nia"]) == [8]
     expect ids_in(look_up(learner, "nia", "&after={after}")) == [4, 5, 6, 8]
   })
 }
@@ -2598,7 +2593,7 @@ test "a refused removal gives its reason, and leaves the links" {
   with_server(() => {
     custodian = new_account(:custodian)
     enter_two_terms_for_a_parent(custodian)
-    expect custodian.put("/rulings/1/2", `{"term_id":1}`).status() == 204
+    expect put_ruling(custodian, tavi, nia, mela).status() == 204
     expect put_forms(custodian, 2, []).status() == 204
 
     expect why_kept(custodian.delete("/people/2")) == is_withheld
@@ -2631,7 +2626,7 @@ test "a removal is refused for its own reason, even if that comes about at the s
   with_server(() => {
     custodian = new_account(:custodian)
     enter_two_terms_for_a_parent(custodian)
-    _ = (new_id(post_term(custodian, "sefi")), add_named(custodian, ["Ora"]))
+    _ = (new_id(post_term(custodian, "sefi")), add_person(custodian, "Ora"))
     _ = (new_id(post_link(custodian, 1, "parent", 3)), new_id(post_link(custodian, 3, "parent", 2)))
 
     replies = if is_at_once {
@@ -2653,7 +2648,7 @@ test "a term that only a lapsed ruling uses is kept for that reason" {
   with_server(() => {
     custodian = new_account(:custodian)
     enter_two_terms_for_a_parent(custodian)
-    expect custodian.put("/rulings/1/2", `{"term_id":1}`).status() == 204
+    expect put_ruling(custodian, tavi, nia, mela).status() == 204
     expect custodian.delete("/rules/1").status() == 204
     expect why_kept(custodian.delete("/terms/1")) == is_in_use
   })
@@ -2720,8 +2715,8 @@ test "no request that's repeated with its key undoes what someone did in between
   with_server(() => {
     (a, b) = (new_account(:custodian), new_account(:custodian))
     enter_two_terms_for_a_parent(b)
-    _ = (new_id(post_term(b, "sefi")), add_named(b, ["Ora"]), put_forms(b, 2, ["Bibi"]))
-    expect b.put("/rulings/1/2", `{"term_id":2}`).status() == 204
+    _ = (new_id(post_term(b, "sefi")), add_person(b, "Ora"), put_forms(b, 2, ["Bibi"]))
+    expect put_ruling(b, tavi, nia, dovo).status() == 204
 
     (sender, other) = if request.contains("/accounts") { (admin(), admin()) } else { (a, b) }
     first = send_line(with_key(sender, "k"), request)
@@ -2742,13 +2737,13 @@ test "a ruling whose reply is lost is saved once, even by repeats at the same ti
   with_server(() => {
     (a, b) = (with_key(new_account(:custodian), "k"), new_account(:custodian))
     enter_two_terms_for_a_parent(b)
-    _ = simulate(only: [:lost_reply], () => a.put("/rulings/1/2", `{"term_id":1}`))
-    expect a.put("/rulings/1/2", `{"term_id":1}`).status() == 204
+    _ = simulate(only: [:lost_reply], () => put_ruling(a, tavi, nia, mela))
+    expect put_ruling(a, tavi, nia, mela).status() == 204
     expect b.get("/rulings").int_at("items.0.term_id") == 1
 
     statuses = tasks.map_index(3, i => {
-      if i == 0 { return b.put("/rulings/1/2", `{"term_id":2}`).status() }
-      a.put("/rulings/1/2", `{"term_id":1}`).status()
+      if i == 0 { return put_ruling(b, tavi, nia, dovo).status() }
+      put_ruling(a, tavi, nia, mela).status()
     })
 
     expect statuses == [204, 204, 204] and b.get("/rulings").int_at("items.0.term_id") == 2
@@ -2760,9 +2755,9 @@ test "a ruling that was refused is tried again when it's repeated" {
     (a, b) = (with_key(new_account(:custodian), "k"), new_account(:custodian))
     enter_two_terms_for_a_parent(b)
     expect b.delete("/links/1").status() == 204
-    expect a.put("/rulings/1/2", `{"term_id":1}`).text_at("code") == "unsupported_term"
+    expect put_ruling(a, tavi, nia, mela).text_at("code") == "unsupported_term"
     _ = new_id(post_link(b, 1, "parent", 2))
-    expect a.put("/rulings/1/2", `{"term_id":1}`).status() == 204
+    expect put_ruling(a, tavi, nia, mela).status() == 204
   })
 }
 
@@ -2772,9 +2767,9 @@ test "a withheld name is in no reply to anyone, nor in the log" {
   with_server(() => {
     since = checkpoint()
     sample = enter_sample()
-    _ = (sample.add_marriage(), add_person(sample.family, "Young NIA", "female", 2020))
+    _ = (sample.add_marriage(), add_person(sample.family, "Young NIA", :female, 2020))
     _ = sample.custodian.patch("/terms/{mela}", `{"meaning":"mother, as Nía taught it"}`)
-    _ = settle(sample.custodian, mela, "She is Nia's sister.")
+    _ = put_ruling(sample.custodian, tavi, ora, mela, "She is Nia's sister.")
     _ = put_list(sample.custodian, [closest_with_note("As Nia taught us")])
 
     var paths: List<Text> = ["/people", "/people/{nia}", "/terms", "/rulings", "/preferences"]
@@ -2807,11 +2802,11 @@ fn replies_with_withheld(name: Str) -> List<Text> {
   with_server(() => {
     sample = enter_sample()
     Sample { custodian, family, learner } = sample
-    _ = (sample.add_marriage(), add_person(family, "Young {name}", "female", 2020))
+    _ = (sample.add_marriage(), add_person(family, "Young {name}", :female, 2020))
     expect family.patch("/people/{nia}", json.object().put("name", name).finish()).status() == 204
     term = json.object().put("spelling", "{name}-sefi").put("meaning", "as {name} said it")
     expect custodian.patch("/terms/{sefi}", term.finish()).status() == 204
-    expect settle(custodian, mela, "She is {name}'s sister.").status() == 204
+    expect put_ruling(custodian, tavi, ora, mela, "She is {name}'s sister.").status() == 204
     expect put_list(custodian, [closest_with_note("As {name} taught us")]).status() == 204
     expect learner.get("/people/{nia}").text_at("name") == name
     expect family.put("/withheld/{nia}", "\{}").status() == 204
@@ -2889,12 +2884,11 @@ fn set_up_community(name: Str) -> Customer {
     _ = new_id(custodian.post("/rules", rule.replace("TERM", "{term}")))
   }
 
-  child = add_person(family, "{name} child", "male", 2010)
-  elder = add_person(family, "{name} elder", "female", 1950)
+  child = add_person(family, "{name} child", :male, 2010)
+  elder = add_person(family, "{name} elder", :female, 1950)
   _ = new_id(post_link(family, child, "parent", elder))
   _ = new_id(post_term(custodian, "{name} elder", "as {name} elder said it"))
-  choice = json.object().put("term_id", term).put("note", "Ask {name} elder.").finish()
-  expect custodian.put("/rulings/{child}/{elder}", choice).status() == 204
+  expect put_ruling(custodian, child, elder, term, "Ask {name} elder.").status() == 204
   list: List<Text> = [the_term(term), mothers, closest_with_note("As {name} elder taught us")]
   expect put_list(custodian, list + [`{"kind":"closest","within":2}`]).status() == 204
   nickname = "{name} nickname"
