@@ -928,24 +928,24 @@ test "an account lists up to 500 forms, and gets a place back when a custodian f
   with_server(() => {
     (a, b, custodian) = (new_account(:family), new_account(:family), new_account(:custodian))
     ids = add_people(a, ["Tavi", "Ora Venn", "Wen Sarn"])
-    (him, her, wen) = (ids[0], ids[1], ids[2])
+    (him, her, other) = (ids[0], ids[1], ids[2])
     for _ in 0..2 {
       expect put_forms(b, him, numbered_forms(1, 499) + ["Ｂｉｂｉ"]).status() == 204
     }
 
-    refusal = put_forms(b, wen, ["Wen"])
+    refusal = put_forms(b, other, ["Wen"])
     expect is_over_quota(refusal) and refusal.contains("nothing was withheld")
     expect refusal.contains("the person's own name can still be withheld without also")
     expect shown_names(a) == ["Ora Venn", "Wen Sarn"]
-    expect b.put("/withheld/{wen}", "\{}").status() == 204
+    expect b.put("/withheld/{other}", "\{}").status() == 204
     expect shown_names(a) == ["Ora Venn"]
     expect put_forms(a, her, ["Ora"]).status() == 204
 
     expect take_back(custodian, him, ["Bibi"]).status() == 204
-    expect is_over_quota(put_forms(b, wen, ["Wen", "Sarn"]))
-    expect put_forms(b, wen, ["Wen"]).status() == 204
+    expect is_over_quota(put_forms(b, other, ["Wen", "Sarn"]))
+    expect put_forms(b, other, ["Wen"]).status() == 204
     expect custodian.delete("/withheld/{him}").status() == 204
-    expect put_forms(b, wen, ["Sarn"]).status() == 204
+    expect put_forms(b, other, ["Sarn"]).status() == 204
   })
 }
 
@@ -1075,18 +1075,18 @@ fn post_link(client: TestClient, person_id: Int, relation: Str, relative_id: Int
 test "a link is kept once, from whichever end it's stated, and goes with its person" {
   with_server(() => {
     family = new_account(:family)
-    (ilu, wen, zefa) =
+    (first, second, third) =
       (add_person(family, "Ilu"), add_person(family, "Wen"), add_person(family, "Zefa"))
-    expect post_link(family, ilu, "child", wen).status() == 201
-    expect post_link(family, wen, "parent", ilu).status() == 409
-    expect post_link(family, zefa, "sibling", wen).status() == 201
-    expect post_link(family, wen, "sibling", zefa).status() == 409
-    expect post_link(family, ilu, "spouse", ilu).status() == 400
-    expect post_link(family, ilu, "spouse", 99).status() == 404
+    expect post_link(family, first, "child", second).status() == 201
+    expect post_link(family, second, "parent", first).status() == 409
+    expect post_link(family, third, "sibling", second).status() == 201
+    expect post_link(family, second, "sibling", third).status() == 409
+    expect post_link(family, first, "spouse", first).status() == 400
+    expect post_link(family, first, "spouse", 99).status() == 404
 
-    expect family.get("/links?person_id={ilu}").json_at("items")
+    expect family.get("/links?person_id={first}").json_at("items")
       == `[{"id":1,"person_id":2,"relation":"parent","relative_id":1}]`
-    expect family.delete("/people/{wen}").status() == 204
+    expect family.delete("/people/{second}").status() == 204
     expect family.get("/links").int_at("items.size") == 0
   })
 }
@@ -1094,13 +1094,13 @@ test "a link is kept once, from whichever end it's stated, and goes with its per
 test "a family adds and removes only links that reach one of its own people" {
   with_server(() => {
     (family, other) = (new_account(:family), new_account(:family))
-    (ilu, wen) = (add_person(family, "Ilu"), add_person(family, "Wen"))
+    (first, second) = (add_person(family, "Ilu"), add_person(family, "Wen"))
     rudo = add_person(other, "Rudo", :male, 1970)
-    expect post_link(other, ilu, "sibling", wen).status() == 403
-    expect post_link(new_account(:learner), ilu, "sibling", wen).status() == 403
+    expect post_link(other, first, "sibling", second).status() == 403
+    expect post_link(new_account(:learner), first, "sibling", second).status() == 403
 
-    inside = new_id(post_link(family, ilu, "sibling", wen))
-    across = new_id(post_link(other, ilu, "spouse", rudo))
+    inside = new_id(post_link(family, first, "sibling", second))
+    across = new_id(post_link(other, first, "spouse", rudo))
     expect other.delete("/links/{inside}").status() == 404
     expect family.delete("/links/{across}").status() == 204
     expect new_account(:custodian).delete("/links/{inside}").status() == 204
@@ -1110,9 +1110,9 @@ test "a family adds and removes only links that reach one of its own people" {
 test "nobody becomes their own ancestor, even by links that are added at once" {
   with_server(() => {
     family = new_account(:family)
-    (ilu, wen, zefa) =
+    (first, second, third) =
       (add_person(family, "Ilu"), add_person(family, "Wen"), add_person(family, "Zefa"))
-    circle = [(ilu, wen), (wen, zefa), (zefa, ilu)]
+    circle = [(first, second), (second, third), (third, first)]
     statuses =
       tasks.map_index(3, i => post_link(family, circle[i].0, "parent", circle[i].1).status())
     expect statuses.sorted() == [201, 201, 409]
@@ -1120,6 +1120,26 @@ test "nobody becomes their own ancestor, even by links that are added at once" {
 }
 
 // ## Rules
+
+// `when` is the rule's conditions, as JSON.
+fn add_rule(custodian: TestClient, form: Form, when: Str? = none) -> Int {
+  var body = match form {
+    :link(relation, gives) =>
+      json.object().put("kind", "link").put("relation", relation).put("gives", gives)
+    :combine(first, second, gives) => json.object()
+      .put("kind", "combine")
+      .put("first", first)
+      .put("second", second)
+      .put("gives", gives)
+    :same_term(second) => json.object().put("kind", "same_term").put("second", second)
+  }
+
+  if when is some(conditions) {
+    body = body.put("when", json.RawJson.read_json(conditions) else panic("`when` is JSON"))
+  }
+
+  new_id(custodian.post("/rules", body.finish()))
+}
 
 test "only a custodian adds or removes a rule, and a term that it uses can't be removed" {
   with_server(() => {
@@ -1182,23 +1202,17 @@ fn enter_terms(spellings: [Text]) -> Sample {
 
 fn enter_sample() -> Sample {
   sample = enter_terms(sample_spellings)
-  sample.add_rules([
-    `{"kind":"link","relation":"parent","gives":1,"when":{"relative_sex":"female"}}`,
-    `{"kind":"link","relation":"parent","gives":2,"when":{"relative_sex":"male"}}`,
-    `{"kind":"link","relation":"sibling","gives":3,"when":{"relative_sex":"female","relative_age":"older"}}`,
-    `{"kind":"link","relation":"child","gives":4,"when":{"speaker_sex":"female"}}`,
-    `{"kind":"same_term","second":3,"when":{"via_sex":"female"}}`,
-  ])
+  sample.add_rule(:link(:parent, mela), when: `{"relative_sex":"female"}`)
+  sample.add_rule(:link(:parent, dovo), when: `{"relative_sex":"male"}`)
+  sample.add_rule(:link(:sibling, sefi), when: `{"relative_sex":"female","relative_age":"older"}`)
+  sample.add_rule(:link(:child, runi), when: `{"speaker_sex":"female"}`)
+  sample.add_rule(:same_term(sefi), when: `{"via_sex":"female"}`)
 
-  for (name, sex, birth_year) in [
-    ("Tavi", Sex.male, 2010),
-    ("Nia", Sex.female, 1985),
-    ("Ora", Sex.female, 1980),
-    ("Bemo", Sex.male, 1982),
-    ("Pel", Sex.female, 1990),
-  ] {
-    _ = add_person(sample.family, name, sex, birth_year)
-  }
+  expect add_person(sample.family, "Tavi", :male, 2010) == tavi
+  expect add_person(sample.family, "Nia", :female, 1985) == nia
+  expect add_person(sample.family, "Ora", :female, 1980) == ora
+  expect add_person(sample.family, "Bemo", :male, 1982) == bemo
+  expect add_person(sample.family, "Pel", :female, 1990) == pel
 
   sample.link(nia, "child", tavi)
   sample.link(tavi, "parent", bemo)
@@ -1250,7 +1264,7 @@ test "any spelling is the same in a list, an answer and its steps, as entered or
     }
 
     id = new_id(added)
-    _ = new_id(sample.custodian.post("/rules", `{"kind":"link","relation":"spouse","gives":6}`))
+    sample.add_rule(:link(:spouse, id))
     sample.link(nia, "spouse", bemo)
     for spelling in [entered] + awkward_spellings {
       if spelling != entered {
@@ -1288,8 +1302,8 @@ test "no term is made up where the rules or the links run out" {
 
 // Ora marries Bemo, so Tavi now reaches her through his father too. Returns that link's id.
 fn Sample.add_marriage(self) -> Int {
-  _ = new_id(@custodian.post("/rules", `{"kind":"link","relation":"spouse","gives":5}`))
-  _ = new_id(@custodian.post("/rules", `{"kind":"combine","first":2,"second":5,"gives":5}`))
+  @add_rule(:link(:spouse, kesh))
+  @add_rule(:combine(dovo, kesh, kesh))
   new_id(post_link(@family, bemo, "spouse", ora))
 }
 
@@ -1491,16 +1505,14 @@ fn with_key(client: TestClient, key: Str) -> TestClient {
   client.with_header("idempotency-key", key)
 }
 
-// Person 2 is the parent of person 1, and the rules give terms 1 and 2 for that.
+// Nia is Tavi's parent, and the rules give both mela and dovo for that.
 fn enter_two_terms_for_a_parent(custodian: TestClient) {
   for spelling in sample_spellings[..2] {
-    rule = json.object().put("kind", "link").put("relation", "parent")
-    _ = new_id(
-      custodian.post("/rules", rule.put("gives", new_id(post_term(custodian, spelling))).finish())
-    )
+    _ = add_rule(custodian, :link(:parent, new_id(post_term(custodian, spelling))))
   }
 
-  _ = (add_people(custodian, ["Tavi", "Nia"]), new_id(post_link(custodian, 1, "parent", 2)))
+  expect add_people(custodian, ["Tavi", "Nia"]) == [tavi, nia]
+  _ = new_id(post_link(custodian, tavi, "parent", nia))
 }
 
 test "a ruling that's repeated with its key doesn't erase a newer one, or come back" {
@@ -1656,68 +1668,52 @@ test "a term that's listed and removed at once is either kept or not listed" {
 // ## Preferred terms
 // These start from a community in which Tavi's mother's brother has married his father's sister.
 
-// The terms and the people are entered in these orders.
-table Word | spelling: Str {
-  mela     | "meḻa"
-  bako     | "bako"
-  sefi     | "sefi"
-  dunu     | "dunu"
-  pira     | "pira"
-  kabe     | "kabe"
-  wino     | "wiṉo"
-  ngoto    | "ŋoto"
-  ruli     | "ṟuli"
-  yalu     | "yalu"
-  tomi     | "tomi"
-}
+// It has mela, sefi, Tavi, Nia and Ora with their ids in the sample, and these as well.
+const bako = 2   // father
+const dunu = 4   // spouse
+const pira = 5   // child
+const kabe = 6   // father's sibling
+const wino = 7   // mother's sibling
+const ngoto = 8  // mother's sibling's spouse
+const ruli = 9   // father's sibling's spouse
+const yalu = 10  // mother's sibling's child
+const tomi = 11  // father's sibling's child
 
-table Kin | given_name: Str | sex: Sex {
-  tavi    | "Tavi"          | :male
-  nia     | "Nia"           | :female
-  ilu     | "Ilu"           | :male
-  wen     | "Wen"           | :male
-  ora     | "Ora"           | :female
-  sol     | "Sol"           | :female
-}
-
-fn Word.id(self) -> Int { Int(self) + 1 }
-fn Kin.id(self) -> Int { Int(self) + 1 }
-
-fn Sample.combine(self, first: Word, second: Word, gives: Word) {
-  rule = json.object().put("kind", "combine").put("first", first.id()).put("second", second.id())
-  @add_rules([rule.put("gives", gives.id()).finish()])
-}
+const ilu = 4  // He is Tavi's father, and Ora's brother.
+const wen = 5  // He is Nia's brother, and Ora's husband.
+const sol = 6  // She is Wen's and Ora's daughter.
 
 fn enter_in_laws() -> Sample {
-  sample = enter_terms(Word.all.map(word => Text(word.spelling)))
-  for kin in Kin.all { _ = add_person(sample.family, kin.given_name, kin.sex, 1990) }
-
-  sample.add_rules([
-    `{"kind":"link","relation":"parent","gives":1,"when":{"relative_sex":"female"}}`,
-    `{"kind":"link","relation":"parent","gives":2,"when":{"relative_sex":"male"}}`,
-    `{"kind":"link","relation":"sibling","gives":3}`,
-    `{"kind":"link","relation":"spouse","gives":4}`,
-    `{"kind":"link","relation":"child","gives":5}`,
+  sample = enter_terms([
+    "meḻa", "bako", "sefi", "dunu", "pira", "kabe", "wiṉo", "ŋoto", "ṟuli", "yalu", "tomi",
   ])
 
-  sample.combine(:bako, :sefi, :kabe)
-  sample.combine(:mela, :sefi, :wino)
-  sample.combine(:wino, :dunu, :ngoto)
-  sample.combine(:kabe, :dunu, :ruli)
-  sample.combine(:wino, :pira, :yalu)
-  sample.combine(:kabe, :pira, :tomi)
+  sample.add_rule(:link(:parent, mela), when: `{"relative_sex":"female"}`)
+  sample.add_rule(:link(:parent, bako), when: `{"relative_sex":"male"}`)
+  sample.add_rule(:link(:sibling, sefi))
+  sample.add_rule(:link(:spouse, dunu))
+  sample.add_rule(:link(:child, pira))
+  sample.add_rule(:combine(bako, sefi, kabe))
+  sample.add_rule(:combine(mela, sefi, wino))
+  sample.add_rule(:combine(wino, dunu, ngoto))
+  sample.add_rule(:combine(kabe, dunu, ruli))
+  sample.add_rule(:combine(wino, pira, yalu))
+  sample.add_rule(:combine(kabe, pira, tomi))
 
-  ties: List<(Kin, Str, Kin)> = [
-    (:tavi, "parent", :nia),
-    (:tavi, "parent", :ilu),
-    (:nia, "sibling", :wen),
-    (:ilu, "sibling", :ora),
-    (:wen, "spouse", :ora),
-    (:sol, "parent", :wen),
-    (:sol, "parent", :ora),
-  ]
+  expect add_person(sample.family, "Tavi", :male, 1990) == tavi
+  expect add_person(sample.family, "Nia", :female, 1990) == nia
+  expect add_person(sample.family, "Ora", :female, 1990) == ora
+  expect add_person(sample.family, "Ilu", :male, 1990) == ilu
+  expect add_person(sample.family, "Wen", :male, 1990) == wen
+  expect add_person(sample.family, "Sol", :female, 1990) == sol
 
-  for (person, relation, relative) in ties { sample.link(person.id(), relation, relative.id()) }
+  sample.link(tavi, "parent", nia)
+  sample.link(tavi, "parent", ilu)
+  sample.link(nia, "sibling", wen)
+  sample.link(ilu, "sibling", ora)
+  sample.link(wen, "spouse", ora)
+  sample.link(sol, "parent", wen)
+  sample.link(sol, "parent", ora)
   sample
 }
 
@@ -1725,18 +1721,14 @@ fn Sample.prefer(self, entries: [Text]) { expect put_list(@custodian, entries).s
 
 fn within(entry: Str, links: Int) -> Text { entry.replace("}", ",\"within\":{links}}") }
 
-fn Sample.ask_about(self, relative: Kin, query: Str = "") -> Reply {
-  @ask(Kin.tavi.id(), relative.id(), query)
-}
-
 // The text at each item of a list.
 fn texts_in(reply: Reply, list: Str, field: Str) -> Text {
   List.filled_by(reply.int_at("{list}.size"), i => reply.text_at("{list}.{i}.{field}")).join(" ")
 }
 
 // Sums up what Tavi is told to call someone.
-fn Sample.told(self, relative: Kin, query: Str = "") -> Text {
-  reply = @ask_about(relative, query)
+fn Sample.told(self, relative: Int, query: Str = "") -> Text {
+  reply = @ask(tavi, relative, query)
   summary = "{reply.text_at("outcome")}: {texts_in(reply, "terms", "term.spelling")}"
   if reply.text_at("outcome") != "preferred" {
     expect not reply.contains("preference") and not reply.contains("set_aside")
@@ -1751,18 +1743,17 @@ fn Sample.told(self, relative: Kin, query: Str = "") -> Text {
 test "the closest tie is preferred, where there would be several terms" {
   with_server(() => {
     sample = enter_in_laws()
-    before = sample.ask_about(:ora).body
-    expect sample.told(:ora) == "several_terms: kabe ŋoto"
+    before = sample.ask(tavi, ora).body
+    expect sample.told(ora) == "several_terms: kabe ŋoto"
 
     sample.prefer([closest])
-    expect sample.told(:ora) == "preferred: kabe, by Ilu Ora, at 1, over ŋoto"
-    expect sample.ask_about(:ora).json_at("preference") == `{"position":1,"kind":"closest"}`
-    expect sample.ask_about(:ora).json_at("set_aside")
-      == `[{"id":8,"spelling":"ŋoto","meaning":""}]`
-    expect sample.told(:nia) == "one_term: meḻa"
+    expect sample.told(ora) == "preferred: kabe, by Ilu Ora, at 1, over ŋoto"
+    expect sample.ask(tavi, ora).json_at("preference") == `{"position":1,"kind":"closest"}`
+    expect sample.ask(tavi, ora).json_at("set_aside") == `[{"id":8,"spelling":"ŋoto","meaning":""}]`
+    expect sample.told(nia) == "one_term: meḻa"
 
     sample.prefer([])
-    expect sample.ask_about(:ora).body == before
+    expect sample.ask(tavi, ora).body == before
   })
 }
 
@@ -1770,11 +1761,11 @@ test "a line is preferred over a closer tie, if the search goes that far" {
   with_server(() => {
     sample = enter_in_laws()
     sample.prefer([mothers, closest])
-    expect sample.told(:ora) == "preferred: ŋoto, by Nia Wen Ora, at 1, over kabe"
-    expect sample.told(:ora, "?max_links=2") == "one_term: kabe"
+    expect sample.told(ora) == "preferred: ŋoto, by Nia Wen Ora, at 1, over kabe"
+    expect sample.told(ora, "?max_links=2") == "one_term: kabe"
 
     sample.prefer([fathers])
-    expect sample.told(:ora) == "preferred: kabe, by Ilu Ora, at 1, over ŋoto"
+    expect sample.told(ora) == "preferred: kabe, by Ilu Ora, at 1, over ŋoto"
   })
 }
 
@@ -1782,53 +1773,53 @@ test "a preference with nothing to look at is passed over" {
   with_server(() => {
     sample = enter_in_laws()
     sample.prefer([within(closest, 2), mothers])
-    expect sample.told(:ora) == "preferred: kabe, by Ilu Ora, at 1, over ŋoto"
+    expect sample.told(ora) == "preferred: kabe, by Ilu Ora, at 1, over ŋoto"
 
     sample.prefer([within(closest, 1), mothers])
-    expect sample.told(:ora) == "preferred: ŋoto, by Nia Wen Ora, at 2, over kabe"
-    expect sample.ask_about(:ora).json_at("preference")
+    expect sample.told(ora) == "preferred: ŋoto, by Nia Wen Ora, at 2, over kabe"
+    expect sample.ask(tavi, ora).json_at("preference")
       == `{"position":2,"kind":"line","sex":"female"}`
 
-    sample.prefer([within(the_term(Word.ngoto.id()), 2), the_term(Word.mela.id()), closest])
-    expect sample.told(:ora) == "preferred: kabe, by Ilu Ora, at 3, over ŋoto"
+    sample.prefer([within(the_term(ngoto), 2), the_term(mela), closest])
+    expect sample.told(ora) == "preferred: kabe, by Ilu Ora, at 3, over ŋoto"
   })
 }
 
 test "a tie shows every term, including those that were dropped" {
   with_server(() => {
     sample = enter_in_laws()
-    before = sample.ask_about(:sol).body
-    expect sample.told(:sol) == "several_terms: yalu tomi"
+    before = sample.ask(tavi, sol).body
+    expect sample.told(sol) == "several_terms: yalu tomi"
     sample.prefer([mothers])
-    expect sample.ask_about(:sol).body == before
+    expect sample.ask(tavi, sol).body == before
     sample.prefer([closest, mothers])
-    expect sample.ask_about(:sol).body == before
+    expect sample.ask(tavi, sol).body == before
 
-    sample.prefer([closest, mothers, the_term(Word.tomi.id())])
-    expect sample.told(:sol) == "preferred: tomi, by Ilu Ora Sol, at 3, over yalu"
+    sample.prefer([closest, mothers, the_term(tomi)])
+    expect sample.told(sol) == "preferred: tomi, by Ilu Ora Sol, at 3, over yalu"
 
-    sample.combine(:bako, :sefi, :ruli)
+    sample.add_rule(:combine(bako, sefi, ruli))
     sample.prefer([closest])
-    expect sample.told(:ora) == "several_terms: kabe ṟuli ŋoto"
+    expect sample.told(ora) == "several_terms: kabe ṟuli ŋoto"
 
     // The position is where the last of the other terms was dropped.
-    sample.prefer([closest, the_term(Word.kabe.id()), fathers])
-    expect sample.told(:ora) == "preferred: kabe, by Ilu Ora, at 2, over ṟuli ŋoto"
+    sample.prefer([closest, the_term(kabe), fathers])
+    expect sample.told(ora) == "preferred: kabe, by Ilu Ora, at 2, over ṟuli ŋoto"
   })
 }
 
 test "the explanation follows the path that was preferred, though another is shorter" {
   with_server(() => {
     sample = enter_in_laws()
-    sample.combine(:ngoto, :pira, :tomi)
+    sample.add_rule(:combine(ngoto, pira, tomi))
     sample.prefer([mothers, closest])
-    expect sample.told(:sol) == "preferred: tomi, by Nia Wen Ora Sol, at 1, over yalu"
-    expect sample.ask_about(:sol).int_at("terms.0.path_count") == 2
-    expect step_texts(sample.ask_about(:sol)).last()
+    expect sample.told(sol) == "preferred: tomi, by Nia Wen Ora Sol, at 1, over yalu"
+    expect sample.ask(tavi, sol).int_at("terms.0.path_count") == 2
+    expect step_texts(sample.ask(tavi, sol)).last()
       == "Tavi calls Ora “ŋoto” and Ora calls Sol “pira”, so Tavi calls Sol “tomi”."
 
-    expect sample.family.patch("/people/{Kin.ora.id()}", `{"sex":null}`).status() == 204
-    expect sample.told(:sol) == "preferred: yalu, by Nia Wen Sol, at 2, over tomi"
+    expect sample.family.patch("/people/{ora}", `{"sex":null}`).status() == 204
+    expect sample.told(sol) == "preferred: yalu, by Nia Wen Sol, at 2, over tomi"
   })
 }
 
@@ -1836,14 +1827,14 @@ test "a ruling comes before the list, until it lapses" {
   with_server(() => {
     sample = enter_in_laws()
     sample.prefer([closest])
-    expect sample.told(:wen) == "preferred: wiṉo, by Nia Wen, at 1, over ṟuli"
-    expect put_ruling(sample.custodian, Kin.tavi.id(), Kin.wen.id(), 9).status() == 204
-    for query in ["", "?max_links=2"] { expect sample.told(:wen, query) == "settled: ṟuli" }
+    expect sample.told(wen) == "preferred: wiṉo, by Nia Wen, at 1, over ṟuli"
+    expect put_ruling(sample.custodian, tavi, wen, ruli).status() == 204
+    for query in ["", "?max_links=2"] { expect sample.told(wen, query) == "settled: ṟuli" }
 
     expect sample.custodian.delete("/rules/9").status() == 204
-    sample.combine(:kabe, :dunu, :yalu)
-    expect sample.told(:wen) == "preferred: wiṉo, by Nia Wen, at 1, over yalu"
-    expect sample.ask_about(:wen).json_at("has_lapsed_ruling") == "true"
+    sample.add_rule(:combine(kabe, dunu, yalu))
+    expect sample.told(wen) == "preferred: wiṉo, by Nia Wen, at 1, over yalu"
+    expect sample.ask(tavi, wen).json_at("has_lapsed_ruling") == "true"
   })
 }
 
@@ -1851,12 +1842,12 @@ test "a withheld name is hidden in a preference's note, and in a term that's set
   with_server(() => {
     sample = enter_in_laws()
     sample.prefer([closest_with_note("As Nia taught us")])
-    expect sample.ask_about(:ora).text_at("preference.note") == "As Nia taught us"
-    _ = sample.custodian.patch("/terms/{Word.ngoto.id()}", `{"meaning":"as Nia says it"}`)
-    expect put_forms(sample.family, Kin.nia.id(), ["Ŋoto"]).status() == 204
+    expect sample.ask(tavi, ora).text_at("preference.note") == "As Nia taught us"
+    _ = sample.custodian.patch("/terms/{ngoto}", `{"meaning":"as Nia says it"}`)
+    expect put_forms(sample.family, nia, ["Ŋoto"]).status() == 204
 
-    reply = sample.ask_about(:ora)
-    expect verdict(reply) == ("preferred", [Word.kabe.id()]) and not names_nia(reply)
+    reply = sample.ask(tavi, ora)
+    expect verdict(reply) == ("preferred", [kabe]) and not names_nia(reply)
     expect reply.json_at("preference.note") == "null"
     expect reply.json_at("set_aside") == `[{"id":8,"spelling":null,"meaning":null}]`
     expect sample.learner.get("/preferences").json_at("preferences.0.note") == "null"
@@ -1868,18 +1859,14 @@ test "a withheld name is hidden in a preference's note, and in a term that's set
 // It has the sample's terms, but rules of its own, and no people yet.
 fn enter_household_rules() -> Sample {
   sample = enter_terms(sample_spellings)
-  sample.add_rules([
-    `{"kind":"link","relation":"parent","gives":1,"when":{"relative_sex":"female"}}`,
-    `{"kind":"link","relation":"sibling","gives":3}`,
-    `{"kind":"combine","first":3,"second":1,"gives":1}`,
-  ])
+  sample.add_rule(:link(:parent, mela), when: `{"relative_sex":"female"}`)
+  sample.add_rule(:link(:sibling, sefi))
+  sample.add_rule(:combine(sefi, mela, mela))
 
   sample
 }
 
-fn Sample.add_rules(self, rules: [Str]) {
-  for rule in rules { _ = new_id(@custodian.post("/rules", rule)) }
-}
+fn Sample.add_rule(self, form: Form, when: Str? = none) { _ = add_rule(@custodian, form, when) }
 
 fn Sample.link(self, person_id: Int, relation: Str, relative_id: Int) {
   _ = new_id(post_link(@family, person_id, relation, relative_id))
@@ -1931,7 +1918,7 @@ test "a max_links that's given is searched in full, or refused" {
     sample = enter_household_rules()
     (child, mother) = sample.add_household(9)
     expect is_too_many(sample.ask(child, mother, "?max_links=8"))
-    expect is_too_many(put_ruling(sample.custodian, child, mother, 1, max_links: 8))
+    expect is_too_many(put_ruling(sample.custodian, child, mother, mela, max_links: 8))
 
     reply = sample.ask(child, mother, "?max_links=2")
     expect verdict(reply) == ("one_term", [mela]) and reply.int_at("terms.0.path_count") == 9
@@ -1955,45 +1942,43 @@ test "a big family doesn't cut short the search for someone who has no links" {
 test "a search that's cut short shows each term that it reaches, and a custodian settles on one" {
   with_server(() => {
     sample = enter_household_rules()
-    sample.add_rules([
-      `{"kind":"link","relation":"parent","gives":2,"when":{"relative_sex":"male"}}`,
-      `{"kind":"link","relation":"spouse","gives":5}`,
-      `{"kind":"combine","first":2,"second":5,"gives":5}`,
-    ])
+    sample.add_rule(:link(:parent, dovo), when: `{"relative_sex":"male"}`)
+    sample.add_rule(:link(:spouse, kesh))
+    sample.add_rule(:combine(dovo, kesh, kesh))
 
     (child, mother) = sample.add_household(9)
     both = sample.ask(child, mother)
     expect verdict(both) == ("several_terms", [mela, kesh]) and searched(both) == (7, true)
     expect both.int_at("terms.1.path.size") == 2 and both.int_at("terms.1.path_count") == 1
 
-    expect put_ruling(sample.custodian, child, mother, 5).status() == 204
+    expect put_ruling(sample.custodian, child, mother, kesh).status() == 204
     settled = sample.ask(child, mother)
     expect verdict(settled) == ("settled", [kesh]) and searched(settled) == (7, true)
 
-    refusal = put_ruling(sample.custodian, child, mother, 2)
+    refusal = put_ruling(sample.custodian, child, mother, dovo)
     expect refusal.status() == 409 and refusal.text_at("code") == "unsupported_term"
   })
 }
 
 test "a refused ruling says so if its search was cut short" {
   with_server(() => {
-    sample = enter_terms(["meḻa", "sefi"])
-    sample.add_rules([
-      `{"kind":"link","relation":"parent","gives":1}`,
-      `{"kind":"link","relation":"spouse","gives":2}`,
-      `{"kind":"same_term","second":2}`,
-    ])
+    sample = enter_terms(sample_spellings)
+    sample.add_rule(:link(:parent, mela))
+    sample.add_rule(:link(:spouse, dovo))
+    sample.add_rule(:same_term(dovo))
 
     // Here the parents aren't linked to each other.
-    expect sample.add_household(9) == (3, 1) and sample.family.delete("/links/1").status() == 204
-    sample.join_by_rows(3, 1, rows: 7, width: 1)
-    expect why_unsupported(put_ruling(sample.custodian, 3, 1, 2))
+    (child, mother) = sample.add_household(9)
+    expect sample.family.delete("/links/1").status() == 204
+    sample.join_by_rows(child, mother, rows: 7, width: 1)
+    expect why_unsupported(put_ruling(sample.custodian, child, mother, dovo))
       == "the search was cut short at 7 links, and the rules don't give that term within them"
-    expect why_unsupported(put_ruling(sample.custodian, 3, 1, 2, max_links: 7))
+    expect why_unsupported(put_ruling(sample.custodian, child, mother, dovo, max_links: 7))
       == "the rules don't give that term for them"
 
-    expect sample.family.delete("/people/11").status() == 204
-    expect put_ruling(sample.custodian, 3, 1, 2).status() == 204
+    ninth_child = child + 8
+    expect sample.family.delete("/people/{ninth_child}").status() == 204
+    expect put_ruling(sample.custodian, child, mother, dovo).status() == 204
   })
 }
 
@@ -2006,7 +1991,7 @@ test "a refused ruling gives the length that a question is cut short at" {
   with_server(() => {
     sample = enter_household_rules()
     (child, mother) = sample.add_household(child_count)
-    expect why_unsupported(put_ruling(sample.custodian, child, mother, 2)) == message
+    expect why_unsupported(put_ruling(sample.custodian, child, mother, dovo)) == message
   })
 }
 
@@ -2018,7 +2003,7 @@ fn why_unsupported(reply: Reply) -> Text {
 test "a list doesn't change how far a search goes, or what's refused" {
   with_server(() => {
     sample = enter_household_rules()
-    sample.add_rules(spouse_chain_rules)
+    sample.add_spouse_chain_rules()
     (child, mother) = sample.add_household(9)
     sample.join_by_rows(child, mother, rows: 6, width: 1)
     sample.prefer([within(the_term(dovo), 1), the_term(kesh), within(closest, 12)])
@@ -2048,54 +2033,54 @@ fn Sample.join_by_rows(self, from: Int, to: Int, rows: Size, width: Size) {
 test "two people with too many shortest paths aren't told that there's no path" {
   with_server(() => {
     sample = enter_household_rules()
-    (ilu, wen) = (add_person(sample.family, "Ilu"), add_person(sample.family, "Wen"))
-    sample.join_by_rows(ilu, wen, rows: 7, width: 6)
-    expect is_too_many(sample.ask(ilu, wen))
-    expect is_too_many(put_ruling(sample.custodian, ilu, wen, 1))
+    (first, second) = (add_person(sample.family, "Ilu"), add_person(sample.family, "Wen"))
+    sample.join_by_rows(first, second, rows: 7, width: 6)
+    expect is_too_many(sample.ask(first, second))
+    expect is_too_many(put_ruling(sample.custodian, first, second, mela))
   })
 }
 
 test "a refusal for too many paths mentions max_links only if one was given" {
   with_server(() => {
     sample = enter_household_rules()
-    (ilu, wen) = (add_person(sample.family, "Ilu"), add_person(sample.family, "Wen"))
-    sample.join_by_rows(ilu, wen, rows: 7, width: 6)
-    for reply in [sample.ask(ilu, wen), put_ruling(sample.custodian, ilu, wen, 1)] {
+    (first, second) = (add_person(sample.family, "Ilu"), add_person(sample.family, "Wen"))
+    sample.join_by_rows(first, second, rows: 7, width: 6)
+    for reply in [sample.ask(first, second), put_ruling(sample.custodian, first, second, mela)] {
       expect is_too_many(reply)
       expect reply.text_at("error") == "there are too many paths between them to search"
     }
 
-    ruling = put_ruling(sample.custodian, ilu, wen, 1, max_links: 8)
-    for reply in [sample.ask(ilu, wen, "?max_links=8"), ruling] {
+    ruling = put_ruling(sample.custodian, first, second, mela, max_links: 8)
+    for reply in [sample.ask(first, second, "?max_links=8"), ruling] {
       expect is_too_many(reply)
       expect reply.text_at("error")
         == "there are too many paths, so lower max_links or leave it out"
     }
 
-    expect verdict(sample.ask(ilu, wen, "?max_links=7")) == ("no_path", [])
+    expect verdict(sample.ask(first, second, "?max_links=7")) == ("no_path", [])
   })
 }
 
 // Makes kesh the term for someone at the end of any chain of spouses.
-const spouse_chain_rules: List<Str> = [
-  `{"kind":"link","relation":"spouse","gives":5}`,
-  `{"kind":"combine","first":5,"second":5,"gives":5}`,
-]
+fn Sample.add_spouse_chain_rules(self) {
+  @add_rule(:link(:spouse, kesh))
+  @add_rule(:combine(kesh, kesh, kesh))
+}
 
 test "a search isn't cut short of a ruling's path" {
   with_server(() => {
     sample = enter_household_rules()
-    sample.add_rules(spouse_chain_rules)
+    sample.add_spouse_chain_rules()
     (child, mother) = sample.add_household(9)
     sample.join_by_rows(child, mother, rows: 6, width: 1)
-    expect put_ruling(sample.custodian, child, mother, 5).status() == 204
+    expect put_ruling(sample.custodian, child, mother, kesh).status() == 204
     settled = sample.ask(child, mother)
     expect verdict(settled) == ("settled", [kesh]) and searched(settled) == (7, true)
 
     // Now only paths of up to 6 links can all be searched.
     sample.join_by_rows(child, mother, rows: 6, width: 8)
     expect is_too_many(sample.ask(child, mother))
-    expect is_too_many(put_ruling(sample.custodian, child, mother, 1))
+    expect is_too_many(put_ruling(sample.custodian, child, mother, mela))
     expect sample.custodian.delete("/rulings/{child}/{mother}").status() == 204
     expect searched(sample.ask(child, mother)) == (6, true)
   })
@@ -2104,38 +2089,36 @@ test "a search isn't cut short of a ruling's path" {
 test "a custodian can settle on a term that a learner saw only because of a long ruling" {
   with_server(() => {
     sample = enter_household_rules()
-    sample.add_rules(spouse_chain_rules)
-    (ilu, wen) = (add_person(sample.family, "Ilu"), add_person(sample.family, "Wen"))
-    sample.join_by_rows(ilu, wen, rows: 8, width: 1)
-    expect put_ruling(sample.custodian, ilu, wen, 5).status() == 409
-    expect put_ruling(sample.custodian, ilu, wen, 5, max_links: 9).status() == 204
+    sample.add_spouse_chain_rules()
+    (first, second) = (add_person(sample.family, "Ilu"), add_person(sample.family, "Wen"))
+    sample.join_by_rows(first, second, rows: 8, width: 1)
+    expect put_ruling(sample.custodian, first, second, kesh).status() == 409
+    expect put_ruling(sample.custodian, first, second, kesh, max_links: 9).status() == 204
 
     // The chain now gives dovo, so the ruling lapses.
     expect sample.custodian.delete("/rules/4").status() == 204
-    sample.add_rules([
-      `{"kind":"link","relation":"spouse","gives":2}`,
-      `{"kind":"same_term","second":2}`,
-    ])
+    sample.add_rule(:link(:spouse, dovo))
+    sample.add_rule(:same_term(dovo))
 
-    shown = sample.ask(ilu, wen)
+    shown = sample.ask(first, second)
     expect verdict(shown) == ("one_term", [dovo]) and searched(shown) == (9, false)
-    expect put_ruling(sample.custodian, ilu, wen, 2, max_links: 8).status() == 409
-    expect put_ruling(sample.custodian, ilu, wen, 2).status() == 204
-    expect verdict(sample.ask(ilu, wen)) == ("settled", [dovo])
+    expect put_ruling(sample.custodian, first, second, dovo, max_links: 8).status() == 409
+    expect put_ruling(sample.custodian, first, second, dovo).status() == 204
+    expect verdict(sample.ask(first, second)) == ("settled", [dovo])
   })
 }
 
 test "a long ruling that can no longer be searched is replaced by a term within 8 links" {
   with_server(() => {
     sample = enter_household_rules()
-    sample.add_rules(spouse_chain_rules)
+    sample.add_spouse_chain_rules()
     (child, mother) = sample.add_household(1)
     sample.join_by_rows(child, mother, rows: 8, width: 1)
-    expect put_ruling(sample.custodian, child, mother, 5, max_links: 9).status() == 204
+    expect put_ruling(sample.custodian, child, mother, kesh, max_links: 9).status() == 204
 
     sample.join_by_rows(child, mother, rows: 8, width: 5)
     expect is_too_many(sample.ask(child, mother))
-    expect put_ruling(sample.custodian, child, mother, 1).status() == 204
+    expect put_ruling(sample.custodian, child, mother, mela).status() == 204
     settled = sample.ask(child, mother)
     expect verdict(settled) == ("settled", [mela]) and searched(settled) == (8, false)
   })
@@ -2166,18 +2149,7 @@ data Sent { people: List<Person> = [], links: List<Link> = [], rules: List<Rule>
 
 fn Sent.add_rule(edit self, custodian: TestClient, form: Form, take when: Conditions) {
   if form is :link(_, _) { when.via_sex = none }
-  body = match form {
-    :link(relation, gives) =>
-      json.object().put("kind", "link").put("relation", relation).put("gives", gives)
-    :combine(first, second, gives) => json.object()
-      .put("kind", "combine")
-      .put("first", first)
-      .put("second", second)
-      .put("gives", gives)
-    :same_term(second) => json.object().put("kind", "same_term").put("second", second)
-  }
-
-  id = new_id(custodian.post("/rules", body.put("when", when).finish()))
+  id = add_rule(custodian, form, json.encode(when))
   @rules.push(Rule { id, form, when })
 }
 
@@ -2876,13 +2848,13 @@ fn set_up_community(name: Str) -> Customer {
   (custodian, family) = (new_account(:custodian), new_account(:family))
   (neighbor, learner) = (new_account(:family), new_account(:learner))
   term = new_id(post_term(custodian, "{name} term"))
-  for rule in [
-    `{"kind":"link","relation":"parent","gives":TERM}`,
-    `{"kind":"combine","first":TERM,"second":TERM,"gives":TERM,"when":{"speaker_sex":"male","relative_age":"older"}}`,
-    `{"kind":"same_term","second":TERM,"when":{"via_sex":"female","relative_sex":"female"}}`,
-  ] {
-    _ = new_id(custodian.post("/rules", rule.replace("TERM", "{term}")))
-  }
+  _ = add_rule(custodian, :link(:parent, term))
+  _ = add_rule(
+    custodian,
+    :combine(term, term, term),
+    when: `{"speaker_sex":"male","relative_age":"older"}`,
+  )
+  _ = add_rule(custodian, :same_term(term), when: `{"via_sex":"female","relative_sex":"female"}`)
 
   child = add_person(family, "{name} child", :male, 2010)
   elder = add_person(family, "{name} elder", :female, 1950)
