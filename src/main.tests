@@ -9,7 +9,7 @@ import server/access_test { Customer }
 import server/db { Schema }
 import server/request_search
 import server/scenarios {
-  BodyType, Reply, TestClient, anonymous, as_user, becomes_true, checkpoint, kill, start,
+  BodyType, Reply, TestClient, anonymous, becomes_true, checkpoint, kill, start,
 }
 import server/test_db
 import ./family { Bounds, Family, Link, Person, Relation, Sex }
@@ -19,10 +19,19 @@ import ./priority { Candidate, Preference }
 import ./priority_model { DrawnList, as_preferences, plain_winner }
 import ./screen
 import ./survey { Finding }
+import ./scenes/helpers {
+  add_people, add_person, add_rule, admin, admin_token, as_line, as_list, closest,
+  closest_with_note, fathers, found, ids_in, is_over_quota, is_too_many, look_up, mothers,
+  names_nia, new_account, new_id, next_in, numbered_forms, post_link, post_term, put_forms,
+  put_list, put_ruling, searched, send_line, shown_names, step_texts, take_back, texts_in, the_term,
+  verdict, why_unsupported, with_key, with_token, within,
+}
+import ./scenes/samples {
+  Name, Sample, Style, awkward_spellings, bemo, dovo, enter_sample, enter_terms,
+  enter_two_terms_for_a_parent, kesh, mela, nia, ora, pel, runi, sample_spellings, sefi, tavi,
+}
 
 with scenarios
-
-const admin_token: Str = "the admin's token for tests"
 
 // The test database accepts any client, so its password is empty.
 with Keys, KeyChecks =
@@ -31,22 +40,6 @@ with Keys, KeyChecks =
 fn with_server(scene: fn()) { test_db.run(main, database.Migrations.steps, scene) }
 
 // ## Accounts
-
-fn with_token(name: Str, token: Str) -> TestClient {
-  as_user(name).with_header("authorization", "Bearer {token}")
-}
-
-fn admin() -> TestClient { with_token("admin", admin_token) }
-
-fn new_id(reply: Reply) -> Int {
-  expect reply.status() == 201
-  reply.int_at("id")
-}
-
-fn new_account(role: Role) -> TestClient {
-  id = new_id(admin().post("/accounts", json.object().put("role", role).finish()))
-  with_token("{role}-{id}", admin().post("/accounts/{id}/token", "").text_at("token"))
-}
 
 test "only the admin hands out tokens, and a replaced or revoked one stops working" {
   with_server(() => {
@@ -72,10 +65,6 @@ test "there is one admin, whose only token is the setting" {
 
 // ## Terms
 
-fn post_term(client: TestClient, spelling: Str, meaning: Str = "") -> Reply {
-  client.post("/terms", json.object().put("spelling", spelling).put("meaning", meaning).finish())
-}
-
 test "only a custodian adds a term, and only once" {
   with_server(() => {
     expect post_term(anonymous(), "mela").status() == 401
@@ -91,17 +80,6 @@ test "only a custodian adds a term, and only once" {
     }
   })
 }
-
-// These differ only in case, in spaces, or in how an accent is encoded.
-const awkward_spellings: List<Text> = [
-  "ŋaḻa",
-  "ŋal\u{331}a",
-  "Ŋaḻa",
-  " ŋaḻa ",
-  "ŋa'ḻa",
-  "ŋa’ḻa",
-  `ŋa"ḻa\`,
-]
 
 test "a spelling comes back byte for byte" {
   // The first two can't both be entered.
@@ -227,17 +205,6 @@ test "only a custodian corrects or removes a term" {
 }
 
 // ## People
-
-fn add_person(client: TestClient, name: Str, sex: Sex? = none, birth_year: Int? = none) -> Int {
-  var body = json.object().put("name", name)
-  if sex is not none { body = body.put("sex", sex) }
-  if birth_year is not none { body = body.put("birth_year", birth_year) }
-  new_id(client.post("/people", body.finish()))
-}
-
-fn add_people(client: TestClient, names: [Text]) -> List<Int> {
-  names.map(name => add_person(client, name))
-}
 
 test "a family enters, corrects and removes a person, whom a learner can only look up" {
   with_server(() => {
@@ -541,21 +508,6 @@ test "a term's spelling or meaning is left out whole if it has a withheld name i
 
 // ## Taking a form back
 
-fn put_forms(client: TestClient, person_id: Int, forms: [Text]) -> Reply {
-  client.put("/withheld/{person_id}", json.object().put("also", forms).finish())
-}
-
-fn take_back(client: TestClient, person_id: Int, forms: [Text]) -> Reply {
-  client.post("/withheld/{person_id}/release", json.object().put("also", forms).finish())
-}
-
-// The people's names that aren't null, in the order that they were entered.
-fn shown_names(client: TestClient) -> List<Text> {
-  listed = client.get("/people")
-  names = List.filled_by(listed.int_at("items.size"), i => listed.json_at("items.{i}.name"))
-  names.filter(name => name != "null").map(name => json.decode<Text>(name))
-}
-
 test "a custodian takes back a mistaken form, and everything else stays hidden" {
   with_server(() => {
     (a, b) = (new_account(:family), new_account(:family))
@@ -694,43 +646,6 @@ test "a form that an earlier release saved is taken back whole, and no other wit
     expect take_back(custodian, 1, ["Zuzu"]).status() == 204
     expect shown_names(custodian) == ["Bibi", "Ｂｉｂｉ", "Mela", "Zuzu"]
   })
-}
-
-// Each is someone's name, and may be listed for anyone.
-table Name   | plain: Str {
-  nia_korrel | "Nia Korrel"
-  nia        | "Nia"
-  bibi       | "Bibi"
-}
-
-type Style = plain | capitals | underlined | hyphenated | full_width | bold | last_circled
-
-fn Style.apply(self, plain: Str) -> Text {
-  var styled = ""
-  for at, byte in plain.bytes {
-    letter = Char(byte.lower_ascii())
-    styled.add(
-      if not byte.is_letter() {
-        "{letter}"
-      } else {
-        match self {
-          :plain => "{Char(byte)}"
-          :capitals => "{letter}".upper_ascii()
-          :underlined => "{letter}\u{331}"
-          :hyphenated => "{letter}-"
-          :full_width => in_alphabet('ａ', letter)
-          :bold => in_alphabet('𝐚', letter)
-          :last_circled => in_alphabet(if at == plain.size - 1 { 'ⓐ' } else { 'a' }, letter)
-        }
-      }
-    )
-  }
-
-  styled
-}
-
-fn in_alphabet(its_a: Char, letter: Char) -> Text {
-  "{Char.of(u32(Int(its_a) + Int(letter) - Int('a'))) else panic("an alphabet has 26 letters")}"
 }
 
 type Typed = List<(Name, Style)> where it.size <= 3
@@ -916,14 +831,6 @@ test "a name's other orders count toward no quota, even if they're listed" {
 
 // ## An account's forms
 
-fn numbered_forms(from: Int, count: Size) -> List<Text> {
-  List.filled_by(count, i => "form {from + i}")
-}
-
-fn is_over_quota(reply: Reply) -> Bool {
-  reply.status() == 409 and reply.text_at("code") == "over_quota"
-}
-
 test "an account lists up to 500 forms, and gets a place back when a custodian frees it" {
   with_server(() => {
     (a, b, custodian) = (new_account(:family), new_account(:family), new_account(:custodian))
@@ -1067,11 +974,6 @@ test "requests at the same time can't take an account past 500 forms, or hold up
 
 // ## Links
 
-fn post_link(client: TestClient, person_id: Int, relation: Str, relative_id: Int) -> Reply {
-  body = json.object().put("person_id", person_id).put("relation", relation)
-  client.post("/links", body.put("relative_id", relative_id).finish())
-}
-
 test "a link is kept once, from whichever end it's stated, and goes with its person" {
   with_server(() => {
     family = new_account(:family)
@@ -1121,26 +1023,6 @@ test "nobody becomes their own ancestor, even by links that are added at once" {
 
 // ## Rules
 
-// `when` is the rule's conditions, as JSON.
-fn add_rule(custodian: TestClient, form: Form, when: Str? = none) -> Int {
-  var body = match form {
-    :link(relation, gives) =>
-      json.object().put("kind", "link").put("relation", relation).put("gives", gives)
-    :combine(first, second, gives) => json.object()
-      .put("kind", "combine")
-      .put("first", first)
-      .put("second", second)
-      .put("gives", gives)
-    :same_term(second) => json.object().put("kind", "same_term").put("second", second)
-  }
-
-  if when is some(conditions) {
-    body = body.put("when", json.RawJson.read_json(conditions) else panic("`when` is JSON"))
-  }
-
-  new_id(custodian.post("/rules", body.finish()))
-}
-
 test "only a custodian adds or removes a rule, and a term that it uses can't be removed" {
   with_server(() => {
     (custodian, family) = (new_account(:custodian), new_account(:family))
@@ -1176,62 +1058,6 @@ test "a rule needs just the fields of its kind, and terms that exist" {
 }
 
 // ## Answers
-
-data Sample { custodian: TestClient, family: TestClient, learner: TestClient }
-
-// The sample's terms and people are entered in this order, so these are their ids.
-const mela = 1  // mother
-const dovo = 2  // father
-const sefi = 3  // older sister
-const runi = 4  // a woman's child
-const kesh = 5  // father's wife
-const sample_spellings: List<Text> = ["meḻa", "dovo", "sefi", "runi", "kesh"]
-
-const tavi = 1  // He is Nia's and Bemo's son.
-const nia = 2
-const ora = 3  // She is Nia's older sister.
-const bemo = 4
-const pel = 5  // She is linked to nobody.
-
-// A community that has only these terms so far.
-fn enter_terms(spellings: [Text]) -> Sample {
-  (custodian, family) = (new_account(:custodian), new_account(:family))
-  for spelling in spellings { _ = new_id(post_term(custodian, spelling)) }
-  Sample { custodian, family, learner: new_account(:learner) }
-}
-
-fn enter_sample() -> Sample {
-  sample = enter_terms(sample_spellings)
-  sample.add_rule(:link(:parent, mela), when: `{"relative_sex":"female"}`)
-  sample.add_rule(:link(:parent, dovo), when: `{"relative_sex":"male"}`)
-  sample.add_rule(:link(:sibling, sefi), when: `{"relative_sex":"female","relative_age":"older"}`)
-  sample.add_rule(:link(:child, runi), when: `{"speaker_sex":"female"}`)
-  sample.add_rule(:same_term(sefi), when: `{"via_sex":"female"}`)
-
-  expect add_person(sample.family, "Tavi", :male, 2010) == tavi
-  expect add_person(sample.family, "Nia", :female, 1985) == nia
-  expect add_person(sample.family, "Ora", :female, 1980) == ora
-  expect add_person(sample.family, "Bemo", :male, 1982) == bemo
-  expect add_person(sample.family, "Pel", :female, 1990) == pel
-
-  sample.link(nia, "child", tavi)
-  sample.link(tavi, "parent", bemo)
-  sample.link(ora, "sibling", nia)
-  sample
-}
-
-fn Sample.ask(self, speaker: Int, relative: Int, query: Str = "") -> Reply {
-  @learner.get("/people/{speaker}/calls/{relative}{query}")
-}
-
-fn verdict(reply: Reply) -> (Text, List<Int>) {
-  term_ids = List.filled_by(reply.int_at("terms.size"), i => reply.int_at("terms.{i}.term.id"))
-  (reply.text_at("outcome"), term_ids)
-}
-
-fn step_texts(reply: Reply) -> List<Text> {
-  List.filled_by(reply.int_at("terms.0.steps.size"), i => reply.text_at("terms.0.steps.{i}.text"))
-}
 
 test "a mother's sister takes the mother's term, step by step" {
   with_server(() => {
@@ -1298,13 +1124,6 @@ test "no term is made up where the rules or the links run out" {
     expect sample.custodian.delete("/rules/5").status() == 204
     expect verdict(sample.ask(tavi, ora)) == ("no_term", [])
   })
-}
-
-// Ora marries Bemo, so Tavi now reaches her through his father too. Returns that link's id.
-fn Sample.add_marriage(self) -> Int {
-  @add_rule(:link(:spouse, kesh))
-  @add_rule(:combine(dovo, kesh, kesh))
-  new_id(post_link(@family, bemo, "spouse", ora))
 }
 
 test "when paths give different terms, each is shown with its own path" {
@@ -1395,20 +1214,6 @@ test "no run of a step's words is shown once it's withheld, unless all are the s
 }
 
 // ## Rulings
-
-fn put_ruling(
-  client: TestClient,
-  speaker: Int,
-  relative: Int,
-  term_id: Int,
-  note: Str? = none,
-  max_links: Int? = none,
-) -> Reply {
-  var body = json.object().put("term_id", term_id)
-  if note is some(text) { body = body.put("note", text) }
-  if max_links is not none { body = body.put("max_links", max_links) }
-  client.put("/rulings/{speaker}/{relative}", body.finish())
-}
 
 test "only a custodian settles between terms, changes that, or reopens it" {
   with_server(() => {
@@ -1501,20 +1306,6 @@ test "two custodians who settle at once leave one ruling, which outlasts a resta
   })
 }
 
-fn with_key(client: TestClient, key: Str) -> TestClient {
-  client.with_header("idempotency-key", key)
-}
-
-// Nia is Tavi's parent, and the rules give both mela and dovo for that.
-fn enter_two_terms_for_a_parent(custodian: TestClient) {
-  for spelling in sample_spellings[..2] {
-    _ = add_rule(custodian, :link(:parent, new_id(post_term(custodian, spelling))))
-  }
-
-  expect add_people(custodian, ["Tavi", "Nia"]) == [tavi, nia]
-  _ = new_id(post_link(custodian, tavi, "parent", nia))
-}
-
 test "a ruling that's repeated with its key doesn't erase a newer one, or come back" {
   with_server(() => {
     (a, b) = (with_key(new_account(:custodian), "k-1"), new_account(:custodian))
@@ -1539,24 +1330,6 @@ test "a ruling that's repeated with its key doesn't erase a newer one, or come b
 }
 
 // ## The list of preferences
-
-const closest: Str = `{"kind":"closest"}`
-const mothers: Str = `{"kind":"line","sex":"female"}`
-const fathers: Str = `{"kind":"line","sex":"male"}`
-
-fn the_term(id: Int) -> Text {
-  json.object().put("kind", "term").put("term_id", id).finish()
-}
-
-fn closest_with_note(note: Str) -> Text {
-  json.object().put("kind", "closest").put("note", note).finish()
-}
-
-fn as_list(entries: [Text]) -> Text { "\{\"preferences\":[{entries.join(",")}]}" }
-
-fn put_list(client: TestClient, entries: [Text]) -> Reply {
-  client.put("/preferences", as_list(entries))
-}
 
 test "a custodian replaces the whole list, and any account reads it as it was put" {
   with_server(() => {
@@ -1717,15 +1490,6 @@ fn enter_in_laws() -> Sample {
   sample
 }
 
-fn Sample.prefer(self, entries: [Text]) { expect put_list(@custodian, entries).status() == 204 }
-
-fn within(entry: Str, links: Int) -> Text { entry.replace("}", ",\"within\":{links}}") }
-
-// The text at each item of a list.
-fn texts_in(reply: Reply, list: Str, field: Str) -> Text {
-  List.filled_by(reply.int_at("{list}.size"), i => reply.text_at("{list}.{i}.{field}")).join(" ")
-}
-
 // Sums up what Tavi is told to call someone.
 fn Sample.told(self, relative: Int, query: Str = "") -> Text {
   reply = @ask(tavi, relative, query)
@@ -1866,12 +1630,6 @@ fn enter_household_rules() -> Sample {
   sample
 }
 
-fn Sample.add_rule(self, form: Form, when: Str? = none) { _ = add_rule(@custodian, form, when) }
-
-fn Sample.link(self, person_id: Int, relation: Str, relative_id: Int) {
-  _ = new_id(post_link(@family, person_id, relation, relative_id))
-}
-
 // Enters a couple and their children, each linked to both parents and to every other child. Returns
 // the first child and the mother.
 fn Sample.add_household(self, child_count: Int) -> (Int, Int) {
@@ -1888,15 +1646,6 @@ fn Sample.add_household(self, child_count: Int) -> (Int, Int) {
   }
 
   (children[0], mother)
-}
-
-fn is_too_many(reply: Reply) -> Bool {
-  reply.status() == 422 and reply.text_at("code") == "too_many_paths"
-}
-
-// The answer's `max_links` and `is_cut_short`.
-fn searched(reply: Reply) -> (Int, Bool) {
-  (reply.int_at("max_links"), json.decode<Bool>(reply.json_at("is_cut_short")))
 }
 
 test "a child in a big family is told what to call their mother" {
@@ -1995,11 +1744,6 @@ test "a refused ruling gives the length that a question is cut short at" {
   })
 }
 
-fn why_unsupported(reply: Reply) -> Text {
-  expect reply.status() == 409 and reply.text_at("code") == "unsupported_term"
-  reply.text_at("error")
-}
-
 test "a list doesn't change how far a search goes, or what's refused" {
   with_server(() => {
     sample = enter_household_rules()
@@ -2013,21 +1757,6 @@ test "a list doesn't change how far a search goes, or what's refused" {
     expect verdict(sample.ask(child, mother, "?max_links=6")) == ("one_term", [mela])
     expect is_too_many(sample.ask(child, mother, "?max_links=8"))
   })
-}
-
-// Joins two people by rows of others, with everyone in a row a spouse of everyone in the next.
-fn Sample.join_by_rows(self, from: Int, to: Int, rows: Size, width: Size) {
-  var last: List<Int> = [from]
-  for _ in 0..rows {
-    row = List.filled_by(width, _ => add_person(@family, "Pel", :female, 1990))
-    for one in last {
-      for other in row { @link(one, "spouse", other) }
-    }
-
-    last = row
-  }
-
-  for one in last { @link(one, "spouse", to) }
 }
 
 test "two people with too many shortest paths aren't told that there's no path" {
@@ -2360,23 +2089,6 @@ fn with_namesakes(scene: fn(TestClient, TestClient)) {
   })
 }
 
-fn look_up(client: TestClient, typed: Str, query: Str = "") -> Reply {
-  client.get("/people?name={typed.percent_encode()}{query}")
-}
-
-fn ids_in(reply: Reply) -> List<Int> {
-  expect reply.status() == 200
-  List.filled_by(reply.int_at("items.size"), i => reply.int_at("items.{i}.id"))
-}
-
-fn next_in(reply: Reply) -> Text? { json.parse(reply.body).at("next").opt_text() }
-
-fn found(client: TestClient, typed: Str) -> List<Int> {
-  reply = look_up(client, typed)
-  expect next_in(reply) is none
-  ids_in(reply)
-}
-
 // Follows `next` until there's none.
 fn pages_found(client: TestClient, typed: Str, limit: Int) -> List<List<Int>> {
   var reply = look_up(client, typed, "&limit={limit}"), pages: List<List<Int>> = [ids_in(reply)]
@@ -2666,12 +2378,6 @@ const overtaken_requests: List<(Str, Str)> = [
   (`DELETE /accounts/2/token`, `POST /accounts/2/token`),
 ]
 
-fn send_line(client: TestClient, request: Str) -> Reply {
-  (method, rest) = request.cut(' ')
-  (path, body) = (rest else panic("a request has a path")).cut(' ')
-  client.call(method, path, body else "")
-}
-
 fn every_row() -> List<List<Text?>> {
   test_db.rows("""
     select account::text from account union all select term::text from term
@@ -2762,11 +2468,6 @@ test "a withheld name is in no reply to anyone, nor in the log" {
   })
 }
 
-fn names_nia(reply: Reply) -> Bool {
-  expect reply.status() == 200
-  ["Nia", "NIA", "Nía"].any(form => reply.contains(form))
-}
-
 // Nia is given this name, which is also put in every kind of text, and then withheld. Returns what
 // each role is then sent, including the refusals that are about those texts.
 fn replies_with_withheld(name: Str) -> List<Text> {
@@ -2829,8 +2530,6 @@ fn replies_with_withheld(name: Str) -> List<Text> {
 
   replies
 }
-
-fn as_line(reply: Reply) -> Text { "{reply.status()} {reply.body}" }
 
 // two_worlds can't test this, since it needs someone who can tell the two worlds apart.
 test "no reply or refusal to any role depends on what a withheld name is" {
