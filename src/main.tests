@@ -1,43 +1,30 @@
 // These tests run the real server beside an empty database, on a simulated network and clock.
 // Every person and every word in them is invented.
 import json
-import keys { FakeKeys }
-import sql
 import tasks
-import unicode
 import server/access_test { Customer }
-import server/db { Schema }
 import server/request_search
-import server/scenarios {
-  BodyType, Reply, TestClient, anonymous, becomes_true, checkpoint, kill, start,
-}
+import server/scenarios { BodyType, Reply, TestClient, anonymous, checkpoint, kill, start }
 import server/test_db
 import ./family { Bounds, Family, Link, Person, Relation, Sex }
 import ./kinship { Conditions, Form, Rule, Rulebook }
 import ./lookup { Lookup }
 import ./priority { Candidate, Preference }
 import ./priority_model { DrawnList, as_preferences, plain_winner }
-import ./screen
 import ./survey { Finding }
-import ./scenes/helpers {
-  add_people, add_person, add_rule, admin, admin_token, as_line, as_list, closest,
-  closest_with_note, fathers, found, ids_in, is_over_quota, is_too_many, look_up, mothers,
-  names_nia, new_account, new_id, next_in, numbered_forms, post_link, post_term, put_forms,
-  put_list, put_ruling, searched, send_line, shown_names, step_texts, take_back, texts_in, the_term,
-  verdict, why_unsupported, with_key, with_token, within,
-}
 import ./scenes/samples {
   Name, Sample, Style, awkward_spellings, bemo, dovo, enter_sample, enter_terms,
   enter_two_terms_for_a_parent, kesh, mela, nia, ora, pel, runi, sample_spellings, sefi, tavi,
 }
+import ./scenes/helpers {
+  add_people, add_person, add_rule, admin, as_line, as_list, closest, closest_with_note, fathers,
+  found, ids_in, is_over_quota, is_too_many, look_up, mothers, names_nia, new_account, new_id,
+  next_in, numbered_forms, post_link, post_term, put_forms, put_list, put_ruling, searched,
+  send_line, shown_names, step_texts, take_back, texts_in, the_term, verdict, why_unsupported,
+  with_key, with_token, withhold_as_early_builds_did, within,
+}
 
-with scenarios
-
-// The test database accepts any client, so its password is empty.
-with Keys, KeyChecks =
-  FakeKeys.with_keys([("DATABASE_URL", "".bytes), ("ADMIN_TOKEN", admin_token.bytes)])
-
-fn with_server(scene: fn()) { test_db.run(main, database.Migrations.steps, scene) }
+with main
 
 // ## Accounts
 
@@ -172,22 +159,6 @@ test "of two custodians who add the very same spelling at once, one is told that
   })
 }
 
-test "terms that an earlier release saved in both encodings stay, and their meanings can change" {
-  inserts: List<Sql> = [
-    "insert into term (spelling, meaning) values ('me\u{1e3b}a', ''), ('mel\u{331}a', '')",
-  ]
-  test_db.run(main, database.Migrations.steps[..16], inserts: inserts, () => {
-    custodian = new_account(:custodian)
-    expect custodian.patch("/terms/1", `{"meaning":"mother"}`).status() == 204
-    whole = json.object().put("spelling", "mel\u{331}a").put("meaning", "aunt").finish()
-    expect custodian.patch("/terms/2", whole).status() == 204
-
-    listed = custodian.get("/terms")
-    expect texts_in(listed, "items", "spelling") == "me\u{1e3b}a mel\u{331}a"
-    expect texts_in(listed, "items", "meaning") == "mother aunt"
-  })
-}
-
 test "only a custodian corrects or removes a term" {
   with_server(() => {
     (custodian, family) = (new_account(:custodian), new_account(:family))
@@ -292,19 +263,6 @@ test "a first name by itself is hidden only once it's listed in also" {
   })
 }
 
-test "a name with a dotless i that an earlier release withheld is hidden in both cases" {
-  steps_before_the_fix = database.Migrations.steps[..10]
-  inserts: List<Sql> = [
-    "insert into person (entered_by, name) values (1, 'Yıldız'), (1, 'YILDIZ'), (1, 'Ora')",
-    "insert into withheld_name values (1, 'Yıldız', convert_to('yıldız', 'UTF8'))",
-  ]
-
-  test_db.run(main, steps_before_the_fix, inserts: inserts, () => {
-    listed = admin().get("/people")
-    expect [0, 1, 2].map(i => listed.json_at("items.{i}.name")) == ["null", "null", `"Ora"`]
-  })
-}
-
 test "a withheld name is hidden in full-width or styled letters, and beside an odd blank" {
   (withheld, written) = each(
     ("Nia", "Ｎｉａ"),
@@ -322,134 +280,6 @@ test "a withheld name is hidden in full-width or styled letters, and beside an o
 
     expect new_account(:custodian).delete("/withheld/{ids[0]}").status() == 204
     expect family.get("/people/{ids[1]}").text_at("name") == written
-  })
-}
-
-test "a full-width name that an earlier release withheld is hidden in ordinary letters too" {
-  steps_before_the_fix = database.Migrations.steps[..11]
-  inserts: List<Sql> = [
-    "insert into person (entered_by, name) values (1, 'Ｎí𝐀'), (1, 'Nia'), (1, 'Ora')",
-    "insert into withheld_name values (1, 'Ｎí𝐀', convert_to('ｎi𝐀', 'UTF8'))",
-  ]
-
-  test_db.run(main, steps_before_the_fix, inserts: inserts, () => {
-    listed = admin().get("/people")
-    expect [0, 1, 2].map(i => listed.json_at("items.{i}.name")) == ["null", "null", `"Ora"`]
-  })
-}
-
-test "a styled name that an earlier release withheld is hidden as it would be today" {
-  people: Sql = """
-    insert into person (entered_by, name)
-    values (1, 'Marceŀla'), (1, 'ǅana'), (1, 'ﺃﺣﻤﺪ'), (1, '𝚴𝛊𝛋𝛐𝛓'), (1, 'Kʷala'), (1, 'Ｎｉａ™')
-    """
-  first_rows: Sql = """
-    insert into withheld_name values
-      (1, 'Marceŀla', 'marceŀla'), (2, 'ǅana', 'ǆana'), (3, 'ﺃﺣﻤﺪ', 'ﺃﺣﻤﺪ'), (4, '𝚴𝛊𝛋𝛐𝛓', '𝚴𝛊𝛋𝛐𝛓'),
-      (5, 'Kʷala', 'kala'), (6, 'Ｎｉａ™', 'ｎｉａ')
-    """
-
-  // What a later release added to those, by its migrations and when five plain forms were listed.
-  later_rows: Sql = """
-    insert into withheld_name (person_id, name, letters, listed_as) values
-      (1, 'Marcel·la', 'marcel·la', 'Marceŀla'), (2, 'Džana', 'dz\u{30c}ana', 'ǅana'),
-      (3, 'أحمد', '\u{627}\u{654}حمد', 'ﺃﺣﻤﺪ'), (4, 'Νικος', 'Νικος', '𝚴𝛊𝛋𝛐𝛓'),
-      (5, 'Kwala', 'kwala', 'Kʷala'), (6, 'NiaTM', 'nia', 'Ｎｉａ™')
-    """
-
-  step_count = each(10, 16)
-  inserts: List<Sql> = if step_count == 10 {
-    [people, first_rows]
-  } else {
-    [people, first_rows, later_rows]
-  }
-
-  test_db.run(main, database.Migrations.steps[..step_count], inserts: inserts, () => {
-    custodian = new_account(:custodian)
-    plain: List<Text> = ["Marcel·la", "Džana", "أحمد", "Νικος", "Kwala", "Nia", "Kala"]
-    _ = add_people(custodian, plain + ["NiaTM"])
-    expect shown_names(custodian) == ["NiaTM"]
-    for name in plain[..5] { expect found(custodian, name) == [] }
-
-    expect put_forms(custodian, 6, ["NiaTM"]).status() == 204
-    expect shown_names(custodian) == []
-    expect take_back(custodian, 6, ["NiaTM"]).status() == 204
-    expect shown_names(custodian) == ["NiaTM"]
-  })
-}
-
-// Saves a name as the builds did that knew neither its styles nor its other orders.
-fn withhold_as_early_builds_did(person_id: Int, name: Str) {
-  with db.Pool = db.new_pool(), db.Db = test_db.of_scene() {
-    _ = db.execute("""
-      insert into withheld_name (person_id, name, letters)
-      values ({person_id}, {name}, {screen.letters_of(name)})
-      """)
-  }
-}
-
-// Names that between them have each letter and digit that Unicode has an ordinary form for. The two
-// that are whole phrases are left out, since the screen doesn't change them.
-fn names_in_every_style() -> List<Text> {
-  var styled = List<Text>()
-  for code in 0..0x2_0000 {
-    c = Char.of(u32(code)) else continue
-    is_cased = unicode.is_upper(c) or unicode.is_lower(c)
-    if not is_cased and not unicode.is_letter(c) and not unicode.is_digit(c) { continue }
-    if unicode.nfkc("{c}") != "{c}" and c is not '\u{fdfa}' | '\u{fdfb}' { styled.push("{c}") }
-  }
-
-  styled.chunks(24).map(letters => "Ｎ{letters.join("")}a")
-}
-
-test "every styled letter that an early release saved is hidden, and so is any form listed since" {
-  set_time_limit(120s)
-  (is_own_name, symbol) = (each(true, false), each("", "™"))
-  names = names_in_every_style()
-  test_db.run(main, database.Migrations.steps[..10], autostart: false, () => {
-    for i, name in names {
-      saved: List<Text> = if is_own_name { [name + symbol] } else { ["Pel {i}", name + symbol] }
-      with db.Pool = db.new_pool(), db.Db = test_db.of_scene() {
-        _ = db.execute("insert into person (entered_by, name) values (1, {saved[0]})")
-      }
-
-      for form in saved { withhold_as_early_builds_did(i + 1, form) }
-    }
-
-    start([])
-    expect becomes_true(1m, () => anonymous().get("/healthz").end is :status(200))
-    custodian = new_account(:custodian)
-    for i, name in names {
-      (plain, spelled_out) = (unicode.nfkc(name), unicode.nfkc(name + symbol))
-      expect is_hidden(custodian, plain)
-
-      // The upgrade has given one of the person's rows this name, though not always its letters.
-      expect put_forms(custodian, i + 1, [spelled_out]).status() == 204
-      expect is_hidden(custodian, spelled_out)
-    }
-  })
-}
-
-fn is_hidden(client: TestClient, name: Text) -> Bool {
-  client.get("/people/{add_person(client, name)}").json_at("name") == "null"
-}
-
-test "a styled form that an earlier release saved costs nothing again, and is taken back whole" {
-  inserts: List<Sql> = [
-    "insert into person (entered_by, name) values (1, 'Tavi'), (1, 'Marcel·la'), (1, 'Kwala')",
-    """
-      insert into withheld_name
-      values (1, 'Tavi', 'tavi'), (1, 'Marceŀla', 'marceŀla'), (1, 'Kʷala', 'kala')
-      """,
-  ]
-
-  test_db.run(main, database.Migrations.steps[..10], inserts: inserts, () => {
-    custodian = new_account(:custodian)
-    forms: List<Text> = ["Marcel·la", "Kwala"]
-    expect put_forms(custodian, 1, numbered_forms(1, 500) + forms).status() == 204
-    expect shown_names(custodian) == []
-    expect take_back(custodian, 1, forms).status() == 204
-    expect shown_names(custodian) == forms
   })
 }
 
@@ -622,32 +452,6 @@ test "a DELETE with anything but also still releases the name" {
   })
 }
 
-test "a form that an earlier release saved is taken back whole, and no other with it" {
-  // The next step gives each styled form a row in ordinary letters, where ™ becomes TM.
-  steps_before_styles = database.Migrations.steps[..11]
-  inserts: List<Sql> = [
-    """
-      insert into person (entered_by, name)
-      values (1, 'Ｎｉａ™'), (1, 'Nia'), (1, 'Bibi'), (1, 'Ｂｉｂｉ'), (1, 'Mela'), (1, 'Zuzu')
-      """,
-    """
-      insert into withheld_name select 1, name, convert_to(letters, 'UTF8') from (values
-        ('Ｎｉａ™', 'ｎｉａ'), ('Ｂｉｂｉ', 'ｂｉｂｉ'), ('Meḻa', 'mela'), ('MELA', 'mela'),
-        ('Ｚｕｚｕ™', 'ｚｕｚｕ')) saved (name, letters)
-      """,
-  ]
-
-  test_db.run(main, steps_before_styles, inserts: inserts, () => {
-    custodian = new_account(:custodian)
-    expect take_back(custodian, 1, ["Nia", "NiaTM", "ZuzuTM"]).status() == 204
-    expect shown_names(custodian) == []
-    expect take_back(custodian, 1, ["bibi", "mela"]).status() == 204
-    expect shown_names(custodian) == ["Bibi", "Ｂｉｂｉ", "Mela"]
-    expect take_back(custodian, 1, ["Zuzu"]).status() == 204
-    expect shown_names(custodian) == ["Bibi", "Ｂｉｂｉ", "Mela", "Zuzu"]
-  })
-}
-
 type Typed = List<(Name, Style)> where it.size <= 3
 type Change = withhold(Name, Typed) | take_back(Name, Typed) | release(Name)
 
@@ -730,24 +534,6 @@ test "a person's own name is hidden surname first, until they're released" {
     expect custodian.delete("/withheld/1").status() == 204
     expect shown_names(custodian) == hidden + others
     expect custodian.get("/terms").text_at("items.0.meaning") == "as told by Moss, Lira"
-  })
-}
-
-test "a name that an earlier release withheld is hidden surname first" {
-  steps_before_the_fix = database.Migrations.steps[..16]
-  inserts: List<Sql> = [
-    "insert into person (entered_by, name) values (1, 'Ora Jane Venn'), (1, 'Ma''ri')",
-    """
-      insert into withheld_name (person_id, name, letters, listed_as)
-      values (1, 'Ora Jane Venn', 'orajanevenn', 'Ora Jane Venn'), (2, 'Ma''ri', 'mari', 'Ma''ri')
-      """,
-  ]
-
-  test_db.run(main, steps_before_the_fix, inserts: inserts, () => {
-    family = new_account(:family)
-    others: List<Text> = ["Venn, Ora", "Jane Ora Venn", "Rima"]
-    _ = (add_people(family, ["Venn, Ora Jane", "Jane Venn Ora"]), add_people(family, others))
-    expect shown_names(family) == others
   })
 }
 
@@ -853,25 +639,6 @@ test "an account lists up to 500 forms, and gets a place back when a custodian f
     expect put_forms(b, other, ["Wen"]).status() == 204
     expect custodian.delete("/withheld/{him}").status() == 204
     expect put_forms(b, other, ["Sarn"]).status() == 204
-  })
-}
-
-test "forms that an earlier release saved stay hidden, and count against no account" {
-  steps_before_the_quota = database.Migrations.steps[..12]
-  inserts: List<Sql> = [
-    "insert into person (entered_by, name) values (1, 'Tavi'), (1, 'Form 600'), (1, 'Ora')",
-    "insert into withheld_name values (1, 'Tavi', convert_to('tavi', 'UTF8'))",
-    """
-      insert into withheld_name
-      select 1, 'Form ' || n, convert_to('form' || n, 'UTF8') from generate_series(1, 600) n
-      """,
-  ]
-
-  test_db.run(main, steps_before_the_quota, inserts: inserts, () => {
-    family = new_account(:family)
-    expect shown_names(family) == ["Ora"]
-    expect put_forms(family, 1, numbered_forms(1, 1100)).status() == 204
-    expect is_over_quota(put_forms(family, 1, numbered_forms(1101, 1)))
   })
 }
 
@@ -2175,13 +1942,6 @@ test "a lookup needs a letter or a digit, and up to 100 characters" {
     for long in ["a".repeat(100), "ŋ".repeat(100)] { expect found(learner, long) == [] }
     expect found(learner, "tavi\u{0}") == [7]
     expect ids_in(learner.get("/people")) == [1, 2, 3, 4, 5, 6, 7]
-  })
-}
-
-test "people whom an earlier release saved are found" {
-  inserts: List<Sql> = ["insert into person (entered_by, name) values (1, 'Ora'), (1, 'Ṉiall')"]
-  test_db.run(main, database.Migrations.steps[..11], inserts: inserts, () => {
-    expect found(admin(), "nia") == [2]
   })
 }
 

@@ -1,13 +1,15 @@
 // What the scenes share for sending requests and reading replies.
 import json
+import server/db
 import server/scenarios { Reply, TestClient, as_user }
+import server/test_db
 import /src/access { Role }
 import /src/family { Sex }
 import /src/kinship { Form }
+import /src/main { admin_token }
+import /src/screen
 
 // ## Accounts
-
-pub const admin_token: Str = "the admin's token for tests"
 
 pub fn with_token(name: Str, token: Str) -> TestClient {
   as_user(name).with_header("authorization", "Bearer {token}")
@@ -197,4 +199,16 @@ pub fn found(client: TestClient, typed: Str) -> List<Int> {
   reply = look_up(client, typed)
   expect next_in(reply) is none
   ids_in(reply)
+}
+
+// ## Writing to the database
+
+// Saves a name as the builds did that knew neither its styles nor its other orders.
+pub fn withhold_as_early_builds_did(person_id: Int, name: Str) {
+  with db.Pool = db.new_pool(), db.Db = test_db.of_scene() {
+    _ = db.execute("""
+      insert into withheld_name (person_id, name, letters)
+      values ({person_id}, {name}, {screen.letters_of(name)})
+      """)
+  }
 }
