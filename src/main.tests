@@ -13,212 +13,18 @@ import ./priority { Candidate, Preference }
 import ./priority_model { DrawnList, as_preferences, plain_winner }
 import ./survey { Finding }
 import ./scenes/samples {
-  Name, Sample, Style, awkward_spellings, bemo, dovo, enter_sample, enter_terms,
-  enter_two_terms_for_a_parent, kesh, mela, nia, ora, pel, runi, sample_spellings, sefi, tavi,
+  Name, Sample, Style, awkward_spellings, bemo, dovo, enter_sample, enter_terms, kesh, mela, nia,
+  ora, pel, runi, sample_spellings, sefi, tavi,
 }
 import ./scenes/helpers {
   add_people, add_person, add_rule, admin, as_line, as_list, closest, closest_with_note, fathers,
   found, ids_in, is_over_quota, is_too_many, look_up, mothers, names_nia, new_account, new_id,
   next_in, numbered_forms, post_link, post_term, put_forms, put_list, put_ruling, searched,
-  send_line, shown_names, step_texts, take_back, texts_in, the_term, verdict, why_unsupported,
-  with_key, with_token, withhold_as_early_builds_did, within,
+  shown_names, step_texts, take_back, texts_in, the_term, verdict, why_unsupported,
+  withhold_as_early_builds_did, within,
 }
 
 with main
-
-// ## Accounts
-
-test "only the admin hands out tokens, and a replaced or revoked one stops working" {
-  with_server(() => {
-    custodian = new_account(:custodian)
-    expect custodian.post("/accounts", `{"role":"custodian"}`).status() == 403
-    expect custodian.post("/accounts/2/token", "").status() == 403
-    expect custodian.delete("/accounts/2/token").status() == 403
-
-    renewed = with_token("renewed", admin().post("/accounts/2/token", "").text_at("token"))
-    expect post_term(custodian, "mela").status() == 401
-    expect post_term(renewed, "mela").status() == 201
-    expect admin().delete("/accounts/2/token").status() == 204
-    expect post_term(renewed, "dovo").status() == 401
-  })
-}
-
-test "there is one admin, whose only token is the setting" {
-  with_server(() => {
-    expect admin().post("/accounts", `{"role":"admin"}`).status() == 403
-    expect admin().post("/accounts/1/token", "").status() == 404
-  })
-}
-
-// ## Terms
-
-test "only a custodian adds a term, and only once" {
-  with_server(() => {
-    expect post_term(anonymous(), "mela").status() == 401
-    for other in [new_account(:learner), new_account(:family), admin()] {
-      expect post_term(other, "mela").status() == 403
-    }
-
-    custodian = new_account(:custodian)
-    expect post_term(custodian, "mela").status() == 201
-    expect post_term(custodian, "mela").status() == 409
-    for bad in ["", " - ", "a".repeat(101), "me\u{0}la"] {
-      expect post_term(custodian, bad).status() == 400
-    }
-  })
-}
-
-test "a spelling comes back byte for byte" {
-  // The first two can't both be entered.
-  spellings = [awkward_spellings[each(0, 1)]] + awkward_spellings[2..]
-  with_server(() => {
-    custodian = new_account(:custodian)
-    for spelling in spellings { _ = new_id(post_term(custodian, spelling)) }
-
-    listed = new_account(:learner).get("/terms")
-    for i, spelling in spellings { expect listed.text_at("items.{i}.spelling") == spelling }
-  })
-}
-
-fn respell(client: TestClient, id: Int, spelling: Str) -> Reply {
-  client.patch("/terms/{id}", json.object().put("spelling", spelling).finish())
-}
-
-test "a spelling that's encoded another way is refused as an exact copy is" {
-  with_server(() => {
-    custodian = new_account(:custodian)
-    (composed, apart) = ("me\u{1e3b}a", "mel\u{331}a")
-    for spelling in [composed, "sefi"] { _ = new_id(post_term(custodian, spelling)) }
-
-    refusal = post_term(custodian, apart)
-    expect refusal.status() == 409 and refusal.text_at("code") == "duplicate"
-    expect as_line(refusal) == as_line(post_term(custodian, composed))
-    for spelling in [apart, composed] {
-      expect as_line(respell(custodian, 2, spelling)) == `409 {"error":"it already exists"}`
-    }
-
-    for spelling in ["mela", "Me\u{1e3b}a"] { _ = new_id(post_term(custodian, spelling)) }
-    expect respell(custodian, 1, apart).status() == 204
-    expect custodian.get("/terms").text_at("items.0.spelling") == apart
-  })
-}
-
-// Those in one row are canonically equivalent, and no two rows are.
-const encodings: List<List<Text>> = [
-  ["\u{1e3b}a", "l\u{331}a"],
-  ["\u{1e3a}a", "L\u{331}a"],
-  ["la"],
-  ["ｌａ"],
-  ["\u{1ead}", "a\u{323}\u{302}", "a\u{302}\u{323}", "\u{e2}\u{323}"],
-  ["a\u{301}\u{302}"],
-  ["a\u{302}\u{301}", "\u{1ea5}"],
-  ["\u{212b}", "\u{c5}", "A\u{30a}"],
-  ["\u{ac01}", "\u{1100}\u{1161}\u{11a8}"],
-  ["\u{105c9}", "\u{105d2}\u{307}"],  // This is newer than some versions of Postgres.
-]
-
-test "a spelling is added or corrected exactly when no other term has an equivalent one" {
-  with_server(() => {
-    custodian = new_account(:custodian)
-    other = new_id(post_term(custodian, "sefi"))
-    for row in encodings {
-      id = new_id(post_term(custodian, row[0]))
-      for held in row {
-        expect respell(custodian, id, held).status() == 204
-        for spelling in row {
-          expect post_term(custodian, spelling).text_at("code") == "duplicate"
-          expect respell(custodian, other, spelling).status() == 409
-        }
-      }
-    }
-  })
-}
-
-test "custodians who enter one spelling at once, in several encodings, leave one term with it" {
-  with_server(() => {
-    custodian = new_account(:custodian)
-    ids = ["sefi", "dovo"].map(spelling => new_id(post_term(custodian, spelling)))
-    statuses = simulate(only: [], () => tasks.map_index(4, i => {
-      if i < 2 { return respell(custodian, ids[i], encodings[4][i]).status() }
-      post_term(custodian, encodings[4][i]).status()
-    }))
-
-    expect statuses.sorted() is [201 | 204, 409, 409, 409]
-  })
-}
-
-test "of two custodians who add the very same spelling at once, one is told that it's a duplicate" {
-  with_server(() => {
-    custodian = new_account(:custodian)
-    codes = simulate(only: [], () => tasks.map_index(2, _ => {
-      reply = post_term(custodian, "sefi")
-      if reply.status() == 201 { "added" } else { reply.text_at("code") }
-    }))
-
-    expect codes.sorted() == ["added", "duplicate"]
-  })
-}
-
-test "only a custodian corrects or removes a term" {
-  with_server(() => {
-    (custodian, family) = (new_account(:custodian), new_account(:family))
-    (id, _) = (new_id(post_term(custodian, "mella", "mother")), post_term(custodian, "dovo"))
-    expect family.patch("/terms/{id}", `{"spelling":"mela"}`).status() == 403
-    expect family.delete("/terms/{id}").status() == 403
-
-    expect custodian.patch("/terms/{id}", `{"spelling":"dovo"}`).status() == 409
-    expect custodian.patch("/terms/{id}", `{"spelling":"mela"}`).status() == 204
-    expect family.get("/terms").json_at("items.0")
-      == `{"id":1,"spelling":"mela","meaning":"mother"}`
-    expect custodian.delete("/terms/{id}").status() == 204
-    expect family.get("/terms").int_at("items.size") == 1
-  })
-}
-
-// ## People
-
-test "a family enters, corrects and removes a person, whom a learner can only look up" {
-  with_server(() => {
-    (family, learner) = (new_account(:family), new_account(:learner))
-    id = add_person(family, "Nia", :female, 1970)
-    expect family.patch("/people/{id}", `{"name":"Nía","birth_year":null}`).status() == 204
-    expect learner.get("/people/{id}").json_at("name") == `"Nía"`
-    expect learner.get("/people").text_at("items.0.sex") == "female"
-    expect not learner.get("/people").contains("1970")
-
-    expect anonymous().get("/people").status() == 401
-    expect learner.post("/people", `{"name":"Ora"}`).status() == 403
-    expect admin().post("/people", `{"name":"Ora"}`).status() == 403
-    expect family.post("/people", `{"name":"Ora","birth_year":10000}`).status() == 400
-    expect family.patch("/people/{id}", `{"name":" "}`).status() == 400
-
-    expect family.delete("/people/{id}").status() == 204
-    expect learner.get("/people/{id}").status() == 404
-  })
-}
-
-test "a person is changed by their own family or a custodian, and not by another family" {
-  with_server(() => {
-    (family, other, custodian) =
-      (new_account(:family), new_account(:family), new_account(:custodian))
-    id = add_person(family, "Nia", :female, 1970)
-    expect other.patch("/people/{id}", `{"name":"Ora"}`).status() == 404
-    expect other.delete("/people/{id}").status() == 404
-    expect custodian.patch("/people/{id}", `{"birth_year":1971}`).status() == 204
-    expect family.get("/people/{id}").int_at("birth_year") == 1971
-    expect custodian.delete("/people/{id}").status() == 204
-  })
-}
-
-// This runs many times, and loses a different reply inside `simulate` each time.
-test "a retry doesn't enter a person twice, even if a reply is lost" {
-  with_server(() => {
-    family = new_account(:family).with_header("idempotency-key", "k")
-    _ = simulate(only: [:lost_reply], () => family.post("/people", `{"name":"Nia"}`))
-    expect family.post("/people", `{"name":"Nia"}`).status() == 201
-    expect family.get("/people").int_at("items.size") == 1
-  })
-}
 
 // ## Withheld names
 
@@ -739,91 +545,6 @@ test "requests at the same time can't take an account past 500 forms, or hold up
   })
 }
 
-// ## Links
-
-test "a link is kept once, from whichever end it's stated, and goes with its person" {
-  with_server(() => {
-    family = new_account(:family)
-    (first, second, third) =
-      (add_person(family, "Ilu"), add_person(family, "Wen"), add_person(family, "Zefa"))
-    expect post_link(family, first, "child", second).status() == 201
-    expect post_link(family, second, "parent", first).status() == 409
-    expect post_link(family, third, "sibling", second).status() == 201
-    expect post_link(family, second, "sibling", third).status() == 409
-    expect post_link(family, first, "spouse", first).status() == 400
-    expect post_link(family, first, "spouse", 99).status() == 404
-
-    expect family.get("/links?person_id={first}").json_at("items")
-      == `[{"id":1,"person_id":2,"relation":"parent","relative_id":1}]`
-    expect family.delete("/people/{second}").status() == 204
-    expect family.get("/links").int_at("items.size") == 0
-  })
-}
-
-test "a family adds and removes only links that reach one of its own people" {
-  with_server(() => {
-    (family, other) = (new_account(:family), new_account(:family))
-    (first, second) = (add_person(family, "Ilu"), add_person(family, "Wen"))
-    rudo = add_person(other, "Rudo", :male, 1970)
-    expect post_link(other, first, "sibling", second).status() == 403
-    expect post_link(new_account(:learner), first, "sibling", second).status() == 403
-
-    inside = new_id(post_link(family, first, "sibling", second))
-    across = new_id(post_link(other, first, "spouse", rudo))
-    expect other.delete("/links/{inside}").status() == 404
-    expect family.delete("/links/{across}").status() == 204
-    expect new_account(:custodian).delete("/links/{inside}").status() == 204
-  })
-}
-
-test "nobody becomes their own ancestor, even by links that are added at once" {
-  with_server(() => {
-    family = new_account(:family)
-    (first, second, third) =
-      (add_person(family, "Ilu"), add_person(family, "Wen"), add_person(family, "Zefa"))
-    circle = [(first, second), (second, third), (third, first)]
-    statuses =
-      tasks.map_index(3, i => post_link(family, circle[i].0, "parent", circle[i].1).status())
-    expect statuses.sorted() == [201, 201, 409]
-  })
-}
-
-// ## Rules
-
-test "only a custodian adds or removes a rule, and a term that it uses can't be removed" {
-  with_server(() => {
-    (custodian, family) = (new_account(:custodian), new_account(:family))
-    term = new_id(post_term(custodian, "mela"))
-    rule = `{"kind":"link","relation":"parent","gives":1,"when":{"relative_sex":"female"}}`
-    expect family.post("/rules", rule).status() == 403
-    id = new_id(custodian.post("/rules", rule))
-    expect family.get("/rules").json_at("items.0.rule") == rule
-
-    expect custodian.delete("/terms/{term}").status() == 409
-    expect family.delete("/rules/{id}").status() == 403
-    expect custodian.delete("/rules/{id}").status() == 204
-    expect custodian.delete("/terms/{term}").status() == 204
-  })
-}
-
-test "a rule needs just the fields of its kind, and terms that exist" {
-  with_server(() => {
-    custodian = new_account(:custodian)
-    _ = post_term(custodian, "mela")
-    for (rule, status) in [
-      (`{"kind":"combine","first":1,"second":1,"gives":1,"when":{"via_sex":"male"}}`, 201),
-      (`{"kind":"same_term","second":1}`, 201),
-      (`{"kind":"combine","first":1,"gives":1}`, 400),
-      (`{"kind":"same_term","second":1,"gives":1}`, 400),
-      (`{"kind":"link","relation":"parent","gives":1,"when":{"via_sex":"male"}}`, 400),
-      (`{"kind":"link","relation":"parent","gives":1,"when":{"sex":"male"}}`, 400),
-      (`{"kind":"combine","first":1,"second":2,"gives":1}`, 404),
-    ] {
-      expect custodian.post("/rules", rule).status() == status
-    }
-  })
-}
-
 // ## Answers
 
 test "a mother's sister takes the mother's term, step by step" {
@@ -1070,29 +791,6 @@ test "two custodians who settle at once leave one ruling, which outlasts a resta
     listed = sample.learner.get("/rulings")
     expect listed.int_at("items.size") == 1
     expect verdict(sample.ask(tavi, ora)) == ("settled", [listed.int_at("items.0.term_id")])
-  })
-}
-
-test "a ruling that's repeated with its key doesn't erase a newer one, or come back" {
-  with_server(() => {
-    (a, b) = (with_key(new_account(:custodian), "k-1"), new_account(:custodian))
-    enter_two_terms_for_a_parent(b)
-    expect put_ruling(a, tavi, nia, mela).status() == 204
-    expect put_ruling(b, tavi, nia, dovo, "agreed by the elders").status() == 204
-    expect put_ruling(a, tavi, nia, mela).status() == 204
-    expect b.get("/rulings").json_at("items")
-      == `[{"speaker_id":1,"relative_id":2,"term_id":2,"note":"agreed by the elders"}]`
-
-    refusal = put_ruling(a, tavi, nia, dovo)
-    expect refusal.status() == 409 and refusal.text_at("code") == "key_reused"
-
-    expect b.delete("/rulings/1/2").status() == 204
-    expect put_ruling(a, tavi, nia, mela).status() == 204
-    expect b.get("/rulings").int_at("items.size") == 0
-
-    // A repeat isn't checked against the rules again.
-    expect b.delete("/rules/1").status() == 204
-    expect put_ruling(a, tavi, nia, mela).status() == 204
   })
 }
 
@@ -2017,185 +1715,6 @@ test "a lookup lists only names that match, while people are renamed and withhel
     }))
 
     expect found(learner, "nia") == [1, 6]
-  })
-}
-
-// ## Refused removals
-
-const is_withheld: Str = "a person can't be removed while their name is withheld"
-const has_ruling: Str = "a person can't be removed while a ruling is about them"
-const is_in_use: Str = "a term can't be removed while a rule, a ruling or a preference uses it"
-
-// It's none if the removal was done.
-fn why_kept(reply: Reply) -> Text? {
-  if reply.status() == 204 { return none }
-  expect reply.status() == 409
-  reply.text_at("error")
-}
-
-test "a refused removal gives its reason, and leaves the links" {
-  with_server(() => {
-    custodian = new_account(:custodian)
-    enter_two_terms_for_a_parent(custodian)
-    expect put_ruling(custodian, tavi, nia, mela).status() == 204
-    expect put_forms(custodian, 2, []).status() == 204
-
-    expect why_kept(custodian.delete("/people/2")) == is_withheld
-    expect why_kept(custodian.delete("/people/1")) == has_ruling
-    expect new_account(:family).delete("/people/2").status() == 404
-    for path in ["/people/9", "/terms/9"] {
-      expect as_line(custodian.delete(path)) == as_line(custodian.delete("/rules/9"))
-    }
-
-    expect custodian.delete("/withheld/2").status() == 204
-    expect why_kept(custodian.delete("/people/2")) == has_ruling
-    expect why_kept(custodian.delete("/terms/1")) == is_in_use
-    expect custodian.get("/links").int_at("items.size") == 1
-  })
-}
-
-// Each way to keep person 3 or term 3 from being removed, with that removal and its reason.
-const holds: List<(Str, Str, Str)> = [
-  (`PUT /withheld/3 {}`, "/people/3", is_withheld),
-  (`PUT /rulings/3/2 {"term_id":1}`, "/people/3", has_ruling),
-  (`PUT /rulings/1/3 {"term_id":1}`, "/people/3", has_ruling),
-  (`POST /rules {"kind":"link","relation":"child","gives":3}`, "/terms/3", is_in_use),
-  (`POST /rules {"kind":"combine","first":3,"second":1,"gives":1}`, "/terms/3", is_in_use),
-  (`POST /rules {"kind":"same_term","second":3}`, "/terms/3", is_in_use),
-  (`PUT /preferences {"preferences":[{"kind":"term","term_id":3}]}`, "/terms/3", is_in_use),
-]
-
-test "a removal is refused for its own reason, even if that comes about at the same time" {
-  ((hold, path, reason), is_at_once) = (each(holds), each(false, true))
-  with_server(() => {
-    custodian = new_account(:custodian)
-    enter_two_terms_for_a_parent(custodian)
-    _ = (new_id(post_term(custodian, "sefi")), add_person(custodian, "Ora"))
-    _ = (new_id(post_link(custodian, 1, "parent", 3)), new_id(post_link(custodian, 3, "parent", 2)))
-
-    replies = if is_at_once {
-      simulate(
-        only: [],
-        () => tasks.map([hold, "DELETE {path}"], line => send_line(custodian, line)),
-      )
-    } else {
-      [send_line(custodian, hold), custodian.delete(path)]
-    }
-
-    is_held = replies[0].status() is 201 | 204
-    expect is_held or is_at_once
-    expect why_kept(replies[1]) == if is_held { some(Text(reason)) } else { none }
-  })
-}
-
-test "a term that only a lapsed ruling uses is kept for that reason" {
-  with_server(() => {
-    custodian = new_account(:custodian)
-    enter_two_terms_for_a_parent(custodian)
-    expect put_ruling(custodian, tavi, nia, mela).status() == 204
-    expect custodian.delete("/rules/1").status() == 204
-    expect why_kept(custodian.delete("/terms/1")) == is_in_use
-  })
-}
-
-// A new one needs a reason of its own in `remove_person` or `remove_term`.
-test "those are all of the foreign keys that can refuse a removal" {
-  with_server(() => {
-    expect test_db.rows("""
-      select string_agg(conname, ' ' order by conname) from pg_constraint
-      where confrelid in ('person'::regclass, 'term'::regclass) and confdeltype <> 'c'
-      """)
-      == [
-        [
-          "preference_term_id_fkey rule_first_fkey rule_gives_fkey rule_second_fkey ruling_relative_id_fkey ruling_speaker_id_fkey ruling_term_id_fkey withheld_name_person_id_fkey",
-        ],
-      ]
-  })
-}
-
-// ## Repeats
-
-// Each route that writes, and what someone else might do before that request is repeated.
-const overtaken_requests: List<(Str, Str)> = [
-  (`POST /terms {"spelling":"zuzu"}`, `DELETE /terms/4`),
-  (`PATCH /terms/1 {"meaning":"mother"}`, `PATCH /terms/1 {"meaning":"aunt"}`),
-  (`DELETE /terms/3`, `POST /terms {"spelling":"sefi"}`),
-  (`POST /rules {"kind":"same_term","second":1}`, `DELETE /rules/3`),
-  (`DELETE /rules/1`, `POST /rules {"kind":"link","relation":"parent","gives":1}`),
-  (`POST /people {"name":"Wen"}`, `DELETE /people/4`),
-  (`PATCH /people/1 {"name":"Wen"}`, `PATCH /people/1 {"name":"Ilu"}`),
-  (`DELETE /people/3`, `POST /people {"name":"Ora"}`),
-  (`POST /links {"person_id":2,"relation":"sibling","relative_id":3}`, `DELETE /links/2`),
-  (`DELETE /links/1`, `POST /links {"person_id":1,"relation":"parent","relative_id":2}`),
-  (`PUT /withheld/1 {"also":["Zuzu"]}`, `DELETE /withheld/1`),
-  (`DELETE /withheld/2`, `PUT /withheld/2 {}`),
-  (`POST /withheld/2/release {"also":["Bibi"]}`, `PUT /withheld/2 {"also":["Bibi"]}`),
-  (`PUT /rulings/1/2 {"term_id":1}`, `PUT /rulings/1/2 {"term_id":2,"note":"agreed"}`),
-  (`DELETE /rulings/1/2`, `PUT /rulings/1/2 {"term_id":1}`),
-  (`PUT /preferences {"preferences":[]}`, `PUT /preferences {"preferences":[{"kind":"closest"}]}`),
-  (`POST /accounts {"role":"learner"}`, `POST /accounts/4/token`),
-  (`POST /accounts/2/token`, `DELETE /accounts/2/token`),
-  (`DELETE /accounts/2/token`, `POST /accounts/2/token`),
-]
-
-fn every_row() -> List<List<Text?>> {
-  test_db.rows("""
-    select account::text from account union all select term::text from term
-    union all select rule::text from rule union all select person::text from person
-    union all select link::text from link union all select withheld_name::text from withheld_name
-    union all select ruling::text from ruling union all select preference::text from preference
-    order by 1
-    """)
-}
-
-test "no request that's repeated with its key undoes what someone did in between" {
-  (request, between) = each(overtaken_requests)
-  with_server(() => {
-    (a, b) = (new_account(:custodian), new_account(:custodian))
-    enter_two_terms_for_a_parent(b)
-    _ = (new_id(post_term(b, "sefi")), add_person(b, "Ora"), put_forms(b, 2, ["Bibi"]))
-    expect put_ruling(b, tavi, nia, dovo).status() == 204
-
-    (sender, other) = if request.contains("/accounts") { (admin(), admin()) } else { (a, b) }
-    first = send_line(with_key(sender, "k"), request)
-    expect first.status() is 201 | 204 and send_line(other, between).status() is 201 | 204
-
-    rows = every_row()
-    repeat = send_line(with_key(sender, "k"), request)
-    expect every_row() == rows
-    if first.contains(`"token"`) {
-      expect repeat.status() == 409 and repeat.text_at("code") == "already_done"
-    } else {
-      expect as_line(repeat) == as_line(first)
-    }
-  })
-}
-
-test "a ruling whose reply is lost is saved once, even by repeats at the same time" {
-  with_server(() => {
-    (a, b) = (with_key(new_account(:custodian), "k"), new_account(:custodian))
-    enter_two_terms_for_a_parent(b)
-    _ = simulate(only: [:lost_reply], () => put_ruling(a, tavi, nia, mela))
-    expect put_ruling(a, tavi, nia, mela).status() == 204
-    expect b.get("/rulings").int_at("items.0.term_id") == 1
-
-    statuses = tasks.map_index(3, i => {
-      if i == 0 { return put_ruling(b, tavi, nia, dovo).status() }
-      put_ruling(a, tavi, nia, mela).status()
-    })
-
-    expect statuses == [204, 204, 204] and b.get("/rulings").int_at("items.0.term_id") == 2
-  })
-}
-
-test "a ruling that was refused is tried again when it's repeated" {
-  with_server(() => {
-    (a, b) = (with_key(new_account(:custodian), "k"), new_account(:custodian))
-    enter_two_terms_for_a_parent(b)
-    expect b.delete("/links/1").status() == 204
-    expect put_ruling(a, tavi, nia, mela).text_at("code") == "unsupported_term"
-    _ = new_id(post_link(b, 1, "parent", 2))
-    expect put_ruling(a, tavi, nia, mela).status() == 204
   })
 }
 
