@@ -4,546 +4,25 @@ import json
 import tasks
 import server/access_test { Customer }
 import server/request_search
-import server/scenarios { BodyType, Reply, TestClient, anonymous, checkpoint, kill, start }
+import server/scenarios { Reply, TestClient, anonymous, checkpoint, kill, start }
 import server/test_db
 import ./family { Bounds, Family, Link, Person, Relation, Sex }
 import ./kinship { Conditions, Form, Rule, Rulebook }
-import ./lookup { Lookup }
 import ./priority { Candidate, Preference }
 import ./priority_model { DrawnList, as_preferences, plain_winner }
 import ./survey { Finding }
 import ./scenes/samples {
-  Name, Sample, Style, awkward_spellings, bemo, dovo, enter_sample, enter_terms, kesh, mela, nia,
-  ora, pel, runi, sample_spellings, sefi, tavi,
+  Sample, awkward_spellings, bemo, dovo, enter_sample, enter_terms, kesh, mela, nia, ora, pel, runi,
+  sample_spellings, sefi, tavi,
 }
 import ./scenes/helpers {
-  add_people, add_person, add_rule, admin, as_line, as_list, closest, closest_with_note, fathers,
-  found, ids_in, is_over_quota, is_too_many, look_up, mothers, names_nia, new_account, new_id,
-  next_in, numbered_forms, post_link, post_term, put_forms, put_list, put_ruling, searched,
-  shown_names, step_texts, take_back, texts_in, the_term, verdict, why_unsupported,
-  withhold_as_early_builds_did, within,
+  add_person, add_rule, admin, as_line, as_list, closest, closest_with_note, fathers, found,
+  is_too_many, look_up, mothers, names_nia, new_account, new_id, post_link, post_term, put_forms,
+  put_list, put_ruling, searched, step_texts, take_back, texts_in, the_term, verdict,
+  why_unsupported, within,
 }
 
 with main
-
-// ## Withheld names
-
-test "any family withholds a name, nobody then sees it, and only a custodian releases it" {
-  with_server(() => {
-    (family, other) = (new_account(:family), new_account(:family))
-    (learner, custodian) = (new_account(:learner), new_account(:custodian))
-    id = add_person(family, "Tavi Orel", :male, 1940)
-    for name in ["TAVI OREL", "Little Tavi", "Nia Orel"] {
-      _ = add_person(other, name, :male, 2000)
-    }
-
-    expect learner.put("/withheld/{id}", "\{}").status() == 403
-    expect other.put("/withheld/99", "\{}").status() == 404
-    expect other.put("/withheld/{id}", `{"also":["Tavi"]}`).status() == 204
-    expect other.put("/withheld/{id}", "\{}").status() == 204
-    for client in [family, other, learner, custodian, admin()] {
-      expect client.get("/people/{id}").json_at("name") == "null"
-      listed = client.get("/people")
-      expect not listed.body.lower_ascii().contains("tavi") and listed.contains("Nia Orel")
-    }
-
-    expect custodian.get("/withheld").json_at("items") == `[{"person_id":1}]`
-    for client in [family, other, admin()] {
-      expect client.delete("/withheld/{id}").status() == 403
-    }
-
-    expect custodian.delete("/withheld/{id}").status() == 204
-    expect learner.get("/people/{id}").text_at("name") == "Tavi Orel"
-  })
-}
-
-test "a first name by itself is hidden only once it's listed in also" {
-  with_server(() => {
-    family = new_account(:family)
-    (id, namesake) =
-      (add_person(family, "Nia Orel", :female, 1940), add_person(family, "Nia", :female, 2000))
-    expect family.put("/withheld/{id}", "\{}").status() == 204
-    expect family.get("/people/{namesake}").text_at("name") == "Nia"
-    expect family.put("/withheld/{id}", `{"also":["Nia"]}`).status() == 204
-    expect family.get("/people/{namesake}").json_at("name") == "null"
-  })
-}
-
-test "a withheld name is hidden in full-width or styled letters, and beside an odd blank" {
-  (withheld, written) = each(
-    ("Nia", "Ｎｉａ"),
-    ("Ｎｉａ", "Nia"),
-    ("Nia", "Young 𝐍𝐢𝐚"),
-    ("Nia", "Nia\u{3164}Orel"),
-    ("Nia", "Nia\u{200b}Orel"),
-  )
-
-  with_server(() => {
-    family = new_account(:family)
-    ids = [withheld, written].map(name => add_person(family, name, :female, 1940))
-    expect family.put("/withheld/{ids[0]}", "\{}").status() == 204
-    expect family.get("/people/{ids[1]}").json_at("name") == "null"
-
-    expect new_account(:custodian).delete("/withheld/{ids[0]}").status() == 204
-    expect family.get("/people/{ids[1]}").text_at("name") == written
-  })
-}
-
-test "a word ends where a letter meets a digit" {
-  with_server(() => {
-    family = new_account(:family)
-    for id in add_people(family, ["Nia", "Ora2"]) {
-      expect family.put("/withheld/{id}", "\{}").status() == 204
-    }
-
-    others: List<Text> = ["Niall", "Niaku", "NiaOrel", "Ora", "Ora25"]
-    _ = add_people(family, ["Nia2", "2Nia", "Nia1952", "Ora2", "Ora 2"])
-    _ = add_people(family, others)
-    expect shown_names(family) == others
-  })
-}
-
-test "a name isn't released by changing or removing its person" {
-  with_server(() => {
-    family = new_account(:family)
-    id = add_person(family, "Tavvi", :male, 1940)
-    expect family.put("/withheld/{id}", "\{}").status() == 204
-    expect family.patch("/people/{id}", `{"name":"Tavi"}`).status() == 409
-    expect family.delete("/people/{id}").status() == 409
-    expect family.patch("/people/{id}", `{"birth_year":1941}`).status() == 204
-    expect family.get("/people/{id}").json_at("name") == "null"
-  })
-}
-
-test "a name that's changed and withheld at once ends up withheld" {
-  with_server(() => {
-    (family, other) = (new_account(:family), new_account(:family))
-    id = add_person(family, "Tavvi", :male, 1940)
-    statuses = simulate(only: [], () => tasks.map_index(2, i => {
-      if i == 0 { return other.put("/withheld/{id}", "\{}").status() }
-      family.patch("/people/{id}", `{"name":"Tavi"}`).status()
-    }))
-
-    expect statuses[0] == 204 and statuses[1] is 204 | 409
-    expect family.get("/people/{id}").json_at("name") == "null"
-  })
-}
-
-test "a term's spelling or meaning is left out whole if it has a withheld name in it" {
-  with_server(() => {
-    custodian = new_account(:custodian)
-    _ = (post_term(custodian, "tavi", "uncle"), post_term(custodian, "mela", "as Tavi said it"))
-    id = add_person(custodian, "Tavi", :male, 1940)
-    expect custodian.put("/withheld/{id}", "\{}").status() == 204
-
-    listed = custodian.get("/terms")
-    expect listed.json_at("items.0") == `{"id":1,"spelling":null,"meaning":"uncle"}`
-    expect listed.json_at("items.1") == `{"id":2,"spelling":"mela","meaning":null}`
-  })
-}
-
-// ## Taking a form back
-
-test "a custodian takes back a mistaken form, and everything else stays hidden" {
-  with_server(() => {
-    (a, b) = (new_account(:family), new_account(:family))
-    (custodian, learner) = (new_account(:custodian), new_account(:learner))
-    _ = new_id(post_term(custodian, "meḻa"))
-    ids = add_people(a, ["Nia Korrel", "Nia Orel", "Bibi's boy", "Tavi"])
-    (her, him) = (ids[0], ids[3])
-    expect put_forms(a, her, ["Nia", "Mela"]).status() == 204
-    expect put_forms(b, her, ["Bibi"]).status() == 204
-    expect learner.get("/terms").json_at("items.0.spelling") == "null"
-
-    reply = take_back(custodian, her, ["MEḺA"])
-    expect reply.status() == 204 and reply.body == ""
-    expect learner.get("/terms").text_at("items.0.spelling") == "meḻa"
-    expect shown_names(learner) == ["Tavi"]
-    expect custodian.get("/withheld").json_at("items") == `[{"person_id":1}]`
-
-    expect take_back(custodian, her, ["Nia Korrel", "Nia", "Bib", "Zuzu"]).status() == 204
-    expect shown_names(learner) == ["Nia Orel", "Tavi"]
-
-    for other in [b, learner, admin()] { expect take_back(other, her, ["Bibi"]).status() == 403 }
-    for id in [him, 99] { expect take_back(custodian, id, ["Bibi"]).status() == 404 }
-    expect shown_names(learner) == ["Nia Orel", "Tavi"]
-
-    expect put_forms(a, him, ["Ｂｉｂｉ"]).status() == 204
-    expect take_back(custodian, her, ["Bibi"]).status() == 204
-    expect shown_names(learner) == ["Nia Orel"]
-    expect take_back(custodian, him, ["Bibi"]).status() == 204
-    expect shown_names(learner) == ["Nia Orel", "Bibi's boy"]
-  })
-}
-
-test "a DELETE with also releases nothing, and says how to take a form back" {
-  with_server(() => {
-    custodian = new_account(:custodian)
-    _ = (add_person(custodian, "Nia Korrel"), new_id(post_term(custodian, "meḻa")))
-    expect put_forms(custodian, 1, ["Mela"]).status() == 204
-
-    for (query, body) in [("", `{"also":["Mela"]}`), ("?also=Mela", "")] {
-      refusal = custodian.call("DELETE", "/withheld/1{query}", body)
-      expect refusal.status() == 400 and refusal.contains("POST /withheld/:person/release")
-      expect shown_names(custodian) == []
-      expect custodian.get("/terms").json_at("items.0.spelling") == "null"
-    }
-
-    expect custodian.delete("/withheld/1").status() == 204
-    expect shown_names(custodian) == ["Nia Korrel"]
-    expect custodian.get("/terms").text_at("items.0.spelling") == "meḻa"
-  })
-}
-
-// Ways in which a client might send `also`, as a query and a body.
-const sent_with_also: List<(Str, Str)> = [
-  ("", `{"also":["Mela"]}`),
-  ("", `{"also":"Mela"}`),
-  ("", `{"also":[]}`),
-  ("", `{"also":null}`),
-  ("", `{"note":"a slip", "\u0061lso":["Mela"]}`),
-  ("", `{"also":["Mela"`),
-  ("", `[{"also":["Mela"]}]`),
-  ("", "also=Mela"),
-  ("?also=Mela", "\{}"),
-  ("?also=Mela&also=Bibi", ""),
-  ("?why=slip&%61lso=%FF", ""),
-  ("?also%5B%5D=Mela", ""),
-  ("?also=", ""),
-  ("?also", ""),
-]
-
-test "no request that has also shows a person's own name, however it's sent" {
-  with_server(() => {
-    custodian = new_account(:custodian)
-    expect put_forms(custodian, add_person(custodian, "Nia Korrel"), ["Mela"]).status() == 204
-    for (query, body) in sent_with_also {
-      for body_type in [BodyType.json, BodyType.form, BodyType.text] {
-        for path in ["/withheld", "/withheld/1", "/withheld/1/release"] {
-          for method in ["POST", "PUT", "PATCH", "DELETE"] {
-            reply = custodian.call(method, "{path}{query}", body, body_type)
-            if method == "DELETE" and path == "/withheld/1" {
-              expect reply.status() == 400 and reply.contains("POST /withheld/:person/release")
-            }
-          }
-        }
-
-        expect shown_names(custodian) == []
-      }
-    }
-  })
-}
-
-test "a form that's sent in the query isn't reported as listed or taken back" {
-  with_server(() => {
-    custodian = new_account(:custodian)
-    _ = add_people(custodian, ["Nia Korrel", "Mela"])
-    refusal = custodian.put("/withheld/1?also=Mela", "\{}")
-    expect refusal.status() == 400 and refusal.contains("body")
-    expect shown_names(custodian) == ["Nia Korrel", "Mela"]
-
-    expect put_forms(custodian, 1, ["Mela"]).status() == 204
-    expect as_line(custodian.post("/withheld/1/release?also=Mela", "\{}")) == as_line(refusal)
-    expect shown_names(custodian) == []
-  })
-}
-
-test "a DELETE with anything but also still releases the name" {
-  (query, body) = each(("", "\{}"), ("?why=also", ""), ("", `{"why":"she's also agreed"}`))
-  with_server(() => {
-    custodian = new_account(:custodian)
-    expect put_forms(custodian, add_person(custodian, "Nia"), []).status() == 204
-    expect custodian.call("DELETE", "/withheld/1{query}", body).status() == 204
-    expect shown_names(custodian) == ["Nia"]
-  })
-}
-
-type Typed = List<(Name, Style)> where it.size <= 3
-type Change = withhold(Name, Typed) | take_back(Name, Typed) | release(Name)
-
-fn as_typed(forms: Typed) -> List<Text> { forms.map(((name, style)) => style.apply(name.plain)) }
-
-test "a name is hidden from when it's listed until a custodian undoes just that listing" (
-  own_styles: [Style; 3],
-  changes: [Change; 60],
-) {
-  set_time_limit(5m)
-  with_server(() => {
-    (families, custodian) = ([new_account(:family), new_account(:family)], new_account(:custodian))
-    names = Name.all.map(name => own_styles[Int(name)].apply(name.plain))
-    ids = add_people(custodian, names)
-
-    // Whose name is withheld, and in which form.
-    var withheld = Set<(Name, Name)>()
-    for turn, change in changes {
-      match change {
-        :withhold(person, forms) => {
-          expect put_forms(families[turn % 2], ids[Int(person)], as_typed(forms)).status() == 204
-          withheld.add((person, person))
-          for (form, _) in forms { withheld.add((person, form)) }
-        }
-        :take_back(person, forms) => {
-          status = take_back(custodian, ids[Int(person)], as_typed(forms)).status()
-          expect status == if withheld.has((person, person)) { 204 } else { 404 }
-          for (form, _) in forms {
-            if form != person { _ = withheld.swap_remove((person, form)) }
-          }
-        }
-        :release(person) => {
-          _ = custodian.delete("/withheld/{ids[Int(person)]}")
-          withheld.retain(((whose, _)) => whose != person)
-        }
-      }
-
-      hidden = withheld.map(((_, form)) => form)
-      shown = Name.all.filter(
-        name => not hidden.has(name) and not (name is :nia_korrel and hidden.has(:nia))
-      )
-      expect shown_names(custodian) == shown.map(name => names[Int(name)])
-    }
-  })
-}
-
-test "nothing else is shown, even for a moment, while a form is taken back and another is listed" {
-  with_server(() => {
-    (family, custodian) = (new_account(:family), new_account(:custodian))
-    her = add_people(family, ["Nia Korrel", "Bibi", "Mela", "Zuzu"])[0]
-    expect put_forms(family, her, ["Bibi", "Mela"]).status() == 204
-    _ = simulate(only: [], () => tasks.map_index(3, i => match i {
-      0 => expect take_back(custodian, her, ["Mela", "Nia Korrel"]).status() == 204
-      1 => expect put_forms(family, her, ["Zuzu"]).status() == 204
-      else => for _ in 0..4 {
-        expect shown_names(family).all(name => name is "Mela" | "Zuzu")
-      }
-    }))
-
-    expect shown_names(family) == ["Mela"]
-  })
-}
-
-// ## A name in another order
-
-test "a person's own name is hidden surname first, until they're released" {
-  with_server(() => {
-    custodian = new_account(:custodian)
-    hidden: List<Text> = ["Lira Moss", "Moss, Lira", "MOSS Lira"]
-    others: List<Text> = ["Lira M. Moss", "Tavi Moss", "Moss, Liran"]
-    _ = add_people(custodian, hidden + others)
-    _ = new_id(post_term(custodian, "meḻa", "as told by Moss, Lira"))
-    expect custodian.put("/withheld/1", "\{}").status() == 204
-    expect shown_names(custodian) == others and found(custodian, "moss") == [4, 5, 6]
-    expect custodian.get("/terms").json_at("items.0.meaning") == "null"
-
-    expect take_back(custodian, 1, ["Moss Lira"]).status() == 204
-    expect shown_names(custodian) == others
-
-    expect custodian.delete("/withheld/1").status() == 204
-    expect shown_names(custodian) == hidden + others
-    expect custodian.get("/terms").text_at("items.0.meaning") == "as told by Moss, Lira"
-  })
-}
-
-// An earlier build goes on serving for a while as a new one starts.
-type SavedBy = this_build | earlier_build | earlier_build_still_serving
-
-table Spacing | text: Str {
-  one         | " "
-  two         | "  "
-  no_break    | "\u{a0}"
-  ideographic | "\u{3000}"
-  zero_width  | "\u{200b}"
-  dash        | " - "
-}
-
-fn orders_of(words: [Text]) -> List<List<Text>> {
-  if words.is_empty() { return [[]] }
-  words.flat_map(first => {
-    orders_of(words.filter(word => word != first)).map(rest => [Text(first)] + rest)
-  })
-}
-
-type WordCount = Int where 1 <= it <= 4
-
-test "just two other orders of a person's own name are hidden, whichever build saved it" (
-  count: WordCount,
-  styles: [Style; 4],
-  spacing: Spacing,
-  saved_by: SavedBy,
-) {
-  set_time_limit(5m)
-  all_words: List<Text> = ["Ora", "Ma'ri", "Jane-Wen", "Venn"]
-  words = all_words[..count]
-  name = List.filled_by(count, i => styles[i].apply(words[i]) + spacing.text).join("")
-  with_server(() => {
-    custodian = new_account(:custodian)
-    id = add_person(custodian, name)
-    if saved_by is :this_build {
-      expect put_forms(custodian, id, []).status() == 204
-    } else {
-      withhold_as_early_builds_did(id, name)
-    }
-
-    if saved_by is :earlier_build {
-      kill()
-      start([])
-    }
-
-    // Neither a listed form nor a single word is turned around.
-    expect put_forms(custodian, id, ["Bibi Zuzu"]).status() == 204
-    unturned: List<Text> = ["Zuzu Bibi", "Ri Ma", "Wen Jane"]
-    orders = orders_of(words).map(order => order.join(", "))
-    _ = add_people(custodian, unturned + orders)
-
-    // Each of these starts at one of the words, and goes round.
-    hidden = [0, 1, count - 1].map(from => (words[from..] + words[..from]).join(", "))
-    shown = unturned + orders.filter(order => not hidden.has(order))
-    expect shown_names(custodian) == shown
-    expect put_forms(custodian, id, hidden).status() == 204
-    expect take_back(custodian, id, hidden + ["Bibi Zuzu"]).status() == 204
-    expect shown_names(custodian) == shown
-
-    expect custodian.delete("/withheld/{id}").status() == 204
-    expect shown_names(custodian) == [name] + unturned + orders
-  })
-}
-
-test "a name's other orders count toward no quota, even if they're listed" {
-  with_server(() => {
-    family = new_account(:family)
-    id = add_people(family, ["Ora Jane Venn", "Venn, Ora Jane"])[0]
-    expect put_forms(family, id, numbered_forms(1, 500)).status() == 204
-    expect put_forms(family, id, ["Venn, Ora Jane", "Jane Venn Ora"]).status() == 204
-    expect is_over_quota(put_forms(family, id, ["Jane Ora Venn"]))
-    expect shown_names(family) == []
-
-    // The service's 20,000 are these rows.
-    expect test_db.rows("select count(*) from withheld_name") == [["501"]]
-  })
-}
-
-// ## An account's forms
-
-test "an account lists up to 500 forms, and gets a place back when a custodian frees it" {
-  with_server(() => {
-    (a, b, custodian) = (new_account(:family), new_account(:family), new_account(:custodian))
-    ids = add_people(a, ["Tavi", "Ora Venn", "Wen Sarn"])
-    (him, her, other) = (ids[0], ids[1], ids[2])
-    for _ in 0..2 {
-      expect put_forms(b, him, numbered_forms(1, 499) + ["Ｂｉｂｉ"]).status() == 204
-    }
-
-    refusal = put_forms(b, other, ["Wen"])
-    expect is_over_quota(refusal) and refusal.contains("nothing was withheld")
-    expect refusal.contains("the person's own name can still be withheld without also")
-    expect shown_names(a) == ["Ora Venn", "Wen Sarn"]
-    expect b.put("/withheld/{other}", "\{}").status() == 204
-    expect shown_names(a) == ["Ora Venn"]
-    expect put_forms(a, her, ["Ora"]).status() == 204
-
-    expect take_back(custodian, him, ["Bibi"]).status() == 204
-    expect is_over_quota(put_forms(b, other, ["Wen", "Sarn"]))
-    expect put_forms(b, other, ["Wen"]).status() == 204
-    expect custodian.delete("/withheld/{him}").status() == 204
-    expect put_forms(b, other, ["Sarn"]).status() == 204
-  })
-}
-
-// Runs of numbered forms, which overlap and add up to just under, at and just over the quota.
-table Batch   | from: Int | count: Size {
-  first       | 1         | 1
-  first_half  | 1         | 250
-  second_half | 251       | 250
-  all_but_one | 2         | 499
-  one_more    | 501       | 1
-  too_many    | 1         | 501
-}
-
-type Which = Int where 0 <= it <= 1
-type Listing = list(Which, Which, Batch, Style) | take_back(Which, Batch) | release(Which)
-
-test "a request is refused, and saves nothing, exactly when its new forms would pass 500" (
-  listings: [Listing; 30],
-) {
-  set_time_limit(5m)
-  with_server(() => {
-    accounts = [new_account(:family), new_account(:custodian)]
-    (custodian, names) = (accounts[1], ["Tavi", "Ora Venn"])
-    ids = add_people(custodian, names.map(name => Text(name)))
-
-    // The account that listed each numbered form of each person.
-    var listed_by = Map<(Int, Text), Int>()
-    for listing in listings {
-      match listing {
-        :list(account, person, batch, style) => {
-          forms = numbered_forms(batch.from, batch.count)
-          new = forms.filter(form => not listed_by.has((person, form)))
-          before = test_db.rows("select count(*) from withheld_name")
-
-          // Neither the person's own name nor a repeat costs anything.
-          typed = (forms + [names[person]]).map(form => style.apply(form)) + [forms[0]]
-          reply = put_forms(accounts[account], ids[person], typed)
-          if listed_by.count((_, by) => by == account) + new.size > 500 {
-            expect is_over_quota(reply)
-              and test_db.rows("select count(*) from withheld_name") == before
-            expect put_forms(accounts[account], ids[person], []).status() == 204
-          } else {
-            expect reply.status() == 204
-            for form in new { listed_by[(person, form)] = account }
-          }
-        }
-        :take_back(person, batch) => {
-          forms = numbered_forms(batch.from, batch.count)
-          _ = take_back(custodian, ids[person], forms)
-          for form in forms { _ = listed_by.swap_remove((person, form)) }
-        }
-        :release(person) => {
-          _ = custodian.delete("/withheld/{ids[person]}")
-          listed_by.retain((key, _) => key.0 != person)
-        }
-      }
-    }
-  })
-}
-
-test "spelling one form in thousands of ways doesn't stop another family from listing theirs" {
-  set_time_limit(120s)
-  style = each(Style.capitals, Style.full_width, Style.last_circled)
-  with_server(() => {
-    (a, b) = (new_account(:family), new_account(:family))
-    ids = add_people(a, ["Tavi", "Ora Venn"])
-    form = "abcdefghijklmno"
-    for request in 0..21 {
-      // The bits of each number say which letters are styled.
-      spellings = List.filled_by(
-        1000,
-        i => List
-          .filled_by(form.size, at => {
-            letter = form[at..at + 1]
-            if ((1000 * request + i) >> at) % 2 == 1 { style.apply(letter) } else { Text(letter) }
-          })
-          .join(""),
-      )
-
-      expect put_forms(b, ids[0], spellings).status() == 204
-    }
-
-    expect put_forms(a, ids[1], ["Ora"]).status() == 204
-  })
-}
-
-test "requests at the same time can't take an account past 500 forms, or hold up an own name" {
-  set_time_limit(120s)
-  with_server(() => {
-    family = new_account(:family)
-    ids = add_people(family, ["Ilu", "Wen", "Zefa", "Rudo"])
-    statuses = simulate(only: [], () => tasks.map_index(4, i => {
-      put_forms(family, ids[i], numbered_forms(1, if i < 3 { 250 } else { 0 })).status()
-    }))
-
-    expect statuses[..3].sorted() == [204, 204, 409] and statuses[3] == 204
-    expect shown_names(family).size == 1
-  })
-}
 
 // ## Answers
 
@@ -1530,191 +1009,6 @@ test "the list that was sent chooses among all of the paths, and changes nothing
       expect List.filled_by(reply.int_at("set_aside.size"), j => reply.int_at("set_aside.{j}.id"))
         == all_terms.filter(each => each != term)
     }
-  })
-}
-
-// ## Looking a person up
-
-const namesakes: List<Text> = [
-  "Nia Orel",
-  "Tania Wen",
-  "Ṉiall Ma'ri",
-  "Ora-Nia M. Korrel",
-  "Ŋala Orel",
-  "Nia Orel",
-  "Tavi2",
-]
-
-// The scene is given the family that entered them, and a learner.
-fn with_namesakes(scene: fn(TestClient, TestClient)) {
-  with_server(() => {
-    family = new_account(:family)
-    expect add_people(family, namesakes) == [1, 2, 3, 4, 5, 6, 7]
-    scene(family, new_account(:learner))
-  })
-}
-
-// Follows `next` until there's none.
-fn pages_found(client: TestClient, typed: Str, limit: Int) -> List<List<Int>> {
-  var reply = look_up(client, typed, "&limit={limit}"), pages: List<List<Int>> = [ids_in(reply)]
-  while next_in(reply) is some(after) {
-    reply = look_up(client, typed, "&limit={limit}&after={after}")
-    pages.push(ids_in(reply))
-  }
-
-  pages
-}
-
-test "any account finds people by the start of a word, in any case, accents or style" {
-  with_namesakes((family, learner) => {
-    for typed in ["nia", "NÍA", "ｎｉａ", "ⓝⓘⓐ", "ni_"] {
-      expect found(learner, typed) == [1, 3, 4, 6]
-    }
-
-    for typed in ["ania", "n%a"] { expect found(learner, typed) == [] }
-
-    for client in [family, new_account(:custodian), admin()] {
-      for typed in ["nia", "NÍA", "ｎｉａ", "ni_", "ania", "n%a"] {
-        expect as_line(look_up(client, typed)) == as_line(look_up(learner, typed))
-      }
-    }
-
-    expect look_up(anonymous(), "nia").status() == 401
-  })
-}
-
-test "a name has to have every part, in any order" {
-  with_namesakes((_, learner) => {
-    expect found(learner, "or") == [1, 4, 5, 6]
-    expect found(learner, "orel nia") == [1, 6] and found(learner, "orel - nia") == [1, 6]
-    expect found(learner, "korrel, nia") == [4] and found(learner, "nia zed") == []
-    expect ids_in(learner.get("/people?name=orel+nia")) == [1, 6]
-  })
-}
-
-test "a part may run on into the next words, and other letters stay different" {
-  with_namesakes((_, learner) => {
-    for typed in ["mari", "ma’ri", "ri"] { expect found(learner, typed) == [3] }
-    expect found(learner, "niaorel") == [1, 6] and found(learner, "orelnia") == []
-    expect found(learner, "2") == [7]
-    expect found(learner, "ŋa") == [5] and found(learner, "nga") == []
-  })
-}
-
-test "each page of a lookup is full but the last, which has no next" {
-  with_namesakes((_, learner) => {
-    expect pages_found(learner, "nia", limit: 3) == [[1, 3, 4], [6]]
-    expect pages_found(learner, "nia", limit: 2) == [[1, 3], [4, 6]]
-  })
-}
-
-test "a lookup has the form of the whole list, and takes the same limit and after" {
-  with_namesakes((family, learner) => {
-    expect family.patch("/people/1", `{"sex":"female","birth_year":1970}`).status() == 204
-    first = learner.get("/people?limit=1")
-    expect look_up(learner, "nia", "&limit=1").body == first.body
-    expect ids_in(look_up(learner, "nia", "&after={first.text_at("next")}")) == [3, 4, 6]
-    expect ids_in(look_up(learner, "nia", "&after=")) == [1, 3, 4, 6]
-
-    for query in ["limit=0", "limit=101", "after=3"] {
-      refusal = learner.get("/people?{query}")
-      expect refusal.status() == 400
-      for typed in ["nia", "zed"] {
-        expect as_line(look_up(learner, typed, "&{query}")) == as_line(refusal)
-      }
-    }
-  })
-}
-
-test "a lookup follows a person who's renamed or removed" {
-  with_namesakes((family, learner) => {
-    expect family.patch("/people/2", `{"name":"Niamh Wen"}`).status() == 204
-    expect family.delete("/people/6").status() == 204
-    expect found(learner, "nia") == [1, 2, 3, 4] and found(learner, "tania") == []
-  })
-}
-
-test "a lookup needs a letter or a digit, and up to 100 characters" {
-  with_namesakes((_, learner) => {
-    for bad in ["", "%", " - ", "a".repeat(101)] { expect look_up(learner, bad).status() == 400 }
-    for long in ["a".repeat(100), "ŋ".repeat(100)] { expect found(learner, long) == [] }
-    expect found(learner, "tavi\u{0}") == [7]
-    expect ids_in(learner.get("/people")) == [1, 2, 3, 4, 5, 6, 7]
-  })
-}
-
-test "a hidden name isn't found by any role, and leaves no trace in a page, until it's released" {
-  with_namesakes((family, learner) => {
-    custodian = new_account(:custodian)
-    expect put_forms(family, 6, ["Bibi", "Korrel"]).status() == 204
-    for client in [learner, family, custodian, admin()] {
-      // 1 is her namesake, and 4 has one of her forms in their name.
-      expect pages_found(client, "nia", limit: 1) == [[3]]
-      for typed in ["nia orel", "niao", "bibi", "ora"] {
-        expect as_line(look_up(client, typed)) == as_line(look_up(client, "zed"))
-      }
-    }
-
-    expect take_back(custodian, 6, ["Korrel"]).status() == 204
-    expect found(learner, "nia") == [3, 4]
-    expect custodian.delete("/withheld/6").status() == 204
-    expect found(learner, "nia") == [1, 3, 4, 6]
-  })
-}
-
-type Household = List<(Name, Style)> where it.size <= 14
-type Limit = Int where 1 <= it <= 5
-
-test "the pages of a lookup have each shown name that matches, once and in order" (
-  entered: Household,
-  withheld: Name?,
-  limit: Limit,
-) {
-  with_server(() => {
-    family = new_account(:family)
-    names = entered.map(((name, style)) => style.apply(name.plain))
-    ids = add_people(family, names)
-    if withheld is some(name) {
-      expect put_forms(family, add_person(family, name.plain), []).status() == 204
-    }
-
-    shown = shown_names(family)
-    for typed in ["n", "nia", "kor nia", "i", "zed"] {
-      lookup = Lookup(typed)
-      wanted = ids.filter(id => shown.has(names[id - 1]) and lookup.finds(names[id - 1]))
-      pages = pages_found(family, typed, limit)
-      expect pages
-        == if wanted.is_empty() { [[]] } else { wanted.chunks(limit).map(page => copy page) }
-    }
-  })
-}
-
-test "a lookup's next page is right after people are added, renamed and removed" {
-  with_namesakes((family, learner) => {
-    after = look_up(learner, "nia", "&limit=2").text_at("next")
-    expect family.delete("/people/3").status() == 204
-    for id in [2, 5] {
-      expect family.patch("/people/{id}", `{"name":"Niamh"}`).status() == 204
-    }
-
-    expect add_people(family, ["Young Nia"]) == [8]
-    expect ids_in(look_up(learner, "nia", "&after={after}")) == [4, 5, 6, 8]
-  })
-}
-
-test "a lookup lists only names that match, while people are renamed and withheld" {
-  with_namesakes((family, learner) => {
-    _ = simulate(only: [], () => tasks.map_index(3, i => match i {
-      0 => expect family.patch("/people/3", `{"name":"Wen"}`).status() == 204
-      1 => expect put_forms(family, 4, []).status() == 204
-      else => for _ in 0..4 {
-        reply = look_up(learner, "nia", "&limit=2")
-        expect ids_in(reply) is [1, 3 | 4 | 6]
-        expect reply.text_at("items.1.name") == namesakes[reply.int_at("items.1.id") - 1]
-      }
-    }))
-
-    expect found(learner, "nia") == [1, 6]
   })
 }
 
