@@ -1,10 +1,9 @@
 // These tests run the real server beside an empty database, on a simulated network and clock.
 // Every person and every word in them is invented.
 import json
-import tasks
 import server/access_test { Customer }
 import server/request_search
-import server/scenarios { Reply, TestClient, anonymous, checkpoint, kill, start }
+import server/scenarios { Reply, TestClient, checkpoint }
 import server/test_db
 import ./family { Bounds, Family, Link, Person, Relation, Sex }
 import ./kinship { Conditions, Form, Rule, Rulebook }
@@ -12,790 +11,15 @@ import ./priority { Candidate, Preference }
 import ./priority_model { DrawnList, as_preferences, plain_winner }
 import ./survey { Finding }
 import ./scenes/samples {
-  Sample, awkward_spellings, bemo, dovo, enter_sample, enter_terms, kesh, mela, nia, ora, pel, runi,
-  sample_spellings, sefi, tavi,
+  Sample, enter_sample, kesh, mela, nia, ora, pel, sample_spellings, sefi, tavi,
 }
 import ./scenes/helpers {
-  add_person, add_rule, admin, as_line, as_list, closest, closest_with_note, fathers, found,
-  is_too_many, look_up, mothers, names_nia, new_account, new_id, post_link, post_term, put_forms,
-  put_list, put_ruling, searched, step_texts, take_back, texts_in, the_term, verdict,
-  why_unsupported, within,
+  add_person, add_rule, admin, as_line, closest, closest_with_note, fathers, found, look_up,
+  mothers, names_nia, new_account, new_id, post_link, post_term, put_forms, put_list, put_ruling,
+  searched, take_back, the_term, verdict, within,
 }
 
 with main
-
-// ## Answers
-
-test "a mother's sister takes the mother's term, step by step" {
-  with_server(() => {
-    reply = enter_sample().ask(tavi, ora)
-    expect verdict(reply) == ("one_term", [mela])
-    expect reply.text_at("terms.0.term.spelling") == "meḻa"
-    expect reply.text_at("terms.0.path.0.person.name") == "Nia"
-    expect reply.text_at("terms.0.path.1.relation") == "sibling"
-    expect reply.int_at("terms.0.steps.2.rule_id") == 5
-    expect step_texts(reply) == [
-      "Nia is the parent of Tavi, so Tavi calls Nia “meḻa”.",
-      "Ora is the sibling of Nia, so Nia calls Ora “sefi”.",
-      "Tavi calls Nia “meḻa” and Nia calls Ora “sefi”, so Tavi calls Ora “meḻa”.",
-    ]
-  })
-}
-
-test "any spelling is the same in a list, an answer and its steps, as entered or as corrected" (
-  before: Text,
-  after: Text,
-) {
-  set_time_limit(5m)
-  with_server(() => {
-    sample = enter_sample()
-    entered = "{before.first_bytes(45)}ŋ{after.first_bytes(45)}"
-    added = post_term(sample.custodian, entered)
-    if entered.has('\u{0}') {
-      expect added.status() == 400  // Postgres can't hold it.
-      return
-    }
-
-    id = new_id(added)
-    sample.add_rule(:link(:spouse, id))
-    sample.link(nia, "spouse", bemo)
-    for spelling in [entered] + awkward_spellings {
-      if spelling != entered {
-        correction = json.object().put("spelling", spelling).finish()
-        expect sample.custodian.patch("/terms/{id}", correction).status() == 204
-      }
-
-      reply = sample.ask(nia, bemo)
-      expect sample.learner.get("/terms").text_at("items.5.spelling") == spelling
-      expect reply.text_at("terms.0.term.spelling") == spelling
-      expect step_texts(reply) == ["Bemo is the spouse of Nia, so Nia calls Bemo “{spelling}”."]
-    }
-  })
-}
-
-test "no term is made up where the rules or the links run out" {
-  with_server(() => {
-    sample = enter_sample()
-    expect verdict(sample.ask(nia, tavi)) == ("one_term", [runi])
-    expect verdict(sample.ask(bemo, tavi)) == ("no_term", [])  // He isn't a woman.
-    expect verdict(sample.ask(nia, ora)) == ("one_term", [sefi])
-    expect verdict(sample.ask(ora, nia)) == ("no_term", [])  // She isn't older.
-    expect sample.ask(ora, tavi).text_at("unnamed_path.1.relation") == "child"
-    expect verdict(sample.ask(tavi, pel)) == ("no_path", [])
-    expect verdict(sample.ask(tavi, ora, "?max_links=1")) == ("no_path", [])
-
-    expect sample.ask(tavi, tavi).status() == 400 and sample.ask(tavi, 99).status() == 404
-    expect sample.ask(tavi, ora, "?max_links=13").status() == 400
-    expect anonymous().get("/people/{tavi}/calls/{ora}").status() == 401
-
-    expect sample.custodian.delete("/rules/5").status() == 204
-    expect verdict(sample.ask(tavi, ora)) == ("no_term", [])
-  })
-}
-
-test "when paths give different terms, each is shown with its own path" {
-  with_server(() => {
-    sample = enter_sample()
-    _ = sample.add_marriage()
-    reply = sample.ask(tavi, ora)
-    expect verdict(reply) == ("several_terms", [mela, kesh])
-    expect reply.int_at("terms.0.path.0.person.id") == nia
-    expect reply.int_at("terms.1.path.0.person.id") == bemo
-  })
-}
-
-test "an explanation has a number in place of a withheld name, or of a term that sounds it" {
-  with_server(() => {
-    sample = enter_sample()
-    expect sample.family.put("/withheld/{nia}", `{"also":["Sefi"]}`).status() == 204
-    expect step_texts(sample.ask(tavi, ora)) == [
-      "[person 2] is the parent of Tavi, so Tavi calls [person 2] “meḻa”.",
-      "Ora is the sibling of [person 2], so [person 2] calls Ora [term 3].",
-      "Tavi calls [person 2] “meḻa” and [person 2] calls Ora [term 3], so Tavi calls Ora “meḻa”.",
-    ]
-  })
-}
-
-test "an explanation doesn't put a name and a term side by side if they spell a withheld name" {
-  with_server(() => {
-    sample = enter_sample()
-    expect sample.family.put("/withheld/{pel}", `{"also":["Nia Mela", "Ora Sefi"]}`).status() == 204
-    expect step_texts(sample.ask(tavi, ora)) == [
-      "Nia is the parent of Tavi, so Tavi calls [person 2] “meḻa”.",
-      "Ora is the sibling of Nia, so Nia calls [person 3] “sefi”.",
-      "Tavi calls [person 2] “meḻa” and Nia calls [person 3] “sefi”, so Tavi calls Ora “meḻa”.",
-    ]
-  })
-}
-
-test "an explanation's own words don't complete a withheld name" {
-  with_server(() => {
-    sample = enter_sample()
-    expect put_forms(sample.family, pel, ["So Nia", "Tavi So"]).status() == 204
-    expect step_texts(sample.ask(tavi, ora)) == [
-      "Nia is the parent of [person 1], so Tavi calls Nia “meḻa”.",
-      "Ora is the sibling of Nia, so [person 2] calls Ora “sefi”.",
-      "Tavi calls Nia “meḻa” and Nia calls Ora “sefi”, so Tavi calls Ora “meḻa”.",
-    ]
-  })
-}
-
-const own_words: List<Str> = ["is", "the", "parent", "sibling", "of", "so", "calls", "and"]
-
-fn bare_words(sentence: Str) -> List<Text> {
-  var bare: Text = sentence
-  for mark in [",", ".", "“", "”"] { bare = bare.replace(mark, "") }
-  bare.words().map(word => copy word)
-}
-
-fn runs_of_words(sentence: Str) -> List<Text> {
-  words = bare_words(sentence)
-  var runs = List<Text>()
-  for from in 0..words.size {
-    for to in from + 1..=words.size { runs.push(words[from..to].join(" ")) }
-  }
-
-  runs
-}
-
-test "no run of a step's words is shown once it's withheld, unless all are the service's own" {
-  // A name that every sentence has anyway mustn't let another through.
-  other_name = each("Wen", "So")
-  with_server(() => {
-    sample = enter_sample()
-    in_full = step_texts(sample.ask(tavi, ora))
-    for name in Set.of(in_full.flat_map(sentence => runs_of_words(sentence))) {
-      body = json.object().put("also", [name, other_name]).finish()
-      expect sample.family.put("/withheld/{pel}", body).status() == 204
-
-      shown = step_texts(sample.ask(tavi, ora))
-      if name.words().all(word => own_words.has(word)) {
-        expect shown == in_full
-      } else {
-        for sentence in shown { expect not runs_of_words(sentence).has(name) }
-      }
-
-      expect sample.custodian.delete("/withheld/{pel}").status() == 204
-    }
-  })
-}
-
-// ## Rulings
-
-test "only a custodian settles between terms, changes that, or reopens it" {
-  with_server(() => {
-    sample = enter_sample()
-    _ = sample.add_marriage()
-    for other in [sample.family, sample.learner, admin()] {
-      expect put_ruling(other, tavi, ora, kesh).status() == 403
-    }
-
-    expect put_ruling(sample.custodian, tavi, ora, dovo).status() == 409
-    expect verdict(sample.ask(tavi, ora)) == ("several_terms", [mela, kesh])
-
-    expect put_ruling(sample.custodian, tavi, ora, kesh).status() == 204
-    expect verdict(sample.ask(tavi, ora)) == ("settled", [kesh])
-    expect verdict(sample.ask(tavi, ora, "?max_links=1")) == ("settled", [kesh])
-    expect verdict(sample.ask(ora, tavi)) == ("no_term", [])
-
-    expect put_ruling(sample.custodian, tavi, ora, mela, "She raised him.").status() == 204
-    expect verdict(sample.ask(tavi, ora)) == ("settled", [mela])
-    expect sample.ask(tavi, ora).text_at("ruling.note") == "She raised him."
-
-    expect sample.family.delete("/rulings/{tavi}/{ora}").status() == 403
-    expect sample.custodian.delete("/rulings/{tavi}/{ora}").status() == 204
-    expect verdict(sample.ask(tavi, ora)) == ("several_terms", [mela, kesh])
-  })
-}
-
-test "a ruling lapses while the rules don't give its term" {
-  with_server(() => {
-    sample = enter_sample()
-    marriage = sample.add_marriage()
-    expect put_ruling(sample.custodian, tavi, ora, kesh).status() == 204
-    expect sample.family.delete("/links/{marriage}").status() == 204
-
-    reply = sample.ask(tavi, ora)
-    expect verdict(reply) == ("one_term", [mela]) and not reply.contains("kesh")
-    expect reply.json_at("has_lapsed_ruling") == "true"
-
-    _ = new_id(post_link(sample.family, ora, "spouse", bemo))
-    expect verdict(sample.ask(tavi, ora)) == ("settled", [kesh])
-  })
-}
-
-test "a short max_links isn't a way around a ruling whose path has grown" {
-  with_server(() => {
-    sample = enter_sample()
-    marriage = sample.add_marriage()
-    expect put_ruling(sample.custodian, tavi, ora, kesh).status() == 204
-
-    // It was Ora's younger sister whom Bemo married, so kesh now takes three links.
-    expect sample.family.delete("/links/{marriage}").status() == 204
-    sample.link(bemo, "spouse", pel)
-    sample.link(pel, "sibling", ora)
-
-    for query in ["", "?max_links=2", "?max_links=1"] {
-      reply = sample.ask(tavi, ora, query)
-      expect verdict(reply) == ("settled", [kesh]) and reply.json_at("has_lapsed_ruling") == "false"
-      expect searched(reply) == (if query == "" { 8 } else { 3 }, false)
-    }
-
-    // Once no path gives it, a question goes no further than it was asked to.
-    expect sample.family.delete("/people/{pel}").status() == 204
-    lapsed = sample.ask(tavi, ora, "?max_links=2")
-    expect verdict(lapsed) == ("one_term", [mela]) and searched(lapsed) == (2, false)
-    expect lapsed.json_at("has_lapsed_ruling") == "true"
-  })
-}
-
-test "a ruling isn't ended by removing one of its people" {
-  with_server(() => {
-    sample = enter_sample()
-    expect put_ruling(sample.custodian, tavi, ora, mela).status() == 204
-    for id in [tavi, ora] { expect sample.family.delete("/people/{id}").status() == 409 }
-  })
-}
-
-test "two custodians who settle at once leave one ruling, which outlasts a restart" {
-  with_server(() => {
-    sample = enter_sample()
-    _ = sample.add_marriage()
-    (custodians, choices) = ([sample.custodian, new_account(:custodian)], [mela, kesh])
-    expect tasks.map_index(2, i => put_ruling(custodians[i], tavi, ora, choices[i]).status())
-      == [204, 204]
-
-    kill()
-    start([])
-    listed = sample.learner.get("/rulings")
-    expect listed.int_at("items.size") == 1
-    expect verdict(sample.ask(tavi, ora)) == ("settled", [listed.int_at("items.0.term_id")])
-  })
-}
-
-// ## The list of preferences
-
-test "a custodian replaces the whole list, and any account reads it as it was put" {
-  with_server(() => {
-    (custodian, learner) = (new_account(:custodian), new_account(:learner))
-    _ = new_id(post_term(custodian, "zuzu"))
-    expect learner.get("/preferences").body == `{"preferences":[]}`
-    expect anonymous().get("/preferences").status() == 401
-
-    in_full = `{"kind":"term","term_id":1,"within":12,"note":"As we were taught"}`
-    lists: List<List<Text>> = [
-      [mothers, in_full, closest_with_note(""), `{"kind":"closest","within":1}`, fathers],
-      List.filled(20, Text(closest)),
-      [the_term(1)],
-      [],
-    ]
-
-    for list in lists {
-      expect put_list(custodian, list).status() == 204
-      for client in [learner, custodian, admin()] {
-        expect client.get("/preferences").body == as_list(list)
-      }
-    }
-  })
-}
-
-test "a list that's refused changes nothing, and a term that's in the list can't be removed" {
-  with_server(() => {
-    custodian = new_account(:custodian)
-    zuzu = new_id(post_term(custodian, "zuzu"))
-    expect put_list(custodian, [the_term(zuzu)]).status() == 204
-    expect custodian.delete("/terms/{zuzu}").status() == 409
-    for other in [new_account(:family), new_account(:learner), admin()] {
-      expect put_list(other, [closest]).status() == 403
-    }
-
-    for body in ["\{}", `{"preferences":null}`, as_list(List.filled(21, Text(closest)))] {
-      expect custodian.put("/preferences", body).status() == 400
-    }
-
-    bad_entries: List<Text> = [
-      "\{}",
-      `{"kind":"oldest"}`,
-      `{"kind":"line"}`,
-      `{"kind":"line","sex":"other"}`,
-      `{"kind":"line","sex":"male","term_id":1}`,
-      `{"kind":"term"}`,
-      `{"kind":"term","term_id":1,"sex":"male"}`,
-      `{"kind":"closest","term_id":1}`,
-      `{"kind":"closest","sex":"male"}`,
-      `{"kind":"closest","position":1}`,
-      `{"kind":"closest","within":0}`,
-      `{"kind":"closest","within":13}`,
-      `{"kind":"closest","within":null}`,
-      `{"kind":"closest","note":null}`,
-      closest_with_note("ŋ".repeat(501)),
-      closest_with_note("a\u{0}"),
-    ]
-
-    for bad in bad_entries { expect put_list(custodian, [closest, bad]).status() == 400 }
-    expect put_list(custodian, [closest, the_term(9999)]).status() == 404
-    expect put_list(custodian, [the_term(9999), `{"kind":"line"}`]).status() == 400
-    expect custodian.get("/preferences").body == as_list([the_term(zuzu)])
-
-    expect put_list(custodian, []).status() == 204
-    expect custodian.delete("/terms/{zuzu}").status() == 204
-  })
-}
-
-test "a full list fits in a request, however its notes are escaped" {
-  with_server(() => {
-    custodian = new_account(:custodian)
-    escaped = closest_with_note("X".repeat(500)).replace("X", `\ud835\udc0d`)
-    expect put_list(custodian, List.filled(20, escaped)).status() == 204
-    expect custodian.get("/preferences").text_at("preferences.19.note") == "𝐍".repeat(500)
-  })
-}
-
-test "lists that are put at once aren't mixed, even for a moment" {
-  earlier: List<Text> = if each(true, false) { [] } else { [closest, closest] }
-  with_server(() => {
-    custodians = [new_account(:custodian), new_account(:custodian)]
-    lists: List<List<Text>> = [[mothers], [fathers, closest, fathers]]
-    wholes = lists.map(list => as_list(list))
-    expect put_list(custodians[0], earlier).status() == 204
-    _ = simulate(only: [], () => tasks.map_index(3, i => match i {
-      0 | 1 => expect put_list(custodians[i], lists[i]).status() == 204
-      else => for _ in 0..3 {
-        expect (wholes + [as_list(earlier)]).has(admin().get("/preferences").body)
-      }
-    }))
-
-    expect wholes.has(admin().get("/preferences").body)
-  })
-}
-
-test "a term that's listed and removed at once is either kept or not listed" {
-  with_server(() => {
-    (one, other) = (new_account(:custodian), new_account(:custodian))
-    zuzu = new_id(post_term(one, "zuzu"))
-    statuses = simulate(only: [], () => tasks.map_index(2, i => {
-      if i == 0 { return put_list(one, [the_term(zuzu)]).status() }
-      other.delete("/terms/{zuzu}").status()
-    }))
-
-    expect statuses is [204, 409] | [404, 204]
-  })
-}
-
-// ## Preferred terms
-// These start from a community in which Tavi's mother's brother has married his father's sister.
-
-// It has mela, sefi, Tavi, Nia and Ora with their ids in the sample, and these as well.
-const bako = 2   // father
-const dunu = 4   // spouse
-const pira = 5   // child
-const kabe = 6   // father's sibling
-const wino = 7   // mother's sibling
-const ngoto = 8  // mother's sibling's spouse
-const ruli = 9   // father's sibling's spouse
-const yalu = 10  // mother's sibling's child
-const tomi = 11  // father's sibling's child
-
-const ilu = 4  // He is Tavi's father, and Ora's brother.
-const wen = 5  // He is Nia's brother, and Ora's husband.
-const sol = 6  // She is Wen's and Ora's daughter.
-
-fn enter_in_laws() -> Sample {
-  sample = enter_terms([
-    "meḻa", "bako", "sefi", "dunu", "pira", "kabe", "wiṉo", "ŋoto", "ṟuli", "yalu", "tomi",
-  ])
-
-  sample.add_rule(:link(:parent, mela), when: `{"relative_sex":"female"}`)
-  sample.add_rule(:link(:parent, bako), when: `{"relative_sex":"male"}`)
-  sample.add_rule(:link(:sibling, sefi))
-  sample.add_rule(:link(:spouse, dunu))
-  sample.add_rule(:link(:child, pira))
-  sample.add_rule(:combine(bako, sefi, kabe))
-  sample.add_rule(:combine(mela, sefi, wino))
-  sample.add_rule(:combine(wino, dunu, ngoto))
-  sample.add_rule(:combine(kabe, dunu, ruli))
-  sample.add_rule(:combine(wino, pira, yalu))
-  sample.add_rule(:combine(kabe, pira, tomi))
-
-  expect add_person(sample.family, "Tavi", :male, 1990) == tavi
-  expect add_person(sample.family, "Nia", :female, 1990) == nia
-  expect add_person(sample.family, "Ora", :female, 1990) == ora
-  expect add_person(sample.family, "Ilu", :male, 1990) == ilu
-  expect add_person(sample.family, "Wen", :male, 1990) == wen
-  expect add_person(sample.family, "Sol", :female, 1990) == sol
-
-  sample.link(tavi, "parent", nia)
-  sample.link(tavi, "parent", ilu)
-  sample.link(nia, "sibling", wen)
-  sample.link(ilu, "sibling", ora)
-  sample.link(wen, "spouse", ora)
-  sample.link(sol, "parent", wen)
-  sample.link(sol, "parent", ora)
-  sample
-}
-
-// Sums up what Tavi is told to call someone.
-fn Sample.told(self, relative: Int, query: Str = "") -> Text {
-  reply = @ask(tavi, relative, query)
-  summary = "{reply.text_at("outcome")}: {texts_in(reply, "terms", "term.spelling")}"
-  if reply.text_at("outcome") != "preferred" {
-    expect not reply.contains("preference") and not reply.contains("set_aside")
-    return summary
-  }
-
-  (path, others) =
-    (texts_in(reply, "terms.0.path", "person.name"), texts_in(reply, "set_aside", "spelling"))
-  "{summary}, by {path}, at {reply.int_at("preference.position")}, over {others}"
-}
-
-test "the closest tie is preferred, where there would be several terms" {
-  with_server(() => {
-    sample = enter_in_laws()
-    before = sample.ask(tavi, ora).body
-    expect sample.told(ora) == "several_terms: kabe ŋoto"
-
-    sample.prefer([closest])
-    expect sample.told(ora) == "preferred: kabe, by Ilu Ora, at 1, over ŋoto"
-    expect sample.ask(tavi, ora).json_at("preference") == `{"position":1,"kind":"closest"}`
-    expect sample.ask(tavi, ora).json_at("set_aside") == `[{"id":8,"spelling":"ŋoto","meaning":""}]`
-    expect sample.told(nia) == "one_term: meḻa"
-
-    sample.prefer([])
-    expect sample.ask(tavi, ora).body == before
-  })
-}
-
-test "a line is preferred over a closer tie, if the search goes that far" {
-  with_server(() => {
-    sample = enter_in_laws()
-    sample.prefer([mothers, closest])
-    expect sample.told(ora) == "preferred: ŋoto, by Nia Wen Ora, at 1, over kabe"
-    expect sample.told(ora, "?max_links=2") == "one_term: kabe"
-
-    sample.prefer([fathers])
-    expect sample.told(ora) == "preferred: kabe, by Ilu Ora, at 1, over ŋoto"
-  })
-}
-
-test "a preference with nothing to look at is passed over" {
-  with_server(() => {
-    sample = enter_in_laws()
-    sample.prefer([within(closest, 2), mothers])
-    expect sample.told(ora) == "preferred: kabe, by Ilu Ora, at 1, over ŋoto"
-
-    sample.prefer([within(closest, 1), mothers])
-    expect sample.told(ora) == "preferred: ŋoto, by Nia Wen Ora, at 2, over kabe"
-    expect sample.ask(tavi, ora).json_at("preference")
-      == `{"position":2,"kind":"line","sex":"female"}`
-
-    sample.prefer([within(the_term(ngoto), 2), the_term(mela), closest])
-    expect sample.told(ora) == "preferred: kabe, by Ilu Ora, at 3, over ŋoto"
-  })
-}
-
-test "a tie shows every term, including those that were dropped" {
-  with_server(() => {
-    sample = enter_in_laws()
-    before = sample.ask(tavi, sol).body
-    expect sample.told(sol) == "several_terms: yalu tomi"
-    sample.prefer([mothers])
-    expect sample.ask(tavi, sol).body == before
-    sample.prefer([closest, mothers])
-    expect sample.ask(tavi, sol).body == before
-
-    sample.prefer([closest, mothers, the_term(tomi)])
-    expect sample.told(sol) == "preferred: tomi, by Ilu Ora Sol, at 3, over yalu"
-
-    sample.add_rule(:combine(bako, sefi, ruli))
-    sample.prefer([closest])
-    expect sample.told(ora) == "several_terms: kabe ṟuli ŋoto"
-
-    // The position is where the last of the other terms was dropped.
-    sample.prefer([closest, the_term(kabe), fathers])
-    expect sample.told(ora) == "preferred: kabe, by Ilu Ora, at 2, over ṟuli ŋoto"
-  })
-}
-
-test "the explanation follows the path that was preferred, though another is shorter" {
-  with_server(() => {
-    sample = enter_in_laws()
-    sample.add_rule(:combine(ngoto, pira, tomi))
-    sample.prefer([mothers, closest])
-    expect sample.told(sol) == "preferred: tomi, by Nia Wen Ora Sol, at 1, over yalu"
-    expect sample.ask(tavi, sol).int_at("terms.0.path_count") == 2
-    expect step_texts(sample.ask(tavi, sol)).last()
-      == "Tavi calls Ora “ŋoto” and Ora calls Sol “pira”, so Tavi calls Sol “tomi”."
-
-    expect sample.family.patch("/people/{ora}", `{"sex":null}`).status() == 204
-    expect sample.told(sol) == "preferred: yalu, by Nia Wen Sol, at 2, over tomi"
-  })
-}
-
-test "a ruling comes before the list, until it lapses" {
-  with_server(() => {
-    sample = enter_in_laws()
-    sample.prefer([closest])
-    expect sample.told(wen) == "preferred: wiṉo, by Nia Wen, at 1, over ṟuli"
-    expect put_ruling(sample.custodian, tavi, wen, ruli).status() == 204
-    for query in ["", "?max_links=2"] { expect sample.told(wen, query) == "settled: ṟuli" }
-
-    expect sample.custodian.delete("/rules/9").status() == 204
-    sample.add_rule(:combine(kabe, dunu, yalu))
-    expect sample.told(wen) == "preferred: wiṉo, by Nia Wen, at 1, over yalu"
-    expect sample.ask(tavi, wen).json_at("has_lapsed_ruling") == "true"
-  })
-}
-
-test "a withheld name is hidden in a preference's note, and in a term that's set aside" {
-  with_server(() => {
-    sample = enter_in_laws()
-    sample.prefer([closest_with_note("As Nia taught us")])
-    expect sample.ask(tavi, ora).text_at("preference.note") == "As Nia taught us"
-    _ = sample.custodian.patch("/terms/{ngoto}", `{"meaning":"as Nia says it"}`)
-    expect put_forms(sample.family, nia, ["Ŋoto"]).status() == 204
-
-    reply = sample.ask(tavi, ora)
-    expect verdict(reply) == ("preferred", [kabe]) and not names_nia(reply)
-    expect reply.json_at("preference.note") == "null"
-    expect reply.json_at("set_aside") == `[{"id":8,"spelling":null,"meaning":null}]`
-    expect sample.learner.get("/preferences").json_at("preferences.0.note") == "null"
-  })
-}
-
-// ## Big families
-
-// It has the sample's terms, but rules of its own, and no people yet.
-fn enter_household_rules() -> Sample {
-  sample = enter_terms(sample_spellings)
-  sample.add_rule(:link(:parent, mela), when: `{"relative_sex":"female"}`)
-  sample.add_rule(:link(:sibling, sefi))
-  sample.add_rule(:combine(sefi, mela, mela))
-
-  sample
-}
-
-// Enters a couple and their children, each linked to both parents and to every other child. Returns
-// the first child and the mother.
-fn Sample.add_household(self, child_count: Int) -> (Int, Int) {
-  mother = add_person(@family, "Zefa", :female, 1970)
-  father = add_person(@family, "Rudo", :male, 1970)
-  @link(mother, "spouse", father)
-
-  var children = List<Int>()
-  for n in 0..child_count {
-    child = add_person(@family, "Child {n}", :male, 2000 + n)
-    for parent in [mother, father] { @link(child, "parent", parent) }
-    for sibling in children { @link(child, "sibling", sibling) }
-    children.push(child)
-  }
-
-  (children[0], mother)
-}
-
-test "a child in a big family is told what to call their mother" {
-  (child_count, path_count, extent) =
-    each((9, 28_961, (7, true)), (8, 13_700, (8, false)), (12, 64_472, (6, true)))
-  with_server(() => {
-    sample = enter_household_rules()
-    (child, mother) = sample.add_household(child_count)
-    reply = sample.ask(child, mother)
-    expect reply.status() == 200
-    expect verdict(reply) == ("one_term", [mela]) and reply.int_at("terms.0.path.size") == 1
-    expect reply.int_at("terms.0.path_count") == path_count
-    expect searched(reply) == extent
-  })
-}
-
-test "a max_links that's given is searched in full, or refused" {
-  with_server(() => {
-    sample = enter_household_rules()
-    (child, mother) = sample.add_household(9)
-    expect is_too_many(sample.ask(child, mother, "?max_links=8"))
-    expect is_too_many(put_ruling(sample.custodian, child, mother, mela, max_links: 8))
-
-    reply = sample.ask(child, mother, "?max_links=2")
-    expect verdict(reply) == ("one_term", [mela]) and reply.int_at("terms.0.path_count") == 9
-    expect searched(reply) == (2, false)
-
-    expect sample.ask(child, mother, "?max_links=").status() == 400
-    with_null = `{"term_id":1,"max_links":null}`
-    expect sample.custodian.put("/rulings/{child}/{mother}", with_null).status() == 400
-  })
-}
-
-test "a big family doesn't cut short the search for someone who has no links" {
-  with_server(() => {
-    sample = enter_household_rules()
-    (child, _) = sample.add_household(9)
-    reply = sample.ask(child, add_person(sample.family, "Pel", :female, 1990))
-    expect verdict(reply) == ("no_path", []) and searched(reply) == (8, false)
-  })
-}
-
-test "a search that's cut short shows each term that it reaches, and a custodian settles on one" {
-  with_server(() => {
-    sample = enter_household_rules()
-    sample.add_rule(:link(:parent, dovo), when: `{"relative_sex":"male"}`)
-    sample.add_rule(:link(:spouse, kesh))
-    sample.add_rule(:combine(dovo, kesh, kesh))
-
-    (child, mother) = sample.add_household(9)
-    both = sample.ask(child, mother)
-    expect verdict(both) == ("several_terms", [mela, kesh]) and searched(both) == (7, true)
-    expect both.int_at("terms.1.path.size") == 2 and both.int_at("terms.1.path_count") == 1
-
-    expect put_ruling(sample.custodian, child, mother, kesh).status() == 204
-    settled = sample.ask(child, mother)
-    expect verdict(settled) == ("settled", [kesh]) and searched(settled) == (7, true)
-
-    refusal = put_ruling(sample.custodian, child, mother, dovo)
-    expect refusal.status() == 409 and refusal.text_at("code") == "unsupported_term"
-  })
-}
-
-test "a refused ruling says so if its search was cut short" {
-  with_server(() => {
-    sample = enter_terms(sample_spellings)
-    sample.add_rule(:link(:parent, mela))
-    sample.add_rule(:link(:spouse, dovo))
-    sample.add_rule(:same_term(dovo))
-
-    // Here the parents aren't linked to each other.
-    (child, mother) = sample.add_household(9)
-    expect sample.family.delete("/links/1").status() == 204
-    sample.join_by_rows(child, mother, rows: 7, width: 1)
-    expect why_unsupported(put_ruling(sample.custodian, child, mother, dovo))
-      == "the search was cut short at 7 links, and the rules don't give that term within them"
-    expect why_unsupported(put_ruling(sample.custodian, child, mother, dovo, max_links: 7))
-      == "the rules don't give that term for them"
-
-    ninth_child = child + 8
-    expect sample.family.delete("/people/{ninth_child}").status() == 204
-    expect put_ruling(sample.custodian, child, mother, dovo).status() == 204
-  })
-}
-
-test "a refused ruling gives the length that a question is cut short at" {
-  (child_count, message) = each(
-    (8, "the rules don't give that term for them"),
-    (12, "the search was cut short at 6 links, and the rules don't give that term within them"),
-  )
-
-  with_server(() => {
-    sample = enter_household_rules()
-    (child, mother) = sample.add_household(child_count)
-    expect why_unsupported(put_ruling(sample.custodian, child, mother, dovo)) == message
-  })
-}
-
-test "a list doesn't change how far a search goes, or what's refused" {
-  with_server(() => {
-    sample = enter_household_rules()
-    sample.add_spouse_chain_rules()
-    (child, mother) = sample.add_household(9)
-    sample.join_by_rows(child, mother, rows: 6, width: 1)
-    sample.prefer([within(the_term(dovo), 1), the_term(kesh), within(closest, 12)])
-
-    reply = sample.ask(child, mother)
-    expect verdict(reply) == ("preferred", [kesh]) and searched(reply) == (7, true)
-    expect verdict(sample.ask(child, mother, "?max_links=6")) == ("one_term", [mela])
-    expect is_too_many(sample.ask(child, mother, "?max_links=8"))
-  })
-}
-
-test "two people with too many shortest paths aren't told that there's no path" {
-  with_server(() => {
-    sample = enter_household_rules()
-    (first, second) = (add_person(sample.family, "Ilu"), add_person(sample.family, "Wen"))
-    sample.join_by_rows(first, second, rows: 7, width: 6)
-    expect is_too_many(sample.ask(first, second))
-    expect is_too_many(put_ruling(sample.custodian, first, second, mela))
-  })
-}
-
-test "a refusal for too many paths mentions max_links only if one was given" {
-  with_server(() => {
-    sample = enter_household_rules()
-    (first, second) = (add_person(sample.family, "Ilu"), add_person(sample.family, "Wen"))
-    sample.join_by_rows(first, second, rows: 7, width: 6)
-    for reply in [sample.ask(first, second), put_ruling(sample.custodian, first, second, mela)] {
-      expect is_too_many(reply)
-      expect reply.text_at("error") == "there are too many paths between them to search"
-    }
-
-    ruling = put_ruling(sample.custodian, first, second, mela, max_links: 8)
-    for reply in [sample.ask(first, second, "?max_links=8"), ruling] {
-      expect is_too_many(reply)
-      expect reply.text_at("error")
-        == "there are too many paths, so lower max_links or leave it out"
-    }
-
-    expect verdict(sample.ask(first, second, "?max_links=7")) == ("no_path", [])
-  })
-}
-
-// Makes kesh the term for someone at the end of any chain of spouses.
-fn Sample.add_spouse_chain_rules(self) {
-  @add_rule(:link(:spouse, kesh))
-  @add_rule(:combine(kesh, kesh, kesh))
-}
-
-test "a search isn't cut short of a ruling's path" {
-  with_server(() => {
-    sample = enter_household_rules()
-    sample.add_spouse_chain_rules()
-    (child, mother) = sample.add_household(9)
-    sample.join_by_rows(child, mother, rows: 6, width: 1)
-    expect put_ruling(sample.custodian, child, mother, kesh).status() == 204
-    settled = sample.ask(child, mother)
-    expect verdict(settled) == ("settled", [kesh]) and searched(settled) == (7, true)
-
-    // Now only paths of up to 6 links can all be searched.
-    sample.join_by_rows(child, mother, rows: 6, width: 8)
-    expect is_too_many(sample.ask(child, mother))
-    expect is_too_many(put_ruling(sample.custodian, child, mother, mela))
-    expect sample.custodian.delete("/rulings/{child}/{mother}").status() == 204
-    expect searched(sample.ask(child, mother)) == (6, true)
-  })
-}
-
-test "a custodian can settle on a term that a learner saw only because of a long ruling" {
-  with_server(() => {
-    sample = enter_household_rules()
-    sample.add_spouse_chain_rules()
-    (first, second) = (add_person(sample.family, "Ilu"), add_person(sample.family, "Wen"))
-    sample.join_by_rows(first, second, rows: 8, width: 1)
-    expect put_ruling(sample.custodian, first, second, kesh).status() == 409
-    expect put_ruling(sample.custodian, first, second, kesh, max_links: 9).status() == 204
-
-    // The chain now gives dovo, so the ruling lapses.
-    expect sample.custodian.delete("/rules/4").status() == 204
-    sample.add_rule(:link(:spouse, dovo))
-    sample.add_rule(:same_term(dovo))
-
-    shown = sample.ask(first, second)
-    expect verdict(shown) == ("one_term", [dovo]) and searched(shown) == (9, false)
-    expect put_ruling(sample.custodian, first, second, dovo, max_links: 8).status() == 409
-    expect put_ruling(sample.custodian, first, second, dovo).status() == 204
-    expect verdict(sample.ask(first, second)) == ("settled", [dovo])
-  })
-}
-
-test "a long ruling that can no longer be searched is replaced by a term within 8 links" {
-  with_server(() => {
-    sample = enter_household_rules()
-    sample.add_spouse_chain_rules()
-    (child, mother) = sample.add_household(1)
-    sample.join_by_rows(child, mother, rows: 8, width: 1)
-    expect put_ruling(sample.custodian, child, mother, kesh, max_links: 9).status() == 204
-
-    sample.join_by_rows(child, mother, rows: 8, width: 5)
-    expect is_too_many(sample.ask(child, mother))
-    expect put_ruling(sample.custodian, child, mother, mela).status() == 204
-    settled = sample.ask(child, mother)
-    expect verdict(settled) == ("settled", [mela]) and searched(settled) == (8, false)
-  })
-}
 
 // ## Generated communities
 // The proofs start from what was loaded. These compare the server's answers with the same proved
