@@ -3,9 +3,10 @@ import json
 import server/scenarios { anonymous }
 import /src/main { with_server }
 import ./samples {
-  awkward_spellings, bemo, enter_sample, kesh, mela, nia, ora, pel, runi, sefi, tavi,
+  awkward_spellings, bemo, enter_sample, enter_smallest, kesh, mela, nia, ora, pel, runi, sefi,
+  tavi,
 }
-import ./helpers { new_id, post_term, put_forms, step_texts, verdict }
+import ./helpers { add_person, new_id, post_term, put_forms, step_texts, verdict }
 
 with main
 
@@ -160,5 +161,17 @@ test "no run of a step's words is shown once it's withheld, unless all are the s
 
       expect sample.custodian.delete("/withheld/{pel}").status() == 204
     }
+  })
+}
+
+test "a name and a term that spell a withheld name in its other order aren't put side by side" {
+  with_server(() => {
+    sample = enter_smallest()
+    id = add_person(sample.family, "Mela Nia")
+    expect sample.family.put("/withheld/{id}", "\{}").status() == 204
+    reply = sample.ask(tavi, nia)
+    expect verdict(reply) == ("one_term", [mela])
+      and reply.text_at("terms.0.term.spelling") == "meḻa"
+    expect step_texts(reply) == ["Nia is the parent of Tavi, so Tavi calls [person 2] “meḻa”."]
   })
 }

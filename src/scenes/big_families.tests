@@ -1,9 +1,11 @@
 // How far a question or a ruling is searched, where there are many paths or long ones.
 import /src/main { with_server }
-import ./samples { Sample, dovo, enter_terms, kesh, mela, sample_spellings, sefi }
+import ./samples {
+  Sample, dovo, enter_smallest, enter_terms, kesh, mela, nia, sample_spellings, sefi, tavi,
+}
 import ./helpers {
-  add_person, closest, is_too_many, put_ruling, searched, the_term, verdict, why_unsupported,
-  within,
+  add_person, closest, is_too_many, new_id, post_term, put_ruling, searched, the_term, verdict,
+  why_unsupported, within,
 }
 
 with main
@@ -238,5 +240,40 @@ test "a long ruling that can no longer be searched is replaced by a term within 
     expect put_ruling(sample.custodian, child, mother, mela).status() == 204
     settled = sample.ask(child, mother)
     expect verdict(settled) == ("settled", [mela]) and searched(settled) == (8, false)
+  })
+}
+
+test "a short question is answered, though there are too many paths to see if its ruling's has grown" {
+  with_server(() => {
+    sample = enter_smallest()
+    expect put_ruling(sample.custodian, tavi, nia, mela).status() == 204
+    expect sample.custodian.delete("/links/1").status() == 204
+    sample.join_by_rows(tavi, nia, rows: 7, width: 6)
+    expect is_too_many(sample.ask(tavi, nia))
+
+    reply = sample.ask(tavi, nia, "?max_links=2")
+    expect verdict(reply) == ("no_path", []) and searched(reply) == (2, false)
+    expect reply.json_at("has_lapsed_ruling") == "true"
+  })
+}
+
+test "a term isn't called unsupported while a long ruling's path is too far to search" {
+  with_server(() => {
+    sample = enter_smallest()
+    custodian = sample.custodian
+    (for_spouses, unused) =
+      (new_id(post_term(custodian, "kesh")), new_id(post_term(custodian, "dovo")))
+    sample.add_rule(:link(:spouse, for_spouses))
+    sample.add_rule(:same_term(for_spouses))
+    sample.join_by_rows(tavi, nia, rows: 8, width: 1)
+    expect put_ruling(custodian, tavi, nia, for_spouses, max_links: 9).status() == 204
+
+    sample.join_by_rows(tavi, nia, rows: 8, width: 5)
+    refusal = put_ruling(custodian, tavi, nia, unused)
+    expect is_too_many(refusal)
+    expect refusal.text_at("error") == "there are too many paths between them to search"
+    expect why_unsupported(put_ruling(custodian, tavi, nia, unused, max_links: 8))
+      == "the rules don't give that term for them"
+    expect custodian.get("/rulings").int_at("items.0.term_id") == for_spouses
   })
 }

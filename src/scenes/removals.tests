@@ -3,7 +3,7 @@ import tasks
 import server/scenarios { Reply }
 import server/test_db
 import /src/main { with_server }
-import ./samples { enter_two_terms_for_a_parent, mela, nia, tavi }
+import ./samples { dovo, enter_parent, mela, nia, tavi }
 import ./helpers {
   add_person, as_line, new_account, new_id, post_link, post_term, put_forms, put_ruling, send_line,
 }
@@ -24,7 +24,7 @@ fn why_kept(reply: Reply) -> Text? {
 test "a refused removal gives its reason, and leaves the links" {
   with_server(() => {
     custodian = new_account(:custodian)
-    enter_two_terms_for_a_parent(custodian)
+    enter_parent(custodian, [mela, dovo])
     expect put_ruling(custodian, tavi, nia, mela).status() == 204
     expect put_forms(custodian, 2, []).status() == 204
 
@@ -57,7 +57,7 @@ test "a removal is refused for its own reason, even if that comes about at the s
   ((hold, path, reason), is_at_once) = (each(holds), each(false, true))
   with_server(() => {
     custodian = new_account(:custodian)
-    enter_two_terms_for_a_parent(custodian)
+    enter_parent(custodian, [mela, dovo])
     _ = (new_id(post_term(custodian, "sefi")), add_person(custodian, "Ora"))
     _ = (new_id(post_link(custodian, 1, "parent", 3)), new_id(post_link(custodian, 3, "parent", 2)))
 
@@ -79,7 +79,7 @@ test "a removal is refused for its own reason, even if that comes about at the s
 test "a term that only a lapsed ruling uses is kept for that reason" {
   with_server(() => {
     custodian = new_account(:custodian)
-    enter_two_terms_for_a_parent(custodian)
+    enter_parent(custodian, [mela, dovo])
     expect put_ruling(custodian, tavi, nia, mela).status() == 204
     expect custodian.delete("/rules/1").status() == 204
     expect why_kept(custodian.delete("/terms/1")) == is_in_use

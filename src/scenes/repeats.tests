@@ -2,10 +2,10 @@
 import tasks
 import server/test_db
 import /src/main { with_server }
-import ./samples { dovo, enter_two_terms_for_a_parent, mela, nia, tavi }
+import ./samples { dovo, enter_parent, enter_smallest, mela, nia, tavi }
 import ./helpers {
   add_person, admin, as_line, new_account, new_id, post_link, post_term, put_forms, put_ruling,
-  send_line, with_key,
+  send_line, shown_names, with_key,
 }
 
 with main
@@ -48,7 +48,7 @@ test "no request that's repeated with its key undoes what someone did in between
   (request, between) = each(overtaken_requests)
   with_server(() => {
     (a, b) = (new_account(:custodian), new_account(:custodian))
-    enter_two_terms_for_a_parent(b)
+    enter_parent(b, [mela, dovo])
     _ = (new_id(post_term(b, "sefi")), add_person(b, "Ora"), put_forms(b, 2, ["Bibi"]))
     expect put_ruling(b, tavi, nia, dovo).status() == 204
 
@@ -70,7 +70,7 @@ test "no request that's repeated with its key undoes what someone did in between
 test "a ruling whose reply is lost is saved once, even by repeats at the same time" {
   with_server(() => {
     (a, b) = (with_key(new_account(:custodian), "k"), new_account(:custodian))
-    enter_two_terms_for_a_parent(b)
+    enter_parent(b, [mela, dovo])
     _ = simulate(only: [:lost_reply], () => put_ruling(a, tavi, nia, mela))
     expect put_ruling(a, tavi, nia, mela).status() == 204
     expect b.get("/rulings").int_at("items.0.term_id") == 1
@@ -87,7 +87,7 @@ test "a ruling whose reply is lost is saved once, even by repeats at the same ti
 test "a ruling that was refused is tried again when it's repeated" {
   with_server(() => {
     (a, b) = (with_key(new_account(:custodian), "k"), new_account(:custodian))
-    enter_two_terms_for_a_parent(b)
+    enter_parent(b, [mela, dovo])
     expect b.delete("/links/1").status() == 204
     expect put_ruling(a, tavi, nia, mela).text_at("code") == "unsupported_term"
     _ = new_id(post_link(b, 1, "parent", 2))
@@ -108,7 +108,7 @@ test "a retry doesn't enter a person twice, even if a reply is lost" {
 test "a ruling that's repeated with its key doesn't erase a newer one, or come back" {
   with_server(() => {
     (a, b) = (with_key(new_account(:custodian), "k-1"), new_account(:custodian))
-    enter_two_terms_for_a_parent(b)
+    enter_parent(b, [mela, dovo])
     expect put_ruling(a, tavi, nia, mela).status() == 204
     expect put_ruling(b, tavi, nia, dovo, "agreed by the elders").status() == 204
     expect put_ruling(a, tavi, nia, mela).status() == 204
@@ -125,5 +125,17 @@ test "a ruling that's repeated with its key doesn't erase a newer one, or come b
     // A repeat isn't checked against the rules again.
     expect b.delete("/rules/1").status() == 204
     expect put_ruling(a, tavi, nia, mela).status() == 204
+  })
+}
+
+test "two accounts that use the same key each get their own reply again" {
+  with_server(() => {
+    learner = enter_smallest().learner
+    (a, b) = (with_key(new_account(:family), "k-1"), with_key(new_account(:family), "k-1"))
+    for _ in 0..2 {
+      expect add_person(a, "Ora") == 3 and add_person(b, "Wen") == 4
+    }
+
+    expect shown_names(learner) == ["Tavi", "Nia", "Ora", "Wen"]
   })
 }

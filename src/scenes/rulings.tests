@@ -2,8 +2,10 @@
 import tasks
 import server/scenarios { kill, start }
 import /src/main { with_server }
-import ./samples { bemo, dovo, enter_sample, kesh, mela, ora, pel, tavi }
-import ./helpers { admin, new_account, new_id, post_link, put_ruling, searched, verdict }
+import ./samples { bemo, dovo, enter_sample, enter_smallest, kesh, mela, nia, ora, pel, tavi }
+import ./helpers {
+  admin, new_account, new_id, post_link, put_ruling, searched, verdict, why_unsupported,
+}
 
 with main
 
@@ -95,5 +97,21 @@ test "two custodians who settle at once leave one ruling, which outlasts a resta
     listed = sample.learner.get("/rulings")
     expect listed.int_at("items.size") == 1
     expect verdict(sample.ask(tavi, ora)) == ("settled", [listed.int_at("items.0.term_id")])
+  })
+}
+
+test "a ruling is refused, and isn't saved, unless the rules give its term for two people" {
+  with_server(() => {
+    custodian = enter_smallest().custodian
+    for refusal in [put_ruling(custodian, tavi, nia, 99), put_ruling(custodian, nia, tavi, mela)] {
+      expect why_unsupported(refusal) == "the rules don't give that term for them"
+    }
+
+    expect put_ruling(custodian, tavi, 99, mela).status() == 404
+    alone = put_ruling(custodian, tavi, tavi, mela)
+    expect alone.status() == 400 and alone.text_at("error") == "that needs two different people"
+
+    expect custodian.delete("/rulings/{tavi}/{nia}").status() == 404
+    expect custodian.get("/rulings").int_at("items.size") == 0
   })
 }

@@ -88,14 +88,22 @@ pub fn Sample.add_marriage(self) -> Int {
 
 // ## The smallest community
 
-// Nia is Tavi's parent, and the rules give both mela and dovo for that.
-pub fn enter_two_terms_for_a_parent(custodian: TestClient) {
-  for spelling in sample_spellings[..2] {
-    _ = add_rule(custodian, :link(:parent, new_id(post_term(custodian, spelling))))
+// Nia is Tavi's parent, and the rules give each of these for that. They're the sample's first
+// terms.
+pub fn enter_parent(custodian: TestClient, terms: [Int]) {
+  for term in terms {
+    expect new_id(post_term(custodian, sample_spellings[term - 1])) == term
+    _ = add_rule(custodian, :link(:parent, term))
   }
 
   expect add_people(custodian, ["Tavi", "Nia"]) == [tavi, nia]
   _ = new_id(post_link(custodian, tavi, "parent", nia))
+}
+
+pub fn enter_smallest() -> Sample {
+  sample = enter_terms([])
+  enter_parent(sample.custodian, [mela])
+  sample
 }
 
 // ## Spellings and styles

@@ -2,7 +2,7 @@
 import server/scenarios { kill, start }
 import server/test_db
 import /src/main { with_server }
-import ./samples { Style }
+import ./samples { Sample, Style, enter_smallest }
 import ./helpers {
   add_people, add_person, found, is_over_quota, new_account, new_id, numbered_forms, post_term,
   put_forms, shown_names, take_back, withhold_as_early_builds_did,
@@ -105,5 +105,18 @@ test "a name's other orders count toward no quota, even if they're listed" {
 
     // The service's 20,000 are these rows.
     expect test_db.rows("select count(*) from withheld_name") == [["501"]]
+  })
+}
+
+test "two names that are each other's turned order stay hidden until both are released" {
+  with_server(() => {
+    Sample { custodian, family, learner } = enter_smallest()
+    ids = add_people(family, ["Lira Moss", "Moss Lira"])
+    for id in ids { expect family.put("/withheld/{id}", "\{}").status() == 204 }
+
+    expect custodian.delete("/withheld/{ids[0]}").status() == 204
+    expect shown_names(learner) == ["Tavi", "Nia"]
+    expect custodian.delete("/withheld/{ids[1]}").status() == 204
+    expect shown_names(learner) == ["Tavi", "Nia", "Lira Moss", "Moss Lira"]
   })
 }

@@ -1,7 +1,8 @@
 // Withholding and releasing a name.
 import tasks
 import /src/main { with_server }
-import ./helpers { add_people, add_person, admin, new_account, post_term, shown_names }
+import ./samples { Sample, enter_smallest, tavi }
+import ./helpers { add_people, add_person, admin, new_account, post_term, put_forms, shown_names }
 
 with main
 
@@ -116,5 +117,20 @@ test "a term's spelling or meaning is left out whole if it has a withheld name i
     listed = custodian.get("/terms")
     expect listed.json_at("items.0") == `{"id":1,"spelling":null,"meaning":"uncle"}`
     expect listed.json_at("items.1") == `{"id":2,"spelling":"mela","meaning":null}`
+  })
+}
+
+test "a family pages through who is withheld, and each comes once, however many rows they have" {
+  with_server(() => {
+    Sample { family, learner, .. } = enter_smallest()
+    expect put_forms(family, add_person(family, "Ｏｒａ Venn"), ["Ｂｉｂｉ", "Zuzu"]).status()
+      == 204
+    expect family.put("/withheld/{tavi}", "\{}").status() == 204
+
+    first = family.get("/withheld?limit=1")
+    expect first.json_at("items") == `[{"person_id":1}]`
+    expect family.get("/withheld?limit=1&after={first.text_at("next")}").body
+      == `{"items":[{"person_id":3}]}`
+    expect learner.get("/withheld").status() == 403
   })
 }
