@@ -10,7 +10,10 @@ limits src/main.stet
   nobody may use db.unchecked
 
   // A Screen that's made anywhere else might not have the withheld names, and would show them.
-  only src/withholding may use src/screen.Screen.new
+  only src/withheld_names may use src/screen.Screen.new
+
+  // This needs no caller, so a route could release a name with it.
+  only src/withheld_names may use src/access.withheld_names_to_upgrade
 
   // A `write` route ignores Idempotency-Key, so a retry could undo a later change.
   nobody may use verbs.Verbs.write

@@ -9,8 +9,6 @@ import server/auth
 import server/http { SignedIn, Staff }
 import server/tables
 import server/verbs { NoDatabase }
-import ./forms
-import ./screen
 
 // ## Callers
 
@@ -144,57 +142,17 @@ pub fn links_for(contributor: Contributor) -> Writable<Links, sql.Everyone> {
 pub type WithheldNames {}
 WithheldNames is tables.Shared { name = "withheld_name" }
 
-// The form that a row was saved for.
-pub const listed_form: Sql = "coalesce(listed_as, withheld_name.name)"
-
 pub fn withheld_names() -> Rows<WithheldNames> { WithheldNames.rows().read_only() }
 
-// Any family may withhold anyone's name, since it can't wait for whoever entered it. This returns a
-// statement and not the rows, so that a family can't release one.
-pub fn withhold_own_name(_: Contributor, person_id: Int, name: Text) -> sql.Statement {
-  withhold(person_id, [name], forms.turned_keys(name), listed_by: none)
-}
-
-// The same for other forms of the name, which count against the caller's quota.
-pub fn withhold_forms(contributor: Contributor, person_id: Int, names: [Text]) -> sql.Statement {
-  withhold(person_id, names, more_letters: [], listed_by: contributor.account_id)
-}
-
-fn withhold(
-  person_id: Int,
-  names: [Text],
-  more_letters: [List<u8>],
-  listed_by: Int?,
-) -> sql.Statement {
-  var listed_as = List<Text>(), styles = List<Text>()
-  for name in names {
-    styles.append(screen.forms_of(name))
-    listed_as.grow_to(styles.size, name)
-  }
-
-  letters = styles.map(form => screen.letters_of(form))
-  """
-    insert into {WithheldNames.rows()} (person_id, listed_by, more_letters, listed_as, name, letters)
-    select {person_id}, {listed_by}::bigint, {more_letters}::bytea[],
-      unnest({listed_as}::text[]), unnest({styles}::text[]), unnest({letters}::bytea[])
-    on conflict do nothing
-    """
-}
-
-// This needs no caller, since it can only hide more.
-pub fn complete_withheld_name(
-  person_id: Int,
-  name: Str,
-  form: Str,
-  more_letters: [List<u8>],
-) -> sql.Statement {
-  """
-    update {WithheldNames.rows()} set more_letters = {more_letters}::bytea[]
-    where person_id = {person_id} and name = {name} and {listed_form} = {form}
-      and more_letters is null
-    """
+// Any family may withhold anyone's name, since it can't wait for whoever entered it. This reaches
+// no row that's already there, so a family can only add one, and can't release one.
+pub fn new_withheld_names_for(_: Contributor) -> Writable<WithheldNames, sql.Everyone> {
+  WithheldNames.rows().restrict_to("false", after_write: "true")
 }
 
 pub fn withheld_names_for(_: Custodian) -> Writable<WithheldNames, sql.Everyone> {
   WithheldNames.rows()
 }
+
+// An upgrade has no caller, so package.stet keeps this to the module that does it.
+pub fn withheld_names_to_upgrade() -> Writable<WithheldNames, sql.Everyone> { WithheldNames.rows() }

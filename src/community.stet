@@ -12,7 +12,7 @@ import ./rules
 import ./screen { Screen }
 import ./survey { Finding, Survey }
 import ./terms { TermRow }
-import ./withholding
+import ./withheld_names
 
 pub type MaxLinks = Int where 1 <= it <= 12
 
@@ -68,7 +68,7 @@ pub fn Community.load(edit tx: Tx) -> Community {
     terms: tx.all<TermRow>("select * from {access.terms()}"),
     rulebook: rules.load_rulebook(edit tx),
     preferences: preferences.load(edit tx),
-    screen: withholding.load_screen(edit tx),
+    screen: withheld_names.load_screen(edit tx),
   }
 }
 

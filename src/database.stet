@@ -43,6 +43,7 @@ pub Migrations is db.Schema {
         create index on person (entered_by)
         """,
     ),
+    // withheld_names.stet says what a row holds, after all of the steps below.
     db.step(
       "create_withheld_name",
       """
@@ -117,7 +118,7 @@ pub Migrations is db.Schema {
         where position(convert_to('ı', 'UTF8') in letters) > 0
         """,
     ),
-    // `screen.forms_of` now saves a styled name in ordinary letters too. An older build would show
+    // A styled name is now saved in ordinary letters too. An older build would show
     // names that this one hides, so it mustn't start.
     db.step(
       "withhold_unstyled_names",
@@ -166,7 +167,7 @@ pub Migrations is db.Schema {
         """,
     ),
     // What a row hides besides its `letters`. SQL can't work that out, so it's null in the rows
-    // that older builds saved, until `withholding.complete_old_rows` has run. Those builds would
+    // that older builds saved, until `withheld_names.upgrade_old_rows` has run. Those builds would
     // show "Moss, Lira" while Lira Moss is withheld, so they mustn't start.
     db.step(
       "add_withheld_name_more_letters",

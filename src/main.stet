@@ -18,6 +18,7 @@ import ./preferences
 import ./rules
 import ./rulings
 import ./terms
+import ./withheld_names
 import ./withholding
 
 fn add_routes(edit router: http.Router<Text>) {
@@ -53,7 +54,7 @@ fn main() {
   // handler has checked is still true when it commits.
   var opened = db.open_from_settings(db.all_serializable())
   opened.migrate<database.Migrations>()
-  with Db = opened { withholding.complete_old_rows() }
+  with Db = opened { withheld_names.upgrade_old_rows() }
 
   // Up to four cores serve requests. They share what's created above, and the database's
   // connections.

@@ -12,7 +12,7 @@ import ./lookup { Lookup, matches }
 import ./screen { Screen, Written }
 import ./quota
 import ./wire { Added, Paging, Phrase }
-import ./withholding
+import ./withheld_names
 
 pub fn add_routes(edit router: http.Router<Text>) {
   // A lookup among very long names goes on at a lower priority, as a long search for paths does.
@@ -50,12 +50,12 @@ fn list_people(
   paging: Paging,
 ) -> Page<PersonView> {
   typed = filter.name else return db.snapshot(tx => page_of_everyone(edit tx, paging))
-  (everyone, screen) = db.snapshot(tx => (load(edit tx), withholding.load_screen(edit tx)))
+  (everyone, screen) = db.snapshot(tx => (load(edit tx), withheld_names.load_screen(edit tx)))
   page_among(request.compute(() => look_up(everyone, screen, typed)), paging)
 }
 
 fn page_of_everyone(edit tx: Tx, paging: Paging) -> Page<PersonView> {
-  screen = withholding.load_screen(edit tx)
+  screen = withheld_names.load_screen(edit tx)
   page = tx.page<PersonRow>(access.people(), "id", paging.page())
   Page { items: page.items.map(person => person.view(screen)), next: page.next }
 }
@@ -104,7 +104,7 @@ fn page_among(found: [PersonView], paging: Paging) -> Page<PersonView> {
 }
 
 fn show_person(_: SignedIn<Text>, edit tx: Tx, id: Int) -> PersonView {
-  error.found(tx.find<PersonRow>(access.people(), id)).view(withholding.load_screen(edit tx))
+  error.found(tx.find<PersonRow>(access.people(), id)).view(withheld_names.load_screen(edit tx))
 }
 
 type Year = Int where 1 <= it <= 9999
@@ -131,7 +131,7 @@ fn change_person(contributor: Contributor, edit tx: Tx, id: Int, patch: http.Pat
 // custodian may end either.
 fn remove_person(contributor: Contributor, edit tx: Tx, id: Int) {
   // The database names only one of the keys that refuse it, and this reason comes first.
-  is_withheld = withholding.is_withheld(edit tx, id)
+  is_withheld = withheld_names.is_withheld(edit tx, id)
   removed = tx.execute_and_count(
     "delete from {access.people_for(contributor)} where id = {id}"
   ) catch error.Error { cause: :foreign_key(key), .. } {

@@ -13,7 +13,7 @@ import ./priority { Aim, Preference }
 import ./screen { Screen, Written }
 import ./terms
 import ./wire { Remark }
-import ./withholding
+import ./withheld_names
 
 pub fn add_routes(edit router: http.Router<Text>) {
   router.query("GET /preferences", show_list)
@@ -93,7 +93,7 @@ pub fn load(edit tx: Tx) -> List<Listed> {
 data ListView is Json { preferences: List<PreferenceView> }
 
 fn show_list(_: SignedIn<Text>, edit tx: Tx) -> ListView {
-  screen = withholding.load_screen(edit tx)
+  screen = withheld_names.load_screen(edit tx)
   ListView { preferences: load(edit tx).map(listed => listed.view(screen)) }
 }
 

@@ -3,6 +3,7 @@ import error
 import server/db { Tx }
 import server/row
 import ./access { Contributor }
+import ./withheld_names
 
 pub table Quota  | most: Int {
   people         | 20_000
@@ -30,14 +31,9 @@ pub fn enforce(edit tx: Tx, quota: Quota) {
 // This keeps one account from using up `withheld_names` for everyone.
 const most_forms_per_account = 500
 
-// Call this after listing forms. A styled form has two rows, but counts once.
+// Call this after listing forms.
 pub fn enforce_forms(edit tx: Tx, contributor: Contributor) {
-  count = tx.one<Int>("""
-    select count(distinct (person_id, listed_as)) from {access.withheld_names()}
-    where listed_by = {contributor.account_id}
-    """)
-
-  if row.required(count) > most_forms_per_account {
+  if withheld_names.count_forms(edit tx, contributor.account_id) > most_forms_per_account {
     fail error.conflict(
       "an account may have {most_forms_per_account} forms listed at a time, so nothing was withheld, but the person's own name can still be withheld without also",
       code: "over_quota",

@@ -13,7 +13,7 @@ import ./kinship { TermId }
 import ./screen { Screen, Written }
 import ./survey { Finding }
 import ./wire { Paging, Remark }
-import ./withholding
+import ./withheld_names
 
 pub fn add_routes(edit router: http.Router<Text>) {
   router.query("GET /rulings", list_rulings)
@@ -51,7 +51,7 @@ pub fn find(edit tx: Tx, speaker_id: Int, relative_id: Int) -> Ruling? {
 }
 
 fn list_rulings(_: SignedIn<Text>, edit tx: Tx, paging: Paging) -> Page<RulingView> {
-  screen = withholding.load_screen(edit tx)
+  screen = withheld_names.load_screen(edit tx)
   page = tx.page<Ruling>(access.rulings(), "speaker_id, relative_id", paging.page())
   Page { items: page.items.map(ruling => ruling.view(screen)), next: page.next }
 }

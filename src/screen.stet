@@ -100,19 +100,6 @@ fn ordinary_form(c: Char) -> Text {
   if ordinary.words().count() > 1 { typed } else { ordinary }
 }
 
-// The forms to save when a name is withheld.
-pub fn forms_of(name: Str) -> List<Text> {
-  plain = unstyled(name)
-  if letters_of(plain) == letters_of(name) { [name] } else { [name, plain] }
-}
-
-// What tells one form of a name from another: its letters, in their ordinary style if they have
-// one.
-pub fn key_of(name: Str) -> List<u8> {
-  ordinary = letters_of(unstyled(name))
-  if ordinary.is_empty() { letters_of(name) } else { ordinary }
-}
-
 // ## Screening
 
 // A text's letters and digits in one case and with no accents, and where its words start and end.

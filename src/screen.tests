@@ -1,6 +1,6 @@
-fn show(withheld: List<Text>, text: Str) -> Text? {
-  Screen(withheld.flat_map(name => forms_of(name)).map(form => letters_of(form))).show(text)
-}
+import ./withheld_names { screen_for }
+
+fn show(withheld: List<Text>, text: Str) -> Text? { screen_for(withheld).show(text) }
 
 test "a withheld name is caught however it's typed" {
   for text in [
@@ -134,25 +134,6 @@ test "no space, symbol, punctuation or digit beside a name lets it through" {
 
   expect missed == ""
 }
-
-test "a form has one key, in any case, encoding of its accents, or style" {
-  set_time_limit(120s)
-  var missed = ""
-  for code in 0..0x2_0000 {
-    c = Char.of(u32(code)) else continue
-    is_cased = unicode.is_upper(c) or unicode.is_lower(c)
-    if not is_cased and not unicode.is_letter(c) and not unicode.is_digit(c) { continue }
-
-    name = "N{c}a"
-    forms = [unicode.upper(name), unicode.lower(name), unicode.nfd(name), unicode.nfkc(name)]
-    if forms.any(form => form != name and key_of(form) != key_of(name)) { missed.push_char(c) }
-  }
-
-  expect missed == "\u{fdfa}\u{fdfb}"
-}
-
-// These count as letters, but their ordinary forms are accents.
-expect key_of("\u{fe70}") != key_of("\u{fe72}")
 
 // Saved names are matched by the letters that were saved with them. If this has to change, so do
 // those, by a migration, or the names are shown again.

@@ -11,7 +11,7 @@ import ./access { Custodian }
 import ./screen { Screen, Written }
 import ./quota
 import ./wire { Added, Paging, Phrase, Remark }
-import ./withholding
+import ./withheld_names
 
 pub fn add_routes(edit router: http.Router<Text>) {
   router.query("GET /terms", list_terms)
@@ -45,7 +45,7 @@ pub fn check_exists(edit tx: Tx, id: Int) {
 }
 
 fn list_terms(_: SignedIn<Text>, edit tx: Tx, paging: Paging) -> Page<TermView> {
-  screen = withholding.load_screen(edit tx)
+  screen = withheld_names.load_screen(edit tx)
   page = tx.page<TermRow>(access.terms(), "id", paging.page())
   Page { items: page.items.map(term => term.view(screen)), next: page.next }
 }

@@ -1,74 +1,21 @@
-// The routes that withhold and release a name.
+// The routes that withhold and release a name. withheld_names.stet says what's saved for one.
 import error
 import json { Json }
 import sql { Row }
 import server/db { Page, Tx }
 import server/http
 import server/verbs { Verbs }
-import ./access { Contributor, Custodian, listed_form }
+import ./access { Contributor, Custodian }
 import ./forms
-import ./screen { Screen }
 import ./quota
 import ./wire { Paging, Phrase }
+import ./withheld_names
 
 pub fn add_routes(edit router: http.Router<Text>) {
   router.query("GET /withheld", list_withheld)
   router.change("PUT /withheld/:person_id", withhold)
   router.change("DELETE /withheld/:person_id", release)
   router.change("POST /withheld/:person_id/release", take_back)
-}
-
-// Call this in the same transaction that reads the texts to be shown.
-pub fn load_screen(edit tx: Tx) -> Screen {
-  saved = tx.all<List<u8>>(
-    "select unnest(array_prepend(letters, more_letters)) from {access.withheld_names()}"
-  )
-
-  // An older build may still be saving names after this one has started.
-  Screen(saved + load_old_rows(edit tx, limit: none).flat_map(row => row.more_letters()))
-}
-
-// A row that an older build saved, without its `more_letters`.
-data OldRow is Row { person_id: Int, name: Text, form: Text, letters: List<u8>, is_own_name: Bool }
-
-fn load_old_rows(edit tx: Tx, limit: Int?) -> List<OldRow> {
-  tx.all<OldRow>("""
-    select person_id, withheld_name.name, {listed_form} as form, letters,
-      withheld_name.name = person.name as is_own_name
-    from {access.withheld_names()} join {access.people()} on person.id = person_id
-    where more_letters is null limit {limit}
-    """)
-}
-
-// The form's key may be in none of its rows, since a migration worked those out in SQL.
-fn OldRow.more_letters(self) -> List<List<u8>> {
-  var more = if @is_own_name { forms.turned_keys(@name) } else { [] }
-  key = screen.key_of(@form)
-  if key != @letters { more.push(key) }
-  more
-}
-
-// Call this at startup, or every request will work these letters out again.
-pub fn complete_old_rows() {
-  loop {
-    count = db.transaction(tx => {
-      rows = load_old_rows(edit tx, limit: 500)
-      for row in rows {
-        tx.execute(
-          access.complete_withheld_name(row.person_id, row.name, row.form, row.more_letters())
-        )
-      }
-
-      rows.size
-    })
-
-    if count == 0 { return }
-  }
-}
-
-pub fn is_withheld(edit tx: Tx, person_id: Int) -> Bool {
-  tx.one<Int>("select 1 from {access.withheld_names()} where person_id = {person_id} limit 1")
-    is not none
 }
 
 data Marked is Json, Row { person_id: Int }
@@ -78,10 +25,10 @@ fn list_withheld(_: Contributor, edit tx: Tx, paging: Paging) -> Page<Marked> {
   tx.page<Marked>(marked, "person_id", paging.page())
 }
 
-// Other forms of the name, such as a first name by itself, a nickname or another spelling.
-data OtherNames is Json { also: List<Phrase> = [] }
+// A form may be a first name by itself, a nickname or another spelling.
+data FormList is Json { also: List<Phrase> = [] }
 
-fn OtherNames.texts(self) -> List<Text> { @also.map(form => Text(form)) }
+fn FormList.texts(self) -> List<Text> { @also.map(form => Text(form)) }
 
 // The routes below compare names as plain text, and their replies have no body to show one in.
 fn own_name(edit tx: Tx, person_id: Int) -> Text {
@@ -94,25 +41,19 @@ fn withhold(
   edit tx: Tx,
   request: http.Request,
   person_id: Int,
-  others: OtherNames,
+  listed: FormList,
 ) {
   refuse_also_in_query(request)
   name = own_name(edit tx, person_id)
-  tx.execute(access.withhold_own_name(contributor, person_id, name))
+  withheld_names.add_own_name(contributor, edit tx, person_id, name)
 
   // A person's own name can always be withheld.
-  if others.also.is_empty() { return }
+  if listed.also.is_empty() { return }
 
-  // A form that's saved has a row with its key, or an old row, so the others needn't be loaded.
-  keys = others.also.map(form => screen.key_of(form))
-  saved = tx.all<Text>("""
-    select {listed_form} from {access.withheld_names()}
-    where person_id = {person_id} and (letters = any({keys}::bytea[])
-      or more_letters && {keys}::bytea[] or more_letters is null)
-    """)
-
-  new = forms.unsaved(saved + forms.turned(name), others.texts())
-  tx.execute(access.withhold_forms(contributor, person_id, new))
+  wanted = listed.texts()
+  saved = withheld_names.load_similar(edit tx, person_id, wanted)
+  new = forms.unsaved(saved + withheld_names.turned_orders(name), wanted)
+  withheld_names.add_forms(contributor, edit tx, person_id, new)
   quota.enforce_forms(edit tx, contributor)
   quota.enforce(edit tx, :withheld_names)
 }
@@ -130,7 +71,7 @@ fn release(
     )
   }
 
-  tx.must_change("delete from {access.withheld_names_for(custodian)} where person_id = {person_id}")
+  withheld_names.remove_all(custodian, edit tx, person_id)
 }
 
 fn take_back(
@@ -138,15 +79,14 @@ fn take_back(
   edit tx: Tx,
   request: http.Request,
   person_id: Int,
-  unwanted: OtherNames,
+  unwanted: FormList,
 ) {
   refuse_also_in_query(request)
-  rows = access.withheld_names_for(custodian)
-  saved = tx.all<Text>("select distinct {listed_form} from {rows} where person_id = {person_id}")
+  saved = withheld_names.load_all(edit tx, person_id)
   if saved.is_empty() { fail error.not_found() }
 
   taken = forms.taken_back(own_name(edit tx, person_id), saved, unwanted.texts())
-  tx.execute("delete from {rows} where person_id = {person_id} and {listed_form} = any({taken})")
+  withheld_names.remove_forms(custodian, edit tx, person_id, taken)
 }
 
 // ## An `also` in the wrong place
