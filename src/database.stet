@@ -109,7 +109,7 @@ pub Migrations is db.Schema {
         create index on ruling (relative_id)
         """,
     ),
-    // `screen.letters_of` now gives i for ı.
+    // `words.letters_of` now gives i for ı.
     db.step(
       "fold_dotless_i",
       """

@@ -3,12 +3,13 @@
 part screen_proof
 
 import sql { Row }
-import unicode
+import ./styles { unstyled }
+import ./words { Words, has_word, is_break, is_edge, letters_of, plain_chars, spelled }
 
 // ## When a text mentions a name
-// This is the definition that a Screen is proved to follow. It shares nothing with the code below
-// but the unicode library, so that one slip can't change both. It's applied to a text and to its
-// `unstyled` form, which is only tested.
+// This is the definition that a Screen is proved to follow, with the one in words.stet. It shares
+// nothing with the code below, so that one slip can't change both. It's applied to a text and to
+// that text in ordinary letters.
 
 // Whether the text has a run of whole words with exactly these letters.
 spec fn mentions(chars: [Char], letters: [u8]) -> Bool {
@@ -19,164 +20,7 @@ spec fn mentions(chars: [Char], letters: [u8]) -> Bool {
   }
 }
 
-// Whether the text has these letters in a row, from the start of one of its words.
-pub spec fn has_part(text: Str, letters: [u8]) -> Bool { follows_edge(plain_chars(text), letters) }
-
-spec fn follows_edge(chars: [Char], letters: [u8]) -> Bool {
-  any from in 0..=chars.size {
-    is_edge(chars, from) and spelled(chars[from..]).starts_with(letters)
-  }
-}
-
-// A text's characters in one case, with each accent apart from its letter.
-fn plain_chars(text: Str) -> List<Char> { unicode.nfd(unicode.fold_full(text)).char_list() }
-
-spec fn spelled(chars: [Char]) -> [u8] {
-  chars.flat_map(c => if part_of(c) is :gap | :ignored {
-    []
-  } else if c == 'ı' {
-    ['i']
-  } else {
-    "{c}".bytes
-  })
-}
-
-spec fn is_edge(chars: [Char], at: Int) -> Bool {
-  at == 0
-    or at == chars.size
-    or (0 < at < chars.size and parts_words(last_part(chars[..at]), part_of(chars[at])))
-}
-
-// A word ends at a gap, and wherever a letter meets a digit.
-spec fn parts_words(before: Part, next: Part) -> Bool {
-  next is :gap or (before is :letter and next is :digit) or (before is :digit and next is :letter)
-}
-
-// What the characters end with, apart from any that are ignored.
-spec fn last_part(chars: [Char]) -> Part {
-  last = chars.last() else return :gap
-  if part_of(last) is :ignored { last_part(chars[..chars.size - 1]) } else { part_of(last) }
-}
-
-spec type Part = letter | digit | gap | ignored
-
-spec fn part_of(c: Char) -> Part {
-  if unicode.is_default_ignorable(c) { return :ignored }
-  match unicode.category(c) {
-    :nonspacing_mark => :ignored
-    _ if unicode.is_digit(c) => :digit
-    :modifier_letter => :gap
-    else => if unicode.is_letter(c) { :letter } else { :gap }
-  }
-}
-
-// ## Styled letters
-
-// Gives full-width, bold or circled letters their ordinary forms, and makes each blank a space.
-// Symbols are left alone, since "Nia™" mustn't become the one word "NiaTM".
-pub fn unstyled(text: Str) -> Text {
-  var plain = ""
-  for c in text.chars {
-    if is_odd_blank(c) { plain.push(' ') } else { plain.add(ordinary_form(c)) }
-  }
-
-  plain
-}
-
-// The zero-width space, and the Hangul fillers, which Unicode counts as letters.
-pub fn is_odd_blank(c: Char) -> Bool {
-  c is '\u{200b}' | '\u{115f}' | '\u{1160}' | '\u{3164}' | '\u{ffa0}'
-}
-
-fn ordinary_form(c: Char) -> Text {
-  typed = "{c}"
-
-  // A circled letter is a symbol with a case.
-  is_cased = unicode.is_upper(c) or unicode.is_lower(c)
-  if not is_cased and not unicode.is_letter(c) and not unicode.is_digit(c) { return typed }
-
-  // A ligature may be a whole phrase, and the time to screen a text grows fast with its words.
-  ordinary = unicode.nfkc(typed)
-  if ordinary.words().count() > 1 { typed } else { ordinary }
-}
-
 // ## Screening
-
-// A text's letters and digits in one case and with no accents, and where its words start and end.
-type Words { letters: List<u8>, breaks: List<Size> }
-
-fn Words.of(text: Str) -> Words {
-  claim result.breaks.has(0) and result.breaks.has(result.letters.size)
-  claim result.are_of(plain_chars(text))
-
-  chars = unicode.nfd(unicode.fold_full(text)).char_list()
-  var letters = List<u8>(), breaks: List<Size> = [0], was_digit = false
-  for at, c in chars {
-    invariant letters == spelled(chars[..at])
-    invariant every offset: Size {
-      breaks.has(offset) == (offset == 0 or is_break(chars, at, offset))
-    }
-
-    invariant was_digit == (last_part(chars[..at]) is :digit)
-    invariant if last_part(chars[..at]) is :gap { breaks.has(letters.size) }
-
-    proof breaks_grow(chars, at)
-    if unicode.is_default_ignorable(c) or unicode.category(c) is :nonspacing_mark { continue }
-    (is_gap, is_digit) = (not is_part_of_word(c), unicode.is_digit(c))
-    if (is_gap or is_digit != was_digit) and breaks.last() != letters.size {
-      breaks.push(letters.size)
-    }
-
-    was_digit = is_digit
-    if is_gap { continue }
-
-    // Folding leaves the dotless ı alone, though its capital is I.
-    if c == 'ı' { letters.push('i') } else { letters.extend("{c}") }
-  }
-
-  breaks.push(letters.size)
-  Words { letters, breaks }
-}
-
-spec fn Words.are_of(self, chars: [Char]) -> Bool {
-  @letters == spelled(chars) and every offset: Size {
-    @breaks.has(offset) == is_break(chars, chars.size + 1, offset)
-  }
-}
-
-// Whether one of the edges before `end` has this many bytes of letters before it.
-spec fn is_break(chars: [Char], end: Int, offset: Int) -> Bool {
-  any at in 0..end { is_edge(chars, at) and spelled(chars[..at]).size == offset }
-}
-
-// A modifier letter is usually a glottal stop, which people also type as an apostrophe.
-fn is_part_of_word(c: Char) -> Bool {
-  unicode.is_digit(c) or (unicode.is_letter(c) and unicode.category(c) is not :modifier_letter)
-}
-
-// What a name is recognized by. It's stored with each withheld name, since working them all out
-// would slow every request. So a change to a text's `letters` needs the stored ones worked out
-// again.
-pub fn letters_of(name: Str) -> List<u8> {
-  claim result == spelled(plain_chars(name))
-
-  Words.of(name).letters
-}
-
-pub fn has_word(text: Str) -> Bool { not letters_of(text).is_empty() }
-
-// Whether the text has each part's letters in a row, from the start of one of its words. They may
-// stop inside that word, or run on into the next ones.
-pub fn has_parts(text: Str, parts: [List<u8>]) -> Bool {
-  claim result == every part in parts { has_part(text, part) }
-
-  words = Words.of(text)
-  prove every part in parts { follows_break(words, part) == has_part(text, part) } by {
-    breaks_are_edges(words, plain_chars(text), part)
-  }
-
-  parts.all(part => words.breaks.any(start => words.letters[start..].starts_with(part)))
-}
 
 pub type Screen { withheld: Set<List<u8>>, sizes: Set<Int> }
   claim every letters in @withheld { @sizes.has(letters.size) }

@@ -1,5 +1,5 @@
-// Why a text's breaks are its edges, and why comparing slices of its letters finds just the names
-// that it mentions, and the parts that it has. None of this runs.
+// Why comparing slices of a text's letters finds just the names that it mentions. None of this
+// runs.
 part of screen
 
 proof fn runs_are_mentions(words: Words, chars: [Char], withheld: Set<List<u8>>) {
@@ -38,26 +38,6 @@ proof fn mention_is_run(words: Words, chars: [Char], withheld: Set<List<u8>>, fr
   prove is_break(chars, chars.size + 1, start) and is_break(chars, chars.size + 1, end)
 }
 
-spec fn follows_break(words: Words, letters: [u8]) -> Bool {
-  any start in words.breaks {
-    start <= words.letters.size and words.letters[start..].starts_with(letters)
-  }
-}
-
-proof fn breaks_are_edges(words: Words, chars: [Char], letters: [u8]) {
-  require words.are_of(chars)
-  claim follows_break(words, letters) == follows_edge(chars, letters)
-
-  prove every from in 0..=chars.size {
-    start = spelled(chars[..from]).size
-    start <= words.letters.size and spelled(chars[from..]) == words.letters[start..]
-  }
-
-  prove every from in 0..=chars.size {
-    if is_edge(chars, from) { is_break(chars, chars.size + 1, spelled(chars[..from]).size) }
-  }
-}
-
 // Whether the letters of a run of characters are a slice of the whole text's.
 spec fn is_slice(chars: [Char], from: Int, to: Int) -> Bool {
   if not 0 <= from <= to <= chars.size { return false }
@@ -68,14 +48,4 @@ spec fn is_slice(chars: [Char], from: Int, to: Int) -> Bool {
 proof fn run_is_slice(chars: [Char], from: Int, to: Int) {
   require 0 <= from <= to <= chars.size
   claim is_slice(chars, from, to)
-}
-
-// Each character adds at most one break, which is where its own letters start.
-proof fn breaks_grow(chars: [Char], at: Int) {
-  require 0 <= at < chars.size
-  claim every offset: Size {
-    is_break(chars, at + 1, offset)
-      == (is_break(chars, at, offset)
-        or (is_edge(chars, at) and offset == spelled(chars[..at]).size))
-  }
 }

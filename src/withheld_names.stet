@@ -18,11 +18,12 @@
 // An *old row* is one that a build saved before there was a `more_letters`, so it has null there.
 // Upgrading it fills that in, and adds the name's key if the row's `letters` aren't that key.
 import sql { Row }
-import unicode
 import server/db { Tx }
 import server/row
 import ./access { Contributor, Custodian }
 import ./screen { Screen }
+import ./styles { split_at_blanks, unstyled }
+import ./words { letters_of }
 
 // The withheld name that a row is a style of.
 const typed_name: Sql = "coalesce(listed_as, withheld_name.name)"
@@ -32,22 +33,21 @@ const is_old_row: Sql = "more_letters is null"
 // ## What a name hides
 
 fn styles_of(name: Str) -> List<Text> {
-  plain = screen.unstyled(name)
-  if screen.letters_of(plain) == screen.letters_of(name) { [name] } else { [name, plain] }
+  plain = unstyled(name)
+  if letters_of(plain) == letters_of(name) { [name] } else { [name, plain] }
 }
 
 // A few letters have only an accent as their ordinary style, and a name of those keeps its own.
 pub fn key_of(name: Str) -> List<u8> {
-  ordinary = screen.letters_of(screen.unstyled(name))
-  if ordinary.is_empty() { screen.letters_of(name) } else { ordinary }
+  ordinary = letters_of(unstyled(name))
+  if ordinary.is_empty() { letters_of(name) } else { ordinary }
 }
 
-// The name with its last word moved to the front, and with its first moved to the end. Punctuation
-// that stands alone isn't a word.
+// The name with its last word moved to the front, and with its first moved to the end. Its words
+// are split only at blanks, and not as the screen splits them, so that "Ma'ri" or "Jane-Wen" moves
+// whole. Punctuation that stands alone isn't a word.
 pub fn turned_orders(own_name: Str) -> List<Text> {
-  words = unicode
-    .split_where(own_name, c => c.is_space() or screen.is_odd_blank(c))
-    .filter(word => not key_of(word).is_empty())
+  words = split_at_blanks(own_name).filter(word => not key_of(word).is_empty())
   if words.size < 2 { return [] }
 
   var orders = List<Text>()
@@ -86,7 +86,7 @@ fn add(
     listed_as.grow_to(styles.size, name)
   }
 
-  letters = styles.map(style => screen.letters_of(style))
+  letters = styles.map(style => letters_of(style))
   tx.execute("""
     insert into {access.new_withheld_names_for(contributor)}
       (person_id, listed_by, more_letters, listed_as, name, letters)

@@ -1,6 +1,8 @@
+import unicode
+
 // The screen that would be loaded if these forms were saved.
 pub fn screen_for(forms: [Text]) -> Screen {
-  Screen(forms.flat_map(form => styles_of(form)).map(style => screen.letters_of(style)))
+  Screen(forms.flat_map(form => styles_of(form)).map(style => letters_of(style)))
 }
 
 test "a form has one key, in any case, encoding of its accents, or style" {

@@ -7,7 +7,7 @@ import /src/access { Role }
 import /src/family { Sex }
 import /src/kinship { Form }
 import /src/main { admin_token }
-import /src/screen
+import /src/words
 
 // ## Accounts
 
@@ -208,7 +208,7 @@ pub fn withhold_as_early_builds_did(person_id: Int, name: Str) {
   with db.Pool = db.new_pool(), db.Db = test_db.of_scene() {
     _ = db.execute("""
       insert into withheld_name (person_id, name, letters)
-      values ({person_id}, {name}, {screen.letters_of(name)})
+      values ({person_id}, {name}, {words.letters_of(name)})
       """)
   }
 }
