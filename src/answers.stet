@@ -5,14 +5,15 @@ import json { Json }
 import server/db
 import server/http { SignedIn }
 import server/verbs { Verbs }
-import ./community { Community, MaxLinks, Reach }
+import ./community { Community, MaxLinks }
 import ./explanation { Explained, HopView }
 import ./family { Path, Span }
 import ./kinship { TermId }
 import ./people { PersonView }
 import ./preferences { PreferenceView }
-import ./rulings { Ruling, RulingView }
-import ./survey { Finding, Outcome, Survey, Verdict }
+import ./reach
+import ./rulings { Choice, Ruling, RulingView }
+import ./survey { Finding, Outcome, Verdict }
 import ./terms { TermView }
 
 pub fn add_routes(edit router: http.Router<Text>) {
@@ -161,9 +162,10 @@ pub fn answer(
     result.is_cut_short == (asked is none and result.max_links < 8)
   }
 
-  claim if fails error.Error { status: 422, reason, .. } { community.is_good_advice(reason, asked) }
+  claim if fails error.Error { status: 422, reason, .. } { reach.is_good_advice(reason, asked) }
 
-  found = survey_for(known, ruling, speaker_id, relative_id, asked)
+  found =
+    reach.for_question(known, ruling.map(each => each.standing()), speaker_id, relative_id, asked)
   Verdict { outcome, findings, position, set_aside } = found.verdict(ruling?.term_id)
   spec span = Span { from_id: speaker_id, to_id: relative_id, max_links: found.max_links }
   prove if outcome is not :preferred {
@@ -202,55 +204,32 @@ fn reason_at(known: Community, position: Size) -> Reason {
   Reason { position, entry: Flat(known.preferences[position - 1].view(known.screen)) }
 }
 
-// Searches as far as was asked, or as far as the ruling needs if that's further.
-fn survey_for(
+// With no `max_links`, a custodian can settle on any term that a learner is shown, even one that's
+// set aside.
+pub proof fn a_ruling_may_choose_any_term_shown(
   known: Community,
   ruling: Ruling?,
   speaker_id: Int,
   relative_id: Int,
-  asked: MaxLinks?,
-) -> Survey {
-  claim if succeeds { known.is_surveyed(speaker_id, relative_id, result) }
-  claim if succeeds { known.is_heeded(speaker_id, relative_id, result) }
-  claim if succeeds {
-    result.max_links >= max(asked else 1, ruling?.path_links else 1)
-  }
-
-  claim if succeeds {
-    result.is_cut_short == (asked is none and result.max_links < 8)
-  }
-
-  claim if succeeds and result.shortest_path is none { result.max_links >= (asked else 8) }
-  claim if fails error.Error { status: 422, reason, .. } { community.is_good_advice(reason, asked) }
-
-  reach = Reach(asked, ruling?.path_links)
-  found = known.survey(speaker_id, relative_id, reach)
-  ruled = ruling else return found
-  if found.finding(ruled.term_id) is not none { return found }
-
-  // Its path may have grown since, so look as far as a question with no `max_links` would.
-  usual = Reach(none, ruled.path_links)
-  if reach.max_links >= usual.max_links { return found }
-  further = known.survey(speaker_id, relative_id, usual) catch error.Error { status: 422, .. } {
-    return found
-  }
-
-  grown = further.finding(ruled.term_id) else return found
-  known.survey(speaker_id, relative_id, Reach(asked, grown.path.hops.size))
-}
-
-// A question with no `max_links` takes all of its terms from one search, which a ruling repeats.
-pub proof fn lists_only_what_is_surveyed(
-  known: Community,
-  ruling: Ruling?,
-  speaker_id: Int,
-  relative_id: Int,
-  term: TermId,
+  choice: Choice,
 ) {
-  claim if answer(known, ruling, speaker_id, relative_id, none) returns usual
-      and usual.lists(term) {
-    known.survey(speaker_id, relative_id, Reach(none, ruling?.path_links)) returns found
-      and survey.lists(found.findings, term)
+  spec is_shown = choice.max_links is none
+    and answer(known, ruling, speaker_id, relative_id, none) returns usual
+    and usual.lists(choice.term_id)
+
+  claim if is_shown {
+    not (rulings.find_choice(known, ruling, speaker_id, relative_id, choice) fails)
+  }
+
+  claim if is_shown
+      and rulings.find_choice(known, ruling, speaker_id, relative_id, choice) returns support {
+    support is :given(_)
+  }
+
+  // A question with no `max_links` takes all of its terms from one search, which a ruling repeats.
+  prove if is_shown {
+    reach.search(known, speaker_id, relative_id, none, ruling?.path_links) returns found
+      and survey.lists(found.findings, choice.term_id)
   }
 }
 

@@ -16,39 +16,6 @@ import ./withheld_names
 
 pub type MaxLinks = Int where 1 <= it <= 12
 
-// This reaches a second cousin's grandchild by links to parents and children alone.
-pub const usual_max_links: MaxLinks = 8
-
-// A search goes as far toward `max_links` as it can, and is refused if it can't get to `min_links`.
-// `is_asked` is whether the request gave a `max_links`.
-pub data Reach { min_links: MaxLinks, max_links: MaxLinks, is_asked: Bool }
-
-// `asked` is the request's `max_links`, and `ruled` is the length of a ruling's path.
-pub fn Reach.new(asked: MaxLinks?, ruled: MaxLinks?) -> Reach {
-  // Neither asking for shorter paths nor a crowded family may be a way around a ruling.
-  claim if ruled is some(links) { result.min_links >= links }
-
-  // A length that's asked for is never cut short.
-  claim if asked is some(links) { links <= result.min_links == result.max_links }
-
-  needed = ruled else 1
-  Reach {
-    min_links: max(asked else 1, needed),
-    max_links: max(asked else usual_max_links, needed),
-    is_asked: asked is not none,
-  }
-}
-
-// Whether a refusal for too many paths suits the request's `max_links`. Someone who gave none and
-// was told to lower it would next be told that there's no path.
-pub spec fn is_good_advice(reason: Str, asked: MaxLinks?) -> Bool {
-  if asked is none {
-    reason == "there are too many paths between them to search"
-  } else {
-    reason == "there are too many paths, so lower max_links or leave it out"
-  }
-}
-
 pub type Community {
   people: List<PersonRow>,
   links: List<Link>,
@@ -140,13 +107,22 @@ pub spec fn Community.is_heeded(self, from_id: Int, to_id: Int, found: Survey) -
     }
 }
 
-// This can take seconds, so call it in `request.compute`.
-pub fn Community.survey(self, speaker_id: Int, relative_id: Int, reach: Reach) -> Survey {
-  claim if succeeds { @is_surveyed(speaker_id, relative_id, result) }
-  claim if succeeds { @is_heeded(speaker_id, relative_id, result) }
-  claim if succeeds { reach.min_links <= result.max_links <= reach.max_links }
-  claim if succeeds { result.is_cut_short == (result.max_links < reach.max_links) }
-  claim if succeeds and result.is_cut_short { result.shortest_path is not none }
+// Searches as far toward `max_links` as it can. It's none if there are too many paths to get to
+// `min_links`, or to the shortest path. This can take seconds, so call it in `request.compute`.
+pub fn Community.survey(
+  self,
+  speaker_id: Int,
+  relative_id: Int,
+  min_links: MaxLinks,
+  max_links: MaxLinks,
+) -> Survey? {
+  claim if succeeds and result is some(found) { @is_surveyed(speaker_id, relative_id, found) }
+  claim if succeeds and result is some(found) { @is_heeded(speaker_id, relative_id, found) }
+  claim if succeeds and result is some(found) {
+    min_links <= found.max_links <= max_links
+      and found.is_cut_short == (found.max_links < max_links)
+      and if found.is_cut_short { found.shortest_path is not none }
+  }
 
   for id in [speaker_id, relative_id] {
     if not @people.any(person => person.facts.id == id) { fail error.not_found() }
@@ -155,18 +131,11 @@ pub fn Community.survey(self, speaker_id: Int, relative_id: Int, reach: Reach) -
   if speaker_id == relative_id { fail error.bad_request("that needs two different people") }
 
   family = Family(@people.map(person => person.facts), @links)
-  Reach { min_links, max_links, is_asked } = reach
   (bounds, list) = (Bounds { max_links }, @list())
   survey.take_survey(
     family, @rulebook, speaker_id, relative_id, min_links, bounds, list,
   ) catch TooManyPaths(_) {
-    advice: error.Sentence = if is_asked {
-      "there are too many paths, so lower max_links or leave it out"
-    } else {
-      "there are too many paths between them to search"
-    }
-
-    fail error.new(422, advice, code: "too_many_paths")
+    none
   }
 }
 

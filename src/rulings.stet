@@ -6,10 +6,10 @@ import server/db { Page, Tx }
 import server/http { SignedIn }
 import server/verbs { Verbs }
 import ./access { Custodian }
-import ./answers
-import ./community { Community, MaxLinks, Reach }
+import ./community { Community, MaxLinks }
 import ./family { Path, Span }
 import ./kinship { TermId }
+import ./reach { Standing }
 import ./screen { Screen, Written }
 import ./survey { Finding }
 import ./wire { Paging, Remark }
@@ -28,6 +28,8 @@ pub data Ruling is Row {
   path_links: MaxLinks,  // The length of the shortest path that gave the term when it was settled.
   note: Written,
 }
+
+pub fn Ruling.standing(self) -> Standing { Standing { term_id: @term_id, path_links: @path_links } }
 
 // The note is null if it has a withheld name in it.
 pub data RulingView { speaker_id: Int, relative_id: Int, term_id: TermId, note: Text? }
@@ -56,7 +58,7 @@ fn list_rulings(_: SignedIn<Text>, edit tx: Tx, paging: Paging) -> Page<RulingVi
   Page { items: page.items.map(ruling => ruling.view(screen)), next: page.next }
 }
 
-data Choice { term_id: TermId, note: Remark = "", max_links: MaxLinks? }
+pub data Choice { term_id: TermId, note: Remark = "", max_links: MaxLinks? }
 Choice is Json { null_is_none = false }
 
 // A choice that the rules support.
@@ -76,9 +78,20 @@ fn check_choice(
     (Community.load(edit tx), find(edit tx, speaker_id, relative_id))
   })
 
-  chosen = request.compute(() => find_choice(known, standing, speaker_id, relative_id, choice))
-    else fail error.conflict("the rules don't give that term for them", code: "unsupported_term")
-  Checked { speaker_id, relative_id, choice, path_links: chosen.path.hops.size }
+  support = request.compute(() => find_choice(known, standing, speaker_id, relative_id, choice))
+  why: error.Sentence = match support {
+    :given(chosen) => return Checked {
+      speaker_id,
+      relative_id,
+      choice,
+      path_links: chosen.path.hops.size,
+    }
+    :not_given => "the rules don't give that term for them"
+    :cut_short(links) =>
+      "the search was cut short at {links} links, and the rules don't give that term within them"
+  }
+
+  fail error.conflict(why, code: "unsupported_term")
 }
 
 fn settle(custodian: Custodian, edit tx: Tx, checked: Checked) {
@@ -91,78 +104,56 @@ fn settle(custodian: Custodian, edit tx: Tx, checked: Checked) {
     """)
 }
 
-// With no `max_links`, this finds any term that a learner is shown, even one that's set aside, so
-// it heeds the standing ruling. It returns none only if the search wasn't cut short.
-fn find_choice(
+// Whether the rules give a chosen term. A search that was cut short at some length can't say that
+// they don't.
+pub type Support = given(Finding) | not_given | cut_short(Size)
+
+// answers.stet has the claim that this finds any term that a learner is shown.
+pub fn find_choice(
   known: Community,
   standing: Ruling?,
   speaker_id: Int,
   relative_id: Int,
   choice: Choice,
-) -> Finding? {
+) -> Support {
   // The term is one that the rules give, and its path is no longer than a question can be searched.
-  claim if succeeds and result is some(chosen) {
+  claim if succeeds and result is :given(chosen) {
     span = Span { from_id: speaker_id, to_id: relative_id, max_links: 12 }
     chosen.term == choice.term_id and known.gives(span, chosen.path, chosen.term)
   }
 
   claim if choice.max_links is none
-      and answers.answer(known, standing, speaker_id, relative_id, none) returns answer
-      and answer.lists(choice.term_id) {
-    succeeds and result is not none
+      and reach.search(known, speaker_id, relative_id, none, standing?.path_links) returns found
+      and survey.lists(found.findings, choice.term_id) {
+    succeeds and result is :given(_)
   }
 
   // A term isn't called unsupported if a path of the length that was wanted gives it.
-  claim if succeeds and result is none {
+  claim if succeeds and result is :not_given {
     span = Span { from_id: speaker_id, to_id: relative_id, max_links: choice.max_links else 8 }
     not any path: Path { known.gives(span, path, choice.term_id) }
   }
 
   // A search is said to be cut short only if it had no `max_links`, and didn't find the term.
-  claim if fails error.Error { status: 409, .. } {
+  claim if succeeds and result is :cut_short(links) {
+    span = Span { from_id: speaker_id, to_id: relative_id, max_links: links }
     choice.max_links is none
-      and known.survey(speaker_id, relative_id, Reach(none, standing?.path_links)) returns found
-      and found.max_links < 8
-      and not any path: Path {
-        known.gives(
-          Span { from_id: speaker_id, to_id: relative_id, max_links: found.max_links },
-          path,
-          choice.term_id,
-        )
-      }
+      and reach.search(known, speaker_id, relative_id, none, standing?.path_links) returns found
+      and found.max_links == links
+      and links < 8
+      and not any path: Path { known.gives(span, path, choice.term_id) }
   }
 
+  // Only `check_choice` calls a term unsupported.
+  claim never fails error.Error { status: 409, .. }
   claim if fails error.Error { status: 422, reason, .. } {
-    community.is_good_advice(reason, choice.max_links)
+    reach.is_good_advice(reason, choice.max_links)
   }
 
-  proof answers.lists_only_what_is_surveyed(
-    known, standing, speaker_id, relative_id, choice.term_id,
-  )
-  ruled = if choice.max_links is none { standing?.path_links } else { none }
-
-  // Going past the usual length may be slow or too much, so that's left until it's needed. Only the
-  // search that a question would make can refuse the term.
-  if ruled is some(links) and links > community.usual_max_links {
-    usual = Reach(none, community.usual_max_links)
-    nearby = (known.survey(speaker_id, relative_id, usual)
-        .finding(choice.term_id)) catch error.Error { status: 422, .. } {
-      none
-    }
-
-    if nearby is not none { return nearby }
-  }
-
-  found = known.survey(speaker_id, relative_id, Reach(choice.max_links, ruled))
-  chosen = found.finding(choice.term_id)
-  if chosen is none and found.is_cut_short {
-    fail error.conflict(
-      "the search was cut short at {found.max_links} links, and the rules don't give that term within them",
-      code: "unsupported_term",
-    )
-  }
-
-  chosen
+  Choice { term_id, max_links, .. } = choice
+  found = reach.for_ruling(known, standing?.path_links, speaker_id, relative_id, term_id, max_links)
+  if found.finding(term_id) is some(chosen) { return :given(chosen) }
+  if found.is_cut_short { :cut_short(found.max_links) } else { :not_given }
 }
 
 fn reopen(custodian: Custodian, edit tx: Tx, speaker_id: Int, relative_id: Int) {
