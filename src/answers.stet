@@ -49,7 +49,7 @@ spec fn Answer.span(self) -> Span {
 }
 
 // Whether the term is one of its `terms`, or is set aside.
-pub spec fn Answer.lists(self, term: TermId) -> Bool {
+pub spec fn Answer.has_term(self, term: TermId) -> Bool {
   (any shown in @terms { shown.term.id == term })
     or (@set_aside is some(others) and any other in others { other.id == term })
 }
@@ -111,7 +111,7 @@ pub fn answer(
 
   claim if succeeds and result.outcome is not :settled {
     every path: Path, term: TermId {
-      if known.gives(result.span(), path, term) { result.lists(term) }
+      if known.gives(result.span(), path, term) { result.has_term(term) }
     }
   }
 
@@ -130,8 +130,8 @@ pub fn answer(
   }
 
   claim if succeeds and result.preference is some(reason) {
-    known.preferences.get(reason.position - 1) is some(listed)
-      and listed.is_shown_as(reason.entry.value, known.screen)
+    known.preferences.get(reason.position - 1) is some(saved)
+      and saved.is_shown_as(reason.entry.value, known.screen)
   }
 
   // Only other terms that a path gives are set aside, and only when one is preferred.
@@ -173,7 +173,7 @@ pub fn answer(
   }
 
   prove every term: TermId {
-    survey.lists(found.findings, term) == any path: Path { known.gives(span, path, term) }
+    survey.has_term(found.findings, term) == any path: Path { known.gives(span, path, term) }
   }
 
   unnamed_path = if outcome is :no_term { found.shortest_path } else { none }
@@ -198,8 +198,8 @@ pub fn answer(
 
 fn reason_at(known: Community, position: Size) -> Reason {
   claim result.position == position
-  claim known.preferences.get(position - 1) is some(listed)
-    and listed.is_shown_as(result.entry.value, known.screen)
+  claim known.preferences.get(position - 1) is some(saved)
+    and saved.is_shown_as(result.entry.value, known.screen)
 
   Reason { position, entry: Flat(known.preferences[position - 1].view(known.screen)) }
 }
@@ -215,7 +215,7 @@ pub proof fn a_ruling_may_choose_any_term_shown(
 ) {
   spec is_shown = choice.max_links is none
     and answer(known, ruling, speaker_id, relative_id, none) returns usual
-    and usual.lists(choice.term_id)
+    and usual.has_term(choice.term_id)
 
   claim if is_shown {
     not (rulings.find_choice(known, ruling, speaker_id, relative_id, choice) fails)
@@ -229,7 +229,7 @@ pub proof fn a_ruling_may_choose_any_term_shown(
   // A question with no `max_links` takes all of its terms from one search, which a ruling repeats.
   prove if is_shown {
     reach.search(known, speaker_id, relative_id, none, ruling?.path_links) returns found
-      and survey.lists(found.findings, choice.term_id)
+      and survey.has_term(found.findings, choice.term_id)
   }
 }
 

@@ -6,7 +6,7 @@ import ./explanation { Directory }
 import ./family { Bounds, Family, Link, Path, Span, TooManyPaths }
 import ./kinship { Rulebook, TermId }
 import ./people { PersonRow }
-import ./preferences { Listed }
+import ./preferences { SavedPreference }
 import ./priority { Candidate, Candidates, Preference }
 import ./rules
 import ./screen { Screen }
@@ -21,7 +21,7 @@ pub type Community {
   links: List<Link>,
   pub readonly terms: List<TermRow>,
   rulebook: Rulebook,
-  pub readonly preferences: List<Listed>,
+  pub readonly preferences: List<SavedPreference>,
   pub readonly screen: Screen,
 }
 
@@ -39,7 +39,9 @@ pub fn Community.load(edit tx: Tx) -> Community {
   }
 }
 
-pub fn Community.list(self) -> List<Preference> { @preferences.map(each => each.preference) }
+pub fn Community.preference_list(self) -> List<Preference> {
+  @preferences.map(each => each.preference)
+}
 
 // Whether the path joins the span's two people by links that families entered.
 pub spec fn Community.joins(self, span: Span, path: Path) -> Bool {
@@ -69,7 +71,7 @@ pub spec fn Community.is_surveyed(self, from_id: Int, to_id: Int, found: Survey)
   span = Span { from_id, to_id, max_links: found.max_links }
   (every finding in found.findings { @bears_out(span, finding) })
     and (every path: Path, term: TermId {
-      if @gives(span, path, term) { survey.lists(found.findings, term) }
+      if @gives(span, path, term) { survey.has_term(found.findings, term) }
     })
     and (found.shortest_path is none) == not any path: Path { @joins(span, path) }
 }
@@ -84,7 +86,7 @@ pub spec fn Community.decides(self, span: Span, is_chosen: Bool) -> Bool {
   opaque
 
   any given: Candidates {
-    @has_candidates(span, given) and priority.chooses(@list(), given.all) == is_chosen
+    @has_candidates(span, given) and priority.chooses(@preference_list(), given.all) == is_chosen
   }
 }
 
@@ -94,7 +96,7 @@ pub spec fn Community.prefers(self, span: Span, finding: Finding, position: Int)
 
   any given: Candidates {
     @has_candidates(span, given)
-      and priority.is_winner(@list(), given.all, finding.candidate(), position)
+      and priority.is_winner(@preference_list(), given.all, finding.candidate(), position)
   }
 }
 
@@ -131,7 +133,7 @@ pub fn Community.survey(
   if speaker_id == relative_id { fail error.bad_request("that needs two different people") }
 
   family = Family(@people.map(person => person.facts), @links)
-  (bounds, list) = (Bounds { max_links }, @list())
+  (bounds, list) = (Bounds { max_links }, @preference_list())
   survey.take_survey(
     family, @rulebook, speaker_id, relative_id, min_links, bounds, list,
   ) catch TooManyPaths(_) {

@@ -38,7 +38,7 @@ pub fn Lookup.finds(self, name: Str) -> Bool {
   has_parts(ordinary(name), @parts)
 }
 
-pub spec fn Lookup.is_met_by(self, name: Str) -> Bool {
+spec fn Lookup.is_met_by(self, name: Str) -> Bool {
   opaque
   every part in @parts { has_part(ordinary(name), part) }
 }

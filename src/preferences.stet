@@ -40,7 +40,7 @@ pub Entry<Note: Json> is Json { null_is_none = false }
 pub Entry<Note: Row> is Row
 
 // A preference that's in the list, with the row that it was loaded from.
-pub data Listed { preference: Preference, row: Entry<Written> }
+pub data SavedPreference { preference: Preference, row: Entry<Written> }
 
 // The note is null if it has a withheld name in it, and left out if there's none.
 pub type PreferenceView = Entry<Text?>
@@ -61,7 +61,7 @@ table Kind.usage(self) -> error.Sentence {
   :term    => "a term preference takes term_id, and has no sex"
 }
 
-pub fn Listed.view(self, screen: Screen) -> PreferenceView {
+pub fn SavedPreference.view(self, screen: Screen) -> PreferenceView {
   claim @is_shown_as(result, screen)
 
   PreferenceView {
@@ -73,7 +73,7 @@ pub fn Listed.view(self, screen: Screen) -> PreferenceView {
   }
 }
 
-pub spec fn Listed.is_shown_as(self, view: PreferenceView, screen: Screen) -> Bool {
+pub spec fn SavedPreference.is_shown_as(self, view: PreferenceView, screen: Screen) -> Bool {
   (view.kind, view.sex, view.term_id, view.within)
       == (@row.kind, @row.sex, @row.term_id, @row.within)
     and match @row.note {
@@ -82,11 +82,11 @@ pub spec fn Listed.is_shown_as(self, view: PreferenceView, screen: Screen) -> Bo
     }
 }
 
-pub fn load(edit tx: Tx) -> List<Listed> {
+pub fn load(edit tx: Tx) -> List<SavedPreference> {
   rows = tx.all<Entry<Written>>("select * from {access.preferences()} order by position")
   rows.map(row => {
     aim = row.aim() else panic("the table's check gives a preference the fields of its kind")
-    Listed { preference: Preference { aim, within: row.within }, row }
+    SavedPreference { preference: Preference { aim, within: row.within }, row }
   })
 }
 
@@ -94,7 +94,7 @@ data ListView is Json { preferences: List<PreferenceView> }
 
 fn show_list(_: SignedIn<Text>, edit tx: Tx) -> ListView {
   screen = withheld_names.load_screen(edit tx)
-  ListView { preferences: load(edit tx).map(listed => listed.view(screen)) }
+  ListView { preferences: load(edit tx).map(saved => saved.view(screen)) }
 }
 
 type Entries = List<Entry<Remark>> where it.size <= 20, "must have up to 20 preferences"

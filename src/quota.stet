@@ -28,7 +28,8 @@ pub fn enforce(edit tx: Tx, quota: Quota) {
   }
 }
 
-// This keeps one account from using up `withheld_names` for everyone.
+// This limits how much of `withheld_names` one account's forms take. People's own names count
+// toward that quota too, and have no such limit, so one account can still use it up.
 const most_forms_per_account = 500
 
 // Call this after listing forms.

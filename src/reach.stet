@@ -113,8 +113,8 @@ pub fn for_ruling(
   // It finds any term that a question's search does.
   claim if asked is none
       and search(known, speaker_id, relative_id, none, replaced) returns usual
-      and survey.lists(usual.findings, term_id) {
-    succeeds and survey.lists(result.findings, term_id)
+      and survey.has_term(usual.findings, term_id) {
+    succeeds and survey.has_term(result.findings, term_id)
   }
 
   // A custodian who gives a length isn't held to the ruling that they're replacing.

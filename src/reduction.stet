@@ -24,7 +24,7 @@ spec fn are_justified(steps: [Step], rules: [Rule], path: Path, from: Size, to: 
   }
 }
 
-pub spec fn Chart.is_justified(self, rules: [Rule], path: Path) -> Bool {
+spec fn Chart.is_justified(self, rules: [Rule], path: Path) -> Bool {
   @links == path.hops.size and every from: Size, to: Size {
     if from < to <= @links { are_justified(@between(from, to), rules, path, from, to) }
   }

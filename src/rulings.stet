@@ -124,7 +124,7 @@ pub fn find_choice(
 
   claim if choice.max_links is none
       and reach.search(known, speaker_id, relative_id, none, standing?.path_links) returns found
-      and survey.lists(found.findings, choice.term_id) {
+      and survey.has_term(found.findings, choice.term_id) {
     succeeds and result is :given(_)
   }
 

@@ -3,7 +3,8 @@ import ./family { Bounds, Family, Path, Span, TooManyPaths }
 import ./kinship { Rulebook, Step, TermId }
 import ./priority { Candidate, Candidates, Contest, Preference, Winner }
 
-// A term, with the shortest of the paths that give it, and the steps that reduce that path.
+// A term, with a path that gives it, and the steps that reduce that path. In a Survey's `findings`
+// that's the shortest such path, but a preferred term's may be longer.
 pub data Finding { term: TermId, path: Path, steps: List<Step>, path_count: Size }
 
 // The term that the custodians' list puts first. Its path is the shortest that the list left, and
@@ -145,7 +146,7 @@ pub spec fn Survey.follows(self, list: [Preference], given: Candidates) -> Bool 
     }
 }
 
-pub spec fn lists(findings: [Finding], term: TermId) -> Bool {
+pub spec fn has_term(findings: [Finding], term: TermId) -> Bool {
   any finding in findings { finding.term == term }
 }
 
@@ -165,12 +166,12 @@ spec fn Survey.has_real_paths(self, family: Family, span: Span) -> Bool {
 spec fn Survey.has_taken_in(self, rulebook: Rulebook, path: Path) -> Bool {
   @shortest_path is some(shortest) and shortest.hops.size <= path.hops.size and every term: TermId {
     if kinship.supports(rulebook.rules, path, 0, path.hops.size, term) {
-      lists_within(@findings, term, path.hops.size)
+      has_term_within(@findings, term, path.hops.size)
     }
   }
 }
 
-pub spec fn lists_within(findings: [Finding], term: TermId, links: Size) -> Bool {
+spec fn has_term_within(findings: [Finding], term: TermId, links: Size) -> Bool {
   any finding in findings { finding.term == term and finding.path.hops.size <= links }
 }
 
@@ -183,8 +184,8 @@ spec fn are_distinct(findings: [Finding]) -> Bool {
 fn Survey.add_path(edit self, edit contest: Contest, rulebook: Rulebook, path: Path) {
   // Each of the path's terms is added, and no other. None that was found before is lost.
   claim every term: TermId {
-    lists(@findings, term)
-      == (lists(old @findings, term)
+    has_term(@findings, term)
+      == (has_term(old @findings, term)
         or kinship.supports(rulebook.rules, path, 0, path.hops.size, term))
   }
 
@@ -216,11 +217,13 @@ fn Survey.add_path(edit self, edit contest: Contest, rulebook: Rulebook, path: P
   conclusions = chart.conclusions()
   contest.add_path(path, conclusions)
   for i, conclusion in conclusions {
-    invariant every done in conclusions[..i] { lists_within(@findings, done.term, path.hops.size) }
+    invariant every done in conclusions[..i] {
+      has_term_within(@findings, done.term, path.hops.size)
+    }
 
     // No term that was found before is lost, or given a longer path.
     invariant every term: TermId, links: Size {
-      if lists_within(old @findings, term, links) { lists_within(@findings, term, links) }
+      if has_term_within(old @findings, term, links) { has_term_within(@findings, term, links) }
     }
 
     term = conclusion.term
@@ -259,7 +262,7 @@ pub data Verdict {
 
 // `ruled` is the term that a custodian settled on, which counts only while the rules still give it.
 pub fn Survey.verdict(self, ruled: TermId?) -> Verdict {
-  claim (result.outcome is :settled) == (ruled is some(term) and lists(@findings, term))
+  claim (result.outcome is :settled) == (ruled is some(term) and has_term(@findings, term))
   claim if result.outcome is :settled {
     result.findings.size == 1 and result.findings[0].term == ruled
   } else if @preferred is some(preferred) {
@@ -268,7 +271,7 @@ pub fn Survey.verdict(self, ruled: TermId?) -> Verdict {
       and result.position == preferred.position
       and result.set_aside is some(others)
       and every term: TermId {
-        others.has(term) == (lists(@findings, term) and term != preferred.finding.term)
+        others.has(term) == (has_term(@findings, term) and term != preferred.finding.term)
       }
   } else {
     result.outcome is not :preferred and result.findings == @findings
