@@ -22,8 +22,8 @@
 13. A ruling that settles a pair is never overridden by a preference.
 14. Looking people up by name never lists someone whose name doesn't match.
 15. Paging through a lookup gives me each result once, whatever the `limit`.
-16. Once I get 204 for withholding a name or listing a form, it's hidden, whichever build saved the
-    earlier ones.
+16. Once I get 204 for withholding a name or listing a form, it's hidden from every request that
+    starts after that, whichever build saved the earlier ones.
 17. A request that's repeated with its key within a day never undoes what someone did in between.
 
 ## Other rules
@@ -70,13 +70,13 @@
 - A withheld name is matched as whole words, ignoring case, accents, spaces, punctuation and styles
   of letter such as full-width. A word also ends wherever a letter meets a digit, so "Nia" hides
   "Nia2" and "2Nia", but "Ora2" doesn't hide "Ora25". A part of a name, a nickname, or a form with a
-  suffix is hidden only if it's listed in `also`.
+  suffix is hidden only if it's listed in `also`, apart from README.md's known limits.
 - When a person's own name is turned around, any Unicode space splits its words, and so does a
   zero-width one. Punctuation that stands alone, such as "-" or "†", isn't a word. A form in `also`
   is hidden only in the order that it was listed. Listing one of the name's two turned orders costs
   nothing, and taking it back doesn't show it.
 - A name that's joined to other letters isn't hidden. "Nia" doesn't hide "Niaku", "NiaOrel" or "Niall",
-  and a name isn't found in a script that has no spaces.
+  and a name isn't found in a script that has no spaces. But a vowel sign ends a word here.
 - Look-alike letters are different, unless Unicode says that they differ only by case, accent or
   style. "Ŋala" doesn't hide "Ngala", nor "Søl" "Sol", nor a Latin letter its Cyrillic twin.
 - The service's own words, such as "so" and "child", are used even if one is a withheld name.
@@ -88,7 +88,8 @@
   The forms in `also` aren't looked up either.
 - In a lookup, any Unicode space splits what was typed, and so does a zero-width one. A symbol such as
   "+", or a glottal stop written as "ʼ", counts as punctuation, as it does in a withheld name. Any
-  combining mark counts as an accent, including a vowel sign, so it's ignored and starts no word.
+  combining mark but the Greek iota subscript counts as an accent, including a vowel sign, so it's
+  ignored and starts no word.
 - Two parts of a lookup may match the same word, so "nia ni" finds "Nia". Its 100 characters are counted
   as they were typed, with any spaces and separate accents.
 - A custodian takes a form back from one person, whoever listed it. It has to match a whole form,

@@ -45,7 +45,7 @@ The answer has one term, meḻa, with these steps:
     Ora is the sibling of [person 2], so [person 2] calls Ora “sefi”.
     Tavi calls [person 2] “meḻa” and [person 2] calls Ora “sefi”, so Tavi calls Ora “meḻa”.
 
-**Withholding a name hides only the whole name, as it was entered.** If Nia had been entered as "Nia Orel", then "Nia" by itself would still be shown in a note, a meaning or someone else's name. To hide a first name, a nickname or any other form, list it in `also`. A name with a suffix, such as "Niaku", or in another spelling, such as "Ngala" for "Ŋala", has to be listed there too.
+**Withholding a name hides the whole name, and not its separate words,** apart from the known limits below. If Nia had been entered as "Nia Orel", then "Nia" by itself would still be shown in a note, a meaning or someone else's name. To hide a first name, a nickname or any other form, list it in `also`. A name with a suffix, such as "Niaku", or in another spelling, such as "Ngala" for "Ŋala", has to be listed there too.
 
 A person's own name is also hidden with its last word moved to the front, or its first word to the end, where words are split at spaces. So withholding "Ora Jane Venn" hides "Venn, Ora Jane" and "Jane Venn Ora". That counts toward no quota, and ends only when the person is released. **Any other order, or an added initial, has to be listed in `also`,** as with "Jane Ora Venn", or "Lira M. Moss" for "Lira Moss". An account may have 500 forms listed at a time.
 
@@ -95,7 +95,7 @@ api GET '/people?name=ora'
 
 What's typed is split at spaces into parts, and a name has to have every part, in any order. It has a part if that part's letters and digits come in a row from the start of one of its words. They may stop inside that word, or run on into the next ones. So "korrel nia", "or" and "niam" each find "Ora-Nia M. Korrel", and "orrel" doesn't. A word starts after a space or a punctuation mark, and wherever a letter meets a digit.
 
-Case, accents, punctuation and styles such as full-width are ignored, so "nia" finds "Ṉiall". **Other letters stay different,** so "nga" doesn't find "Ŋala". Type "ŋa", or another word of the name.
+Case, accents, punctuation and styles such as full-width are ignored, so "nia" finds "Ṉiall". The Greek iota subscript is an exception, and counts as a letter. **Other letters stay different,** so "nga" doesn't find "Ŋala". Type "ŋa", or another word of the name.
 
 People come in the form and the order of the whole list, with the same `limit` and `after`. A `name` with no letter or digit, or with over 100 characters, gets 400.
 
@@ -134,6 +134,25 @@ If several terms are left, the answer is `several_terms`, with all of the terms,
 
 **A shorter search may prefer another term.** The list chooses only among the paths of up to the answer's `max_links`, and never changes how far a search goes. So the term may differ if a question gives a lower `max_links`, or if its search is cut short.
 
+## Known limits
+These are known, and haven't been fixed.
+
+**A withheld name can sometimes be seen or worked out.**
+- A request that began before a name was withheld may still show it. A slow question's answer can arrive seconds later.
+- An explanation can point to a withheld name. With "Sonia" withheld, Nia is named in a step and then numbered after "so".
+- The Greek iota subscript counts as a letter, and not as an accent. So withholding "Ἡρῴδης" doesn't hide "Ηρωδης", and looking up "ηρωδης" doesn't find "Ἡρῴδης".
+- One family can use up the service's 20,000 withheld names with its own people. Every request with `also` is then refused whole, and that refusal doesn't say that the person's own name wasn't withheld either.
+
+**Withholding a name can hide too much.**
+- A short name hides ordinary words, as "Ora" hides a meaning with "or a" in it. Nothing says why, and only releasing the name or rewording the text brings it back.
+- A vowel sign such as "ा" ends a word when names are hidden. So withholding "राम" also hides "सीताराम" and "रामायण".
+- A name with circled or raised letters, or a Roman numeral, also hides what's left without them, and that can't be taken back by itself. "Wen Ⅱ" hides "Wen", "Ⓝⓘⓐ Orel" hides "Tania Orel", and "Kʷala" hides "Kala".
+
+**Rules and rulings can surprise a custodian.**
+- If a family grows until a ruling's path is too far to search, that question gets 422 at any `max_links`, even once the ruling has lapsed. A custodian has to replace or delete the ruling, and the reply doesn't say so.
+- A ruling covers only the answer for its own pair. A step in another pair's explanation can still give the term that it ruled against.
+- A `combine` rule replaces `same_term` for its pair of terms even where its `when` isn't met. So an exception for female speakers leaves male speakers with no term, and the custodian gets no warning.
+
 ## What's proved, and what's only tested
 The proofs start from the people, links, rules, terms, preferences and withheld names as they were loaded from the database, and end just before a reply is written as JSON. They cover the answers that are given, and don't say that a question gets one.
 
@@ -162,7 +181,7 @@ About names:
 - A custodian's request takes back exactly those of a person's forms that match one in the request, apart from any that match the person's own name.
 - Each form that a family lists is saved, unless it matches one that's saved for that person, one of the two other orders of their own name, or one that comes earlier in the request.
 
-For the last two, the proofs cover choosing the forms. Which forms match, and finding, saving and deleting their rows, are only tested. For all four, putting styled letters in ordinary ones is only tested, as is dropping vowel signs in a lookup, and the unicode library is trusted for case, accents and what a letter is. So the proofs don't say that words and accents are what a reader would take them to be. The Greek iota subscript counts as a letter, and in hiding a name, a vowel sign such as "ा" ends a word.
+For the last two, the proofs cover choosing the forms. Which forms match, and finding, saving and deleting their rows, are only tested. For all four, putting styled letters in ordinary ones is only tested, as is dropping vowel signs in a lookup, and the unicode library is trusted for case, accents and what a letter is. So the proofs don't say that words and accents are what a reader would take them to be.
 
 The compiler checks that the names, spellings, meanings and notes that are loaded for a reply can be read only through the screen, which is the code that hides withheld names. It also checks that only the module which loads those names can set up a screen. New SQL could still read such a text directly, which is left to the tests.
 
