@@ -1,34 +1,34 @@
 # What Do I Call Them
 
-An HTTP service on Postgres that tells a learner how to address a relative. Language custodians enter a community's kinship terms and the rules for combining them, and families enter their people and links. The service reduces the paths between two people to terms, and explains each step. No kinship system is built in, and all of the people and words here are invented.
+This service tells a language learner what to call a relative. A community's language custodians enter its kinship terms and the rules for combining them, and families enter their people and the links between them. The service follows the paths between two people, works out the terms that the rules give, and explains each step. A family can withhold a name, which is then left out of replies.
 
-## Running it
-Postgres 14 or later has to be installed.
+It's an HTTP service that keeps its data in Postgres. No kinship system is built in, and all of the people and words here are invented.
 
-    export ADMIN_TOKEN=$(openssl rand -hex 16)
-    stet run        # serves http://127.0.0.1:8080, on a development database
-    stet release    # writes a release to out/, which uses the Postgres that DATABASE_URL names
+## Trying it
+You need Stet, Postgres 14 or later, curl and python3. This starts the service at http://127.0.0.1:8080, on a development database:
 
-HOST and PORT say where it listens, and HOSTS lists the names that it answers to.
+```sh
+ADMIN_TOKEN=only-for-trying-it-out stet run
+```
 
-The first start after an upgrade works out what else each withheld name hides, which takes about 5 seconds in a full community. Older builds would show some of those names, so they then refuse to start. Stop any that's still running.
-
-## An example
-Run this on an empty database, with the same ADMIN_TOKEN. It needs curl and python3.
+When it's ready, run the rest in another terminal. The ids below assume that the database was empty.
 
 ```sh
 api() { curl -s -X "$1" "127.0.0.1:8080$2" -H "Authorization: Bearer $TOKEN" ${3:+--json "$3"}; echo; }
 
-TOKEN=$ADMIN_TOKEN
+# The admin adds a custodian, whose token is used from here on.
+TOKEN=only-for-trying-it-out
 api POST /accounts '{"role":"custodian"}'
 TOKEN=$(api POST /accounts/2/token | cut -d'"' -f4)
 
+# Your mother is meḻa, your sister is sefi, and a woman's sister takes that woman's term.
 api POST /terms '{"spelling":"meḻa","meaning":"mother"}'
 api POST /terms '{"spelling":"sefi","meaning":"sister"}'
 api POST /rules '{"kind":"link","relation":"parent","gives":1,"when":{"relative_sex":"female"}}'
 api POST /rules '{"kind":"link","relation":"sibling","gives":2,"when":{"relative_sex":"female"}}'
 api POST /rules '{"kind":"same_term","second":2,"when":{"via_sex":"female"}}'
 
+# Nia is Tavi's mother, and Ora is her sister. Nia's name is withheld.
 api POST /people '{"name":"Tavi","sex":"male"}'
 api POST /people '{"name":"Nia","sex":"female"}'
 api POST /people '{"name":"Ora","sex":"female"}'
@@ -36,6 +36,7 @@ api POST /links '{"person_id":1,"relation":"parent","relative_id":2}'
 api POST /links '{"person_id":2,"relation":"sibling","relative_id":3}'
 api PUT /withheld/2 '{}'
 
+# What does Tavi call Ora?
 api GET /people/1/calls/3 | python3 -m json.tool --no-ensure-ascii
 ```
 
@@ -45,27 +46,15 @@ The answer has one term, meḻa, with these steps:
     Ora is the sibling of [person 2], so [person 2] calls Ora “sefi”.
     Tavi calls [person 2] “meḻa” and [person 2] calls Ora “sefi”, so Tavi calls Ora “meḻa”.
 
-**Withholding a name hides the whole name, and not its separate words,** apart from the known limits below. If Nia had been entered as "Nia Orel", then "Nia" by itself would still be shown in a note, a meaning or someone else's name. To hide a first name, a nickname or any other form, list it in `also`. A name with a suffix, such as "Niaku", or in another spelling, such as "Ngala" for "Ŋala", has to be listed there too.
-
-A person's own name is also hidden with its last word moved to the front, or its first word to the end, where words are split at spaces. So withholding "Ora Jane Venn" hides "Venn, Ora Jane" and "Jane Venn Ora". That counts toward no quota, and ends only when the person is released. **Any other order, or an added initial, has to be listed in `also`,** as with "Jane Ora Venn", or "Lira M. Moss" for "Lira Moss". An account may have 500 forms listed at a time.
-
-```sh
-api PUT /withheld/2 '{"also":["Nia"]}'
-```
-
-If a form was listed by mistake, a custodian takes it back, and the rest stay hidden:
-
-```sh
-api POST /withheld/2/release '{"also":["Mela"]}'
-```
+The shorter examples below carry on from this one.
 
 ## Routes
-Each takes a bearer token. An account's role is `learner`, `family` or `custodian`, and a custodian may also do all that a family may. A `?` marks an optional field. A list takes `limit` and `after`, which is the last page's `next`.
+Each route takes a bearer token. An account's role is `learner`, `family` or `custodian`, and a custodian may also do all that a family may. The admin, whose token is ADMIN_TOKEN, can read but changes only accounts. A `?` marks an optional field. A list takes `limit` and `after`, which is the last page's `next`.
 
 | Route | Who | Body or query |
 |-|-|-|
-| `GET /people/:speaker/calls/:relative` | any account | `max_links?`, from 1 to 12. See below |
-| `GET /people` | any account | `name?`. See below |
+| `GET /people/:speaker/calls/:relative` | any account | `max_links?`, from 1 to 12. See [Answers](#answers) |
+| `GET /people` | any account | `name?`. See [Looking a person up](#looking-a-person-up) |
 | `GET /people/:id`, `/terms`, `/rules`, `/rulings` | any account | |
 | `GET /links` | any account | `person_id?` |
 | `POST /people`, `PATCH` or `DELETE /people/:id` | family | `name`, `sex?` (`female` or `male`), `birth_year?` |
@@ -74,32 +63,31 @@ Each takes a bearer token. An account's role is `learner`, `family` or `custodia
 | `POST /withheld/:person/release` | custodian | `also`, the forms to take back. The person's own name stays withheld |
 | `DELETE /withheld/:person` | custodian | This releases the name and all of its forms. With `also` in its body or its query, it gets 400 and releases nothing |
 | `POST /terms`, `PATCH` or `DELETE /terms/:id` | custodian | `spelling`, `meaning?` |
-| `POST /rules`, `DELETE /rules/:id` | custodian | See below |
+| `POST /rules`, `DELETE /rules/:id` | custodian | See [Rules](#rules) |
 | `PUT` or `DELETE /rulings/:speaker/:relative` | custodian | `term_id`, `note?`, `max_links?` |
 | `GET /preferences` | any account | |
-| `PUT /preferences` | custodian | `preferences`, the whole list. See below |
+| `PUT /preferences` | custodian | `preferences`, the whole list. See [Preferences](#preferences) |
 | `POST /accounts`, `POST` or `DELETE /accounts/:id/token` | the admin | `role` |
 
-Any write may have an `Idempotency-Key` header. A repeat within a day gets the first reply and changes nothing, and another request with that key gets 409 `key_reused`. A token isn't stored, so a repeated `POST /accounts/:id/token` gets 409 `already_done`. If its reply was lost, ask again with a new key.
+Any write may have an `Idempotency-Key` header, and each account has its own keys. A repeat within a day gets the first reply and changes nothing, and another request with that key gets 409 `key_reused`. A token isn't stored, so a repeated `POST /accounts/:id/token` gets 409 `already_done`. If its reply was lost, ask again with a new key.
 
-An answer's `outcome` is `one_term`, `several_terms`, `preferred`, `settled`, `no_term` or `no_path`. Each of its `terms` has the shortest `path` that gives it, unless a preference chose another, the `steps` with the rule for each, and a `path_count`. For `no_term`, `unnamed_path` shows the shortest path, so that a custodian can see which rule is missing.
+## Answers
+An answer's `outcome` says what was found:
 
-An answer comes from all of the paths of up to its `max_links` links. A request that gives no `max_links` is searched to the greatest length, 8 at most, that can be searched in full. If that's under 8, `is_cut_short` is true, since longer paths might give other terms. The reply is 422 `too_many_paths` if the search can't get as far as the shortest path between the two, their ruling's path, or a `max_links` that was given. A ruling is checked in the same way, and gets 409 `unsupported_term` if the search doesn't find its term. If that search was cut short, the message says so, as in "the search was cut short at 7 links, and the rules don't give that term within them".
+| `outcome` | Meaning |
+|-|-|
+| `one_term` | The paths give just one term |
+| `several_terms` | They give different terms, and all of those are shown |
+| `preferred` | They give different terms, and the custodians' preferences chose one |
+| `settled` | A custodian has made a ruling, which chooses one of the terms for these two people |
+| `no_term` | No path gives a term. `unnamed_path` shows the shortest path, so that a custodian can see which rule is missing |
+| `no_path` | No path was found between them |
 
-## Looking a person up
-A question needs a person's id, which a learner can find from their name:
+Each of its `terms` has the shortest `path` that gives it, unless a preference chose another. It also has the `steps`, with the rule for each, and a `path_count`.
 
-```sh
-api GET '/people?name=ora'
-```
+An answer comes from all of the paths of up to its `max_links` links. A request that gives no `max_links` is searched to the greatest length, 8 at most, that can be searched in full. If that's under 8, `is_cut_short` is true, since longer paths might give other terms. The reply is 422 `too_many_paths` if the search can't get as far as the shortest path between the two, their ruling's path, or a `max_links` that was given.
 
-What's typed is split at spaces into parts, and a name has to have every part, in any order. It has a part if that part's letters and digits come in a row from the start of one of its words. They may stop inside that word, or run on into the next ones. So "korrel nia", "or" and "niam" each find "Ora-Nia M. Korrel", and "orrel" doesn't. A word starts after a space or a punctuation mark, and wherever a letter meets a digit.
-
-Case, accents, punctuation and styles such as full-width are ignored, so "nia" finds "Ṉiall". The Greek iota subscript is an exception, and counts as a letter. **Other letters stay different,** so "nga" doesn't find "Ŋala". Type "ŋa", or another word of the name.
-
-People come in the form and the order of the whole list, with the same `limit` and `after`. A `name` with no letter or digit, or with over 100 characters, gets 400.
-
-**Nobody whose name is hidden is found,** even by a custodian, since a withheld name could otherwise be worked out a letter at a time. They're still in the whole list with a null name, and `GET /links?person_id=` finds them from a relative.
+A new ruling is checked by the same kind of search, and gets 409 `unsupported_term` if that doesn't find its term. If the search was cut short, the message says so, as in "the search was cut short at 7 links, and the rules don't give that term within them".
 
 ## Rules
 | `kind` | Fields | Meaning |
@@ -132,7 +120,51 @@ If several terms are left, the answer is `several_terms`, with all of the terms,
 - `preference` is the first one after which only that term was left, as the list shows it, with its `position`, counting from 1.
 - `set_aside` has the other terms, each with its `id`, `spelling` and `meaning`. A custodian can still rule for any of them.
 
-**A shorter search may prefer another term.** The list chooses only among the paths of up to the answer's `max_links`, and never changes how far a search goes. So the term may differ if a question gives a lower `max_links`, or if its search is cut short.
+**A shorter search may prefer another term.** The list chooses only among the paths of up to the answer's `max_links`, and never changes how far a search goes or what's refused. So the term may differ if a question gives a lower `max_links`, or if its search is cut short.
+
+## Withholding a name
+Any family may withhold anyone's name. It's then hidden from everyone, custodians included, and wherever it's written. A name, a spelling, a meaning or a note that has it is null in a reply, and a sentence has `[person 2]` or `[term 3]` in its place.
+
+**This hides the whole name, and not its separate words,** apart from the [known limits](#known-limits). If Nia had been entered as "Nia Orel", then "Nia" by itself would still be shown in a note, a meaning or someone else's name. To hide a first name, a nickname or any other *form* of the name, list it in `also`. A name with a suffix, such as "Niaku", or in another spelling, such as "Ngala" for "Ŋala", has to be listed there too. An account may have 500 forms listed at a time.
+
+```sh
+api PUT /withheld/2 '{"also":["Niaku","Mela"]}'
+```
+
+Listing "Mela" was a mistake, since it also hides the term meḻa. A custodian can take that form back, and "Nia" and "Niaku" stay hidden:
+
+```sh
+api POST /withheld/2/release '{"also":["Mela"]}'
+```
+
+A person's own name is also hidden with its last word moved to the front, or its first word to the end, where words are split at spaces. So withholding "Ora Jane Venn" hides "Venn, Ora Jane" and "Jane Venn Ora". That counts toward no quota, and ends only when the person is released. **Any other order, or an added initial, has to be listed in `also`,** as with "Jane Ora Venn", or "Lira M. Moss" for "Lira Moss".
+
+## Looking a person up
+A question needs a person's id, which a learner can find from their name:
+
+```sh
+api GET '/people?name=ora'
+```
+
+What's typed is split at spaces into parts, and a name has to have every part, in any order. It has a part if that part's letters and digits come in a row from the start of one of its words. They may stop inside that word, or run on into the next ones. So "korrel nia", "or" and "niam" each find "Ora-Nia M. Korrel", and "orrel" doesn't. A word starts after a space or a punctuation mark, and wherever a letter meets a digit.
+
+Case, accents, punctuation and styles such as full-width are ignored, so "nia" finds "Ṉiall". The Greek iota subscript is an exception, and counts as a letter. **Other letters stay different,** so "nga" doesn't find "Ŋala". Type "ŋa", or another word of the name.
+
+People come in the form and the order of the whole list, with the same `limit` and `after`. A `name` with no letter or digit, or with over 100 characters, gets 400.
+
+**Nobody whose name is hidden is found,** even by a custodian, since a withheld name could otherwise be worked out a letter at a time. They're still in the whole list with a null name, and `GET /links?person_id=` finds them from a relative.
+
+## Running it for a community
+`stet release` writes the program to out/. It takes these settings:
+
+| Setting | Meaning |
+|-|-|
+| ADMIN_TOKEN | The admin's secret, of at least 16 bytes. `openssl rand -hex 16` makes one |
+| DATABASE_URL | The Postgres database to use |
+| HOST and PORT | Where it listens |
+| HOSTS | The names that it answers to |
+
+The first start after an upgrade works out what else each withheld name hides, which takes about 5 seconds in a full community. Older builds would show some of those names, so they then refuse to start. Stop any that's still running.
 
 ## Known limits
 These are known, and haven't been fixed.
@@ -154,54 +186,93 @@ These are known, and haven't been fixed.
 - A `combine` rule replaces `same_term` for its pair of terms even where its `when` isn't met. So an exception for female speakers leaves male speakers with no term, and the custodian gets no warning.
 
 ## What's proved, and what's only tested
-The proofs start from the people, links, rules, terms, preferences and withheld names as they were loaded from the database, and end just before a reply is written as JSON. They cover the answers that are given, and don't say that a question gets one.
+`stet prove` checks the proofs, which hold for every input. `stet test --scripts` runs the tests, which try only some inputs.
 
-These are proved about an answer:
-- Each of its `terms` comes with a path from the speaker to the relative, which follows only links that were entered and meets nobody twice. The rules support the term along that path. No shorter path gives the term, unless it's a preferred one.
-- It has every term that any path gives, up to the length that it states, in `terms` or in `set_aside`, unless a ruling settles the matter.
-- A ruling settles the matter exactly when one of those paths gives its term, whatever the preferences are. Just that term is then shown.
-- If no ruling settles it, the outcome is `preferred` exactly when those paths give several terms, and applying each preference in turn leaves one. The path shown is a shortest one left, and `position` is the first preference after which no other term was left. Ids and the order of entry play no part in choosing the term.
-- Only a `preferred` answer has `preference` and `set_aside`, and `set_aside` has only other terms that a path gives.
-- A condition on sex or age is met only if that fact was entered.
-- Each step follows by the rule that it cites, from a link of the path or from earlier steps, and the last gives the term for the whole path. That covers a step's ids, and not its sentence.
-- A term's `spelling` is the saved one byte for byte, or null exactly when it has a withheld name in it. The same is proved of the functions that prepare a name, a meaning or a note for a reply, but that each reply carries the right one is only tested.
-- The search goes at least as far as a given `max_links` and a ruling's path. `is_cut_short` is true exactly when no `max_links` was given and it went less than 8 links.
-- The outcome is `no_path` only if there's no path within the given `max_links`, or within 8 if none was given. That a search which was cut short has found a path is checked on every call.
+The proofs start from the people, links, rules, terms, preferences and withheld names as they were loaded from the database, and end just before a reply is written as JSON. They cover the answers that are given, and don't say that a question gets one. Loading, saving, and passing a request and its ruling to the proved code are only tested.
 
-About rulings and refusals:
-- If a ruling settles a question that has no `max_links`, it settles that question at any `max_links`, and isn't said to have lapsed.
-- A ruling is accepted only for a term that a path gives.
-- A ruling is told just that the rules don't give its term only if no path gives it within the ruling's `max_links`, or within 8 links if it has none. It's told that the search was cut short only if it has no `max_links`, the search went less than 8 links, and no path of that length gives the term. The number in that message is only tested.
-- A ruling with no `max_links` is accepted for any term that the same question, with no `max_links`, shows or sets aside.
-- A refusal for too many paths, to a question or a ruling, mentions `max_links` exactly when one was given.
-
-About names:
-- A name, a spelling, a meaning or a note is hidden exactly when one of its words, or several in a row, have just the letters of a withheld name. So "Ora" also hides a meaning with "or a" in it. A word also ends where a letter meets a digit. The text is read both as it was typed and in ordinary letters.
-- A lookup finds a person exactly when their name isn't hidden and has every part of what was typed. Splitting the results into pages is only tested.
-- A custodian's request takes back exactly those of a person's forms that match one in the request, apart from any that match the person's own name.
-- Each form that a family lists is saved, unless it matches one that's saved for that person, one of the two other orders of their own name, or one that comes earlier in the request.
-
-For the last two, the proofs cover choosing the forms. Which forms match, and finding, saving and deleting their rows, are only tested. For all four, putting styled letters in ordinary ones is only tested, as is dropping vowel signs in a lookup, and the unicode library is trusted for case, accents and what a letter is. So the proofs don't say that words and accents are what a reader would take them to be.
-
-The compiler checks that the names, spellings, meanings and notes that are loaded for a reply can be read only through the screen, which is the code that hides withheld names. It also checks that only the module which loads those names can set up a screen. New SQL could still read such a text directly, which is left to the tests.
-
-These are checked at run time, by the database or in the request's transaction: that nobody is their own ancestor, that a withheld name isn't changed, that what a ruling, a rule or a preference uses isn't removed, that no other term has an equivalent spelling, and the quotas, including an account's 500 forms.
+### Terms and their explanations
+These are proved:
+- Each term in an answer comes with a path from the speaker to the relative, and the rules support the term along that path. The path follows only links that were entered, and meets nobody twice.
+- No shorter path gives the term, unless it's a preferred one.
+- Unless a ruling settles the matter, an answer has every term that any path gives, up to the length that it states. Each is in `terms` or in `set_aside`.
+- A rule's condition on sex or age is met only if that fact was entered.
+- Each step follows by the rule that it cites, from a link of the path or from earlier steps. The last step gives the term for the whole path. This covers a step's ids, and not its sentence.
+- A term's `spelling` is the saved one byte for byte, or null exactly when it has a withheld name in it.
 
 These are only tested:
-- That a search goes to the greatest length that it can, and is refused only when it has to be, which is compared with trying each length in turn.
-- `path_count`, `unnamed_path`, that `has_lapsed_ruling` is set when it should be, the order of the terms and of `set_aside`, and the choice among `one_term`, `several_terms` and `no_term`. The paths are also compared with a plain search, at up to 12 links.
-- That a list of preferences changes nothing else in an answer, nor what's refused. Generated lists are sent for generated communities, and the answers are compared with a plain model and with those for an empty list.
-- The wording of an explanation, including the names and the spellings in it, and that its words don't join up to spell a withheld name. Each run of a sentence's words is withheld in turn.
-- Loading and saving, and passing a request and its ruling to the proved code. The answers for generated communities are compared with what was sent, and generated spellings are followed from entry to reply.
-- That the screen ignores case and accents, which is tried for each cased letter and compared with a plain model, that it ignores styles such as full-width, which is tried for each styled letter, and that the right letters are saved with a withheld name.
-- That a person's own name is hidden in just its two other orders, which is tried for every order of generated names of up to four words, whichever build saved them.
-- That a name which an early release saved is hidden in ordinary letters after an upgrade, and that a form which is listed then is hidden too. That's tried for each styled letter.
-- That a request with `also` never shows a person's own name, and that canonically equivalent spellings are refused, even at the same time.
-- That a repeat with its key changes nothing, which is tried for each route that writes, and that a refused removal gives the right reason.
-- That two forms match if they differ only in case, accents, spaces, punctuation or style, that taking one back shows nothing else, and which account a form counts against. Generated runs of withholding, taking back and releasing are compared with plain models, and other tests start from rows that earlier releases saved.
-- That a lookup's pages have each result once and in order, for generated names and limits, and while people are renamed or withheld. Which names match is also compared with a plain model. Each page looks through everyone, which takes about a tenth of a second among 20,000 ordinary names. It took 7 seconds when every name had 100 one-character words, with withheld forms chosen to be slow.
-- That no reply shows a withheld name. One test searches each route's replies for it, as each role but the admin, and finds new routes by itself, though not every refusal. Another withholds two different names, and expects all four roles to get the same replies to a fixed list of reads, lookups and refused writes. Someone who guesses a name can still confirm it, as by entering a namesake and seeing that hidden.
-- Who may do what. A test tries each route as each role, and others test the admin's routes.
-- Writes at the same time, retries, and a community that fills every quota. There, a question takes about a quarter of a second, and one among 399 siblings, with millions of dead ends, takes one or two seconds. Rules that give each link many terms can make one far slower, as NOTES.md says. Timed by hand, a full list of preferences made a question up to 1.7 times as slow, and usually far less.
+- An explanation is worded correctly, with the right names and spellings.
+- `path_count`, `unnamed_path` and the order of the terms are right, and so is the choice among `one_term`, `several_terms` and `no_term`.
+- A spelling stays the same from when it's entered until it's loaded for a reply.
 
-NOTES.md has the rules that must always hold, and the smaller ones.
+### How far a search goes
+These are proved:
+- A question's search goes at least as far as a given `max_links`, and as far as a ruling's path.
+- `is_cut_short` is true exactly when no `max_links` was given and the search went less than 8 links.
+- The outcome is `no_path` only if there's no path within the given `max_links`, or within 8 links if none was given. That a search which was cut short has found a path is checked on every call.
+- When a question or a ruling is refused for too many paths, the refusal mentions `max_links` exactly when one was given.
+
+It's only tested that a search goes to the greatest length that it can, and is refused only when it has to be.
+
+### Rulings
+These are proved:
+- A ruling is accepted only for a term that a path gives.
+- A ruling with no `max_links` is accepted for any term that the same question, with no `max_links`, shows or sets aside.
+- A ruling settles an answer exactly when one of the paths that were searched gives its term, whatever the preferences are. Just that term is then shown.
+- If a ruling settles a question that has no `max_links`, it settles that question at any `max_links`, and isn't said to have lapsed.
+- A custodian is told simply that the rules don't give their term only if no path gives it within their `max_links`, or within 8 links if they gave none.
+- A custodian is told that the search was cut short only if they gave no `max_links`, the search went less than 8 links, and no path of that length gives the term.
+
+It's only tested that the message about a search that was cut short has the right number, and that `has_lapsed_ruling` is set when it should be.
+
+### Preferences
+These are proved:
+- If no ruling settles an answer, its outcome is `preferred` exactly when its paths give several terms, and applying each preference in turn leaves one. Ids and the order of entry play no part in choosing that term.
+- The path that's shown is a shortest one left, and `position` is the first preference after which no other term was left.
+- Only a `preferred` answer has `preference` and `set_aside`, and `set_aside` has only other terms that a path gives.
+
+The order of `set_aside` is only tested. So is the rule that a list of preferences changes nothing else in an answer, and doesn't change what's refused.
+
+### Withheld names and lookups
+The code that hides withheld names is called the screen. These are proved:
+- The screen hides a name, a spelling, a meaning or a note exactly when one of its words, or several in a row, have just the letters of a withheld name. A word also ends where a letter meets a digit. The text is read both as it was typed and in ordinary letters.
+- The functions that prepare a name, a meaning or a note for a reply give it byte for byte, or give null exactly when it has a withheld name in it.
+- A lookup finds a person exactly when their name isn't hidden and has every part of what was typed.
+- When a family lists forms, each is chosen to be saved unless it's a repeat. A repeat matches a name that's saved for that person, one of the two other orders of their own name, or a form that comes earlier in the request.
+- When a custodian takes forms back, exactly those that match one in the request are chosen, apart from any that match the person's own name.
+
+These proofs trust the unicode library for case, accents and what a letter is. So they don't say that words and accents are what a reader would take them to be, and the [known limits](#known-limits) have cases where they aren't.
+
+The compiler checks that the names, spellings, meanings and notes that are loaded for a reply can be read only through the screen. It also checks that only the module which loads the withheld names can set up a screen. New SQL could still read such a text directly, which is left to the tests.
+
+These are only tested:
+- No reply shows a withheld name, and each carries the right name, meaning or note. One test searches each route's replies as each role but the admin, though it doesn't reach every refusal. Another withholds two different names, and expects all four roles to get the same replies to a fixed list of requests.
+- The words of an explanation don't join up to spell a withheld name.
+- The screen ignores case and accents, and a lookup drops vowel signs. Styled letters, such as full-width ones, are read as ordinary ones.
+- The right letters are saved with a withheld name, and a person's own name is hidden in just its two other orders.
+- Two forms match if they differ only in case, accents, spaces, punctuation or style.
+- The rows for the chosen forms are found, saved and deleted, and each form counts against the right account.
+- Taking a form back shows nothing else, and a request with `also` never shows a person's own name.
+- After an upgrade, a name that an early release saved is hidden in ordinary letters, and so is a form that's listed then.
+- A lookup's pages have each result once and in order, even while people are renamed or withheld.
+
+### Accounts and changes
+These are checked on every change, by the database or in the request's transaction:
+- Nobody is their own ancestor.
+- A withheld name isn't changed.
+- Nothing that a ruling, a rule or a preference uses is removed.
+- A new spelling isn't equivalent to another term's.
+- The quotas are enforced, including an account's 500 forms.
+
+These are only tested:
+- Each role may do only what the table of routes says.
+- A request that's repeated with its key changes nothing.
+- A refused removal gives the right reason.
+- Writes at the same time keep these rules, as when two custodians enter equivalent spellings.
+
+### Speed
+Speed is only tested, in a community that fills every quota:
+- A question takes about a quarter of a second. One among 399 siblings, with millions of dead ends, takes one or two seconds. Rules that give each link many terms can make one far slower, as NOTES.md says.
+- Timed by hand, a full list of preferences made a question up to 1.7 times as slow, and usually far less.
+- Each page of a lookup looks through everyone, which takes about a tenth of a second among 20,000 ordinary names. It took 7 seconds when every name had 100 one-character words, with withheld forms chosen to be slow.
+
+NOTES.md has the rules that must always hold, and the smaller rules that this page leaves out.
