@@ -8,8 +8,8 @@ test "every letter is recognized in either case, and however its accents are enc
     if not unicode.is_upper(c) and not unicode.is_lower(c) { continue }
 
     name = "{c}"
-    forms = [unicode.upper(name), unicode.lower(name), unicode.nfd(name), unicode.nfc(name)]
-    if forms.any(form => letters_of(form) != letters_of(name)) { missed.add(name) }
+    variants = [unicode.upper(name), unicode.lower(name), unicode.nfd(name), unicode.nfc(name)]
+    if variants.any(other => letters_of(other) != letters_of(name)) { missed.add(name) }
   }
 
   expect missed == ""
